@@ -1,0 +1,109 @@
+// The test sheet, which is all that the mechanic enters. A sheet that's incomplete or ambiguous
+// can't be built, so the rules never have to guess.
+import json { Json }
+import ./units { Bar, Kilograms, Newtons }
+
+pub type System = main | backup | parking
+pub type Role = truck | trailer
+
+pub table Side | opposite: Side {
+  left         | :right
+  right        | :left
+}
+
+pub data Sheet { truck: Vehicle? = none, trailer: Vehicle? = none }
+  where truck is not none or trailer is not none, "needs a truck or a trailer"
+
+// `design_kg` is the weight that the brakes have to stop. The axles are listed from the front.
+pub data Vehicle { design_kg: Kilograms, axles: List<Axle> }
+  where axles.size > 0, "needs at least one axle"
+
+pub data Axle {
+  weight_kg: Kilograms,  // as weighed during the test
+  design_kg: Kilograms,  // the most that it's built to carry
+  left: Wheel,
+  right: Wheel,
+}
+  where are_comparable(left, right),
+    "needs both wheels read at the same pressures, for as long as each one turns"
+
+// `drag_newtons` is the force with every brake released.
+pub data Wheel { drag_newtons: Newtons, runs: List<Run> }
+  where System.all.all(system => runs.count(run => run.systems.has(system)) <= 1),
+    "has two runs for one brake system",
+    runs.any(run => run.systems.has(:main)), "needs a run for the main brake"
+
+// One application of one brake. It stands for each system that's listed, since a backup is often a
+// circuit of the main brake, or the parking brake.
+pub data Run {
+  systems: List<System>,
+  readings: List<Reading> = [],  // while the wheel was turning
+  lock: Reading? = none,         // at the moment when it locked
+}
+  where systems.size > 0, "needs at least one brake system",
+    readings.size > 0 or lock is not none, "needs a reading or a lock",
+    is_rising(readings, lock), "needs rising pressures, with any lock last"
+
+pub data Reading { bar: Bar, newtons: Newtons }
+
+pub Sheet is Json
+
+// Reads a sheet from JSON. An unknown field is refused, since a misspelled "lock" would otherwise
+// turn a locked wheel into a weak one.
+pub fn Sheet.read(source: [u8]) -> Sheet { json.decode_strict<Sheet>(source) }
+
+pub fn Sheet.vehicle(self, role: Role) -> read Vehicle? {
+  match role {
+    :truck => @truck
+    :trailer => @trailer
+  }
+}
+
+pub fn Axle.wheel(self, side: Side) -> read Wheel {
+  match side {
+    :left => @left
+    :right => @right
+  }
+}
+
+// Returns none if the system doesn't act on this wheel.
+pub fn Wheel.run(self, system: System) -> read Run? {
+  @runs.first_where(run => run.systems.has(system))
+}
+
+// Returns the highest force of the run, which may be the one at the lock.
+pub fn Run.peak(self) -> Newtons {
+  var peak: Newtons = @lock?.newtons else 0
+  for reading in @readings { peak = max(peak, reading.newtons) }
+  peak
+}
+
+fn is_rising(readings: [Reading], lock: Reading?) -> Bool {
+  if lock is some(locked) and readings.any(reading => reading.bar >= locked.bar) { return false }
+  every i in 1..readings.size { readings[i - 1].bar < readings[i].bar }
+}
+
+// Without this, a wheel could escape the balance test by having no reading where it's weak.
+fn are_comparable(left: Wheel, right: Wheel) -> Bool {
+  System.all.all(system => {
+    one = left.run(system) else return true
+    other = right.run(system) else return true
+    keeps_pace(one, other) and keeps_pace(other, one)
+  })
+}
+
+// Whether `run` was read at each pressure that `other` was, and taken as far, unless it had locked.
+fn keeps_pace(run: Run, other: Run) -> Bool {
+  for i, reading in other.readings {
+    is_matched = if run.readings.get(i) is some(own) {
+      own.bar == reading.bar
+    } else {
+      run.lock is some(lock) and lock.bar <= reading.bar
+    }
+
+    if not is_matched { return false }
+  }
+
+  other_lock = other.lock else return true
+  run.lock is not none or run.readings.any(reading => reading.bar >= other_lock.bar)
+}

@@ -1,0 +1,83 @@
+fn wheel_json(runs: Str) -> Text { `{"drag_newtons":0,"runs":[` + runs + "]}" }
+
+fn sheet_json(left_runs: Str, right_runs: Str) -> Text {
+  `{"truck":{"design_kg":9000,"axles":[{"weight_kg":6000,"design_kg":9000,"left":`
+    + wheel_json(left_runs)
+    + `,"right":`
+    + wheel_json(right_runs)
+    + "}]}}"
+}
+
+fn reading_json(bar: Int) -> Text { `{"bar":` + "{bar}" + `,"newtons":5000}` }
+
+// A run of the main brake, with a reading at each of these pressures.
+fn run_json(bars: [Int], lock_bar: Int? = none) -> Text {
+  lock = if lock_bar is some(bar) { reading_json(bar) } else { "null" }
+  readings = bars.map(bar => reading_json(bar)).join(",")
+  `{"systems":["main"],"readings":[` + readings + `],"lock":` + lock + "}"
+}
+
+fn outcome(source: Str) -> Text {
+  _ = Sheet.read(source) catch e { return "{e.path}: {e.reason}" }
+  "ok"
+}
+
+test "a run can stand for several systems" {
+  run = `{"systems":["main","backup"],"readings":[{"bar":1.25,"newtons":700}]}`
+  truck = Sheet.read(sheet_json(run, run)).truck else panic("the sheet has a truck")
+  wheel = truck.axles[0].left
+  expect wheel.run(:main)?.readings == [Reading { bar: 1.25, newtons: 700 }]
+  expect wheel.run(:backup) == wheel.run(:main)
+  expect wheel.run(:parking) is none
+}
+
+test "a run's peak is its highest force, wherever that comes" {
+  readings: List<Reading> = [Reading { bar: 1, newtons: 900 }, Reading { bar: 2, newtons: 800 }]
+  expect Run { systems: [:main], readings }.peak() == 900
+  expect Run { systems: [:main], readings, lock: Reading { bar: 3, newtons: 850 } }.peak() == 900
+  expect Run { systems: [:main], readings, lock: Reading { bar: 3, newtons: 950 } }.peak() == 950
+}
+
+test "a wheel's runs have to be complete and unambiguous" {
+  good = run_json([1, 2])
+  wheel = "truck.axles[0].left"
+  expect outcome(sheet_json(good, good)) == "ok"
+  expect outcome(sheet_json("{good},{good}", good)) == "{wheel}: has two runs for one brake system"
+  expect outcome(sheet_json(good.replace("main", "parking"), good))
+    == "{wheel}: needs a run for the main brake"
+  expect outcome(sheet_json(good.replace(`"main"`, ""), good))
+    == "{wheel}.runs[0]: needs at least one brake system"
+  expect outcome(sheet_json(run_json([]), good)) == "{wheel}.runs[0]: needs a reading or a lock"
+}
+
+test "pressures have to rise" {
+  run = each(run_json([2, 1]), run_json([1, 1]), run_json([1, 2], lock_bar: 2))
+  expect outcome(sheet_json(run, run))
+    == "truck.axles[0].left.runs[0]: needs rising pressures, with any lock last"
+}
+
+test "a wheel needs no readings after it locks" {
+  locked = each(run_json([1], lock_bar: 2), run_json([1], lock_bar: 3), run_json([], lock_bar: 1))
+  expect outcome(sheet_json(locked, run_json([1, 3, 5]))) == "ok"
+  expect outcome(sheet_json(run_json([1, 3], lock_bar: 4), locked)) == "ok"
+}
+
+test "a wheel that's turning can't skip a pressure" {
+  (one, other) = each(
+    (run_json([1, 2]), run_json([1, 3])),
+    (run_json([1]), run_json([1, 2])),
+    (run_json([1]), run_json([1], lock_bar: 2)),
+    (run_json([1], lock_bar: 3), run_json([1, 2, 3])),
+  )
+
+  expect outcome(each(sheet_json(one, other), sheet_json(other, one)))
+    == "truck.axles[0]: needs both wheels read at the same pressures, for as long as each one turns"
+}
+
+test "impossible numbers, unknown fields and empty sheets are refused" {
+  good = sheet_json(run_json([1]), run_json([1]))
+  (from, to) = each(("6000", "0"), ("5000", "-1"), (`"bar":1`, `"bar":-1`), ("lock", "locked"))
+  expect Sheet.read(good.replace(from, to)) fails json.Error { .. }
+  expect outcome(`{}`) == ": needs a truck or a trailer"
+  expect outcome(`{"trailer":{"design_kg":1,"axles":[]}}`) == "trailer: needs at least one axle"
+}
