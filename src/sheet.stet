@@ -11,6 +11,9 @@ pub table Side | opposite: Side {
   right        | :left
 }
 
+// Axles are numbered from 1, from the front of each vehicle.
+pub data WheelId { vehicle: Role, axle: Size, side: Side }
+
 pub data Sheet { truck: Vehicle? = none, trailer: Vehicle? = none }
   where truck is not none or trailer is not none, "needs a truck or a trailer"
 

@@ -1,7 +1,24 @@
-// The quantities that readings and limits are given in. All arithmetic on them is exact.
+// The quantities that readings and limits are given in. They're whole numbers or exact decimals, so
+// a reading that's right on a limit is always judged the same way.
 
 pub type Newtons = u32
 pub type Kilograms = u32 where it >= 1
 
 pub type Hundredths = Decimal(2)
 pub type Bar = Hundredths where it >= 0, "can't be negative"
+
+pub type Tenths = Decimal(1)
+pub type Percent = Tenths where 0 <= it <= 100
+
+// A kilogram weighs 9.81 N, and a Percent counts in thousandths. So a force and a percentage of a
+// weight are compared in units of 1/100,000 N.
+const gravity = 981
+const scale = 100_000
+
+// Returns the smallest whole force that reaches `percent` of a weight.
+pub fn least_force(percent: Percent, weight: Kilograms) -> Int {
+  (percent.units * weight * gravity).ceil_div(scale)
+}
+
+expect least_force(50, 1000) == 4905
+expect least_force(22.5, 1001) == 2210  // It's 2209.46 N.

@@ -1,0 +1,31 @@
+// Short ways for tests to write sheets and limits.
+import ./limits { Limits }
+import ./sheet { Axle, Reading, Run, System, Vehicle, Wheel }
+import ./units { Bar, Kilograms, Newtons }
+
+pub const limits_json: [u8] = embed "../examples/limits.json"
+
+pub fn usual_limits() -> Limits { Limits.read(limits_json) }
+
+// A run with these forces at 1 bar, 2 bar and so on.
+pub fn turning(forces: [Newtons], systems: List<System> = [:main]) -> Run {
+  readings = List.filled_by(forces.size, i => Reading { bar: Bar(i + 1), newtons: forces[i] })
+  Run { systems, readings }
+}
+
+// An axle that's built for 10 t, with one run on each wheel.
+pub fn axle_of(left: Run, right: Run, weight_kg: Kilograms = 10_000) -> Axle {
+  Axle {
+    weight_kg,
+    design_kg: 10_000,
+    left: Wheel { drag_newtons: 0, runs: [left] },
+    right: Wheel { drag_newtons: 0, runs: [right] },
+  }
+}
+
+pub fn even_axle(run: Run, weight_kg: Kilograms = 10_000) -> Axle { axle_of(run, run, weight_kg) }
+
+// Under the usual limits, each wheel of a truck's main brake has to average 24,525 N.
+pub fn vehicle_of(axles: List<Axle>) -> Vehicle {
+  Vehicle { design_kg: Kilograms(10_000 * axles.size), axles }
+}
