@@ -10,5 +10,7 @@
   "parking": {
     "truck": { "fail_below": 16, "advise_below": 18 },
     "trailer": { "fail_below": 16, "advise_below": 18 }
-  }
+  },
+  "light_below": 65,
+  "lockup": { "pass_above": 50 }
 }

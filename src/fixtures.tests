@@ -13,6 +13,13 @@ pub fn turning(forces: [Newtons], systems: List<System> = [:main]) -> Run {
   Run { systems, readings }
 }
 
+// The same, but the wheel locks at the last force.
+pub fn locking(forces: [Newtons], systems: List<System> = [:main]) -> Run {
+  var readings = turning(forces, systems).readings
+  lock = readings.pop()
+  Run { systems, readings, lock }
+}
+
 // An axle that's built for 10 t, with one run on each wheel.
 pub fn axle_of(left: Run, right: Run, weight_kg: Kilograms = 10_000) -> Axle {
   Axle {

@@ -1,13 +1,26 @@
 // The limits that the caller supplies. None of the numbers is built in.
 import json { Json }
-import ./sheet { Role, System }
+import ./sheet { Axle, Role, System }
 import ./units { Percent }
 
-pub data Limits { main: SystemLimits, backup: SystemLimits, parking: SystemLimits }
+pub data Limits {
+  main: SystemLimits,
+  backup: SystemLimits,
+  parking: SystemLimits,
+  light_below: Percent,  // an axle's weight, against its design weight
+  lockup: LockupRule,
+}
 
 pub data SystemLimits {
   truck: Floor,    // the force of all of the system's wheels, against the vehicle's design weight
   trailer: Floor,  // the same
+}
+
+// What a wheel earns by locking. With the defaults, it only counts for the force that it gave.
+pub data LockupRule {
+  credit: Percent = 0,  // it counts for at least this much of its half of the design weight
+  pass_above: Percent = 100,  // a system passes if more than this share of its wheels lock
+  on_light_axles: Bool = false,  // whether a lock on a light axle earns those too
 }
 
 // A value that's exactly on a limit is within it.
@@ -32,4 +45,18 @@ pub fn Limits.strength(self, role: Role, system: System) -> Floor {
     :truck => @for_system(system).truck
     :trailer => @for_system(system).trailer
   }
+}
+
+// Whether the axle carried too little load for a full test.
+pub fn Limits.is_light(self, axle: Axle) -> Bool {
+  1000 * Int(axle.weight_kg) < @light_below.units * axle.design_kg
+}
+
+// Whether a lock on this axle earns what the lockup rule gives.
+pub fn Limits.accepts_lock(self, axle: Axle) -> Bool {
+  @lockup.on_light_axles or not @is_light(axle)
+}
+
+pub fn LockupRule.passes(self, locked_wheels: Size, all_wheels: Size) -> Bool {
+  1000 * i128(locked_wheels) > i128(@pass_above.units) * all_wheels
 }

@@ -1,4 +1,5 @@
-import ./fixtures { axle_of, even_axle, turning, usual_limits, vehicle_of }
+import ./fixtures { axle_of, even_axle, locking, turning, usual_limits, vehicle_of }
+import ./limits { LockupRule }
 
 fn main_brake(axles: List<Axle>, limits: Limits = usual_limits()) -> Strength {
   judge(:truck, vehicle_of(axles), :main, limits)
@@ -36,4 +37,41 @@ test "a system that isn't fitted passes only if its limit is 0" {
   vehicle = vehicle_of([even_axle(turning([30_000]))])
   expect judge(:truck, vehicle, :backup, usual_limits()).verdict == :fail
   expect judge(:trailer, vehicle, :backup, usual_limits()).verdict == :pass
+}
+
+fn with_rule(lockup: LockupRule) -> Limits { Limits { ..usual_limits(), lockup } }
+
+test "an empty lockup rule counts only the force that was measured" {
+  strength = main_brake([even_axle(locking([5000, 20_000]))], with_rule(LockupRule {}))
+  expect strength.counted_newtons == 40_000 and strength.verdict == :fail
+}
+
+test "a credit replaces a locked wheel's force, and only if it's more" {
+  limits = with_rule(LockupRule { credit: 60 })  // That's 29,430 N.
+  axles: List<Axle> = [axle_of(locking([9000]), turning([9000])), even_axle(locking([31_000]))]
+  expect main_brake(axles, limits).wheels.map(wheel => wheel.counted_newtons)
+    == [29_430, 9000, 31_000, 31_000]
+}
+
+test "a credit that equals the limit meets it, whatever the rounding" {
+  design_kg = units.Kilograms(each(7100..7110))
+  vehicle = Vehicle { design_kg, axles: [Axle { ..even_axle(locking([9000])), design_kg }] }
+  expect judge(:truck, vehicle, :main, with_rule(LockupRule { credit: 50 })).verdict == :advisory
+}
+
+test "a system passes on locks only if more than the rule's share of its wheels lock" {
+  both = even_axle(locking([20_000]))
+  three = main_brake([both, axle_of(locking([20_000]), turning([20_000]))])
+  expect three.verdict == :pass and three.passed_on_locks
+  expect main_brake([both, even_axle(turning([20_000]))]).verdict == :fail
+  expect not main_brake([even_axle(locking([30_000]))]).passed_on_locks
+}
+
+test "a lock on a light axle earns nothing, unless the rule says so" {
+  rule = each(LockupRule { credit: 60 }, LockupRule { pass_above: 50 })
+  light = even_axle(locking([15_000]), weight_kg: 6499)
+  expect main_brake([light], with_rule(rule)).verdict == :fail
+  expect main_brake([Axle { ..light, weight_kg: 6500 }], with_rule(rule)).verdict == :pass
+  expect main_brake([light], with_rule(LockupRule { ..rule, on_light_axles: true })).verdict
+    == :pass
 }

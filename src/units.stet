@@ -20,5 +20,10 @@ pub fn least_force(percent: Percent, weight: Kilograms) -> Int {
   (percent.units * weight * gravity).ceil_div(scale)
 }
 
+// The same, for one of the two wheels that share an axle's weight.
+pub fn least_wheel_force(percent: Percent, axle_weight: Kilograms) -> Int {
+  least_force(percent, axle_weight).ceil_div(2)
+}
+
 expect least_force(50, 1000) == 4905
 expect least_force(22.5, 1001) == 2210  // It's 2209.46 N.
