@@ -12,5 +12,6 @@
     "trailer": { "fail_below": 16, "advise_below": 18 }
   },
   "light_below": 65,
+  "grip": 70,
   "lockup": { "pass_above": 50 }
 }

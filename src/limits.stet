@@ -8,6 +8,7 @@ pub data Limits {
   backup: SystemLimits,
   parking: SystemLimits,
   light_below: Percent,  // an axle's weight, against its design weight
+  grip: Percent,         // the most force that the rollers can take, against the weight on them
   lockup: LockupRule,
 }
 

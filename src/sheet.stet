@@ -22,8 +22,9 @@ pub data Vehicle { design_kg: Kilograms, axles: List<Axle> }
   where axles.size > 0, "needs at least one axle"
 
 pub data Axle {
-  weight_kg: Kilograms,  // as weighed during the test
-  design_kg: Kilograms,  // the most that it's built to carry
+  weight_kg: Kilograms,        // as weighed during the test
+  design_kg: Kilograms,        // the most that it's built to carry
+  load_sensing: Bool = false,  // a valve cuts its main brake's pressure when it's light
   left: Wheel,
   right: Wheel,
 }

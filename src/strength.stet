@@ -1,7 +1,7 @@
 // Judges whether one brake system is strong enough to stop one vehicle.
 import ./limits { Limits }
-import ./sheet { Axle, Role, Side, System, Vehicle, WheelId }
-import ./units { Newtons, least_force, least_wheel_force }
+import ./sheet { Axle, Role, Run, Side, System, Vehicle, WheelId }
+import ./units { Kilograms, Newtons, least_force, least_wheel_force }
 import ./verdict { Verdict }
 
 pub data Strength {
@@ -20,10 +20,16 @@ pub data Contribution {
   ending: Ending,
   measured_newtons: Newtons,
   counted_newtons: Int,  // with any credit from the lockup rule
+  needs_load: Bool,      // more load could raise its force
+  axle_design_kg: Kilograms,
 }
 
-// How a wheel's run ended. A lock is accepted if it earns what the lockup rule gives.
-pub type Ending = turning | accepted_lock | light_lock
+// What ended a wheel's run.
+pub type Ending =
+  | turning        // nothing did, so the brake gave all that it has
+  | held_back      // a load-sensing valve on a light axle
+  | accepted_lock  // a lock that earns what the lockup rule gives
+  | light_lock     // a lock that doesn't, since the axle was light
 
 pub fn judge(role: Role, vehicle: Vehicle, system: System, limits: Limits) -> Strength {
   floor = limits.strength(role, system)
@@ -38,6 +44,8 @@ pub fn judge(role: Role, vehicle: Vehicle, system: System, limits: Limits) -> St
     :pass
   } else if counted >= required {
     :advisory
+  } else if load_may_be_the_cause(wheels, required, limits) {
+    :retest
   } else {
     :fail
   }
@@ -51,6 +59,36 @@ pub fn judge(role: Role, vehicle: Vehicle, system: System, limits: Limits) -> St
     passed_on_locks,
     wheels,
   }
+}
+
+// A shortfall is a real defect if no wheel needs load. Otherwise it takes both a fully tested wheel
+// to blame, and a gap that a full load couldn't close.
+fn load_may_be_the_cause(wheels: [Contribution], required: Int, limits: Limits) -> Bool {
+  if not wheels.any(wheel => wheel.needs_load) { return false }
+
+  total_kg = total_design_kg(wheels)
+  has_culprit = wheels.any(wheel => {
+    not wheel.needs_load and wheel.counted_newtons < wheel.share_of(required, total_kg)
+  })
+
+  possible_locks = wheels.count(wheel => wheel.needs_load or wheel.ending is :accepted_lock)
+  not has_culprit
+    or wheels.sum(wheel => wheel.best_case(limits)) >= required
+    or limits.lockup.passes(possible_locks, wheels.size)
+}
+
+// Returns the most that the wheel could count for under a full load.
+fn Contribution.best_case(self, limits: Limits) -> Int {
+  if not @needs_load { return @counted_newtons }
+  percent = max(limits.grip, limits.lockup.credit)
+  max(@counted_newtons, least_wheel_force(percent, @axle_design_kg))
+}
+
+fn total_design_kg(wheels: [Contribution]) -> Int { wheels.sum(wheel => Int(wheel.axle_design_kg)) }
+
+// A system's wheels share a force in proportion to the design weights of their axles.
+fn Contribution.share_of(self, force: Int, total_kg: Int) -> Int {
+  force.mul_div(@axle_design_kg, total_kg, :up) else panic("a share is no more than the whole")
 }
 
 fn contributions(role: Role, axles: [Axle], system: System, limits: Limits) -> List<Contribution> {
@@ -68,14 +106,7 @@ fn contributions(role: Role, axles: [Axle], system: System, limits: Limits) -> L
 // Returns none if the system doesn't act on this wheel.
 fn contribution(wheel: WheelId, axle: Axle, system: System, limits: Limits) -> Contribution? {
   run = try axle.wheel(wheel.side).run(system)
-  ending: Ending = if run.lock is none {
-    :turning
-  } else if limits.accepts_lock(axle) {
-    :accepted_lock
-  } else {
-    :light_lock
-  }
-
+  ending = ending_of(run, axle, limits)
   measured = run.peak()
   counted = if ending is :accepted_lock {
     max(Int(measured), least_wheel_force(limits.lockup.credit, axle.design_kg))
@@ -83,5 +114,22 @@ fn contribution(wheel: WheelId, axle: Axle, system: System, limits: Limits) -> C
     Int(measured)
   }
 
-  Contribution { wheel, ending, measured_newtons: measured, counted_newtons: counted }
+  Contribution {
+    wheel,
+    ending,
+    measured_newtons: measured,
+    counted_newtons: counted,
+    needs_load: ending is not :turning and axle.weight_kg < axle.design_kg,
+    axle_design_kg: axle.design_kg,
+  }
+}
+
+fn ending_of(run: Run, axle: Axle, limits: Limits) -> Ending {
+  if run.lock is not none {
+    if limits.accepts_lock(axle) { :accepted_lock } else { :light_lock }
+  } else if axle.load_sensing and run.systems.has(:main) and limits.is_light(axle) {
+    :held_back
+  } else {
+    :turning
+  }
 }

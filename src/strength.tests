@@ -70,8 +70,46 @@ test "a system passes on locks only if more than the rule's share of its wheels 
 test "a lock on a light axle earns nothing, unless the rule says so" {
   rule = each(LockupRule { credit: 60 }, LockupRule { pass_above: 50 })
   light = even_axle(locking([15_000]), weight_kg: 6499)
-  expect main_brake([light], with_rule(rule)).verdict == :fail
+  expect main_brake([light], with_rule(rule)).verdict == :retest
   expect main_brake([Axle { ..light, weight_kg: 6500 }], with_rule(rule)).verdict == :pass
   expect main_brake([light], with_rule(LockupRule { ..rule, on_light_axles: true })).verdict
     == :pass
+}
+
+test "an empty truck whose wheels all lock is retested, however poor the grip" {
+  limits = Limits { ..usual_limits(), grip: each(10, 70) }
+  expect main_brake([even_axle(locking([6000]), weight_kg: 2000)], limits).verdict == :retest
+}
+
+test "a lock calls for more load only while the axle can take more" {
+  limits = with_rule(LockupRule {})
+  expect main_brake([even_axle(locking([20_000]), weight_kg: 9999)], limits).verdict == :retest
+  expect main_brake([even_axle(locking([20_000]), weight_kg: 10_000)], limits).verdict == :fail
+}
+
+test "a weak brake that never locks fails, even on a light axle" {
+  expect main_brake([even_axle(turning([5000]), weight_kg: 2000)]).verdict == :fail
+}
+
+test "a shortfall fails if a full load couldn't make it up" {
+  // Fully loaded, the front could give 68,670 N. That leaves 29,430 N for the rear.
+  front = even_axle(locking([6000]), weight_kg: 2000)
+  expect main_brake([front, even_axle(turning([14_715]))]).verdict == :retest
+  expect main_brake([front, even_axle(turning([14_714]))]).verdict == :fail
+}
+
+test "a shortfall is retested if the lockup rule could pass it under load" {
+  light = even_axle(locking([6000]), weight_kg: 2000)
+  weak = even_axle(turning([3000]))
+  expect main_brake([light, light, weak]).verdict == :retest
+  expect main_brake([light, light, weak], with_rule(LockupRule {})).verdict == :fail
+  expect main_brake([light, light, weak], with_rule(LockupRule { credit: 75 })).verdict == :retest
+}
+
+test "a load-sensing valve excuses only the main brake, and only on a light axle" {
+  wheel = sheet.Wheel { drag_newtons: 0, runs: [turning([5000]), turning([5000], [:parking])] }
+  axle = Axle { weight_kg: 6499, design_kg: 10_000, load_sensing: true, left: wheel, right: wheel }
+  expect main_brake([axle]).verdict == :retest
+  expect main_brake([Axle { ..axle, weight_kg: 6500 }]).verdict == :fail
+  expect judge(:truck, vehicle_of([axle]), :parking, usual_limits()).verdict == :fail
 }
