@@ -1,4 +1,5 @@
 // Judges whether one brake system is strong enough to stop one vehicle.
+import ./findings { Finding, Issue, Limited, Shortfall }
 import ./limits { Limits }
 import ./sheet { Axle, Role, Run, Side, System, Vehicle, WheelId }
 import ./units { Kilograms, Newtons, least_force, least_wheel_force }
@@ -10,6 +11,7 @@ pub data Strength {
   verdict: Verdict,
   counted_newtons: Int,
   required_newtons: Int,
+  advised_newtons: Int,
   passed_on_locks: Bool,  // the lockup rule passed it, where its force alone wouldn't have
   wheels: List<Contribution>,
 }
@@ -36,11 +38,11 @@ pub fn judge(role: Role, vehicle: Vehicle, system: System, limits: Limits) -> St
   wheels = contributions(role, vehicle.axles, system, limits)
   counted = wheels.sum(wheel => wheel.counted_newtons)
   required = least_force(floor.fail_below, vehicle.design_kg)
-  is_ample = counted >= least_force(floor.advise_below, vehicle.design_kg)
+  advised = least_force(floor.advise_below, vehicle.design_kg)
   locks = wheels.count(wheel => wheel.ending is :accepted_lock)
-  passed_on_locks = not is_ample and limits.lockup.passes(locks, wheels.size)
+  passed_on_locks = counted < advised and limits.lockup.passes(locks, wheels.size)
 
-  verdict: Verdict = if is_ample or passed_on_locks {
+  verdict: Verdict = if counted >= advised or passed_on_locks {
     :pass
   } else if counted >= required {
     :advisory
@@ -56,9 +58,33 @@ pub fn judge(role: Role, vehicle: Vehicle, system: System, limits: Limits) -> St
     verdict,
     counted_newtons: counted,
     required_newtons: required,
+    advised_newtons: advised,
     passed_on_locks,
     wheels,
   }
+}
+
+// Names the wheels that kept the system from passing.
+pub fn Strength.findings(self) -> List<Finding> {
+  if @verdict is :pass { return [] }
+
+  target = if @verdict is :advisory { @advised_newtons } else { @required_newtons }
+  total_kg = total_design_kg(@wheels)
+  @wheels.filter_map(wheel => wheel.finding(@system, @verdict, wheel.share_of(target, total_kg)))
+}
+
+fn Contribution.finding(self, system: System, verdict: Verdict, share: Int) -> Finding? {
+  if @needs_load {
+    if verdict is :advisory { return none }  // The system was strong enough without more load.
+    limited = Limited { system, newtons: @measured_newtons }
+    issue: Issue = if @ending is :held_back { :held_back(limited) } else { :locked_early(limited) }
+    return Finding { wheel: @wheel, verdict: :retest, issue }
+  }
+
+  if @counted_newtons >= share { return none }
+  short = Shortfall { system, newtons: @counted_newtons, needed_newtons: share }
+  issue: Issue = if @ending is :turning { :weak(short) } else { :slipping(short) }
+  Finding { wheel: @wheel, verdict, issue }
 }
 
 // A shortfall is a real defect if no wheel needs load. Otherwise it takes both a fully tested wheel

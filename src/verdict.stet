@@ -1,3 +1,11 @@
-// The four verdicts, from the best to the worst. A fail outranks a retest, since more load won't
-// mend a real defect.
-pub type Verdict = pass | advisory | retest | fail
+// A fail outranks a retest, since more load won't mend a real defect.
+pub table Verdict | severity: Int {
+  pass            | 0
+  advisory        | 1
+  retest          | 2
+  fail            | 3
+}
+
+pub fn worst(verdicts: [Verdict]) -> Verdict {
+  verdicts.max_by(verdict => verdict.severity) else :pass
+}

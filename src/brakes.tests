@@ -1,0 +1,69 @@
+import ./findings { Issue, Limited, Shortfall }
+import ./fixtures { axle_of, even_axle, locking, turning, usual_limits, vehicle_of }
+import ./limits { Floor, SystemLimits }
+import ./sheet { Axle }
+
+// The usual limits, with no backup or parking brake required.
+fn main_only() -> Limits {
+  nothing = Floor { fail_below: 0, advise_below: 0 }
+  optional = SystemLimits { ..usual_limits().backup, truck: nothing, trailer: nothing }
+  Limits { ..usual_limits(), backup: optional, parking: optional }
+}
+
+fn judge_truck(axles: List<Axle>) -> Report {
+  judge(Sheet { truck: vehicle_of(axles) }, main_only())
+}
+
+fn Report.named(self) -> List<Text> {
+  @attention.map(each => "{each.wheel.axle} {each.wheel.side.name} {each.verdict.name}")
+}
+
+fn Report.issues(self) -> List<Issue> {
+  @attention.flat_map(each => each.findings.map(finding => finding.issue))
+}
+
+test "a sound truck passes, and no wheel is named" {
+  report = judge_truck([even_axle(turning([35_000])), even_axle(turning([20_000]))])
+  expect report.verdict == :pass and report.attention.is_empty()
+}
+
+test "a strong truck doesn't make up for its trailer" {
+  truck = vehicle_of([even_axle(turning([90_000]))])
+  trailer = vehicle_of([even_axle(turning([20_000]))])
+  report = judge(Sheet { truck, trailer }, main_only())
+  expect report.verdict == :fail
+  expect report.attention.map(each => each.wheel.vehicle) == [:trailer, :trailer]
+}
+
+test "a missing system fails, though there's no wheel to name" {
+  report = judge(Sheet { truck: vehicle_of([even_axle(turning([30_000]))]) }, usual_limits())
+  expect report.verdict == :fail and report.attention.is_empty()
+}
+
+test "the wheels under their share are named, with the weakest first" {
+  front = axle_of(turning([24_525]), turning([22_000]))
+  rear = axle_of(turning([20_000]), turning([21_000]))
+  report = judge_truck([front, rear])
+  expect report.named() == ["2 left fail", "2 right fail", "1 right fail"]
+  expect report.issues()[0]
+    == :weak(Shortfall { system: :main, newtons: 20_000, needed_newtons: 24_525 })
+}
+
+test "an advisory names the wheels under their share of the advised force" {
+  report = judge_truck([axle_of(turning([27_000]), turning([25_000]))])
+  expect report.verdict == :advisory and report.named() == ["1 right advisory"]
+}
+
+test "a retest names a weak wheel ahead of those that only need load" {
+  front = even_axle(locking([3000, 6000]), weight_kg: 2000)
+  report = judge_truck([front, axle_of(turning([25_000]), turning([22_000]))])
+  expect report.verdict == :retest
+  expect report.named() == ["2 right retest", "1 left retest", "1 right retest"]
+  expect report.issues()[1] == :locked_early(Limited { system: :main, newtons: 6000 })
+}
+
+test "a wheel that locks under a full load is slipping, and not weak" {
+  report = judge_truck([even_axle(locking([9000, 12_000])), even_axle(turning([25_000]))])
+  expect report.verdict == :fail and report.issues().size == 2
+  expect report.issues().all(issue => issue is :slipping(_))
+}

@@ -1,0 +1,40 @@
+// What can be wrong at one wheel, and which wheels need attention first.
+import ./sheet { System, WheelId }
+import ./verdict { Verdict, worst }
+
+pub data Finding { wheel: WheelId, verdict: Verdict, issue: Issue }
+
+pub type Issue =
+  | weak(Shortfall)        // it kept turning, and gave less than its share of a system that's short
+  | slipping(Shortfall)    // it locked at too low a force, and more load won't help
+  | locked_early(Limited)  // it locked, and would give more under more load
+  | held_back(Limited)     // its load-sensing valve cut the pressure
+
+pub data Shortfall { system: System, newtons: Int, needed_newtons: Int }
+pub data Limited { system: System, newtons: Int }
+
+// One wheel that needs attention. Its verdict is the worst of its findings'.
+pub data Attention { wheel: WheelId, verdict: Verdict, findings: List<Finding> }
+
+// Groups findings by wheel, with the worst first. Ties keep the order that they came in.
+pub fn rank(findings: [Finding]) -> List<Attention> {
+  var by_wheel = Map<WheelId, List<Finding>>()
+  for finding in findings.sorted_by(each => (-each.verdict.severity, -each.issue.gap())) {
+    by_wheel.get_or_insert(finding.wheel, []).push(finding)
+  }
+
+  by_wheel.map((wheel, own) => {
+    Attention { wheel, verdict: worst(own.map(finding => finding.verdict)), findings: own }
+  })
+}
+
+// How far the force is from what it should be, in thousandths of the larger of the two. It's 0
+// where only the test is at fault, so that a wheel that may need repair comes first.
+fn Issue.gap(self) -> Int {
+  match self {
+    :weak(short) | :slipping(short) => gap_between(short.newtons, short.needed_newtons)
+    :locked_early(_) | :held_back(_) => 0
+  }
+}
+
+fn gap_between(low: Int, high: Int) -> Int { (1000 * (high - low)).ceil_div(high) }
