@@ -1,4 +1,5 @@
 // The library's entry point, which judges a whole test sheet.
+import json { Json }
 import ./findings { Attention, rank }
 import ./limits { Limits }
 import ./sheet { Role, Sheet, System }
@@ -10,6 +11,8 @@ pub data Report {
   systems: List<Strength>,     // each system of each vehicle
   attention: List<Attention>,  // each wheel that has a finding, with the worst first
 }
+
+pub Report is Json
 
 pub fn judge(sheet: Sheet, limits: Limits) -> Report {
   var systems = List<Strength>()

@@ -1,4 +1,5 @@
 // What can be wrong at one wheel, and which wheels need attention first.
+import json { Json }
 import ./sheet { System, WheelId }
 import ./verdict { Verdict, worst }
 
@@ -9,6 +10,8 @@ pub type Issue =
   | slipping(Shortfall)    // it locked at too low a force, and more load won't help
   | locked_early(Limited)  // it locked, and would give more under more load
   | held_back(Limited)     // its load-sensing valve cut the pressure
+
+pub Issue is Json { tag = :member("kind") }
 
 pub data Shortfall { system: System, newtons: Int, needed_newtons: Int }
 pub data Limited { system: System, newtons: Int }

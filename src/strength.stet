@@ -2,13 +2,14 @@
 import ./findings { Finding, Issue, Limited, Shortfall }
 import ./limits { Limits }
 import ./sheet { Axle, Role, Run, Side, System, Vehicle, WheelId }
-import ./units { Kilograms, Newtons, least_force, least_wheel_force }
+import ./units { Kilograms, Newtons, Tenths, efficiency, least_force, least_wheel_force }
 import ./verdict { Verdict }
 
 pub data Strength {
   vehicle: Role,
   system: System,
   verdict: Verdict,
+  efficiency: Tenths,  // the counted force, as a percentage of the design weight
   counted_newtons: Int,
   required_newtons: Int,
   advised_newtons: Int,
@@ -56,6 +57,7 @@ pub fn judge(role: Role, vehicle: Vehicle, system: System, limits: Limits) -> St
     vehicle: role,
     system,
     verdict,
+    efficiency: efficiency(counted, vehicle.design_kg),
     counted_newtons: counted,
     required_newtons: required,
     advised_newtons: advised,

@@ -25,5 +25,14 @@ pub fn least_wheel_force(percent: Percent, axle_weight: Kilograms) -> Int {
   least_force(percent, axle_weight).ceil_div(2)
 }
 
+// Returns a force as a percentage of a weight. It rounds down, so that a force that's short of a
+// limit never appears to meet it.
+pub fn efficiency(force: Int, weight: Kilograms) -> Tenths {
+  Tenths.units(
+    force.mul_div(scale, gravity * Int(weight), :down) else panic("a force is too large")
+  )
+}
+
+expect efficiency(4905, 1000) == 50 and efficiency(4904, 1000) == 49.9
 expect least_force(50, 1000) == 4905
 expect least_force(22.5, 1001) == 2210  // It's 2209.46 N.

@@ -1,0 +1,63 @@
+// Puts a report into words for the mechanic.
+import unicode
+import ./brakes { Report }
+import ./findings { Issue }
+import ./strength { Strength }
+import ./verdict { Verdict }
+
+pub fn report_text(report: Report) -> Text {
+  var text = "Verdict: {headline(report.verdict)}\n\n"
+  var rows: List<List<Text>> = [["Brake", "Strength", "Efficiency", "Counted", "Required"]]
+  rows.extend(report.systems.map(system => strength_row(system)))
+  text.add(unicode.format_table(rows, [:left, :left, :right, :right, :right]))
+
+  if not report.attention.is_empty() { text.add("\nWheels that need attention, worst first:\n") }
+  for each in report.attention {
+    text.add("{each.wheel.vehicle.name} axle {each.wheel.axle} {each.wheel.side.name}\n")
+    for finding in each.findings {
+      text.add("  {finding.verdict.name}: {describe(finding.issue)}\n")
+    }
+  }
+
+  text
+}
+
+table headline(verdict: Verdict) -> Str {
+  :pass     => "PASS"
+  :advisory => "ADVISORY"
+  :retest   => "RETEST WITH MORE LOAD"
+  :fail     => "FAIL"
+}
+
+fn strength_row(strength: Strength) -> List<Text> {
+  outcome: Text = if strength.wheels.is_empty() {
+    "{strength.verdict.name} (no wheels)"
+  } else if strength.passed_on_locks {
+    "pass on locks"
+  } else {
+    strength.verdict.name
+  }
+
+  [
+    "{strength.vehicle.name} {strength.system.name}",
+    outcome,
+    "{strength.efficiency}%",
+    force(strength.counted_newtons),
+    force(strength.required_newtons),
+  ]
+}
+
+fn describe(issue: Issue) -> Text {
+  match issue {
+    :weak(short) => "{short.system.name} brake is weak: {force(short.newtons)}, "
+      + "where its share is {force(short.needed_newtons)}"
+    :slipping(short) => "{short.system.name} brake locked, but counts for {force(short.newtons)} "
+      + "of {force(short.needed_newtons)}. Check the tyre and the rollers"
+    :locked_early(limited) =>
+      "{limited.system.name} brake locked at {force(limited.newtons)}. " + "Load this axle"
+    :held_back(limited) => "load sensing held the {limited.system.name} brake to "
+      + "{force(limited.newtons)}. Load this axle"
+  }
+}
+
+fn force(newtons: Int) -> Text { "{newtons.with_commas()} N" }
