@@ -67,3 +67,17 @@ test "a wheel that locks under a full load is slipping, and not weak" {
   expect report.verdict == :fail and report.issues().size == 2
   expect report.issues().all(issue => issue is :slipping(_))
 }
+
+test "strong brakes on one axle don't excuse another's balance" {
+  report = judge_truck([even_axle(turning([90_000])), axle_of(turning([20_000]), turning([9000]))])
+  expect report.systems.all(system => system.verdict == :pass)
+  expect report.verdict == :fail and report.named() == ["2 right fail"]
+}
+
+test "a real defect outranks a retest, and its wheel is named once" {
+  front = even_axle(locking([3000, 6000]), weight_kg: 2000)
+  report = judge_truck([front, axle_of(turning([30_000]), turning([15_000]))])
+  expect report.verdict == :fail
+  expect report.named() == ["2 right fail", "1 left retest", "1 right retest"]
+  expect report.attention[0].findings.map(finding => finding.verdict) == [:fail, :retest]
+}

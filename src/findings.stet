@@ -1,20 +1,32 @@
 // What can be wrong at one wheel, and which wheels need attention first.
 import json { Json }
 import ./sheet { System, WheelId }
+import ./units { Bar, Newtons, Tenths }
 import ./verdict { Verdict, worst }
 
 pub data Finding { wheel: WheelId, verdict: Verdict, issue: Issue }
 
 pub type Issue =
-  | weak(Shortfall)        // it kept turning, and gave less than its share of a system that's short
-  | slipping(Shortfall)    // it locked at too low a force, and more load won't help
+  | weak(Shortfall)  // it kept turning, and gave less than its share of a system that's short
+  | slipping(Shortfall)  // it locked at too low a force, and more load won't help
   | locked_early(Limited)  // it locked, and would give more under more load
-  | held_back(Limited)     // its load-sensing valve cut the pressure
+  | held_back(Limited)  // its load-sensing valve cut the pressure
+  | imbalance(Imbalance)  // it gave too little beside the wheel opposite
+  | balance_unknown(OfSystem)  // its axle has no pair of readings to compare
 
 pub Issue is Json { tag = :member("kind") }
 
 pub data Shortfall { system: System, newtons: Int, needed_newtons: Int }
 pub data Limited { system: System, newtons: Int }
+pub data OfSystem { system: System }
+
+pub data Imbalance {
+  system: System,
+  bar: Bar,
+  newtons: Newtons,
+  other_newtons: Newtons,
+  percent: Tenths,
+}
 
 // One wheel that needs attention. Its verdict is the worst of its findings'.
 pub data Attention { wheel: WheelId, verdict: Verdict, findings: List<Finding> }
@@ -36,7 +48,8 @@ pub fn rank(findings: [Finding]) -> List<Attention> {
 fn Issue.gap(self) -> Int {
   match self {
     :weak(short) | :slipping(short) => gap_between(short.newtons, short.needed_newtons)
-    :locked_early(_) | :held_back(_) => 0
+    :imbalance(lag) => lag.percent.units
+    :locked_early(_) | :held_back(_) | :balance_unknown(_) => 0
   }
 }
 

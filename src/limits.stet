@@ -1,7 +1,7 @@
 // The limits that the caller supplies. None of the numbers is built in.
 import json { Json }
 import ./sheet { Axle, Role, System }
-import ./units { Percent }
+import ./units { Newtons, Percent }
 
 pub data Limits {
   main: SystemLimits,
@@ -10,11 +10,13 @@ pub data Limits {
   light_below: Percent,  // an axle's weight, against its design weight
   grip: Percent,         // the most force that the rollers can take, against the weight on them
   lockup: LockupRule,
+  balance_from_newtons: Newtons,  // two wheels are compared once the stronger one gives this much
 }
 
 pub data SystemLimits {
-  truck: Floor,    // the force of all of the system's wheels, against the vehicle's design weight
+  truck: Floor,  // the force of all of the system's wheels, against the vehicle's design weight
   trailer: Floor,  // the same
+  imbalance: Ceiling,  // the difference across an axle, against the stronger wheel
 }
 
 // What a wheel earns by locking. With the defaults, it only counts for the force that it gave.
@@ -27,6 +29,9 @@ pub data LockupRule {
 // A value that's exactly on a limit is within it.
 pub data Floor { fail_below: Percent, advise_below: Percent }
   where fail_below <= advise_below, "has advise_below under fail_below"
+
+pub data Ceiling { advise_above: Percent, fail_above: Percent }
+  where advise_above <= fail_above, "has advise_above over fail_above"
 
 pub Limits is Json
 

@@ -57,6 +57,10 @@ fn describe(issue: Issue) -> Text {
       "{limited.system.name} brake locked at {force(limited.newtons)}. " + "Load this axle"
     :held_back(limited) => "load sensing held the {limited.system.name} brake to "
       + "{force(limited.newtons)}. Load this axle"
+    :imbalance(lag) => "{lag.system.name} brake is {lag.percent}% out of balance at {lag.bar} bar: "
+      + "{force(lag.newtons)} against {force(lag.other_newtons)}"
+    :balance_unknown(of) => "{of.system.name} brake has no readings to show its balance. "
+      + "Load this axle, or use smaller steps"
   }
 }
 
