@@ -13,3 +13,5 @@ trailer axle 1 left
   retest: main brake locked at 10,200 N. Load this axle
 trailer axle 1 right
   retest: main brake locked at 10,400 N. Load this axle
+truck axle 2 right
+  advisory: drags with 3,300 N, over the 2,884 N limit for this load

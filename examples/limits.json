@@ -17,5 +17,6 @@
   "light_below": 65,
   "grip": 70,
   "lockup": { "pass_above": 50 },
-  "balance_from_newtons": 2000
+  "balance_from_newtons": 2000,
+  "drag": { "advise_above": 3, "fail_above": 4 }
 }

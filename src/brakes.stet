@@ -1,6 +1,7 @@
 // The library's entry point, which judges a whole test sheet.
 import json { Json }
 import ./balance
+import ./drag
 import ./findings { Attention, Finding, rank }
 import ./limits { Limits }
 import ./sheet { Axle, Role, Sheet, Side, System, WheelId }
@@ -41,5 +42,7 @@ fn axle_findings(role: Role, axles: [Axle], limits: Limits) -> List<Finding> {
 }
 
 fn wheel_findings(wheel: WheelId, axle: Axle, limits: Limits) -> List<Finding> {
-  System.all.filter_map(system => balance.judge(wheel, axle, system, limits))
+  var found = System.all.filter_map(system => balance.judge(wheel, axle, system, limits))
+  if drag.judge(wheel, axle, limits) is some(finding) { found.push(finding) }
+  found
 }

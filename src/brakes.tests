@@ -81,3 +81,11 @@ test "a real defect outranks a retest, and its wheel is named once" {
   expect report.named() == ["2 right fail", "1 left retest", "1 right retest"]
   expect report.attention[0].findings.map(finding => finding.verdict) == [:fail, :retest]
 }
+
+test "a dragging wheel fails a strong truck, and is ranked by how far out it is" {
+  var front = even_axle(turning([90_000]))
+  front.left.drag_newtons = 4000
+  front.right.drag_newtons = 20_000
+  report = judge_truck([front, axle_of(turning([20_000]), turning([10_000]))])
+  expect report.named() == ["1 right fail", "2 right fail", "1 left fail"]
+}

@@ -13,11 +13,13 @@ pub type Issue =
   | held_back(Limited)  // its load-sensing valve cut the pressure
   | imbalance(Imbalance)  // it gave too little beside the wheel opposite
   | balance_unknown(OfSystem)  // its axle has no pair of readings to compare
+  | drag(Drag)  // it brakes when it's released
 
 pub Issue is Json { tag = :member("kind") }
 
 pub data Shortfall { system: System, newtons: Int, needed_newtons: Int }
 pub data Limited { system: System, newtons: Int }
+pub data Drag { newtons: Newtons, limit_newtons: Int }
 pub data OfSystem { system: System }
 
 pub data Imbalance {
@@ -49,6 +51,7 @@ fn Issue.gap(self) -> Int {
   match self {
     :weak(short) | :slipping(short) => gap_between(short.newtons, short.needed_newtons)
     :imbalance(lag) => lag.percent.units
+    :drag(drag) => gap_between(drag.limit_newtons, drag.newtons)
     :locked_early(_) | :held_back(_) | :balance_unknown(_) => 0
   }
 }

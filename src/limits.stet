@@ -1,7 +1,7 @@
 // The limits that the caller supplies. None of the numbers is built in.
 import json { Json }
 import ./sheet { Axle, Role, System }
-import ./units { Newtons, Percent }
+import ./units { Kilograms, Newtons, Percent }
 
 pub data Limits {
   main: SystemLimits,
@@ -11,6 +11,7 @@ pub data Limits {
   grip: Percent,         // the most force that the rollers can take, against the weight on them
   lockup: LockupRule,
   balance_from_newtons: Newtons,  // two wheels are compared once the stronger one gives this much
+  drag: Ceiling,                  // a released wheel's force, against its axle's weight
 }
 
 pub data SystemLimits {
@@ -56,6 +57,11 @@ pub fn Limits.strength(self, role: Role, system: System) -> Floor {
 // Whether the axle carried too little load for a full test.
 pub fn Limits.is_light(self, axle: Axle) -> Bool {
   1000 * Int(axle.weight_kg) < @light_below.units * axle.design_kg
+}
+
+// Returns the axle's weight, or if it's light, the least weight at which it wouldn't be.
+pub fn Limits.full_test_weight(self, axle: Axle) -> Kilograms {
+  Kilograms(max(Int(axle.weight_kg), (@light_below.units * axle.design_kg).ceil_div(1000)))
 }
 
 // Whether a lock on this axle earns what the lockup rule gives.

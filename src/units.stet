@@ -25,6 +25,11 @@ pub fn least_wheel_force(percent: Percent, axle_weight: Kilograms) -> Int {
   least_force(percent, axle_weight).ceil_div(2)
 }
 
+// Returns the largest whole force that doesn't exceed `percent` of a weight.
+pub fn most_force(percent: Percent, weight: Kilograms) -> Int {
+  percent.units * weight * gravity / scale
+}
+
 // Returns a force as a percentage of a weight. It rounds down, so that a force that's short of a
 // limit never appears to meet it.
 pub fn efficiency(force: Int, weight: Kilograms) -> Tenths {
@@ -36,3 +41,4 @@ pub fn efficiency(force: Int, weight: Kilograms) -> Tenths {
 expect efficiency(4905, 1000) == 50 and efficiency(4904, 1000) == 49.9
 expect least_force(50, 1000) == 4905
 expect least_force(22.5, 1001) == 2210  // It's 2209.46 N.
+expect most_force(22.5, 1001) == 2209

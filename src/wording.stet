@@ -61,6 +61,8 @@ fn describe(issue: Issue) -> Text {
       + "{force(lag.newtons)} against {force(lag.other_newtons)}"
     :balance_unknown(of) => "{of.system.name} brake has no readings to show its balance. "
       + "Load this axle, or use smaller steps"
+    :drag(drag) => "drags with {force(drag.newtons)}, over the {force(drag.limit_newtons)} limit "
+      + "for this load"
   }
 }
 
