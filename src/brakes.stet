@@ -2,6 +2,7 @@
 import json { Json }
 import ./balance
 import ./drag
+import ./effort
 import ./findings { Attention, Finding, rank }
 import ./limits { Limits }
 import ./sheet { Axle, Role, Sheet, Side, System, WheelId }
@@ -43,6 +44,7 @@ fn axle_findings(role: Role, axles: [Axle], limits: Limits) -> List<Finding> {
 
 fn wheel_findings(wheel: WheelId, axle: Axle, limits: Limits) -> List<Finding> {
   var found = System.all.filter_map(system => balance.judge(wheel, axle, system, limits))
+  found.append(System.all.filter_map(system => effort.judge(wheel, axle, system, limits)))
   if drag.judge(wheel, axle, limits) is some(finding) { found.push(finding) }
   found
 }

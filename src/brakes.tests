@@ -89,3 +89,18 @@ test "a dragging wheel fails a strong truck, and is ranked by how far out it is"
   report = judge_truck([front, axle_of(turning([20_000]), turning([10_000]))])
   expect report.named() == ["1 right fail", "2 right fail", "1 left fail"]
 }
+
+test "other wheels' force or locks don't carry an axle that hardly brakes" {
+  // 5% of 10 t is 4,905 N.
+  good = each(even_axle(turning([60_000])), even_axle(locking([5000, 20_000])))
+  expect judge_truck([good, good, even_axle(turning([4905]))]).verdict == :pass
+
+  report = judge_truck([good, good, even_axle(turning([4904]))])
+  expect report.named() == ["3 left fail", "3 right fail"]
+  expect report.issues().all(issue => issue is :little_effort(_))
+}
+
+test "a wheel that locks with hardly any force gets an advisory, and isn't called weak" {
+  report = judge_truck([even_axle(locking([2000, 2500]))])
+  expect report.verdict == :advisory and report.issues().all(issue => issue is :slipping(_))
+}

@@ -8,6 +8,7 @@ pub data Finding { wheel: WheelId, verdict: Verdict, issue: Issue }
 
 pub type Issue =
   | weak(Shortfall)  // it kept turning, and gave less than its share of a system that's short
+  | little_effort(Shortfall)  // it kept turning, and gave too little for any wheel
   | slipping(Shortfall)  // it locked at too low a force, and more load won't help
   | locked_early(Limited)  // it locked, and would give more under more load
   | held_back(Limited)  // its load-sensing valve cut the pressure
@@ -49,7 +50,8 @@ pub fn rank(findings: [Finding]) -> List<Attention> {
 // where only the test is at fault, so that a wheel that may need repair comes first.
 fn Issue.gap(self) -> Int {
   match self {
-    :weak(short) | :slipping(short) => gap_between(short.newtons, short.needed_newtons)
+    :weak(short) | :little_effort(short) | :slipping(short) =>
+      gap_between(short.newtons, short.needed_newtons)
     :imbalance(lag) => lag.percent.units
     :drag(drag) => gap_between(drag.limit_newtons, drag.newtons)
     :locked_early(_) | :held_back(_) | :balance_unknown(_) => 0

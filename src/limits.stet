@@ -18,6 +18,7 @@ pub data SystemLimits {
   truck: Floor,  // the force of all of the system's wheels, against the vehicle's design weight
   trailer: Floor,  // the same
   imbalance: Ceiling,  // the difference across an axle, against the stronger wheel
+  least_effort: Percent,  // the force of one wheel, against its axle's weight
 }
 
 // What a wheel earns by locking. With the defaults, it only counts for the force that it gave.

@@ -51,7 +51,9 @@ fn describe(issue: Issue) -> Text {
   match issue {
     :weak(short) => "{short.system.name} brake is weak: {force(short.newtons)}, "
       + "where its share is {force(short.needed_newtons)}"
-    :slipping(short) => "{short.system.name} brake locked, but counts for {force(short.newtons)} "
+    :little_effort(short) => "{short.system.name} brake gives little or no effort: "
+      + "{force(short.newtons)}, where the least is {force(short.needed_newtons)}"
+    :slipping(short) => "{short.system.name} brake locked, with only {force(short.newtons)} "
       + "of {force(short.needed_newtons)}. Check the tyre and the rollers"
     :locked_early(limited) =>
       "{limited.system.name} brake locked at {force(limited.newtons)}. " + "Load this axle"

@@ -1,0 +1,20 @@
+// Finds a wheel that gives little or no force. Two of those on one axle would be in balance, and
+// the other axles or their locks could carry the system's strength.
+import ./findings { Finding, Shortfall }
+import ./limits { Limits }
+import ./sheet { Axle, System, WheelId }
+import ./units { least_force }
+
+pub fn judge(wheel: WheelId, axle: Axle, system: System, limits: Limits) -> Finding? {
+  run = try axle.wheel(wheel.side).run(system)
+  needed_newtons = least_force(limits.for_system(system).least_effort, axle.weight_kg)
+  if run.peak() >= needed_newtons { return none }
+
+  // A lock at so low a force points to the tyre or the rollers, and not to the brake.
+  short = Shortfall { system, newtons: run.peak(), needed_newtons }
+  if run.lock is not none {
+    return Finding { wheel, verdict: :advisory, issue: :slipping(short) }
+  }
+
+  Finding { wheel, verdict: :fail, issue: :little_effort(short) }
+}
