@@ -18,20 +18,50 @@ pub data Report {
 pub Report is Json
 
 pub fn judge(sheet: Sheet, limits: Limits) -> Report {
-  var systems = List<Strength>(), found = List<Finding>()
+  // One axle that's out of balance fails the test, whatever the others do.
+  claim every role: Role, side: Side, system: System {
+    every axle in sheet.axles(role) {
+      if balance.is_out_of_balance(axle, side, system, limits) { result.verdict == :fail }
+    }
+  }
+
+  claim every role: Role, side: Side {
+    every axle in sheet.axles(role) {
+      if drag.is_dragging(axle, side, limits) { result.verdict is :retest | :fail }
+    }
+  }
+
+  systems = strengths(sheet, limits)
+  var found = List<Finding>()
+  if sheet.truck is some(truck) { found.append(axle_findings(:truck, truck.axles, limits)) }
+  if sheet.trailer is some(trailer) { found.append(axle_findings(:trailer, trailer.axles, limits)) }
+  found.append(systems.flat_map(system => system.findings()))
+  Report { verdict: overall(systems, found), systems, attention: rank(found) }
+}
+
+fn overall(systems: [Strength], found: [Finding]) -> Verdict {
+  claim every system in systems { system.verdict.severity <= result.severity }
+  claim every finding in found { finding.verdict.severity <= result.severity }
+
+  worst([worst(systems.map(system => system.verdict)), worst(found.map(each => each.verdict))])
+}
+
+fn strengths(sheet: Sheet, limits: Limits) -> List<Strength> {
+  var systems = List<Strength>()
   for role in Role.all {
     vehicle = sheet.vehicle(role) else continue
     for system in System.all { systems.push(strength.judge(role, vehicle, system, limits)) }
-    found.append(axle_findings(role, vehicle.axles, limits))
   }
 
-  found.append(systems.flat_map(system => system.findings()))
-  verdict = worst(systems.map(system => system.verdict) + found.map(finding => finding.verdict))
-  Report { verdict, systems, attention: rank(found) }
+  systems
 }
 
 // Returns what each axle shows by itself, whatever the strength of the whole vehicle.
 fn axle_findings(role: Role, axles: [Axle], limits: Limits) -> List<Finding> {
+  claim every axle in axles {
+    shows(result, axle, :left, limits) and shows(result, axle, :right, limits)
+  }
+
   var found = List<Finding>()
   for at, axle in axles {
     for side in Side.all {
@@ -43,8 +73,22 @@ fn axle_findings(role: Role, axles: [Axle], limits: Limits) -> List<Finding> {
 }
 
 fn wheel_findings(wheel: WheelId, axle: Axle, limits: Limits) -> List<Finding> {
+  claim shows(result, axle, wheel.side, limits)
+
   var found = System.all.filter_map(system => balance.judge(wheel, axle, system, limits))
   found.append(System.all.filter_map(system => effort.judge(wheel, axle, system, limits)))
   if drag.judge(wheel, axle, limits) is some(finding) { found.push(finding) }
   found
+}
+
+// The findings include a verdict as bad as this wheel's balance and drag call for.
+spec fn shows(found: [Finding], axle: Axle, side: Side, limits: Limits) -> Bool {
+  (every system: System {
+    if balance.is_out_of_balance(axle, side, system, limits) {
+      found.any(each => each.verdict == :fail)
+    }
+  })
+    and if drag.is_dragging(axle, side, limits) {
+      found.any(each => each.verdict is :retest | :fail)
+    }
 }

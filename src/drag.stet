@@ -1,13 +1,20 @@
 // Judges the force that a wheel gives with its brakes released.
 import ./findings { Drag, Finding }
 import ./limits { Limits }
-import ./sheet { Axle, WheelId }
+import ./sheet { Axle, Side, WheelId }
 import ./units { most_force }
 import ./verdict { Verdict }
+
+pub spec fn is_dragging(axle: Axle, side: Side, limits: Limits) -> Bool {
+  axle.wheel(side).drag_newtons * 100_000 > limits.drag.fail_above.units * axle.weight_kg * 981
+}
 
 // The limit grows with the load. So on a light axle, drag is a real defect only if it would still
 // be over the limit at the least weight for a full test.
 pub fn judge(wheel: WheelId, axle: Axle, limits: Limits) -> Finding? {
+  claim (result?.verdict is some(:retest | :fail)) == is_dragging(axle, wheel.side, limits)
+  claim if result?.verdict == :retest { limits.is_light(axle) }
+
   newtons = axle.wheel(wheel.side).drag_newtons
   advised = most_force(limits.drag.advise_above, axle.weight_kg)
   allowed = most_force(limits.drag.fail_above, axle.weight_kg)

@@ -72,13 +72,29 @@ pub fn Axle.wheel(self, side: Side) -> read Wheel {
 
 // Returns none if the system doesn't act on this wheel.
 pub fn Wheel.run(self, system: System) -> read Run? {
+  // There's only one such run, so none is left out.
+  claim every run in @runs {
+    if run.systems.has(system) { result == run }
+  }
+
+  claim if result is some(run) { @runs.has(run) and run.systems.has(system) }
+
   @runs.first_where(run => run.systems.has(system))
 }
 
 // Returns the highest force of the run, which may be the one at the lock.
 pub fn Run.peak(self) -> Newtons {
+  claim every reading in @readings { reading.newtons <= result }
+  claim if @lock is some(lock) { lock.newtons <= result }
+  claim @lock?.newtons == result or any reading in @readings { reading.newtons == result }
+
   var peak: Newtons = @lock?.newtons else 0
-  for reading in @readings { peak = max(peak, reading.newtons) }
+  for at, reading in @readings {
+    invariant peak == (@lock?.newtons else 0) or any i in 0..at { @readings[i].newtons == peak }
+
+    peak = max(peak, reading.newtons)
+  }
+
   peak
 }
 
@@ -96,8 +112,20 @@ fn are_comparable(left: Wheel, right: Wheel) -> Bool {
   })
 }
 
+pub spec fn has_each_step(run: Run, other: Run) -> Bool {
+  every step in 0..other.readings.size {
+    if step < run.readings.size {
+      run.readings[step].bar == other.readings[step].bar
+    } else {
+      run.lock is some(lock) and lock.bar <= other.readings[step].bar
+    }
+  }
+}
+
 // Whether `run` was read at each pressure that `other` was, and taken as far, unless it had locked.
 fn keeps_pace(run: Run, other: Run) -> Bool {
+  claim if result { has_each_step(run, other) }
+
   for i, reading in other.readings {
     is_matched = if run.readings.get(i) is some(own) {
       own.bar == reading.bar
@@ -110,4 +138,22 @@ fn keeps_pace(run: Run, other: Run) -> Bool {
 
   other_lock = other.lock else return true
   run.lock is not none or run.readings.any(reading => reading.bar >= other_lock.bar)
+}
+
+pub spec fn Sheet.axles(self, role: Role) -> [Axle] {
+  if @vehicle(role) is some(vehicle) { vehicle.axles } else { [] }
+}
+
+pub proof fn wheels_keep_pace(axle: Axle, side: Side, system: System) {
+  claim if axle.wheel(side).run(system) is some(own)
+      and axle.wheel(side.opposite).run(system) is some(other) {
+    has_each_step(other, own)
+  }
+}
+
+pub proof fn pressures_rise(run: Run) {
+  claim every i in 0..run.readings.size, j in 0..i { run.readings[j].bar < run.readings[i].bar }
+  claim if run.lock is some(lock) {
+    every reading in run.readings { reading.bar < lock.bar }
+  }
 }

@@ -17,6 +17,8 @@ const scale = 100_000
 
 // Returns the smallest whole force that reaches `percent` of a weight.
 pub fn least_force(percent: Percent, weight: Kilograms) -> Int {
+  claim (result - 1) * 100_000 < percent.units * weight * 981 <= result * 100_000
+
   (percent.units * weight * gravity).ceil_div(scale)
 }
 
@@ -27,6 +29,8 @@ pub fn least_wheel_force(percent: Percent, axle_weight: Kilograms) -> Int {
 
 // Returns the largest whole force that doesn't exceed `percent` of a weight.
 pub fn most_force(percent: Percent, weight: Kilograms) -> Int {
+  claim result * 100_000 <= percent.units * weight * 981 < (result + 1) * 100_000
+
   percent.units * weight * gravity / scale
 }
 

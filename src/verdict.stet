@@ -7,5 +7,8 @@ pub table Verdict | severity: Int {
 }
 
 pub fn worst(verdicts: [Verdict]) -> Verdict {
+  claim every verdict in verdicts { verdict.severity <= result.severity }
+  claim result == :pass or verdicts.has(result)
+
   verdicts.max_by(verdict => verdict.severity) else :pass
 }
