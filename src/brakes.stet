@@ -5,8 +5,9 @@ import ./drag
 import ./effort
 import ./findings { Attention, Finding, rank }
 import ./limits { Limits }
-import ./sheet { Axle, Role, Sheet, Side, System, WheelId }
+import ./sheet { Axle, Role, Sheet, Side, System, Vehicle, WheelId }
 import ./strength { Strength }
+import ./strength_rules
 import ./verdict { Verdict, worst }
 
 pub data Report {
@@ -31,6 +32,9 @@ pub fn judge(sheet: Sheet, limits: Limits) -> Report {
     }
   }
 
+  claim has_each_system(result.systems, sheet, limits)
+  claim every system in result.systems { system.verdict.severity <= result.verdict.severity }
+
   systems = strengths(sheet, limits)
   var found = List<Finding>()
   if sheet.truck is some(truck) { found.append(axle_findings(:truck, truck.axles, limits)) }
@@ -47,6 +51,8 @@ fn overall(systems: [Strength], found: [Finding]) -> Verdict {
 }
 
 fn strengths(sheet: Sheet, limits: Limits) -> List<Strength> {
+  claim has_each_system(result, sheet, limits)
+
   var systems = List<Strength>()
   for role in Role.all {
     vehicle = sheet.vehicle(role) else continue
@@ -91,4 +97,26 @@ spec fn shows(found: [Finding], axle: Axle, side: Side, limits: Limits) -> Bool 
     and if drag.is_dragging(axle, side, limits) {
       found.any(each => each.verdict is :retest | :fail)
     }
+}
+
+spec fn has_each_system(systems: [Strength], sheet: Sheet, limits: Limits) -> Bool {
+  every role: Role, system: System {
+    if sheet.vehicle(role) is some(vehicle) {
+      systems.any(found => is_judged(found, role, vehicle, system, limits))
+    }
+  }
+}
+
+spec fn is_judged(
+  found: Strength,
+  role: Role,
+  vehicle: Vehicle,
+  system: System,
+  limits: Limits,
+) -> Bool {
+  found.vehicle == role
+    and found.system == system
+    and found.counted_newtons == strength_rules.total_force(vehicle.axles, system, limits)
+    and (found.verdict is :pass | :advisory)
+      == strength_rules.is_enough(role, vehicle, system, limits)
 }

@@ -2,6 +2,7 @@
 import ./findings { Finding, Issue, Limited, Shortfall }
 import ./limits { Limits }
 import ./sheet { Axle, Role, Run, Side, System, Vehicle, WheelId }
+import ./strength_rules as rules
 import ./units { Kilograms, Newtons, Tenths, efficiency, least_force, least_wheel_force }
 import ./verdict { Verdict }
 
@@ -35,6 +36,15 @@ pub type Ending =
   | light_lock     // a lock that doesn't, since the axle was light
 
 pub fn judge(role: Role, vehicle: Vehicle, system: System, limits: Limits) -> Strength {
+  claim result.vehicle == role and result.system == system
+  claim result.counted_newtons == rules.total_force(vehicle.axles, system, limits)
+  claim (result.verdict is :pass | :advisory) == rules.is_enough(role, vehicle, system, limits)
+
+  // Brakes aren't condemned on a test that only measured grip, and nobody is sent to load a vehicle
+  // that's already full.
+  claim if rules.all_lock_early(vehicle.axles, system) { result.verdict != :fail }
+  claim if result.verdict == :retest { vehicle.axles.any(axle => axle.weight_kg < axle.design_kg) }
+
   floor = limits.strength(role, system)
   wheels = contributions(role, vehicle.axles, system, limits)
   counted = wheels.sum(wheel => wheel.counted_newtons)
@@ -92,6 +102,9 @@ fn Contribution.finding(self, system: System, verdict: Verdict, share: Int) -> F
 // A shortfall is a real defect if no wheel needs load. Otherwise it takes both a fully tested wheel
 // to blame, and a gap that a full load couldn't close.
 fn load_may_be_the_cause(wheels: [Contribution], required: Int, limits: Limits) -> Bool {
+  claim if result { wheels.any(wheel => wheel.needs_load) }
+  claim if wheels.size > 0 and wheels.all(wheel => wheel.needs_load) { result }
+
   if not wheels.any(wheel => wheel.needs_load) { return false }
 
   total_kg = total_design_kg(wheels)
@@ -120,19 +133,48 @@ fn Contribution.share_of(self, force: Int, total_kg: Int) -> Int {
 }
 
 fn contributions(role: Role, axles: [Axle], system: System, limits: Limits) -> List<Contribution> {
+  claim covers(result, axles, system, limits)
+
   var wheels = List<Contribution>()
   for at, axle in axles {
-    for side in Side.all {
-      wheel = WheelId { vehicle: role, axle: at + 1, side }
-      if contribution(wheel, axle, system, limits) is some(found) { wheels.push(found) }
-    }
+    invariant covers(wheels, axles[..at], system, limits)
+
+    pair = axle_contributions(role, at + 1, axle, system, limits)
+    proof covers_one_more(wheels, pair, axles, at, system, limits)
+    wheels.append(pair)
   }
 
   wheels
 }
 
+fn axle_contributions(
+  role: Role,
+  number: Size,
+  axle: Axle,
+  system: System,
+  limits: Limits,
+) -> List<Contribution> {
+  claim covers(result, [axle], system, limits)
+
+  Side.all.filter_map(
+    side => contribution(WheelId { vehicle: role, axle: number, side }, axle, system, limits)
+  )
+}
+
 // Returns none if the system doesn't act on this wheel.
 fn contribution(wheel: WheelId, axle: Axle, system: System, limits: Limits) -> Contribution? {
+  claim (result is not none) == rules.is_braked(axle, wheel.side, system)
+  claim (result?.counted_newtons else 0) == rules.wheel_force(axle, wheel.side, system, limits)
+  claim (result?.ending == :accepted_lock)
+    == rules.has_accepted_lock(axle, wheel.side, system, limits)
+  claim if result is some(found) {
+    if found.needs_load {
+      axle.weight_kg < axle.design_kg
+    } else {
+      not rules.is_idle_or_early(axle, wheel.side, system)
+    }
+  }
+
   run = try axle.wheel(wheel.side).run(system)
   ending = ending_of(run, axle, limits)
   measured = run.peak()
@@ -160,4 +202,34 @@ fn ending_of(run: Run, axle: Axle, limits: Limits) -> Ending {
   } else {
     :turning
   }
+}
+
+// The contributions stand for exactly the wheels of these axles that the system acts on.
+spec fn covers(wheels: [Contribution], axles: [Axle], system: System, limits: Limits) -> Bool {
+  wheels.sum(wheel => wheel.counted_newtons) == rules.total_force(axles, system, limits)
+    and wheels.size == rules.wheel_count(axles, system)
+    and wheels.count(wheel => wheel.ending is :accepted_lock)
+      == rules.lock_count(axles, system, limits)
+    and (wheels.all(wheel => not wheel.needs_load)
+      or axles.any(axle => axle.weight_kg < axle.design_kg))
+    and (wheels.all(wheel => wheel.needs_load)
+      or axles.any(
+        axle => not (rules.is_idle_or_early(axle, :left, system)
+          and rules.is_idle_or_early(axle, :right, system))
+      ))
+}
+
+proof fn covers_one_more(
+  wheels: [Contribution],
+  pair: [Contribution],
+  axles: [Axle],
+  at: Size,
+  system: System,
+  limits: Limits,
+) {
+  require at < axles.size
+  require covers(wheels, axles[..at], system, limits), covers(pair, [axles[at]], system, limits)
+  claim covers(wheels + pair, axles[..at + 1], system, limits)
+
+  prove axles[..at + 1] == axles[..at] + [axles[at]]
 }
