@@ -29,6 +29,7 @@ spec fn is_far_below(low: Int, high: Int, from: Int, limit: Percent) -> Bool {
 // Judges whether this wheel falls behind the one opposite, if the system acts on both.
 pub fn judge(wheel: WheelId, axle: Axle, system: System, limits: Limits) -> Finding? {
   claim (result?.verdict == :fail) == is_out_of_balance(axle, wheel.side, system, limits)
+  claim result?.weak_in() is none
 
   own = try axle.wheel(wheel.side).run(system)
   other = try axle.wheel(wheel.side.opposite).run(system)

@@ -35,6 +35,9 @@ pub fn judge(sheet: Sheet, limits: Limits) -> Report {
   claim has_each_system(result.systems, sheet, limits)
   claim every system in result.systems { system.verdict.severity <= result.verdict.severity }
 
+  // A wheel that locked is never called weak.
+  claim every each in result.attention, finding in each.findings { is_fair(finding, sheet) }
+
   systems = strengths(sheet, limits)
   var found = List<Finding>()
   if sheet.truck is some(truck) { found.append(axle_findings(:truck, truck.axles, limits)) }
@@ -52,6 +55,9 @@ fn overall(systems: [Strength], found: [Finding]) -> Verdict {
 
 fn strengths(sheet: Sheet, limits: Limits) -> List<Strength> {
   claim has_each_system(result, sheet, limits)
+  claim every each in result {
+    strength.are_truthful(each.wheels, each.vehicle, sheet.axles(each.vehicle), each.system)
+  }
 
   var systems = List<Strength>()
   for role in Role.all {
@@ -68,6 +74,8 @@ fn axle_findings(role: Role, axles: [Axle], limits: Limits) -> List<Finding> {
     shows(result, axle, :left, limits) and shows(result, axle, :right, limits)
   }
 
+  claim every finding in result { is_fair_to(finding, role, axles) }
+
   var found = List<Finding>()
   for at, axle in axles {
     for side in Side.all {
@@ -80,6 +88,11 @@ fn axle_findings(role: Role, axles: [Axle], limits: Limits) -> List<Finding> {
 
 fn wheel_findings(wheel: WheelId, axle: Axle, limits: Limits) -> List<Finding> {
   claim shows(result, axle, wheel.side, limits)
+  claim every finding in result {
+    if finding.weak_in() is some(system) {
+      finding.wheel == wheel and not strength_rules.has_lock(axle, wheel.side, system)
+    }
+  }
 
   var found = System.all.filter_map(system => balance.judge(wheel, axle, system, limits))
   found.append(System.all.filter_map(system => effort.judge(wheel, axle, system, limits)))
@@ -119,4 +132,13 @@ spec fn is_judged(
     and found.counted_newtons == strength_rules.total_force(vehicle.axles, system, limits)
     and (found.verdict is :pass | :advisory)
       == strength_rules.is_enough(role, vehicle, system, limits)
+}
+
+spec fn is_fair(finding: Finding, sheet: Sheet) -> Bool {
+  is_fair_to(finding, finding.wheel.vehicle, sheet.axles(finding.wheel.vehicle))
+}
+
+spec fn is_fair_to(finding: Finding, role: Role, axles: [Axle]) -> Bool {
+  system = finding.weak_in() else return true
+  finding.wheel.vehicle == role and strength_rules.kept_turning(axles, finding.wheel, system)
 }

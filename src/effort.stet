@@ -3,9 +3,14 @@
 import ./findings { Finding, Shortfall }
 import ./limits { Limits }
 import ./sheet { Axle, System, WheelId }
+import ./strength_rules
 import ./units { least_force }
 
 pub fn judge(wheel: WheelId, axle: Axle, system: System, limits: Limits) -> Finding? {
+  claim if result is some(finding) and finding.weak_in() is some(named) {
+    finding.wheel == wheel and not strength_rules.has_lock(axle, wheel.side, named)
+  }
+
   run = try axle.wheel(wheel.side).run(system)
   needed_newtons = least_force(limits.for_system(system).least_effort, axle.weight_kg)
   if run.peak() >= needed_newtons { return none }

@@ -36,8 +36,23 @@ pub data Attention { wheel: WheelId, verdict: Verdict, findings: List<Finding> }
 
 // Groups findings by wheel, with the worst first. Ties keep the order that they came in.
 pub fn rank(findings: [Finding]) -> List<Attention> {
+  // Nothing is made up, lost or put under another wheel, and no wheel is listed twice.
+  claim every each in result, finding in each.findings {
+    findings.has(finding) and finding.wheel == each.wheel
+  }
+
+  claim every finding in findings { result.any(each => each.findings.has(finding)) }
+  claim every i in 0..result.size, j in 0..i { result[i].wheel != result[j].wheel }
+
+  sorted = findings.sorted_by(each => (-each.verdict.severity, -each.issue.gap()))
   var by_wheel = Map<WheelId, List<Finding>>()
-  for finding in findings.sorted_by(each => (-each.verdict.severity, -each.issue.gap())) {
+  for at, finding in sorted {
+    invariant every wheel, own in by_wheel {
+      every each in own { findings.has(each) and each.wheel == wheel }
+    }
+
+    invariant every each in sorted[..at] { by_wheel.get(each.wheel) is some(own) and own.has(each) }
+
     by_wheel.get_or_insert(finding.wheel, []).push(finding)
   }
 
@@ -59,3 +74,8 @@ fn Issue.gap(self) -> Int {
 }
 
 fn gap_between(low: Int, high: Int) -> Int { (1000 * (high - low)).ceil_div(high) }
+
+// The system in which this finding calls its wheel weak, if it does.
+pub spec fn Finding.weak_in(self) -> System? {
+  if @issue is :weak(short) | :little_effort(short) { short.system } else { none }
+}

@@ -37,6 +37,7 @@ pub type Ending =
 
 pub fn judge(role: Role, vehicle: Vehicle, system: System, limits: Limits) -> Strength {
   claim result.vehicle == role and result.system == system
+  claim are_truthful(result.wheels, role, vehicle.axles, system)
   claim result.counted_newtons == rules.total_force(vehicle.axles, system, limits)
   claim (result.verdict is :pass | :advisory) == rules.is_enough(role, vehicle, system, limits)
 
@@ -78,6 +79,13 @@ pub fn judge(role: Role, vehicle: Vehicle, system: System, limits: Limits) -> St
 
 // Names the wheels that kept the system from passing.
 pub fn Strength.findings(self) -> List<Finding> {
+  claim every finding in result {
+    if finding.weak_in() is some(system) {
+      system == @system
+        and @wheels.any(each => each.wheel == finding.wheel and each.ending is :turning)
+    }
+  }
+
   if @verdict is :pass { return [] }
 
   target = if @verdict is :advisory { @advised_newtons } else { @required_newtons }
@@ -134,10 +142,13 @@ fn Contribution.share_of(self, force: Int, total_kg: Int) -> Int {
 
 fn contributions(role: Role, axles: [Axle], system: System, limits: Limits) -> List<Contribution> {
   claim covers(result, axles, system, limits)
+  claim are_truthful(result, role, axles, system)
 
   var wheels = List<Contribution>()
   for at, axle in axles {
     invariant covers(wheels, axles[..at], system, limits)
+
+    invariant are_truthful(wheels, role, axles, system)
 
     pair = axle_contributions(role, at + 1, axle, system, limits)
     proof covers_one_more(wheels, pair, axles, at, system, limits)
@@ -155,6 +166,11 @@ fn axle_contributions(
   limits: Limits,
 ) -> List<Contribution> {
   claim covers(result, [axle], system, limits)
+  claim every each in result {
+    each.wheel.vehicle == role
+      and each.wheel.axle == number
+      and if each.ending is :turning { not rules.has_lock(axle, each.wheel.side, system) }
+  }
 
   Side.all.filter_map(
     side => contribution(WheelId { vehicle: role, axle: number, side }, axle, system, limits)
@@ -232,4 +248,17 @@ proof fn covers_one_more(
   claim covers(wheels + pair, axles[..at + 1], system, limits)
 
   prove axles[..at + 1] == axles[..at] + [axles[at]]
+}
+
+// No wheel that locked is recorded as turning.
+pub spec fn are_truthful(
+  wheels: [Contribution],
+  role: Role,
+  axles: [Axle],
+  system: System,
+) -> Bool {
+  every each in wheels {
+    each.wheel.vehicle == role
+      and if each.ending is :turning { rules.kept_turning(axles, each.wheel, system) }
+  }
 }

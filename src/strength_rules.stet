@@ -1,7 +1,7 @@
 // What the strength claims mean, in terms of the sheet. This is kept apart from the code that it
 // checks, so that one slip can't change both.
 import ./limits { Limits }
-import ./sheet { Axle, Role, Side, System, Vehicle }
+import ./sheet { Axle, Role, Side, System, Vehicle, WheelId }
 
 // Adds up one term for each wheel.
 pub spec fn total_force(axles: [Axle], system: System, limits: Limits) -> Int {
@@ -62,4 +62,9 @@ pub spec fn all_lock_early(axles: [Axle], system: System) -> Bool {
 pub spec fn is_idle_or_early(axle: Axle, side: Side, system: System) -> Bool {
   not is_braked(axle, side, system)
     or (has_lock(axle, side, system) and axle.weight_kg < axle.design_kg)
+}
+
+// The wheel is on one of these axles, and didn't lock under this system.
+pub spec fn kept_turning(axles: [Axle], wheel: WheelId, system: System) -> Bool {
+  1 <= wheel.axle <= axles.size and not has_lock(axles[wheel.axle - 1], wheel.side, system)
 }
