@@ -1,0 +1,53 @@
+#!/bin/sh
+# Runs the built program, $PROGRAM, on sheets far larger than any real one, with the largest numbers
+# that a sheet can hold.
+set -eu
+
+strength='{"fail_below":100,"advise_below":100}'
+ceiling='{"advise_above":25,"fail_above":30}'
+system="{\"truck\":$strength,\"trailer\":$strength,\"imbalance\":$ceiling,\"least_effort\":5}"
+cat > limits <<END
+{"main":$system,"backup":$system,"parking":$system,"light_below":65,"grip":70,
+ "lockup":{"credit":100},"balance_from_newtons":0,"drag":$ceiling}
+END
+
+# Writes a sheet with $1 axles and $2 readings a wheel. Only the last right wheel gives nothing.
+write_sheet() {
+  awk -v axles="$1" -v steps="$2" '
+    function wheel(newtons,  step) {
+      printf "{\"drag_newtons\":0,\"runs\":[{\"systems\":[\"main\",\"backup\",\"parking\"],"
+      printf "\"readings\":["
+      for (step = 1; step <= steps; step++)
+        printf "%s{\"bar\":%d,\"newtons\":%s}", (step > 1 ? "," : ""), step, newtons
+      printf "]}]}"
+    }
+    BEGIN {
+      most = "4294967295"
+      printf "{\"truck\":{\"design_kg\":%s,\"axles\":[", most
+      for (axle = 1; axle <= axles; axle++) {
+        printf "%s{\"weight_kg\":%s,\"design_kg\":%s,\"left\":", (axle > 1 ? "," : ""), most, most
+        wheel(most)
+        printf ",\"right\":"
+        wheel(axle == axles ? "0" : most)
+        printf "}"
+      }
+      print "]}}"
+    }' > sheet
+}
+
+# Expects a fail that names this wheel first.
+expect_fail() {
+  code=0
+  "$PROGRAM" limits sheet > out || code=$?
+  first=$(sed -n '/^Wheels that need/{n;p;}' out)
+  if [ "$code" != 1 ] || [ "$first" != "$1" ]; then
+    echo "expected exit code 1 and '$1', but got $code and '$first'"
+    exit 1
+  fi
+}
+
+write_sheet 50000 2
+expect_fail "truck axle 50000 right"
+
+write_sheet 1 200000
+expect_fail "truck axle 1 right"
