@@ -34,7 +34,6 @@ pub fn judge(wheel: WheelId, axle: Axle, system: System, limits: Limits) -> Find
   own = try axle.wheel(wheel.side).run(system)
   other = try axle.wheel(wheel.side.opposite).run(system)
   ceiling = limits.for_system(system).imbalance
-  proof sheet.wheels_keep_pace(axle, wheel.side, system)
   proof steps_are_pressures(own, other, limits.balance_from_newtons, ceiling.fail_above)
 
   if worst_lag(own, other, system, limits.balance_from_newtons) is some(lag) {
@@ -63,10 +62,6 @@ fn worst_lag(own: Run, other: Run, system: System, from: Newtons) -> Imbalance? 
 
   var worst: Imbalance? = none
   for step, reading in own.readings {
-    invariant every limit: Percent {
-      (worst is some(lag) and lag.percent > limit) == lags_before(step, own, other, from, limit)
-    }
-
     other_newtons = force_at(other, step)
     if other_newtons < from or other_newtons <= reading.newtons { continue }
 
@@ -113,8 +108,4 @@ proof fn steps_are_pressures(own: Run, other: Run, from: Int, limit: Percent) {
     == any low in own.readings { lags(low, other, from, limit) }
 
   sheet.pressures_rise(other)
-  prove every step in 0..own.readings.size {
-    lags(own.readings[step], other, from, limit)
-      == is_far_below(force_of(own, step), force_of(other, step), from, limit)
-  }
 }

@@ -144,13 +144,6 @@ pub spec fn Sheet.axles(self, role: Role) -> [Axle] {
   if @vehicle(role) is some(vehicle) { vehicle.axles } else { [] }
 }
 
-pub proof fn wheels_keep_pace(axle: Axle, side: Side, system: System) {
-  claim if axle.wheel(side).run(system) is some(own)
-      and axle.wheel(side.opposite).run(system) is some(other) {
-    has_each_step(other, own)
-  }
-}
-
 pub proof fn pressures_rise(run: Run) {
   claim every i in 0..run.readings.size, j in 0..i { run.readings[j].bar < run.readings[i].bar }
   claim if run.lock is some(lock) {

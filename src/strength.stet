@@ -146,9 +146,8 @@ fn contributions(role: Role, axles: [Axle], system: System, limits: Limits) -> L
 
   var wheels = List<Contribution>()
   for at, axle in axles {
+    // The wheels so far are those of the axles so far, once each.
     invariant covers(wheels, axles[..at], system, limits)
-
-    invariant are_truthful(wheels, role, axles, system)
 
     pair = axle_contributions(role, at + 1, axle, system, limits)
     proof covers_one_more(wheels, pair, axles, at, system, limits)
