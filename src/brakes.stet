@@ -26,14 +26,21 @@ pub fn judge(sheet: Sheet, limits: Limits) -> Report {
     }
   }
 
+  // A wheel that drags never passes.
   claim every role: Role, side: Side {
     every axle in sheet.axles(role) {
       if drag.is_dragging(axle, side, limits) { result.verdict is :retest | :fail }
     }
   }
 
+  // Each system's strength is judged by the rules, and the whole is no better than any of them.
   claim has_each_system(result.systems, sheet, limits)
   claim every system in result.systems { system.verdict.severity <= result.verdict.severity }
+
+  // Any verdict but a pass has its reason in the report.
+  claim result.verdict == :pass
+    or result.systems.any(system => system.verdict == result.verdict)
+    or result.attention.any(each => each.findings.any(finding => finding.verdict == result.verdict))
 
   // A wheel that locked is never called weak.
   claim every each in result.attention, finding in each.findings { is_fair(finding, sheet) }
@@ -49,6 +56,9 @@ pub fn judge(sheet: Sheet, limits: Limits) -> Report {
 fn overall(systems: [Strength], found: [Finding]) -> Verdict {
   claim every system in systems { system.verdict.severity <= result.severity }
   claim every finding in found { finding.verdict.severity <= result.severity }
+  claim result == :pass
+    or systems.any(system => system.verdict == result)
+    or found.any(finding => finding.verdict == result)
 
   worst([worst(systems.map(system => system.verdict)), worst(found.map(each => each.verdict))])
 }
