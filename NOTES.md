@@ -15,8 +15,31 @@
 ## Rules that must always hold
 1. Strong brakes on one axle never excuse a failed balance test on another.
 2. Each wheel's force counts exactly once for each brake system that acts on it, and for no other.
-3. A wheel that locks is treated under the supplied lockup rule, and is never called weak.
+3. A wheel that locks is treated under the supplied lockup rule, and that brake is never called weak.
 4. Brakes that fall short of the supplied strength never pass, unless the lockup rule passes them.
 5. Too little load is never blamed on the brakes, and a retest never hides a real defect.
 6. A wheel that drags past the limit never passes.
 7. Every wheel with something wrong is named, once, and the worst come first.
+
+## Other rules
+- A kilogram weighs 9.81 N. A value that's exactly on a limit is within it.
+- A printed efficiency is rounded down and an imbalance up, so neither looks better than it is. A
+  lockup credit is rounded up to a whole newton, so that a credit equal to the limit meets it.
+- Drag isn't subtracted from a wheel's braking force.
+- A wheel's share of a system is in proportion to its axle's design weight. It's named for being
+  under its share only when the system doesn't pass.
+- A wheel that locks on a fully loaded axle can leave its system short. That's a fail, and the wheel
+  is named as slipping, which points to the tyre or the rollers.
+- A wheel that locks below the least effort gets an advisory, and still earns what the lockup rule
+  gives. One that keeps turning below it fails, at any load, and with or without load sensing.
+- A wheel that's still turning is compared with the force at which the opposite one locked, at that
+  pressure and above.
+- Balance is judged only where a system acts on both wheels of an axle.
+- If the main brake has no pressure at which an axle's wheels can be compared, that's a retest on a
+  light axle, and otherwise an advisory. The backup and parking brakes don't need such a pressure.
+- Drag that's over the limit on a light axle is a retest if it would be within it once the axle was
+  no longer light. Otherwise it's a fail.
+- Wheels are ranked by their worst verdict, and then by how far out their force is. Among retests, a
+  wheel that may need repair comes before one that only needs load.
+- A required system that acts on no wheel fails, with no wheel named.
+- An unknown field in a sheet or the limits is refused. Forces and weights go up to 4,294,967,295.
