@@ -1,12 +1,19 @@
 # Notes
 
 ## Open questions about the spec
+- **What if a wheel wasn't read at the pressure where the opposite one locked?** Here its force at
+  that pressure is estimated, on the straight line between its points on either side, and it can
+  fail on that. The report says that it's an estimate, and a real reading there takes its place. A
+  brake whose force levels off between two distant readings can be failed wrongly until it's read.
+  Refusing such a sheet would refuse most axles whose wheels both lock, and an advisory would send
+  the truck to its inspection.
 - **Which lockup rules are there?** The spec only says that one is supplied. A rule here can credit
   a locked wheel with a force, pass a system on the share of its wheels that lock, do both, or do
   neither. It also says whether a lock on a light axle qualifies.
-- **Can a wheel that locks fail on balance?** Here it can, but only on a reading from before it
-  locked, since that measures the brake and not the tyre. Some inspection manuals waive balance
-  altogether when both wheels lock, so this may be stricter than the inspection.
+- **Can a wheel that locks fail on balance?** Here it can, but only at a pressure below the one at
+  which it locked, since that measures the brake and not the tyre. So the forces of two locks at one
+  pressure aren't compared. Some inspection manuals waive balance altogether when both wheels lock,
+  so this may be stricter than the inspection.
 - **Is a light test always void?** Here it isn't. Force that was measured is real, so a light
   vehicle that meets every limit passes. Some inspections refuse to test a light vehicle at all.
 - **Does the truck's parking brake have to hold the trailer too?** Here each vehicle is judged on
@@ -34,6 +41,9 @@
   gives. One that keeps turning below it fails, at any load, and with or without load sensing.
 - A wheel that's still turning is compared with the force at which the opposite one locked, at that
   pressure and above.
+- An estimated force is rounded up, and is never below the reading before it. With no reading before
+  it, the line starts from no force at 0 bar. Nothing is estimated for a lock at 0 bar, which is a
+  spring brake's. An estimate is reported only if its verdict is worse than the readings'.
 - Balance is judged only where a system acts on both wheels of an axle.
 - If the main brake has no pressure at which an axle's wheels can be compared, that's a retest on a
   light axle, and otherwise an advisory. The backup and parking brakes don't need such a pressure.

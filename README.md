@@ -38,7 +38,8 @@ whole kilograms, and pressures are in bar, to two places.
 
 Every wheel needs a run for the main brake, and can have at most one for each system. Read both
 wheels of an axle at the same pressures, for as long as each one turns. For a spring brake, give one
-reading at 0 bar.
+reading at 0 bar. If one wheel locks and the other isn't read at that pressure, the other's force
+there is estimated from its points on either side. The report says so, as `is_estimate` in JSON.
 
 ## The limits
 No limit is built in. **[The example's](examples/limits.json) are for illustration, so supply those

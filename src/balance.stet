@@ -1,8 +1,8 @@
 // Compares the two wheels of one axle. Nothing here can see another axle.
 import ./findings { Finding, Imbalance, OfSystem }
-import ./limits { Limits }
+import ./limits { Ceiling, Limits }
 import ./sheet { Axle, Reading, Run, Side, System, WheelId }
-import ./units { Newtons, Percent, Tenths }
+import ./units { Bar, Newtons, Percent, Tenths }
 import ./verdict { Verdict }
 
 // At some pressure, this wheel was turning and gave too little beside the opposite one.
@@ -10,7 +10,8 @@ pub spec fn is_out_of_balance(axle: Axle, side: Side, system: System, limits: Li
   own = axle.wheel(side).run(system) else return false
   other = axle.wheel(side.opposite).run(system) else return false
   limit = limits.for_system(system).imbalance.fail_above
-  any low in own.readings { lags(low, other, limits.balance_from_newtons, limit) }
+  (any low in own.readings { lags(low, other, limits.balance_from_newtons, limit) })
+    or lags_unread(own, other, limits.balance_from_newtons, limit)
 }
 
 spec fn lags(low: Reading, other: Run, from: Int, limit: Percent) -> Bool {
@@ -20,6 +21,26 @@ spec fn lags(low: Reading, other: Run, from: Int, limit: Percent) -> Bool {
     or (other.lock is some(lock)
       and lock.bar <= low.bar
       and is_far_below(low.newtons, lock.newtons, from, limit))
+}
+
+// The other wheel locked between two of this one's points, and the line that joins them passes far
+// below that lock. The points are no force at 0 bar, each reading, and then any lock.
+spec fn lags_unread(own: Run, other: Run, from: Int, limit: Percent) -> Bool {
+  lock = other.lock else return false
+  any step in 0..=own.readings.size { passes_below(own, step, lock, from, limit) }
+}
+
+spec fn passes_below(own: Run, step: Int, lock: Reading, from: Int, limit: Percent) -> Bool {
+  before = own.readings.get(step - 1) else Reading { bar: 0, newtons: 0 }
+  next = own.readings.get(step) else own.lock
+  after = next else return false
+  before.bar < lock.bar < after.bar
+    and is_far_below(on_line(before, after, lock.bar), lock.newtons, from, limit)
+}
+
+spec fn on_line(before: Reading, after: Reading, bar: Bar) -> Int {
+  rise = max(after.newtons - before.newtons, 0) * (bar.units - before.bar.units)
+  before.newtons + rise.ceil_div(max(after.bar.units - before.bar.units, 1))
 }
 
 spec fn is_far_below(low: Int, high: Int, from: Int, limit: Percent) -> Bool {
@@ -34,22 +55,34 @@ pub fn judge(wheel: WheelId, axle: Axle, system: System, limits: Limits) -> Find
   own = try axle.wheel(wheel.side).run(system)
   other = try axle.wheel(wheel.side.opposite).run(system)
   ceiling = limits.for_system(system).imbalance
-  proof steps_are_pressures(own, other, limits.balance_from_newtons, ceiling.fail_above)
+  from = limits.balance_from_newtons
+  proof steps_are_pressures(own, other, from, ceiling.fail_above)
 
-  if worst_lag(own, other, system, limits.balance_from_newtons) is some(lag) {
-    if lag.percent > ceiling.advise_above {
-      verdict: Verdict = if lag.percent > ceiling.fail_above { :fail } else { :advisory }
-      return Finding { wheel, verdict, issue: :imbalance(lag) }
+  var measured = judge_lag(wheel, worst_lag(own, other, system, from), ceiling)
+
+  // Only the main brake has to be compared, since a parking brake often locks at its first reading.
+  if measured is none and system is :main and not were_compared(own, other, from) {
+    measured = Finding {
+      wheel,
+      verdict: if limits.is_light(axle) { :retest } else { :advisory },
+      issue: :balance_unknown(OfSystem { system }),
     }
   }
 
-  // Only the main brake has to be compared, since a parking brake often locks at its first reading.
-  if system is not :main or were_compared(own, other, limits.balance_from_newtons) { return none }
-  Finding {
-    wheel,
-    verdict: if limits.is_light(axle) { :retest } else { :advisory },
-    issue: :balance_unknown(OfSystem { system }),
+  // An estimate is reported only if it's worse than what the readings show.
+  estimated = judge_lag(wheel, unread_lag(own, other, system, from), ceiling) else return measured
+  if estimated.verdict.severity > (measured?.verdict.severity else 0) {
+    estimated
+  } else {
+    measured
   }
+}
+
+fn judge_lag(wheel: WheelId, found: Imbalance?, ceiling: Ceiling) -> Finding? {
+  lag = try found
+  if lag.percent <= ceiling.advise_above { return none }
+  verdict: Verdict = if lag.percent > ceiling.fail_above { :fail } else { :advisory }
+  Finding { wheel, verdict, issue: :imbalance(lag) }
 }
 
 // Finds the reading at which `own` is furthest behind. Its lock is left out, because that force
@@ -62,16 +95,52 @@ fn worst_lag(own: Run, other: Run, system: System, from: Newtons) -> Imbalance? 
 
   var worst: Imbalance? = none
   for step, reading in own.readings {
-    other_newtons = force_at(other, step)
-    if other_newtons < from or other_newtons <= reading.newtons { continue }
-
-    // Rounding up keeps a difference that's just over a limit from landing on it.
-    percent = Tenths.units((1000 * Int(other_newtons - reading.newtons)).ceil_div(other_newtons))
-    if worst is some(known) and known.percent >= percent { continue }
-    worst = Imbalance { system, bar: reading.bar, newtons: reading.newtons, other_newtons, percent }
+    lag = compare(reading, force_at(other, step), system, from) else continue
+    if worst is some(known) and known.percent >= lag.percent { continue }
+    worst = lag
   }
 
   worst
+}
+
+// Compares `own` with the other wheel's lock, if it was turning then and wasn't read. Without this,
+// a wheel could fall behind after its last reading, and catch up under more pressure.
+fn unread_lag(own: Run, other: Run, system: System, from: Newtons) -> Imbalance? {
+  claim every limit: Percent {
+    (result is some(lag) and lag.percent > limit) == lags_unread(own, other, from, limit)
+  }
+
+  proof sheet.pressures_rise(own)
+
+  lock = try other.lock
+  step = own.readings.find_where(reading => reading.bar >= lock.bar) else own.readings.size
+  before = own.readings.get(step - 1) else Reading { bar: 0, newtons: 0 }
+  after = try (own.readings.get(step) else own.lock)
+  if not (before.bar < lock.bar < after.bar) { return none }
+
+  lag = try compare(estimate(before, after, lock.bar), lock.newtons, system, from)
+  Imbalance { ..lag, is_estimate: true }
+}
+
+// A brake's force rises in a straight line with its pressure. The doubt goes to the wheel: this
+// rounds up, and ignores a fall, which may only be a tyre that has begun to slide.
+fn estimate(before: Reading, after: Reading, bar: Bar) -> Reading {
+  require before.bar < bar < after.bar
+  claim result.bar == bar and result.newtons == on_line(before, after, bar)
+
+  rise = max(Int(after.newtons) - before.newtons, 0)
+  gain = rise.mul_div((bar - before.bar).units, (after.bar - before.bar).units, :ceiling)
+    else panic("a part of the rise is no more than the whole")
+  Reading { bar, newtons: Newtons(gain + before.newtons) }
+}
+
+// Returns none unless the reading is behind a force that's large enough to compare.
+fn compare(low: Reading, other_newtons: Newtons, system: System, from: Newtons) -> Imbalance? {
+  if other_newtons < from or other_newtons <= low.newtons { return none }
+
+  // Rounding up keeps a difference that's just over a limit from landing on it.
+  percent = Tenths.units((1000 * Int(other_newtons - low.newtons)).ceil_div(other_newtons))
+  Imbalance { system, bar: low.bar, newtons: low.newtons, other_newtons, percent }
 }
 
 // The two runs of an axle have the same pressure at each step, until one of them locks.

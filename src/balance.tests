@@ -47,6 +47,76 @@ test "a wheel that keeps turning is held to the force at which the other one loc
   expect verdicts(axle_of(locked, turning([3000, 6000, 12_000]))) == (:pass, :fail)
 }
 
+// A run of the main brake, from pairs of a pressure and a force.
+fn run_of(points: [(Bar, Newtons)], lock: (Bar, Newtons)? = none) -> Run {
+  Run {
+    systems: [:main],
+    readings: points.map(((bar, newtons)) => Reading { bar, newtons }),
+    lock: lock.map(((bar, newtons)) => Reading { bar, newtons }),
+  }
+}
+
+test "a wheel that wasn't read where the other one locked is judged on an estimate" {
+  left = run_of([(1, 5000)], lock: (3, 15_000))
+  right = each(run_of([(1, 4800)], lock: (6, 14_000)), run_of([(1, 4800), (6, 14_000)]))
+  expect verdicts(axle_of(left, right)) == (:pass, :fail)
+  expect finding(:right, axle_of(left, right))?.issue == :imbalance(Imbalance {
+    system: :main,
+    bar: 3,
+    newtons: 8480,
+    other_newtons: 15_000,
+    percent: 43.5,
+    is_estimate: true,
+  })
+}
+
+test "a reading at that pressure takes the place of the estimate" {
+  left = run_of([(1, 5000)], lock: (3, 15_000))
+  strong = axle_of(left, run_of([(1, 4800), (3, 13_000)], lock: (6, 14_000)))
+  expect verdicts(strong) == (:pass, :pass)
+
+  weak = axle_of(left, run_of([(1, 4800), (3, 8000)], lock: (6, 14_000)))
+  expect finding(:right, weak)?.issue == :imbalance(Imbalance {
+    system: :main,
+    bar: 3,
+    newtons: 8000,
+    other_newtons: 15_000,
+    percent: 46.7,
+  })
+}
+
+test "an estimate is rounded up, and never falls below the reading before it" {
+  left = run_of([(1, 5000)], lock: (2, 10_000))
+  expect verdicts(axle_of(left, run_of([(1, 5000)], lock: (4, 10_998)))) == (:pass, :advisory)
+  expect verdicts(axle_of(left, run_of([(1, 5000)], lock: (4, 10_997)))) == (:pass, :fail)
+  expect verdicts(axle_of(left, run_of([(1, 7500)], lock: (4, 100)))).1 == :pass
+}
+
+test "an estimate is reported only if it's worse than what was read" {
+  left = run_of([(1, 5000)], lock: (3, 15_000))
+  (newtons, bar) = each((3000, 1), (3600, 3))  // At 1 bar, these are a fail and an advisory.
+  found = finding(:right, axle_of(left, run_of([(1, Newtons(newtons))], lock: (6, 14_000))))
+  expect found?.verdict == :fail and found?.issue is some(:imbalance(lag)) and lag.bar == Bar(bar)
+}
+
+test "a wheel with no earlier reading is estimated from no force at 0 bar" {
+  left = run_of([], lock: (3, 6000))
+  expect verdicts(axle_of(left, run_of([], lock: (6, 6000)), 3000)) == (:retest, :fail)
+  expect verdicts(axle_of(left, run_of([], lock: (4.2, 6000)), 3000)) == (:retest, :retest)
+}
+
+test "nothing is estimated from a spring brake's lock at 0 bar" {
+  spring = Run { ..run_of([], lock: (0, 15_000)), systems: [:main, :parking] }
+  later = Run { ..spring, lock: Reading { bar: 0.5, newtons: 9000 } }
+  expect verdicts(axle_of(spring, later), :parking) == (:pass, :pass)
+}
+
+test "an estimate holds for the largest pressures and forces" {
+  (bar, newtons) = (Bar(Bar.units(Int.max_value())), Newtons(4_294_967_295))
+  left = run_of([(1, 5000)], lock: (Bar(bar - 1), newtons))
+  expect verdicts(axle_of(left, run_of([(1, 5000)], lock: (bar, newtons)))) == (:pass, :pass)
+}
+
 test "neither a later lock nor a light axle excuses a lag" {
   axle = axle_of(locking([2000, 4000, 9000]), locking([6000, 9000]), weight_kg: 2000)
   expect verdicts(axle) == (:fail, :pass)

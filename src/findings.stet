@@ -29,6 +29,7 @@ pub data Imbalance {
   newtons: Newtons,
   other_newtons: Newtons,
   percent: Tenths,
+  is_estimate: Bool = false,  // the wheel wasn't read at this pressure, where the other one locked
 }
 
 // One wheel that needs attention. Its verdict is the worst of its findings'.

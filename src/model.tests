@@ -102,6 +102,17 @@ fn model_strength(vehicle: Vehicle, system: System, floor: limits.Floor, rules: 
   if F64(wheels.count(wheel => wheel.has_lock or wheel.needs_load)) > lock_mark { 2 } else { 3 }
 }
 
+// What the wheel gave at this pressure, if that lies between two of its points.
+fn between_points(run: Run, bar: Bar) -> Int? {
+  var points = [Reading { bar: 0, newtons: 0 }] + run.readings
+  if run.lock is some(lock) { points.push(lock) }
+  low = try points.last_where(each => each.bar <= bar)
+  high = try points.first_where(each => each.bar >= bar)
+  if low.bar == bar { return none }
+  (rise, span) = (max(Int(high.newtons) - low.newtons, 0), high.bar.units - low.bar.units)
+  low.newtons + (rise * (bar.units - low.bar.units) + span - 1) / span
+}
+
 fn model_balance(own: Run, other: Run, system: System, axle: Axle, rules: Limits) -> Int {
   ceiling = systems_of(rules)[Int(system)].1.imbalance
   var level = 0, was_compared = false
@@ -110,20 +121,26 @@ fn model_balance(own: Run, other: Run, system: System, axle: Axle, rules: Limits
     was_compared = was_compared
       or highs.any(high => max(high.newtons, low.newtons) >= rules.balance_from_newtons)
     if other.lock is some(lock) and lock.bar <= low.bar { highs.push(lock) }
-    for high in highs.filter(each => each.newtons >= rules.balance_from_newtons) {
-      difference = 1000 * (Int(high.newtons) - low.newtons)
-      if difference > ceiling.advise_above.units * high.newtons { level = max(level, 1) }
-      if difference > ceiling.fail_above.units * high.newtons { level = 3 }
+    for high in highs {
+      level = max(level, model_lag(low.newtons, high.newtons, ceiling, rules))
     }
   }
 
-  if level > 0 or was_compared or system != :main {
-    level
-  } else if is_light(axle, rules) {
-    2
-  } else {
-    1
+  if level == 0 and not was_compared and system == :main {
+    level = if is_light(axle, rules) { 2 } else { 1 }
   }
+
+  if other.lock is some(lock) and between_points(own, lock.bar) is some(low) {
+    level = max(level, model_lag(low, lock.newtons, ceiling, rules))
+  }
+
+  level
+}
+
+fn model_lag(low: Int, high: Int, ceiling: limits.Ceiling, rules: Limits) -> Int {
+  if high < rules.balance_from_newtons { return 0 }
+  if 1000 * (high - low) > ceiling.fail_above.units * high { return 3 }
+  if 1000 * (high - low) > ceiling.advise_above.units * high { 1 } else { 0 }
 }
 
 fn model_wheel(wheel: Wheel, opposite: Wheel, axle: Axle, rules: Limits) -> Int {

@@ -94,3 +94,52 @@ test "a dead brake fails at any load, and comes first" (
   expect report.verdict == :fail
   expect report.attention[0].wheel.axle == axles.size and report.attention[0].wheel.side == :right
 }
+
+// These rollers take a reading at only some of the pressures, and note just where a wheel locks.
+type Slope = Int where 2000 <= it <= 9000   // newtons for each bar
+type LockPoint = Int where 50 <= it <= 700  // hundredths of a bar, so past 600 it never locks
+data RealWheel { slope: Slope, locks_at: LockPoint }
+
+fn roll_sparsely(wheel: RealWheel, is_read: [Bool; 5]) -> Wheel {
+  var run = Run { systems: copy System.all, readings: [Reading { bar: 0, newtons: 0 }] }
+  for bar in 1..=6 {
+    if 100 * bar < wheel.locks_at and (bar == 6 or is_read[bar - 1]) {
+      run.readings.push(Reading { bar: Bar(bar), newtons: Newtons(wheel.slope * bar) })
+    }
+  }
+
+  if wheel.locks_at <= 600 {
+    newtons = Newtons(wheel.slope * wheel.locks_at / 100)
+    run.lock = Reading { bar: Bar(Bar.units(wheel.locks_at)), newtons }
+  }
+
+  Wheel { drag_newtons: 0, runs: [run] }
+}
+
+test "an axle's imbalance is found whichever pressures are read, and grip isn't taken for one" (
+  one: RealWheel,
+  other: RealWheel,
+  is_read: [Bool; 5],
+) {
+  (left, right) = each((one, other), (other, one))
+  axle = Axle {
+    weight_kg: 9000,
+    design_kg: 9000,
+    left: roll_sparsely(left, is_read),
+    right: roll_sparsely(right, is_read),
+  }
+
+  truck = Vehicle { design_kg: 9000, axles: [axle] }
+  is_blamed = brakes.judge(Sheet { truck }, usual_limits()).attention.any(each => {
+    each.wheel.side == :right
+      and each.findings.any(found => found.verdict == :fail and found.issue is :imbalance(_))
+  })
+
+  // The limit is 30%, and the margin is for forces that were rounded to a whole newton.
+  if 1000 * right.slope > 701 * left.slope { expect not is_blamed }
+  if 1000 * right.slope < 699 * left.slope
+      and right.locks_at > left.locks_at
+      and left.slope * left.locks_at >= 100 * 2000 {
+    expect is_blamed
+  }
+}

@@ -59,6 +59,10 @@ fn describe(issue: Issue) -> Text {
       "{limited.system.name} brake locked at {force(limited.newtons)}. " + "Load this axle"
     :held_back(limited) => "load sensing held the {limited.system.name} brake to "
       + "{force(limited.newtons)}. Load this axle"
+    :imbalance(lag) if lag.is_estimate =>
+      "{lag.system.name} brake is an estimated {lag.percent}% out of balance at {lag.bar} bar: "
+        + "about {force(lag.newtons)} against {force(lag.other_newtons)}. "
+        + "Read it at that pressure to be sure"
     :imbalance(lag) => "{lag.system.name} brake is {lag.percent}% out of balance at {lag.bar} bar: "
       + "{force(lag.newtons)} against {force(lag.other_newtons)}"
     :balance_unknown(of) => "{of.system.name} brake has no readings to show its balance. "
