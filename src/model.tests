@@ -1,53 +1,11 @@
 // Compares the library with a slow, plain statement of the rules, on generated sheets and limits.
 // The model calls none of the library's functions, and matches readings by their pressure.
 import ./brakes
+import ./drawn { DrawnLimits, DrawnSheet }
 import ./fixtures { usual_limits }
 import ./limits { Limits, LockupRule, SystemLimits }
 import ./sheet { Axle, Reading, Run, Sheet, System, Vehicle, Wheel, WheelId }
-import ./units { Bar, Kilograms, Newtons, Percent }
-
-// Forces are drawn close together as often as not, so that some axles are in balance.
-type Level = Int where 0 <= it <= 12
-type Steps = Int where 0 <= it <= 3
-type Layout = main_only | shared | separate
-data DrawnRun { nudges: [Steps; 3], locks_after: Steps? }
-data DrawnWheel { layout: Layout, main: DrawnRun, other: DrawnRun, drag: Level }
-data DrawnAxle { power: Level, load: Level, sensing: Bool, left: DrawnWheel, right: DrawnWheel }
-type DrawnAxles = List<DrawnAxle> where 1 <= it.size <= 3
-
-fn build_run(drawn: DrawnRun, power: Level, systems: List<System>) -> Run {
-  forces = List.filled_by(3, i => Newtons((i + 1) * (12 - power) * (1100 - 130 * drawn.nudges[i])))
-  readings = List.filled_by(3, i => Reading { bar: Bar(2 * i + 2), newtons: forces[i] })
-  after = drawn.locks_after else return Run { systems, readings }
-  step = min(Int(after), 2)
-  lock = Reading { bar: Bar(2 * step + 1), newtons: forces[step] }
-  Run { systems, readings: copy readings[..step], lock }
-}
-
-fn build_wheel(drawn: DrawnWheel, power: Level) -> Wheel {
-  runs: List<Run> = match drawn.layout {
-    :main_only => [build_run(drawn.main, power, [:main])]
-    :shared => [build_run(drawn.main, power, [:backup, :main, :parking])]
-    :separate => [
-      build_run(drawn.other, power, [:parking, :backup]),
-      build_run(drawn.main, power, [:main]),
-    ]
-  }
-
-  Wheel { drag_newtons: Newtons(20 * drawn.drag * drawn.drag), runs }
-}
-
-fn build_vehicle(drawn: [DrawnAxle]) -> Vehicle {
-  axles = List.filled_by(drawn.size, i => Axle {
-    weight_kg: Kilograms(1500 + 700 * drawn[i].load),
-    design_kg: Kilograms(7100 + 1400 * i),
-    load_sensing: drawn[i].sensing,
-    left: build_wheel(drawn[i].left, drawn[i].power),
-    right: build_wheel(drawn[i].right, drawn[i].power),
-  })
-
-  Vehicle { design_kg: Kilograms(7000 * axles.size), axles }
-}
+import ./units { Bar, Percent }
 
 // The model's verdicts are 0 for a pass, 1 for an advisory, 2 for a retest and 3 for a fail.
 fn newtons(percent: Percent, kg: Int) -> F64 { F64(percent.units * kg * 981) / 100_000.0 }
@@ -167,18 +125,7 @@ fn model_wheel(wheel: Wheel, opposite: Wheel, axle: Axle, rules: Limits) -> Int 
   level
 }
 
-test "every verdict matches the model's, and every faulty wheel is named" (
-  truck: DrawnAxles,
-  trailer: DrawnAxles?,
-  lockup: LockupRule,
-  light_below: Percent,
-) {
-  rules = Limits { ..usual_limits(), lockup, light_below }
-  readings = Sheet {
-    truck: build_vehicle(truck),
-    trailer: trailer.map(each => build_vehicle(each)),
-  }
-
+fn compare(readings: Sheet, rules: Limits) {
   report = brakes.judge(readings, rules)
 
   var strengths = List<Int>(), worst_wheel = 0
@@ -209,4 +156,26 @@ test "every verdict matches the model's, and every faulty wheel is named" (
   for system in report.systems.filter(each => each.verdict == :fail and each.wheels.size > 0) {
     expect system.findings().any(finding => finding.verdict == :fail)
   }
+}
+
+test "the report matches the model's under the usual limits" (
+  readings: DrawnSheet,
+  lockup: LockupRule,
+  light_below: Percent,
+) {
+  compare(readings.build(), Limits { ..usual_limits(), lockup, light_below })
+}
+
+test "the report matches the model's when every limit varies" (
+  readings: DrawnSheet,
+  rules: DrawnLimits,
+) {
+  compare(readings.build(), rules.build())
+}
+
+test "the report matches the model's under any limits at all" (
+  readings: DrawnSheet,
+  rules: Limits,
+) {
+  compare(readings.build(), rules)
 }

@@ -98,6 +98,15 @@ test "a shortfall fails if a full load couldn't make it up" {
   expect main_brake([front, even_axle(turning([14_714]))]).verdict == :fail
 }
 
+test "what a full load could make up goes by the supplied grip" {
+  // Fully loaded, the front could give 49,050 N at a grip of 50%, and 88,290 N at 90%.
+  (grip, rear) = each((units.Percent(50), 24_525), (units.Percent(90), 4905))
+  limits = Limits { ..usual_limits(), grip }
+  front = even_axle(locking([6000]), weight_kg: 2000)
+  expect main_brake([front, even_axle(turning([Newtons(rear)]))], limits).verdict == :retest
+  expect main_brake([front, even_axle(turning([Newtons(rear - 1)]))], limits).verdict == :fail
+}
+
 test "a shortfall is retested if the lockup rule could pass it under load" {
   light = even_axle(locking([6000]), weight_kg: 2000)
   weak = even_axle(turning([3000]))

@@ -1,0 +1,105 @@
+// Turns generated values into sheets and limits that are close to real ones, so that the rules'
+// cases come up often.
+import ./limits { Ceiling, Floor, Limits, LockupRule, SystemLimits }
+import ./sheet { Axle, Reading, Run, Sheet, System, Vehicle, Wheel }
+import ./units { Bar, Kilograms, Newtons, Percent }
+
+// Forces are drawn close together as often as not, so that some axles are in balance.
+pub type Level = Int where 0 <= it <= 12
+pub type Steps = Int where 0 <= it <= 3
+pub type Layout = main_only | shared | separate | backup_only | parking_only
+pub data DrawnRun { nudges: [Steps; 3], locks_after: Steps?, lock_delay: Steps }
+pub data DrawnWheel { layout: Layout, main: DrawnRun, other: DrawnRun, drag: Level }
+pub data DrawnAxle { power: Level, load: Level, sensing: Bool, left: DrawnWheel, right: DrawnWheel }
+pub type DrawnAxles = List<DrawnAxle> where 1 <= it.size <= 3
+pub type DrawnSheet = truck(DrawnAxles) | trailer(DrawnAxles) | both(DrawnAxles, DrawnAxles)
+
+// The readings are at 2, 4 and 6 bar. A lock comes between two of those, or at one of them.
+fn build_run(drawn: DrawnRun, power: Level, systems: List<System>) -> Run {
+  forces = List.filled_by(3, i => Newtons((i + 1) * (12 - power) * (1100 - 130 * drawn.nudges[i])))
+  readings = List.filled_by(3, i => Reading { bar: Bar(2 * i + 2), newtons: forces[i] })
+  after = drawn.locks_after else return Run { systems, readings }
+  step = min(Int(after), 2)
+  bar = Bar(Bar.units(200 * step + 50 + 50 * drawn.lock_delay))
+  Run { systems, readings: copy readings[..step], lock: Reading { bar, newtons: forces[step] } }
+}
+
+fn build_wheel(drawn: DrawnWheel, power: Level) -> Wheel {
+  main = build_run(drawn.main, power, [:main])
+  runs: List<Run> = match drawn.layout {
+    :main_only => [main]
+    :shared => [build_run(drawn.main, power, [:backup, :main, :parking])]
+    :separate => [build_run(drawn.other, power, [:parking, :backup]), main]
+    :backup_only => [build_run(drawn.main, power, [:main, :backup])]
+    :parking_only => [main, build_run(drawn.other, power, [:parking])]
+  }
+
+  Wheel { drag_newtons: Newtons(20 * drawn.drag * drawn.drag), runs }
+}
+
+fn build_vehicle(drawn: [DrawnAxle]) -> Vehicle {
+  axles = List.filled_by(drawn.size, i => Axle {
+    weight_kg: Kilograms(1500 + 700 * drawn[i].load),
+    design_kg: Kilograms(7100 + 1400 * i),
+    load_sensing: drawn[i].sensing,
+    left: build_wheel(drawn[i].left, drawn[i].power),
+    right: build_wheel(drawn[i].right, drawn[i].power),
+  })
+
+  Vehicle { design_kg: Kilograms(7000 * axles.size), axles }
+}
+
+pub fn DrawnSheet.build(self) -> Sheet {
+  match self {
+    :truck(axles) => Sheet { truck: build_vehicle(axles) }
+    :trailer(axles) => Sheet { trailer: build_vehicle(axles) }
+    :both(truck, trailer) => Sheet { truck: build_vehicle(truck), trailer: build_vehicle(trailer) }
+  }
+}
+
+// Each limit is drawn by itself, so that one which is used in another's place gives a wrong answer.
+pub data DrawnBand { low: Level, width: Steps }
+pub data DrawnSystem { truck: DrawnBand, trailer: DrawnBand, imbalance: DrawnBand, effort: Level }
+
+pub data DrawnLimits {
+  main: DrawnSystem,
+  backup: DrawnSystem,
+  parking: DrawnSystem,
+  light_below: Percent,
+  grip: Level,
+  lockup: LockupRule,
+  balance_from: Level,
+  drag: DrawnBand,
+}
+
+fn tenths(count: Int) -> Percent { Percent(Percent.units(count)) }
+
+fn DrawnBand.floor(self) -> Floor {
+  Floor { fail_below: tenths(65 * @low), advise_below: tenths(65 * (@low + @width)) }
+}
+
+fn DrawnBand.ceiling(self, step: Int) -> Ceiling {
+  Ceiling { advise_above: tenths(step * @low), fail_above: tenths(step * (@low + @width)) }
+}
+
+fn DrawnSystem.build(self) -> SystemLimits {
+  SystemLimits {
+    truck: @truck.floor(),
+    trailer: @trailer.floor(),
+    imbalance: @imbalance.ceiling(45),
+    least_effort: tenths(25 * @effort),
+  }
+}
+
+pub fn DrawnLimits.build(self) -> Limits {
+  Limits {
+    main: @main.build(),
+    backup: @backup.build(),
+    parking: @parking.build(),
+    light_below: @light_below,
+    grip: tenths(1000 - 80 * @grip),
+    lockup: @lockup,
+    balance_from_newtons: Newtons(1100 * @balance_from),
+    drag: @drag.ceiling(6),
+  }
+}
