@@ -62,6 +62,16 @@ test "a retest names a weak wheel ahead of those that only need load" {
   expect report.issues()[1] == :locked_early(Limited { system: :main, newtons: 6000 })
 }
 
+test "a system that fails still names the wheels that need load, after those at fault" {
+  front = even_axle(locking([3000, 6000]), weight_kg: 2000)
+  report = judge_truck([front, even_axle(turning([10_000]))])
+  expect report.systems[0].verdict == :fail
+  expect report.named() == ["2 left fail", "2 right fail", "1 left retest", "1 right retest"]
+  weak = Issue.weak(Shortfall { system: :main, newtons: 10_000, needed_newtons: 24_525 })
+  early = Issue.locked_early(Limited { system: :main, newtons: 6000 })
+  expect report.issues() == [weak, weak, early, early]
+}
+
 test "a wheel that locks under a full load is slipping, and not weak" {
   report = judge_truck([even_axle(locking([9000, 12_000])), even_axle(turning([25_000]))])
   expect report.verdict == :fail and report.issues().size == 2

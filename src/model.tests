@@ -2,155 +2,288 @@
 // The model calls none of the library's functions, and matches readings by their pressure.
 import ./brakes
 import ./drawn { DrawnLimits, DrawnSheet }
+import ./findings { Attention, Drag, Finding, Imbalance, Issue, Limited, OfSystem, Shortfall }
 import ./fixtures { usual_limits }
-import ./limits { Limits, LockupRule, SystemLimits }
-import ./sheet { Axle, Reading, Run, Sheet, System, Vehicle, Wheel, WheelId }
-import ./units { Bar, Percent }
+import ./limits { Ceiling, Floor, Limits, LockupRule, SystemLimits }
+import ./sheet { Axle, Reading, Role, Run, Sheet, Side, System, Vehicle, WheelId }
+import ./strength { Contribution, Ending, Strength }
+import ./units { Bar, Newtons, Percent, Tenths }
+import ./verdict { Verdict }
 
-// The model's verdicts are 0 for a pass, 1 for an advisory, 2 for a retest and 3 for a fail.
-fn newtons(percent: Percent, kg: Int) -> F64 { F64(percent.units * kg * 981) / 100_000.0 }
+const best_first: List<Verdict> = [:pass, :advisory, :retest, :fail]
+
+fn level(outcome: Verdict?) -> Int {
+  best_first.find(outcome else :pass) else panic("it's listed")
+}
+
+fn divide_up(a: Int, b: Int) -> Int { (a + b - 1) / b }
+fn at_least(percent: Percent, kg: Int) -> Int { divide_up(percent.units * kg * 981, 100_000) }
+fn at_most(percent: Percent, kg: Int) -> Int { percent.units * kg * 981 / 100_000 }
 
 fn is_light(axle: Axle, rules: Limits) -> Bool {
   F64(axle.weight_kg) < F64(rules.light_below.units * axle.design_kg) / 1000.0
 }
 
-fn runs_for(wheel: Wheel, system: System) -> List<Run> {
-  wheel.runs.filter(run => run.systems.has(system))
+fn run_for(axle: Axle, side: Side, system: System) -> Run? {
+  runs = if side == :left { axle.left.runs } else { axle.right.runs }
+  runs.filter(run => run.systems.has(system)).first()
 }
 
-fn top_force(run: Run) -> F64 {
-  F64((run.readings.map(each => each.newtons) + [run.lock?.newtons else 0]).max() else 0)
+fn top_force(run: Run) -> Newtons {
+  (run.readings.map(each => each.newtons) + [run.lock?.newtons else 0]).max() else 0
 }
 
 fn systems_of(rules: Limits) -> List<(System, SystemLimits)> {
   [(:main, rules.main), (:backup, rules.backup), (:parking, rules.parking)]
 }
 
-data Tally { force: F64, best: F64, kg: Int, has_lock: Bool, needs_load: Bool }
+fn wheels_of(role: Role, vehicle: Vehicle) -> List<(WheelId, Axle)> {
+  var wheels = List<(WheelId, Axle)>()
+  for at, axle in vehicle.axles {
+    for side in Side.all {
+      wheels.push((WheelId { vehicle: role, axle: at + 1, side }, axle))
+    }
+  }
 
-fn tally(run: Run, axle: Axle, rules: Limits) -> Tally {
-  light = is_light(axle, rules)
-  has_lock = run.lock is not none and (rules.lockup.on_light_axles or not light)
-  credit = (newtons(rules.lockup.credit, axle.design_kg) / 2.0).ceil()
-  force = if has_lock { max(top_force(run), credit) } else { top_force(run) }
-  needs_load = (run.lock is not none and axle.weight_kg < axle.design_kg)
-    or (axle.load_sensing and light and run.systems.has(:main))
-  grip = (newtons(rules.grip, axle.design_kg) / 2.0).ceil()
-  best = if needs_load { max(force, max(credit, grip)) } else { force }
-  Tally { force, best, kg: axle.design_kg, has_lock, needs_load }
+  wheels
 }
 
-fn model_strength(vehicle: Vehicle, system: System, floor: limits.Floor, rules: Limits) -> Int {
-  wheels = vehicle.axles.flat_map(axle => {
-    (runs_for(axle.left, system) + runs_for(axle.right, system)).map(run => tally(run, axle, rules))
+fn tally(wheel: WheelId, run: Run, axle: Axle, rules: Limits) -> Contribution {
+  light = is_light(axle, rules)
+  (has_lock, measured_newtons) = (run.lock is not none, top_force(run))
+  is_accepted = has_lock and (rules.lockup.on_light_axles or not light)
+  has_valve = axle.load_sensing and light and run.systems.has(:main)
+  credit = if is_accepted { divide_up(at_least(rules.lockup.credit, axle.design_kg), 2) } else { 0 }
+  ending: Ending = match (is_accepted, has_lock, has_valve) {
+    (true, _, _) => :accepted_lock
+    (_, true, _) => :light_lock
+    (_, _, true) => :held_back
+    else => :turning
+  }
+
+  Contribution {
+    wheel,
+    ending,
+    measured_newtons,
+    counted_newtons: max(Int(measured_newtons), credit),
+    needs_load: (has_lock and axle.weight_kg < axle.design_kg) or has_valve,
+    axle_design_kg: axle.design_kg,
+  }
+}
+
+fn share(wheel: Contribution, wheels: [Contribution], force: Int) -> Int {
+  divide_up(force * wheel.axle_design_kg, wheels.sum(each => Int(each.axle_design_kg)))
+}
+
+fn model_shortfall(wheels: [Contribution], required: Int, rules: Limits) -> Verdict {
+  tested = wheels.filter(wheel => not wheel.needs_load)
+  if tested.size == wheels.size { return :fail }
+  if tested.all(wheel => wheel.counted_newtons >= share(wheel, wheels, required)) { return :retest }
+
+  var best = tested.sum(wheel => wheel.counted_newtons)
+  var locks = tested.count(wheel => wheel.ending == :accepted_lock)
+  for wheel in wheels.filter(each => each.needs_load) {
+    credit = divide_up(at_least(rules.lockup.credit, wheel.axle_design_kg), 2)
+    grip = divide_up(at_least(rules.grip, wheel.axle_design_kg), 2)
+    best += max(wheel.counted_newtons, max(credit, grip))
+    locks += 1
+  }
+
+  has_locks = 1000 * locks > rules.lockup.pass_above.units * wheels.size
+  if best >= required or has_locks { :retest } else { :fail }
+}
+
+fn model_strength(
+  role: Role,
+  vehicle: Vehicle,
+  system: System,
+  floor: Floor,
+  rules: Limits,
+) -> Strength {
+  wheels = wheels_of(role, vehicle).filter_map(((id, axle)) => {
+    run_for(axle, id.side, system).map(run => tally(id, run, axle, rules))
   })
 
-  force = wheels.sum(wheel => wheel.force)
-  required = newtons(floor.fail_below, vehicle.design_kg).ceil()
-  lock_mark = F64(rules.lockup.pass_above.units * wheels.size) / 1000.0
-  if force >= newtons(floor.advise_below, vehicle.design_kg) { return 0 }
-  if F64(wheels.count(wheel => wheel.has_lock)) > lock_mark { return 0 }
-  if force >= required { return 1 }
+  force = wheels.sum(wheel => wheel.counted_newtons)
+  required = at_least(floor.fail_below, vehicle.design_kg)
+  advised = at_least(floor.advise_below, vehicle.design_kg)
+  locks = wheels.count(wheel => wheel.ending == :accepted_lock)
+  has_locks = 1000 * locks > rules.lockup.pass_above.units * wheels.size
+  var outcome = Verdict.pass
+  if force < advised and not has_locks {
+    outcome = if force < required { model_shortfall(wheels, required, rules) } else { :advisory }
+  }
 
-  all_kg = F64(wheels.sum(wheel => wheel.kg))
-  tested = wheels.filter(wheel => not wheel.needs_load)
-  if tested.size == wheels.size { return 3 }
-  if tested.all(wheel => wheel.force * all_kg >= required * F64(wheel.kg)) { return 2 }
-  if wheels.sum(wheel => wheel.best) >= required { return 2 }
-  if F64(wheels.count(wheel => wheel.has_lock or wheel.needs_load)) > lock_mark { 2 } else { 3 }
+  Strength {
+    vehicle: role,
+    system,
+    verdict: outcome,
+    efficiency: Tenths.units(force * 100_000 / (981 * Int(vehicle.design_kg))),
+    counted_newtons: force,
+    required_newtons: required,
+    advised_newtons: advised,
+    passed_on_locks: force < advised and has_locks,
+    wheels,
+  }
+}
+
+// Why a system that doesn't pass names this wheel, if it does.
+fn model_blame(wheel: Contribution, whole: Strength) -> Finding? {
+  if wheel.needs_load {
+    if whole.verdict is :pass | :advisory { return none }
+    limited = Limited { system: whole.system, newtons: wheel.measured_newtons }
+    has_lock = wheel.ending is :accepted_lock | :light_lock
+    issue: Issue = if has_lock { :locked_early(limited) } else { :held_back(limited) }
+    return Finding { wheel: wheel.wheel, verdict: :retest, issue }
+  }
+
+  needed_newtons = match whole.verdict {
+    :pass => 0
+    :advisory => share(wheel, whole.wheels, whole.advised_newtons)
+    :retest | :fail => share(wheel, whole.wheels, whole.required_newtons)
+  }
+
+  if wheel.counted_newtons >= needed_newtons { return none }
+  short = Shortfall { system: whole.system, newtons: wheel.counted_newtons, needed_newtons }
+  issue: Issue = if wheel.ending == :accepted_lock { :slipping(short) } else { :weak(short) }
+  Finding { wheel: wheel.wheel, verdict: whole.verdict, issue }
 }
 
 // What the wheel gave at this pressure, if that lies between two of its points.
-fn between_points(run: Run, bar: Bar) -> Int? {
+fn between_points(run: Run, bar: Bar) -> Reading? {
   var points = [Reading { bar: 0, newtons: 0 }] + run.readings
   if run.lock is some(lock) { points.push(lock) }
   low = try points.last_where(each => each.bar <= bar)
   high = try points.first_where(each => each.bar >= bar)
   if low.bar == bar { return none }
-  (rise, span) = (max(Int(high.newtons) - low.newtons, 0), high.bar.units - low.bar.units)
-  low.newtons + (rise * (bar.units - low.bar.units) + span - 1) / span
+  rise = max(Int(high.newtons) - low.newtons, 0) * (bar.units - low.bar.units)
+  Reading { bar, newtons: Newtons(low.newtons + divide_up(rise, high.bar.units - low.bar.units)) }
 }
 
-fn model_balance(own: Run, other: Run, system: System, axle: Axle, rules: Limits) -> Int {
-  ceiling = systems_of(rules)[Int(system)].1.imbalance
-  var level = 0, was_compared = false
+fn model_lag(low: Reading, high: Reading, system: System, rules: Limits) -> Imbalance? {
+  if high.newtons < rules.balance_from_newtons or high.newtons <= low.newtons { return none }
+  percent = Tenths.units(divide_up(1000 * (Int(high.newtons) - low.newtons), high.newtons))
+  Imbalance { system, bar: low.bar, newtons: low.newtons, other_newtons: high.newtons, percent }
+}
+
+fn grade(wheel: WheelId, lag: Imbalance, ceiling: Ceiling) -> Finding? {
+  difference = 1000 * (Int(lag.other_newtons) - lag.newtons)
+  if difference <= ceiling.advise_above.units * lag.other_newtons { return none }
+  is_over = difference > ceiling.fail_above.units * lag.other_newtons
+  Finding { wheel, verdict: if is_over { :fail } else { :advisory }, issue: :imbalance(lag) }
+}
+
+fn model_balance(
+  wheel: WheelId,
+  axle: Axle,
+  system: System,
+  ceiling: Ceiling,
+  rules: Limits,
+) -> Finding? {
+  own = try run_for(axle, wheel.side, system)
+  other = try run_for(axle, if wheel.side == :left { :right } else { :left }, system)
+  var lags = List<Imbalance>(), was_compared = false
   for low in own.readings {
     var highs = other.readings.filter(each => each.bar == low.bar)
     was_compared = was_compared
       or highs.any(high => max(high.newtons, low.newtons) >= rules.balance_from_newtons)
     if other.lock is some(lock) and lock.bar <= low.bar { highs.push(lock) }
-    for high in highs {
-      level = max(level, model_lag(low.newtons, high.newtons, ceiling, rules))
+    lags.append(highs.filter_map(high => model_lag(low, high, system, rules)))
+  }
+
+  lags.sort_by(lag => -lag.percent.units)
+  var found = if lags.first() is some(lag) { grade(wheel, lag, ceiling) } else { none }
+  if found is none and not was_compared and system == :main {
+    outcome: Verdict = if is_light(axle, rules) { :retest } else { :advisory }
+    found = Finding { wheel, verdict: outcome, issue: :balance_unknown(OfSystem { system }) }
+  }
+
+  lock = other.lock else return found
+  low = between_points(own, lock.bar) else return found
+  lag = model_lag(low, lock, system, rules) else return found
+  estimated = grade(wheel, Imbalance { ..lag, is_estimate: true }, ceiling)
+  if level(estimated?.verdict) > level(found?.verdict) { estimated } else { found }
+}
+
+fn model_effort(wheel: WheelId, axle: Axle, system: System, least: Percent) -> Finding? {
+  run = try run_for(axle, wheel.side, system)
+  needed_newtons = at_least(least, axle.weight_kg)
+  short = Shortfall { system, newtons: top_force(run), needed_newtons }
+  if short.newtons >= needed_newtons { return none }
+  if run.lock is none {
+    return Finding { wheel, verdict: :fail, issue: :little_effort(short) }
+  }
+
+  Finding { wheel, verdict: :advisory, issue: :slipping(short) }
+}
+
+fn model_drag(wheel: WheelId, axle: Axle, rules: Limits) -> Finding? {
+  newtons = if wheel.side == :left { axle.left.drag_newtons } else { axle.right.drag_newtons }
+  full_kg = divide_up(rules.light_below.units * axle.design_kg, 1000)
+  var outcome = Verdict.advisory, limit_newtons = at_most(rules.drag.advise_above, axle.weight_kg)
+  if newtons <= limit_newtons { return none }
+  if newtons > at_most(rules.drag.fail_above, axle.weight_kg) {
+    limit_newtons = at_most(rules.drag.fail_above, axle.weight_kg)
+    outcome = if newtons > at_most(rules.drag.fail_above, full_kg) { :fail } else { :retest }
+  }
+
+  Finding { wheel, verdict: outcome, issue: :drag(Drag { newtons, limit_newtons }) }
+}
+
+fn model(readings: Sheet, rules: Limits) -> (List<Strength>, List<Finding>) {
+  var systems = List<Strength>(), found = List<Finding?>()
+  for (role, fitted) in [(Role.truck, readings.truck), (Role.trailer, readings.trailer)] {
+    vehicle = fitted else continue
+    for (id, axle) in wheels_of(role, vehicle) { found.push(model_drag(id, axle, rules)) }
+    for (system, own) in systems_of(rules) {
+      floor = if role == :truck { own.truck } else { own.trailer }
+      whole = model_strength(role, vehicle, system, floor, rules)
+      for wheel in whole.wheels { found.push(model_blame(wheel, whole)) }
+      systems.push(whole)
+      for (id, axle) in wheels_of(role, vehicle) {
+        found.push(model_balance(id, axle, system, own.imbalance, rules))
+        found.push(model_effort(id, axle, system, own.least_effort))
+      }
     }
   }
 
-  if level == 0 and not was_compared and system == :main {
-    level = if is_light(axle, rules) { 2 } else { 1 }
-  }
-
-  if other.lock is some(lock) and between_points(own, lock.bar) is some(low) {
-    level = max(level, model_lag(low, lock.newtons, ceiling, rules))
-  }
-
-  level
+  (systems, found.filter_map(each => each))
 }
 
-fn model_lag(low: Int, high: Int, ceiling: limits.Ceiling, rules: Limits) -> Int {
-  if high < rules.balance_from_newtons { return 0 }
-  if 1000 * (high - low) > ceiling.fail_above.units * high { return 3 }
-  if 1000 * (high - low) > ceiling.advise_above.units * high { 1 } else { 0 }
+// The worse the verdict, and then the further out the force, the lower this is.
+fn priority(finding: Finding) -> (Int, Int) {
+  (low, high): (Int, Int) = match finding.issue {
+    :weak(short) | :little_effort(short) | :slipping(short) => (short.newtons, short.needed_newtons)
+    :imbalance(lag) => (lag.newtons, lag.other_newtons)
+    :drag(drag) => (drag.limit_newtons, drag.newtons)
+    :locked_early(_) | :held_back(_) | :balance_unknown(_) => (1, 1)
+  }
+
+  (-level(finding.verdict), -divide_up(1000 * (high - low), high))
 }
 
-fn model_wheel(wheel: Wheel, opposite: Wheel, axle: Axle, rules: Limits) -> Int {
-  drag = F64(wheel.drag_newtons)
-  full_kg = (rules.light_below.units * axle.design_kg + 999) / 1000
-  var level = 0
-  if drag > newtons(rules.drag.advise_above, axle.weight_kg) { level = 1 }
-  if drag > newtons(rules.drag.fail_above, axle.weight_kg) {
-    level = if drag > newtons(rules.drag.fail_above, full_kg) { 3 } else { 2 }
+// Each wheel has just the findings that are due to it, and the worst come first.
+fn compare_wheels(attention: [Attention], due: [Finding]) {
+  expect attention.size == Set.of(due.map(finding => finding.wheel)).size
+  expect Set.of(attention.map(each => each.wheel)) == Set.of(due.map(finding => finding.wheel))
+  for each in attention {
+    own = due.filter(finding => finding.wheel == each.wheel)
+    expect each.findings.sorted_by(found => "{found}") == own.sorted_by(found => "{found}")
+    expect each.findings.map(finding => priority(finding)).is_sorted()
+    expect each.verdict == each.findings[0].verdict
   }
 
-  for (system, own_limits) in systems_of(rules) {
-    for run in runs_for(wheel, system) {
-      if top_force(run) < newtons(own_limits.least_effort, axle.weight_kg) {
-        level = max(level, if run.lock is none { 3 } else { 1 })
-      }
-
-      for other in runs_for(opposite, system) {
-        level = max(level, model_balance(run, other, system, axle, rules))
-      }
-    }
-  }
-
-  level
+  expect attention.map(each => priority(each.findings[0])).is_sorted()
 }
 
 fn compare(readings: Sheet, rules: Limits) {
   report = brakes.judge(readings, rules)
+  (systems, due) = model(readings, rules)
+  expect report.systems == systems
+  compare_wheels(report.attention, due)
 
-  var strengths = List<Int>(), worst_wheel = 0
-  for at, fitted in [readings.truck, readings.trailer] {
-    vehicle = fitted else continue
-    for (system, own) in systems_of(rules) {
-      strengths.push(
-        model_strength(vehicle, system, if at == 0 { own.truck } else { own.trailer }, rules)
-      )
-    }
-
-    for index, axle in vehicle.axles {
-      for side, (wheel, opposite) in [(axle.left, axle.right), (axle.right, axle.left)] {
-        id = WheelId { vehicle: sheet.Role.all[at], axle: index + 1, side: sheet.Side.all[side] }
-        level = model_wheel(wheel, opposite, axle, rules)
-        named = report.attention.filter(each => each.wheel == id)
-        expect named.size <= 1 and (named.first()?.verdict.severity else 0) >= level
-        worst_wheel = max(worst_wheel, level)
-      }
-    }
-  }
-
-  expect report.systems.map(system => system.verdict.severity) == strengths
-  expect report.verdict.severity == (strengths + [worst_wheel]).max()
-  expect report.attention.map(each => -each.verdict.severity).is_sorted()
+  levels = systems.map(each => level(each.verdict)) + due.map(each => level(each.verdict))
+  expect level(report.verdict) == levels.max()
 
   // A system that fails on strength always has a wheel to show for it.
   for system in report.systems.filter(each => each.verdict == :fail and each.wheels.size > 0) {
