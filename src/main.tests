@@ -28,6 +28,22 @@ test "the example's report" with scenarios {
   })
 }
 
+test "the JSON is the library's whole report, and a retest keeps its exit code" with scenarios {
+  report = brakes.judge(Sheet.read(example), Limits.read(limits_json))
+  with_tool(() => {
+    expect run_command("limits sheet --json")
+      == CommandResult { exit_code: 3, stdout: json.encode(report) + "\n" }
+  })
+}
+
+test "wrong arguments aren't taken for a verdict" with scenarios {
+  arguments = each("limits", "sheet limits", "limits sheet --jsno")
+  with_tool(() => {
+    refused = run_command(arguments)
+    expect refused.exit_code == 2 and refused.stdout == "" and refused.stderr != ""
+  })
+}
+
 test "each verdict has its exit code, in words and in JSON" with scenarios {
   (newtons, name, code) = each((30_000, "pass", 0), (23_000, "advisory", 0), (20_000, "fail", 1))
   with_tool(() => {

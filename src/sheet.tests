@@ -74,6 +74,13 @@ test "a wheel that's turning can't skip a pressure" {
     == "truck.axles[0]: needs both wheels read at the same pressures, for as long as each one turns"
 }
 
+test "a repeated field, or a pressure that would have to be rounded, is refused" {
+  (from, to) = each((`"bar":1`, `"bar":1.005`), (`"lock":null`, `"lock":null,"lock":null`))
+  expect Sheet.read(sheet_json(run_json([1]), run_json([1])).replace(from, to)) fails json.Error {
+    ..,
+  }
+}
+
 test "impossible numbers, unknown fields and empty sheets are refused" {
   good = sheet_json(run_json([1]), run_json([1]))
   (from, to) = each(("6000", "0"), ("5000", "-1"), (`"bar":1`, `"bar":-1`), ("lock", "locked"))

@@ -1,0 +1,99 @@
+// No two numbers in a line are the same, so that one can't be printed in another's place.
+import json
+import ./findings { Drag, Imbalance, Limited, OfSystem, Shortfall }
+import ./fixtures { axle_of, even_axle, locking, turning, usual_limits, vehicle_of }
+import ./sheet { Sheet, System }
+
+test "each kind of finding has its own words and figures" {
+  system = each(System.all)
+  short = Shortfall { system, newtons: 1200, needed_newtons: 24_525 }
+  limited = Limited { system, newtons: 6100 }
+  lag = Imbalance { system, bar: 2.5, newtons: 8000, other_newtons: 15_000, percent: 46.7 }
+  brake = "{system.name} brake"
+
+  expect describe(:weak(short)) == "{brake} is weak: 1,200 N, where its share is 24,525 N"
+  expect describe(:little_effort(short))
+    == "{brake} gives little or no effort: 1,200 N, where the least is 24,525 N"
+  expect describe(:slipping(short))
+    == "{brake} locked, with only 1,200 N of 24,525 N. Check the tyre and the rollers"
+  expect describe(:locked_early(limited)) == "{brake} locked at 6,100 N. Load this axle"
+  expect describe(:held_back(limited)) == "load sensing held the {brake} to 6,100 N. Load this axle"
+  expect describe(:imbalance(lag))
+    == "{brake} is 46.7% out of balance at 2.50 bar: 8,000 N against 15,000 N"
+  expect describe(:imbalance(Imbalance { ..lag, is_estimate: true }))
+    == "{brake} is an estimated 46.7% out of balance at 2.50 bar: about 8,000 N against 15,000 N. "
+      + "Read it at that pressure to be sure"
+  expect describe(:balance_unknown(OfSystem { system }))
+    == "{brake} has no readings to show its balance. Load this axle, or use smaller steps"
+  expect describe(:drag(Drag { newtons: 3300, limit_newtons: 2884 }))
+    == "drags with 3,300 N, over the 2,884 N limit for this load"
+}
+
+// The truck's main brake passes on locks, and it has no others. One trailer wheel has two faults.
+fn mixed_report() -> Report {
+  truck = vehicle_of([even_axle(locking([5000, 20_000]))])
+  var axle = axle_of(turning([30_000], [:main, :parking]), turning([15_000], [:main]))
+  axle.left.drag_newtons = 3000
+  brakes.judge(Sheet { truck, trailer: vehicle_of([axle]) }, usual_limits())
+}
+
+test "a report says how each system got its verdict, and lists all of a wheel's findings" {
+  expect report_text(mixed_report()) == """
+    Verdict: FAIL
+
+    Brake            Strength          Efficiency   Counted  Required
+    truck main       pass on locks          40.7%  40,000 N  49,050 N
+    truck backup     fail (no wheels)        0.0%       0 N  24,525 N
+    truck parking    fail (no wheels)        0.0%       0 N  15,696 N
+    trailer main     advisory               45.8%  45,000 N  44,145 N
+    trailer backup   pass (no wheels)        0.0%       0 N       0 N
+    trailer parking  pass                   30.5%  30,000 N  15,696 N
+
+    Wheels that need attention, worst first:
+    trailer axle 1 right
+      fail: main brake is 50.0% out of balance at 1.00 bar: 15,000 N against 30,000 N
+      advisory: main brake is weak: 15,000 N, where its share is 24,525 N
+    trailer axle 1 left
+      advisory: drags with 3,000 N, over the 2,943 N limit for this load
+
+    """
+}
+
+test "a report with no wheel to name has no list of them" {
+  truck = vehicle_of([even_axle(turning([30_000], copy System.all))])
+  expect report_text(brakes.judge(Sheet { truck }, usual_limits())) == """
+    Verdict: PASS
+
+    Brake          Strength  Efficiency   Counted  Required
+    truck main     pass           61.1%  60,000 N  49,050 N
+    truck backup   pass           61.1%  60,000 N  24,525 N
+    truck parking  pass           61.1%  60,000 N  15,696 N
+
+    """
+}
+
+test "other programs can rely on the names in the JSON" {
+  report = mixed_report()
+  wheel = `"wheel":{"vehicle":"trailer","axle":1,"side":"right"}`
+  brief = Report {
+    verdict: report.verdict,
+    systems: [report.systems[5]],
+    attention: [report.attention[0]],
+  }
+
+  expect json.encode(brief)
+    == `{"verdict":"fail","systems":[{"vehicle":"trailer","system":"parking","verdict":"pass",`
+      + `"efficiency":30.5,"counted_newtons":30000,"required_newtons":15696,`
+      + `"advised_newtons":17658,"passed_on_locks":false,"wheels":[{`
+      + wheel.replace("right", "left")
+      + `,"ending":"turning","measured_newtons":30000,"counted_newtons":30000,"needs_load":false,`
+      + `"axle_design_kg":10000}]}],"attention":[{`
+      + wheel
+      + `,"verdict":"fail","findings":[{`
+      + wheel
+      + `,"verdict":"fail","issue":{"kind":"imbalance","system":"main","bar":1.00,"newtons":15000,`
+      + `"other_newtons":30000,"percent":50.0,"is_estimate":false}},{`
+      + wheel
+      + `,"verdict":"advisory","issue":{"kind":"weak","system":"main","newtons":15000,`
+      + `"needed_newtons":24525}}]}]}`
+}
