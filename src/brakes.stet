@@ -42,6 +42,9 @@ pub fn judge(sheet: Sheet, limits: Limits) -> Report {
     or result.systems.any(system => system.verdict == result.verdict)
     or result.attention.any(each => each.findings.any(finding => finding.verdict == result.verdict))
 
+  // No wheel is listed twice, and the worst come first.
+  claim findings.is_ranking(result.attention)
+
   // A wheel that locked is never called weak.
   claim every each in result.attention, finding in each.findings { is_fair(finding, sheet) }
 
@@ -50,6 +53,7 @@ pub fn judge(sheet: Sheet, limits: Limits) -> Report {
   if sheet.truck is some(truck) { found.append(axle_findings(:truck, truck.axles, limits)) }
   if sheet.trailer is some(trailer) { found.append(axle_findings(:trailer, trailer.axles, limits)) }
   found.append(systems.flat_map(system => system.findings()))
+  prove every finding in found { is_fair(finding, sheet) }
   Report { verdict: overall(systems, found), systems, attention: rank(found) }
 }
 

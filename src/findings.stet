@@ -37,13 +37,11 @@ pub data Attention { wheel: WheelId, verdict: Verdict, findings: List<Finding> }
 
 // Groups findings by wheel, with the worst first. Ties keep the order that they came in.
 pub fn rank(findings: [Finding]) -> List<Attention> {
-  // Nothing is made up, lost or put under another wheel, and no wheel is listed twice.
-  claim every each in result, finding in each.findings {
-    findings.has(finding) and finding.wheel == each.wheel
-  }
+  claim is_ranking(result)
 
+  // Nothing is made up or lost.
+  claim every each in result, finding in each.findings { findings.has(finding) }
   claim every finding in findings { result.any(each => each.findings.has(finding)) }
-  claim every i in 0..result.size, j in 0..i { result[i].wheel != result[j].wheel }
 
   sorted = findings.sorted_by(each => (-each.verdict.severity, -each.issue.gap()))
   var by_wheel = Map<WheelId, List<Finding>>()
@@ -54,12 +52,39 @@ pub fn rank(findings: [Finding]) -> List<Attention> {
 
     invariant every each in sorted[..at] { by_wheel.get(each.wheel) is some(own) and own.has(each) }
 
+    // The wheels so far are in the order of their first findings, and no later one is worse.
+    invariant every _, own in by_wheel {
+      own.size > 0
+        and (every each in own { each.verdict.severity <= own[0].verdict.severity })
+        and (every each in sorted[at..] { each.verdict.severity <= own[0].verdict.severity })
+    }
+
+    invariant every i in 0..by_wheel.size, j in 0..i {
+      by_wheel.entry_list()[i].value[0].verdict.severity
+        <= by_wheel.entry_list()[j].value[0].verdict.severity
+    }
+
     by_wheel.get_or_insert(finding.wheel, []).push(finding)
   }
 
   by_wheel.map((wheel, own) => {
     Attention { wheel, verdict: worst(own.map(finding => finding.verdict)), findings: own }
   })
+}
+
+// Each wheel is listed once, with its own findings and the worst of their verdicts. No wheel comes
+// after one with a better verdict.
+pub spec fn is_ranking(attention: [Attention]) -> Bool {
+  (every each in attention, finding in each.findings {
+    finding.wheel == each.wheel and finding.verdict.severity <= each.verdict.severity
+  })
+    and (every each in attention {
+      each.findings.any(finding => finding.verdict == each.verdict)
+    })
+    and (every i in 0..attention.size, j in 0..i {
+      attention[i].wheel != attention[j].wheel
+        and attention[i].verdict.severity <= attention[j].verdict.severity
+    })
 }
 
 // How far the force is from what it should be, in thousandths of the larger of the two. It's 0

@@ -41,6 +41,9 @@ pub Limits is Json
 pub fn Limits.read(source: [u8]) -> Limits { json.decode_strict<Limits>(source) }
 
 pub fn Limits.for_system(self, system: System) -> SystemLimits {
+  claim result
+    == if system == :main { @main } else if system == :backup { @backup } else { @parking }
+
   match system {
     :main => @main
     :backup => @backup
@@ -49,6 +52,9 @@ pub fn Limits.for_system(self, system: System) -> SystemLimits {
 }
 
 pub fn Limits.strength(self, role: Role, system: System) -> Floor {
+  claim result
+    == if role == :truck { @for_system(system).truck } else { @for_system(system).trailer }
+
   match role {
     :truck => @for_system(system).truck
     :trailer => @for_system(system).trailer
@@ -57,11 +63,17 @@ pub fn Limits.strength(self, role: Role, system: System) -> Floor {
 
 // Whether the axle carried too little load for a full test.
 pub fn Limits.is_light(self, axle: Axle) -> Bool {
+  claim result == (axle.weight_kg * 1000 < axle.design_kg * @light_below.units)
+  claim if result { axle.weight_kg < axle.design_kg }
+
   1000 * Int(axle.weight_kg) < @light_below.units * axle.design_kg
 }
 
 // Returns the axle's weight, or if it's light, the least weight at which it wouldn't be.
 pub fn Limits.full_test_weight(self, axle: Axle) -> Kilograms {
+  claim result >= axle.weight_kg and result * 1000 >= axle.design_kg * @light_below.units
+  claim result == axle.weight_kg or (result - 1) * 1000 < axle.design_kg * @light_below.units
+
   Kilograms(max(Int(axle.weight_kg), (@light_below.units * axle.design_kg).ceil_div(1000)))
 }
 

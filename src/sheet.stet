@@ -11,6 +11,8 @@ pub table Side | opposite: Side {
   right        | :left
 }
 
+claim every side: Side { side.opposite != side }
+
 // Axles are numbered from 1, from the front of each vehicle.
 pub data WheelId { vehicle: Role, axle: Size, side: Side }
 
@@ -57,6 +59,8 @@ pub Sheet is Json
 pub fn Sheet.read(source: [u8]) -> Sheet { json.decode_strict<Sheet>(source) }
 
 pub fn Sheet.vehicle(self, role: Role) -> read Vehicle? {
+  claim result == if role == :truck { @truck } else { @trailer }
+
   match role {
     :truck => @truck
     :trailer => @trailer
@@ -64,6 +68,8 @@ pub fn Sheet.vehicle(self, role: Role) -> read Vehicle? {
 }
 
 pub fn Axle.wheel(self, side: Side) -> read Wheel {
+  claim result == if side == :left { @left } else { @right }
+
   match side {
     :left => @left
     :right => @right

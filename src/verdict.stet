@@ -6,6 +6,11 @@ pub table Verdict | severity: Int {
   fail            | 3
 }
 
+claim Verdict.pass.severity
+  < Verdict.advisory.severity
+  < Verdict.retest.severity
+  < Verdict.fail.severity
+
 pub fn worst(verdicts: [Verdict]) -> Verdict {
   claim every verdict in verdicts { verdict.severity <= result.severity }
   claim result == :pass or verdicts.has(result)
