@@ -1,4 +1,5 @@
 // Compares the two wheels of one axle. Nothing here can see another axle.
+import ./charges { Charge }
 import ./findings { Finding, Imbalance, OfSystem }
 import ./limits { Ceiling, Limits }
 import ./sheet { Axle, Reading, Run, Side, System, WheelId }
@@ -12,6 +13,31 @@ pub spec fn is_out_of_balance(axle: Axle, side: Side, system: System, limits: Li
   limit = limits.for_system(system).imbalance.fail_above
   (any low in own.readings { lags(low, other, limits.balance_from_newtons, limit) })
     or lags_unread(own, other, limits.balance_from_newtons, limit)
+}
+
+pub spec fn due(axle: Axle, side: Side, system: System, limits: Limits) -> Charge? {
+  own = axle.wheel(side).run(system) else return none
+  other = axle.wheel(side.opposite).run(system) else return none
+  if is_out_of_balance(axle, side, system, limits) {
+    return Charge { verdict: :fail, fault: :imbalance(system) }
+  }
+
+  from = limits.balance_from_newtons
+  limit = limits.for_system(system).imbalance.advise_above
+  advice = Charge { verdict: :advisory, fault: :imbalance(system) }
+  if any low in own.readings { lags(low, other, from, limit) } { return advice }
+  if system == :main and not share_a_pressure(own, other, from) {
+    verdict: Verdict = if limits.is_light(axle) { :retest } else { :advisory }
+    return Charge { verdict, fault: :balance_unknown(system) }
+  }
+
+  if lags_unread(own, other, from, limit) { advice } else { none }
+}
+
+spec fn share_a_pressure(own: Run, other: Run, from: Int) -> Bool {
+  any one in own.readings, two in other.readings {
+    one.bar == two.bar and (one.newtons >= from or two.newtons >= from)
+  }
 }
 
 spec fn lags(low: Reading, other: Run, from: Int, limit: Percent) -> Bool {
@@ -49,6 +75,7 @@ spec fn is_far_below(low: Int, high: Int, from: Int, limit: Percent) -> Bool {
 
 // Judges whether this wheel falls behind the one opposite, if the system acts on both.
 pub fn judge(wheel: WheelId, axle: Axle, system: System, limits: Limits) -> Finding? {
+  claim charges.matches(result, wheel, due(axle, wheel.side, system, limits))
   claim (result?.verdict == :fail) == is_out_of_balance(axle, wheel.side, system, limits)
   claim result?.weak_in() is none
 
@@ -57,6 +84,7 @@ pub fn judge(wheel: WheelId, axle: Axle, system: System, limits: Limits) -> Find
   ceiling = limits.for_system(system).imbalance
   from = limits.balance_from_newtons
   proof steps_are_pressures(own, other, from, ceiling.fail_above)
+  proof steps_are_pressures(own, other, from, ceiling.advise_above)
 
   var measured = judge_lag(wheel, worst_lag(own, other, system, from), ceiling)
 
@@ -88,6 +116,7 @@ fn judge_lag(wheel: WheelId, found: Imbalance?, ceiling: Ceiling) -> Finding? {
 // Finds the reading at which `own` is furthest behind. Its lock is left out, because that force
 // shows the tyre's grip. The other wheel's lock does count, as a force that its brake can give.
 fn worst_lag(own: Run, other: Run, system: System, from: Newtons) -> Imbalance? {
+  claim if result is some(lag) { lag.system == system }
   claim every limit: Percent {
     (result is some(lag) and lag.percent > limit)
       == lags_before(own.readings.size, own, other, from, limit)
@@ -106,6 +135,7 @@ fn worst_lag(own: Run, other: Run, system: System, from: Newtons) -> Imbalance? 
 // Compares `own` with the other wheel's lock, if it was turning then and wasn't read. Without this,
 // a wheel could fall behind after its last reading, and catch up under more pressure.
 fn unread_lag(own: Run, other: Run, system: System, from: Newtons) -> Imbalance? {
+  claim if result is some(lag) { lag.system == system }
   claim every limit: Percent {
     (result is some(lag) and lag.percent > limit) == lags_unread(own, other, from, limit)
   }
@@ -154,6 +184,11 @@ fn force_at(run: Run, step: Size) -> Newtons {
 
 // Whether there's a pressure at which both wheels were turning, with enough force to compare.
 fn were_compared(own: Run, other: Run, from: Newtons) -> Bool {
+  proved require sheet.has_each_step(other, own)
+  claim result == share_a_pressure(own, other, from)
+
+  proof sheet.pressures_rise(own)
+  proof sheet.pressures_rise(other)
   any step in 0..min(own.readings.size, other.readings.size) {
     max(own.readings[step].newtons, other.readings[step].newtons) >= from
   }

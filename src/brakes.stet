@@ -1,6 +1,7 @@
 // The library's entry point, which judges a whole test sheet.
 import json { Json }
 import ./balance
+import ./charges { Charge, charge_of, has_charge, names }
 import ./drag
 import ./effort
 import ./findings { Attention, Finding, rank }
@@ -30,6 +31,13 @@ pub fn judge(sheet: Sheet, limits: Limits) -> Report {
   claim every role: Role, side: Side {
     every axle in sheet.axles(role) {
       if drag.is_dragging(axle, side, limits) { result.verdict is :retest | :fail }
+    }
+  }
+
+  // A wheel is named for whatever its own axle shows to be wrong with it.
+  claim every wheel: WheelId, charge: Charge {
+    if sheet.axle_of(wheel) is some(axle) and is_due_on_axle(charge, axle, wheel.side, limits) {
+      names(result.attention, wheel, charge)
     }
   }
 
@@ -89,6 +97,19 @@ fn axle_findings(role: Role, axles: [Axle], limits: Limits) -> List<Finding> {
   }
 
   claim every finding in result { is_fair_to(finding, role, axles) }
+  claim every finding in result {
+    finding.wheel.vehicle == role
+      and axles.get(finding.wheel.axle - 1) is some(axle)
+      and is_due_on_axle(charge_of(finding), axle, finding.wheel.side, limits)
+  }
+
+  claim every wheel: WheelId, charge: Charge {
+    if wheel.vehicle == role
+        and axles.get(wheel.axle - 1) is some(axle)
+        and is_due_on_axle(charge, axle, wheel.side, limits) {
+      has_charge(result, wheel, charge)
+    }
+  }
 
   var found = List<Finding>()
   for at, axle in axles {
@@ -103,6 +124,14 @@ fn axle_findings(role: Role, axles: [Axle], limits: Limits) -> List<Finding> {
 fn wheel_findings(wheel: WheelId, axle: Axle, limits: Limits) -> List<Finding> {
   claim shows(result, axle, wheel.side, limits)
   claim every finding in result {
+    finding.wheel == wheel and is_due_on_axle(charge_of(finding), axle, wheel.side, limits)
+  }
+
+  claim every charge: Charge {
+    if is_due_on_axle(charge, axle, wheel.side, limits) { has_charge(result, wheel, charge) }
+  }
+
+  claim every finding in result {
     if finding.weak_in() is some(system) {
       finding.wheel == wheel and not strength_rules.has_lock(axle, wheel.side, system)
     }
@@ -112,6 +141,13 @@ fn wheel_findings(wheel: WheelId, axle: Axle, limits: Limits) -> List<Finding> {
   found.append(System.all.filter_map(system => effort.judge(wheel, axle, system, limits)))
   if drag.judge(wheel, axle, limits) is some(finding) { found.push(finding) }
   found
+}
+
+spec fn is_due_on_axle(charge: Charge, axle: Axle, side: Side, limits: Limits) -> Bool {
+  drag.due(axle, side, limits) == charge or any system: System {
+    balance.due(axle, side, system, limits) == charge
+      or effort.due(axle, side, system, limits) == charge
+  }
 }
 
 // The findings include a verdict as bad as this wheel's balance and drag call for.

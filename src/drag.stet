@@ -1,4 +1,5 @@
 // Judges the force that a wheel gives with its brakes released.
+import ./charges { Charge }
 import ./findings { Drag, Finding }
 import ./limits { Limits }
 import ./sheet { Axle, Side, WheelId }
@@ -9,9 +10,18 @@ pub spec fn is_dragging(axle: Axle, side: Side, limits: Limits) -> Bool {
   axle.wheel(side).drag_newtons * 100_000 > limits.drag.fail_above.units * axle.weight_kg * 981
 }
 
+pub spec fn due(axle: Axle, side: Side, limits: Limits) -> Charge? {
+  force = axle.wheel(side).drag_newtons * 100_000
+  if force <= limits.drag.advise_above.units * axle.weight_kg * 981 { return none }
+  if not is_dragging(axle, side, limits) { return Charge { verdict: :advisory, fault: :drag } }
+  is_defect = force > limits.drag.fail_above.units * limits.full_test_weight(axle) * 981
+  Charge { verdict: if is_defect { :fail } else { :retest }, fault: :drag }
+}
+
 // The limit grows with the load. So on a light axle, drag is a real defect only if it would still
 // be over the limit at the least weight for a full test.
 pub fn judge(wheel: WheelId, axle: Axle, limits: Limits) -> Finding? {
+  claim charges.matches(result, wheel, due(axle, wheel.side, limits))
   claim (result?.verdict is some(:retest | :fail)) == is_dragging(axle, wheel.side, limits)
   claim if result?.verdict == :retest { limits.is_light(axle) }
 

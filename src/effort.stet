@@ -1,12 +1,28 @@
 // Finds a wheel that gives little or no force. Two of those on one axle would be in balance, and
 // the other axles or their locks could carry the system's strength.
+import ./charges { Charge }
 import ./findings { Finding, Shortfall }
 import ./limits { Limits }
-import ./sheet { Axle, System, WheelId }
+import ./sheet { Axle, Side, System, WheelId }
 import ./strength_rules
 import ./units { least_force }
 
+pub spec fn is_feeble(axle: Axle, side: Side, system: System, limits: Limits) -> Bool {
+  run = axle.wheel(side).run(system) else return false
+  run.peak() * 100_000 < limits.for_system(system).least_effort.units * axle.weight_kg * 981
+}
+
+pub spec fn due(axle: Axle, side: Side, system: System, limits: Limits) -> Charge? {
+  if not is_feeble(axle, side, system, limits) { return none }
+  if strength_rules.has_lock(axle, side, system) {
+    Charge { verdict: :advisory, fault: :slipping(system) }
+  } else {
+    Charge { verdict: :fail, fault: :little_effort(system) }
+  }
+}
+
 pub fn judge(wheel: WheelId, axle: Axle, system: System, limits: Limits) -> Finding? {
+  claim charges.matches(result, wheel, due(axle, wheel.side, system, limits))
   claim if result is some(finding) and finding.weak_in() is some(named) {
     finding.wheel == wheel and not strength_rules.has_lock(axle, wheel.side, named)
   }

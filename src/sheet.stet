@@ -150,6 +150,11 @@ pub spec fn Sheet.axles(self, role: Role) -> [Axle] {
   if @vehicle(role) is some(vehicle) { vehicle.axles } else { [] }
 }
 
+// Returns none if the sheet has no such wheel.
+pub spec fn Sheet.axle_of(self, wheel: WheelId) -> Axle? {
+  @axles(wheel.vehicle).get(wheel.axle - 1)
+}
+
 pub proof fn pressures_rise(run: Run) {
   claim every i in 0..run.readings.size, j in 0..i { run.readings[j].bar < run.readings[i].bar }
   claim if run.lock is some(lock) {
