@@ -179,9 +179,12 @@ spec fn is_judged(
 ) -> Bool {
   found.vehicle == role
     and found.system == system
+    and found.verdict == strength_rules.verdict_for(role, vehicle, system, limits)
     and found.counted_newtons == strength_rules.total_force(vehicle.axles, system, limits)
     and (found.verdict is :pass | :advisory)
       == strength_rules.is_enough(role, vehicle, system, limits)
+    and (if strength_rules.all_lock_early(vehicle.axles, system) { found.verdict != :fail })
+    and if found.verdict == :retest { vehicle.axles.any(axle => axle.weight_kg < axle.design_kg) }
 }
 
 spec fn is_fair(finding: Finding, sheet: Sheet) -> Bool {

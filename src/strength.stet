@@ -39,6 +39,7 @@ pub fn judge(role: Role, vehicle: Vehicle, system: System, limits: Limits) -> St
   claim result.vehicle == role and result.system == system
   claim are_truthful(result.wheels, role, vehicle.axles, system)
   claim result.counted_newtons == rules.total_force(vehicle.axles, system, limits)
+  claim result.verdict == rules.verdict_for(role, vehicle, system, limits)
   claim (result.verdict is :pass | :advisory) == rules.is_enough(role, vehicle, system, limits)
 
   // Brakes aren't condemned on a test that only measured grip, and nobody is sent to load a vehicle
@@ -52,6 +53,7 @@ pub fn judge(role: Role, vehicle: Vehicle, system: System, limits: Limits) -> St
   required = least_force(floor.fail_below, vehicle.design_kg)
   advised = least_force(floor.advise_below, vehicle.design_kg)
   locks = wheels.count(wheel => wheel.ending is :accepted_lock)
+  proof same_doubt(wheels, role, vehicle.axles, system, limits, required)
   passed_on_locks = counted < advised and limits.lockup.passes(locks, wheels.size)
 
   verdict: Verdict = if counted >= advised or passed_on_locks {
@@ -110,6 +112,8 @@ fn Contribution.finding(self, system: System, verdict: Verdict, share: Int) -> F
 // A shortfall is a real defect if no wheel needs load. Otherwise it takes both a fully tested wheel
 // to blame, and a gap that a full load couldn't close.
 fn load_may_be_the_cause(wheels: [Contribution], required: Int, limits: Limits) -> Bool {
+  proved require required >= 0
+  claim result == is_in_doubt(wheels, required, limits)
   claim if result { wheels.any(wheel => wheel.needs_load) }
   claim if wheels.size > 0 and wheels.all(wheel => wheel.needs_load) { result }
 
@@ -128,6 +132,8 @@ fn load_may_be_the_cause(wheels: [Contribution], required: Int, limits: Limits) 
 
 // Returns the most that the wheel could count for under a full load.
 fn Contribution.best_case(self, limits: Limits) -> Int {
+  claim result == best_of(self, limits)
+
   if not @needs_load { return @counted_newtons }
   percent = max(limits.grip, limits.lockup.credit)
   max(@counted_newtons, least_wheel_force(percent, @axle_design_kg))
@@ -137,20 +143,29 @@ fn total_design_kg(wheels: [Contribution]) -> Int { wheels.sum(wheel => Int(whee
 
 // A system's wheels share a force in proportion to the design weights of their axles.
 fn Contribution.share_of(self, force: Int, total_kg: Int) -> Int {
+  claim if force >= 0 and total_kg >= 1 {
+    (@counted_newtons < result) == (@counted_newtons * total_kg < force * @axle_design_kg)
+  }
+
   force.mul_div(@axle_design_kg, total_kg, :up) else panic("a share is no more than the whole")
 }
 
 fn contributions(role: Role, axles: [Axle], system: System, limits: Limits) -> List<Contribution> {
   claim covers(result, axles, system, limits)
   claim are_truthful(result, role, axles, system)
+  claim adds_up(result, axles, system, limits)
+  claim stand_for(result, role, axles, system, limits)
 
   var wheels = List<Contribution>()
   for at, axle in axles {
     // The wheels so far are those of the axles so far, once each.
     invariant covers(wheels, axles[..at], system, limits)
+    invariant adds_up(wheels, axles[..at], system, limits)
+    invariant lists_each(wheels, axles, at, system)
 
     pair = axle_contributions(role, at + 1, axle, system, limits)
     proof covers_one_more(wheels, pair, axles, at, system, limits)
+    proof adds_one_more(wheels, pair, axles, at, system, limits)
     wheels.append(pair)
   }
 
@@ -165,6 +180,12 @@ fn axle_contributions(
   limits: Limits,
 ) -> List<Contribution> {
   claim covers(result, [axle], system, limits)
+  claim adds_up(result, [axle], system, limits)
+  claim every each in result { describes(each, axle, system, limits) }
+  claim every side: Side {
+    if rules.is_braked(axle, side, system) { result.any(each => each.wheel.side == side) }
+  }
+
   claim every each in result {
     each.wheel.vehicle == role
       and each.wheel.axle == number
@@ -178,6 +199,10 @@ fn axle_contributions(
 
 // Returns none if the system doesn't act on this wheel.
 fn contribution(wheel: WheelId, axle: Axle, system: System, limits: Limits) -> Contribution? {
+  claim if result is some(found) {
+    found.wheel == wheel and describes(found, axle, system, limits)
+  }
+
   claim (result is not none) == rules.is_braked(axle, wheel.side, system)
   claim (result?.counted_newtons else 0) == rules.wheel_force(axle, wheel.side, system, limits)
   claim (result?.ending == :accepted_lock)
@@ -247,6 +272,93 @@ proof fn covers_one_more(
   claim covers(wheels + pair, axles[..at + 1], system, limits)
 
   prove axles[..at + 1] == axles[..at] + [axles[at]]
+}
+
+spec fn describes(each: Contribution, axle: Axle, system: System, limits: Limits) -> Bool {
+  side = each.wheel.side
+  rules.is_braked(axle, side, system)
+    and each.counted_newtons == rules.wheel_force(axle, side, system, limits)
+    and each.needs_load == rules.needs_load(axle, side, system, limits)
+    and each.axle_design_kg == axle.design_kg
+}
+
+// Each contribution describes a wheel that the system acts on, and each such wheel has one.
+spec fn stand_for(
+  wheels: [Contribution],
+  role: Role,
+  axles: [Axle],
+  system: System,
+  limits: Limits,
+) -> Bool {
+  (every each in wheels {
+    each.wheel.vehicle == role
+      and axles.get(each.wheel.axle - 1) is some(axle)
+      and describes(each, axle, system, limits)
+  }) and lists_each(wheels, axles, axles.size, system)
+}
+
+spec fn lists_each(wheels: [Contribution], axles: [Axle], end: Int, system: System) -> Bool {
+  every at in 0..min(end, axles.size), side: Side {
+    if rules.is_braked(axles[at], side, system) {
+      wheels.any(each => each.wheel.axle == at + 1 and each.wheel.side == side)
+    }
+  }
+}
+
+spec fn adds_up(wheels: [Contribution], axles: [Axle], system: System, limits: Limits) -> Bool {
+  kg_of(wheels) == rules.design_total(axles, system)
+    and wheels.sum(wheel => best_of(wheel, limits)) == rules.best_total(axles, system, limits)
+    and wheels.count(wheel => wheel.needs_load or wheel.ending is :accepted_lock)
+      == rules.best_lock_count(axles, system, limits)
+}
+
+spec fn kg_of(wheels: [Contribution]) -> Int { wheels.sum(wheel => Int(wheel.axle_design_kg)) }
+
+spec fn best_of(wheel: Contribution, limits: Limits) -> Int {
+  if not wheel.needs_load { return wheel.counted_newtons }
+  percent = max(limits.grip.units, limits.lockup.credit.units)
+  max(wheel.counted_newtons, (percent * wheel.axle_design_kg * 981 + 199_999) / 200_000)
+}
+
+proof fn adds_one_more(
+  wheels: [Contribution],
+  pair: [Contribution],
+  axles: [Axle],
+  at: Size,
+  system: System,
+  limits: Limits,
+) {
+  require at < axles.size
+  require adds_up(wheels, axles[..at], system, limits), adds_up(pair, [axles[at]], system, limits)
+  claim adds_up(wheels + pair, axles[..at + 1], system, limits)
+
+  prove axles[..at + 1] == axles[..at] + [axles[at]]
+}
+
+spec fn is_short(wheel: Contribution, force: Int, total_kg: Int) -> Bool {
+  not wheel.needs_load and wheel.counted_newtons * total_kg < force * wheel.axle_design_kg
+}
+
+spec fn is_in_doubt(wheels: [Contribution], required: Int, limits: Limits) -> Bool {
+  wheels.any(wheel => wheel.needs_load)
+    and (not wheels.any(wheel => is_short(wheel, required, kg_of(wheels)))
+      or wheels.sum(wheel => best_of(wheel, limits)) >= required
+      or 1000 * wheels.count(wheel => wheel.needs_load or wheel.ending is :accepted_lock)
+        > limits.lockup.pass_above.units * wheels.size)
+}
+
+proof fn same_doubt(
+  wheels: [Contribution],
+  role: Role,
+  axles: [Axle],
+  system: System,
+  limits: Limits,
+  required: Int,
+) {
+  require wheels.size == rules.wheel_count(axles, system), adds_up(wheels, axles, system, limits)
+  require stand_for(wheels, role, axles, system, limits)
+  claim is_in_doubt(wheels, required, limits)
+    == rules.load_may_explain(axles, system, limits, required)
 }
 
 // No wheel that locked is recorded as turning.

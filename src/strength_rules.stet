@@ -2,6 +2,8 @@
 // checks, so that one slip can't change both.
 import ./limits { Limits }
 import ./sheet { Axle, Role, Side, System, Vehicle, WheelId }
+import ./units { Percent }
+import ./verdict { Verdict }
 
 // Adds up one term for each wheel.
 pub spec fn total_force(axles: [Axle], system: System, limits: Limits) -> Int {
@@ -50,6 +52,96 @@ pub spec fn is_enough(role: Role, vehicle: Vehicle, system: System, limits: Limi
   total_force(vehicle.axles, system, limits) * 100_000 >= limit.units * vehicle.design_kg * 981
     or 1000 * lock_count(vehicle.axles, system, limits)
       > limits.lockup.pass_above.units * wheel_count(vehicle.axles, system)
+}
+
+pub spec fn verdict_for(role: Role, vehicle: Vehicle, system: System, limits: Limits) -> Verdict {
+  floor = limits.strength(role, system)
+  force = total_force(vehicle.axles, system, limits)
+  if force >= force_for(floor.advise_below, vehicle)
+      or are_enough_locks(
+        lock_count(vehicle.axles, system, limits),
+        vehicle.axles,
+        system,
+        limits,
+      ) {
+    return :pass
+  }
+
+  required = force_for(floor.fail_below, vehicle)
+  if force >= required { return :advisory }
+  if load_may_explain(vehicle.axles, system, limits, required) { :retest } else { :fail }
+}
+
+pub spec fn force_for(percent: Percent, vehicle: Vehicle) -> Int {
+  (percent.units * vehicle.design_kg * 981 + 99_999) / 100_000
+}
+
+pub spec fn are_enough_locks(locks: Int, axles: [Axle], system: System, limits: Limits) -> Bool {
+  1000 * locks > limits.lockup.pass_above.units * wheel_count(axles, system)
+}
+
+// Some wheel needs load. Either no other wheel is to blame, or a full load could pass the system.
+pub spec fn load_may_explain(axles: [Axle], system: System, limits: Limits, required: Int) -> Bool {
+  total_kg = design_total(axles, system)
+  axles.any(axle => any side: Side { needs_load(axle, side, system, limits) })
+    and (not axles.any(axle => any side: Side {
+      is_under_share(axle, side, system, limits, required, total_kg)
+    })
+      or best_total(axles, system, limits) >= required
+      or are_enough_locks(best_lock_count(axles, system, limits), axles, system, limits))
+}
+
+// The wheel locked on an axle that could take more load, or a valve held it back on a light one.
+pub spec fn needs_load(axle: Axle, side: Side, system: System, limits: Limits) -> Bool {
+  run = axle.wheel(side).run(system) else return false
+  if run.lock is not none { return axle.weight_kg < axle.design_kg }
+  axle.load_sensing and run.systems.has(:main) and limits.is_light(axle)
+}
+
+// More load wouldn't help the wheel, and it gave less than its share of `force`.
+pub spec fn is_under_share(
+  axle: Axle,
+  side: Side,
+  system: System,
+  limits: Limits,
+  force: Int,
+  total_kg: Int,
+) -> Bool {
+  is_braked(axle, side, system)
+    and not needs_load(axle, side, system, limits)
+    and wheel_force(axle, side, system, limits) * total_kg < force * axle.design_kg
+}
+
+// Adds up the axle's design weight once for each wheel.
+pub spec fn design_total(axles: [Axle], system: System) -> Int {
+  axles.sum(axle => design_part(axle, :left, system) + design_part(axle, :right, system))
+}
+
+pub spec fn design_part(axle: Axle, side: Side, system: System) -> Int {
+  if is_braked(axle, side, system) { axle.design_kg } else { 0 }
+}
+
+// The most that the system could count under a full load.
+pub spec fn best_total(axles: [Axle], system: System, limits: Limits) -> Int {
+  axles.sum(
+    axle => best_force(axle, :left, system, limits) + best_force(axle, :right, system, limits)
+  )
+}
+
+pub spec fn best_force(axle: Axle, side: Side, system: System, limits: Limits) -> Int {
+  force = wheel_force(axle, side, system, limits)
+  if not needs_load(axle, side, system, limits) { return force }
+  percent = max(limits.grip.units, limits.lockup.credit.units)
+  max(force, (percent * axle.design_kg * 981 + 199_999) / 200_000)
+}
+
+pub spec fn best_lock_count(axles: [Axle], system: System, limits: Limits) -> Int {
+  axles.count(axle => may_lock(axle, :left, system, limits))
+    + axles.count(axle => may_lock(axle, :right, system, limits))
+}
+
+pub spec fn may_lock(axle: Axle, side: Side, system: System, limits: Limits) -> Bool {
+  needs_load(axle, side, system, limits) or has_accepted_lock(axle, side, system, limits)
 }
 
 // The system has wheels, and each of them locked on an axle that could take more load.
