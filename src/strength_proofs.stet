@@ -1,0 +1,132 @@
+// Ties strength.stet's list of contributions to the rules, which speak of the sheet's axles.
+part of strength
+
+// The contributions stand for exactly the wheels of these axles that the system acts on.
+spec fn covers(wheels: [Contribution], axles: [Axle], system: System, limits: Limits) -> Bool {
+  wheels.sum(wheel => wheel.counted_newtons) == rules.total_force(axles, system, limits)
+    and wheels.size == rules.wheel_count(axles, system)
+    and wheels.count(wheel => wheel.ending is :accepted_lock)
+      == rules.lock_count(axles, system, limits)
+    and (wheels.all(wheel => not wheel.needs_load)
+      or axles.any(axle => axle.weight_kg < axle.design_kg))
+    and (wheels.all(wheel => wheel.needs_load)
+      or axles.any(
+        axle => not (rules.is_idle_or_early(axle, :left, system)
+          and rules.is_idle_or_early(axle, :right, system))
+      ))
+}
+
+proof fn covers_one_more(
+  wheels: [Contribution],
+  pair: [Contribution],
+  axles: [Axle],
+  at: Size,
+  system: System,
+  limits: Limits,
+) {
+  require at < axles.size
+  require covers(wheels, axles[..at], system, limits), covers(pair, [axles[at]], system, limits)
+  claim covers(wheels + pair, axles[..at + 1], system, limits)
+
+  prove axles[..at + 1] == axles[..at] + [axles[at]]
+}
+
+spec fn describes(each: Contribution, axle: Axle, system: System, limits: Limits) -> Bool {
+  side = each.wheel.side
+  rules.is_braked(axle, side, system)
+    and each.counted_newtons == rules.wheel_force(axle, side, system, limits)
+    and each.needs_load == rules.needs_load(axle, side, system, limits)
+    and each.axle_design_kg == axle.design_kg
+}
+
+// Each contribution describes a wheel that the system acts on, and each such wheel has one.
+spec fn stand_for(
+  wheels: [Contribution],
+  role: Role,
+  axles: [Axle],
+  system: System,
+  limits: Limits,
+) -> Bool {
+  (every each in wheels {
+    each.wheel.vehicle == role
+      and axles.get(each.wheel.axle - 1) is some(axle)
+      and describes(each, axle, system, limits)
+  }) and lists_each(wheels, axles, axles.size, system)
+}
+
+spec fn lists_each(wheels: [Contribution], axles: [Axle], end: Int, system: System) -> Bool {
+  every at in 0..min(end, axles.size), side: Side {
+    if rules.is_braked(axles[at], side, system) {
+      wheels.any(each => each.wheel.axle == at + 1 and each.wheel.side == side)
+    }
+  }
+}
+
+spec fn adds_up(wheels: [Contribution], axles: [Axle], system: System, limits: Limits) -> Bool {
+  kg_of(wheels) == rules.design_total(axles, system)
+    and wheels.sum(wheel => best_of(wheel, limits)) == rules.best_total(axles, system, limits)
+    and wheels.count(wheel => wheel.needs_load or wheel.ending is :accepted_lock)
+      == rules.best_lock_count(axles, system, limits)
+}
+
+spec fn kg_of(wheels: [Contribution]) -> Int { wheels.sum(wheel => Int(wheel.axle_design_kg)) }
+
+spec fn best_of(wheel: Contribution, limits: Limits) -> Int {
+  if not wheel.needs_load { return wheel.counted_newtons }
+  percent = max(limits.grip.units, limits.lockup.credit.units)
+  max(wheel.counted_newtons, (percent * wheel.axle_design_kg * 981 + 199_999) / 200_000)
+}
+
+proof fn adds_one_more(
+  wheels: [Contribution],
+  pair: [Contribution],
+  axles: [Axle],
+  at: Size,
+  system: System,
+  limits: Limits,
+) {
+  require at < axles.size
+  require adds_up(wheels, axles[..at], system, limits), adds_up(pair, [axles[at]], system, limits)
+  claim adds_up(wheels + pair, axles[..at + 1], system, limits)
+
+  prove axles[..at + 1] == axles[..at] + [axles[at]]
+}
+
+spec fn is_short(wheel: Contribution, force: Int, total_kg: Int) -> Bool {
+  not wheel.needs_load and wheel.counted_newtons * total_kg < force * wheel.axle_design_kg
+}
+
+spec fn is_in_doubt(wheels: [Contribution], required: Int, limits: Limits) -> Bool {
+  wheels.any(wheel => wheel.needs_load)
+    and (not wheels.any(wheel => is_short(wheel, required, kg_of(wheels)))
+      or wheels.sum(wheel => best_of(wheel, limits)) >= required
+      or 1000 * wheels.count(wheel => wheel.needs_load or wheel.ending is :accepted_lock)
+        > limits.lockup.pass_above.units * wheels.size)
+}
+
+proof fn same_doubt(
+  wheels: [Contribution],
+  role: Role,
+  axles: [Axle],
+  system: System,
+  limits: Limits,
+  required: Int,
+) {
+  require wheels.size == rules.wheel_count(axles, system), adds_up(wheels, axles, system, limits)
+  require stand_for(wheels, role, axles, system, limits)
+  claim is_in_doubt(wheels, required, limits)
+    == rules.load_may_explain(axles, system, limits, required)
+}
+
+// No wheel that locked is recorded as turning.
+pub spec fn are_truthful(
+  wheels: [Contribution],
+  role: Role,
+  axles: [Axle],
+  system: System,
+) -> Bool {
+  every each in wheels {
+    each.wheel.vehicle == role
+      and if each.ending is :turning { rules.kept_turning(axles, each.wheel, system) }
+  }
+}
