@@ -1,11 +1,12 @@
 // The library's entry point, which judges a whole test sheet.
 import json { Json }
 import ./balance
-import ./charges { Charge, charge_of, has_charge, names }
+import ./charges { Charge, charge_of, has_charge }
 import ./drag
 import ./effort
 import ./findings { Attention, Finding, rank }
 import ./limits { Limits }
+import ./report_rules { is_due, is_due_for_strength, is_due_on_axle }
 import ./sheet { Axle, Role, Sheet, Side, System, Vehicle, WheelId }
 import ./strength { Strength }
 import ./strength_rules
@@ -20,11 +21,19 @@ pub data Report {
 pub Report is Json
 
 pub fn judge(sheet: Sheet, limits: Limits) -> Report {
+  // A wheel is named for all that's wrong with it, and for nothing else.
+  claim report_rules.heeds_each(result, sheet, limits)
+  claim every each in result.attention, finding in each.findings {
+    is_due(charge_of(finding), finding.wheel, sheet, limits)
+  }
+
   // One axle that's out of balance fails the test, whatever the others do.
   claim every role: Role, side: Side, system: System {
     every axle in sheet.axles(role) {
       if balance.is_out_of_balance(axle, side, system, limits) { result.verdict == :fail }
     }
+  } by {
+    report_rules.faults_decide(result, role, side, sheet, limits)
   }
 
   // A wheel that drags never passes.
@@ -32,13 +41,8 @@ pub fn judge(sheet: Sheet, limits: Limits) -> Report {
     every axle in sheet.axles(role) {
       if drag.is_dragging(axle, side, limits) { result.verdict is :retest | :fail }
     }
-  }
-
-  // A wheel is named for whatever its own axle shows to be wrong with it.
-  claim every wheel: WheelId, charge: Charge {
-    if sheet.axle_of(wheel) is some(axle) and is_due_on_axle(charge, axle, wheel.side, limits) {
-      names(result.attention, wheel, charge)
-    }
+  } by {
+    report_rules.faults_decide(result, role, side, sheet, limits)
   }
 
   // Each system's strength is judged by the rules, and the whole is no better than any of them.
@@ -54,15 +58,49 @@ pub fn judge(sheet: Sheet, limits: Limits) -> Report {
   claim findings.is_ranking(result.attention)
 
   // A wheel that locked is never called weak.
-  claim every each in result.attention, finding in each.findings { is_fair(finding, sheet) }
+  claim every each in result.attention, finding in each.findings { is_fair(finding, sheet) } by {
+    due_is_fair(finding, sheet, limits)
+  }
+
+  (systems, found) = examine(sheet, limits)
+  Report { verdict: overall(systems, found), systems, attention: rank(found) }
+}
+
+// Runs every check, and returns each system's strength and all that was found at the wheels.
+fn examine(sheet: Sheet, limits: Limits) -> (List<Strength>, List<Finding>) {
+  claim has_each_system(result.0, sheet, limits)
+  claim every finding in result.1 { is_due(charge_of(finding), finding.wheel, sheet, limits) }
+  claim every wheel: WheelId, charge: Charge {
+    if is_due(charge, wheel, sheet, limits) { has_charge(result.1, wheel, charge) }
+  }
 
   systems = strengths(sheet, limits)
   var found = List<Finding>()
   if sheet.truck is some(truck) { found.append(axle_findings(:truck, truck.axles, limits)) }
   if sheet.trailer is some(trailer) { found.append(axle_findings(:trailer, trailer.axles, limits)) }
-  found.append(systems.flat_map(system => system.findings()))
-  prove every finding in found { is_fair(finding, sheet) }
-  Report { verdict: overall(systems, found), systems, attention: rank(found) }
+  prove every wheel: WheelId, charge: Charge {
+    if sheet.axle_of(wheel) is some(axle) and is_due_on_axle(charge, axle, wheel.side, limits) {
+      has_charge(found, wheel, charge)
+    }
+  }
+
+  blamed = systems.flat_map(system => system.findings())
+  prove every each in systems {
+    every wheel: WheelId {
+      if wheel.vehicle == each.vehicle
+          and sheet.vehicle(each.vehicle) is some(vehicle)
+          and strength_rules.due(wheel, vehicle, each.system, limits) is some(charge) {
+        has_charge(each.findings(), wheel, charge) and has_charge(blamed, wheel, charge)
+      }
+    }
+  }
+
+  prove every wheel: WheelId, charge: Charge {
+    if is_due_for_strength(charge, wheel, sheet, limits) { has_charge(blamed, wheel, charge) }
+  }
+
+  found.append(blamed)
+  (systems, found)
 }
 
 fn overall(systems: [Strength], found: [Finding]) -> Verdict {
@@ -78,7 +116,7 @@ fn overall(systems: [Strength], found: [Finding]) -> Verdict {
 fn strengths(sheet: Sheet, limits: Limits) -> List<Strength> {
   claim has_each_system(result, sheet, limits)
   claim every each in result {
-    strength.are_truthful(each.wheels, each.vehicle, sheet.axles(each.vehicle), each.system)
+    sheet.vehicle(each.vehicle) is some(vehicle) and each.is_of(vehicle, limits)
   }
 
   var systems = List<Strength>()
@@ -92,11 +130,6 @@ fn strengths(sheet: Sheet, limits: Limits) -> List<Strength> {
 
 // Returns what each axle shows by itself, whatever the strength of the whole vehicle.
 fn axle_findings(role: Role, axles: [Axle], limits: Limits) -> List<Finding> {
-  claim every axle in axles {
-    shows(result, axle, :left, limits) and shows(result, axle, :right, limits)
-  }
-
-  claim every finding in result { is_fair_to(finding, role, axles) }
   claim every finding in result {
     finding.wheel.vehicle == role
       and axles.get(finding.wheel.axle - 1) is some(axle)
@@ -122,7 +155,6 @@ fn axle_findings(role: Role, axles: [Axle], limits: Limits) -> List<Finding> {
 }
 
 fn wheel_findings(wheel: WheelId, axle: Axle, limits: Limits) -> List<Finding> {
-  claim shows(result, axle, wheel.side, limits)
   claim every finding in result {
     finding.wheel == wheel and is_due_on_axle(charge_of(finding), axle, wheel.side, limits)
   }
@@ -131,35 +163,10 @@ fn wheel_findings(wheel: WheelId, axle: Axle, limits: Limits) -> List<Finding> {
     if is_due_on_axle(charge, axle, wheel.side, limits) { has_charge(result, wheel, charge) }
   }
 
-  claim every finding in result {
-    if finding.weak_in() is some(system) {
-      finding.wheel == wheel and not strength_rules.has_lock(axle, wheel.side, system)
-    }
-  }
-
   var found = System.all.filter_map(system => balance.judge(wheel, axle, system, limits))
   found.append(System.all.filter_map(system => effort.judge(wheel, axle, system, limits)))
   if drag.judge(wheel, axle, limits) is some(finding) { found.push(finding) }
   found
-}
-
-spec fn is_due_on_axle(charge: Charge, axle: Axle, side: Side, limits: Limits) -> Bool {
-  drag.due(axle, side, limits) == charge or any system: System {
-    balance.due(axle, side, system, limits) == charge
-      or effort.due(axle, side, system, limits) == charge
-  }
-}
-
-// The findings include a verdict as bad as this wheel's balance and drag call for.
-spec fn shows(found: [Finding], axle: Axle, side: Side, limits: Limits) -> Bool {
-  (every system: System {
-    if balance.is_out_of_balance(axle, side, system, limits) {
-      found.any(each => each.verdict == :fail)
-    }
-  })
-    and if drag.is_dragging(axle, side, limits) {
-      found.any(each => each.verdict is :retest | :fail)
-    }
 }
 
 spec fn has_each_system(systems: [Strength], sheet: Sheet, limits: Limits) -> Bool {
@@ -188,10 +195,10 @@ spec fn is_judged(
 }
 
 spec fn is_fair(finding: Finding, sheet: Sheet) -> Bool {
-  is_fair_to(finding, finding.wheel.vehicle, sheet.axles(finding.wheel.vehicle))
+  system = finding.weak_in() else return true
+  strength_rules.kept_turning(sheet.axles(finding.wheel.vehicle), finding.wheel, system)
 }
 
-spec fn is_fair_to(finding: Finding, role: Role, axles: [Axle]) -> Bool {
-  system = finding.weak_in() else return true
-  finding.wheel.vehicle == role and strength_rules.kept_turning(axles, finding.wheel, system)
+proof fn due_is_fair(finding: Finding, sheet: Sheet, limits: Limits) {
+  claim if is_due(charge_of(finding), finding.wheel, sheet, limits) { is_fair(finding, sheet) }
 }

@@ -1,6 +1,7 @@
 // Judges whether one brake system is strong enough to stop one vehicle.
 part strength_proofs
 
+import ./charges { Charge, Fault, charge_of, has_charge }
 import ./findings { Finding, Issue, Limited, Shortfall }
 import ./limits { Limits }
 import ./sheet { Axle, Role, Run, Side, System, Vehicle, WheelId }
@@ -42,6 +43,7 @@ pub fn judge(role: Role, vehicle: Vehicle, system: System, limits: Limits) -> St
   claim are_truthful(result.wheels, role, vehicle.axles, system)
   claim result.counted_newtons == rules.total_force(vehicle.axles, system, limits)
   claim result.verdict == rules.verdict_for(role, vehicle, system, limits)
+  claim result.is_of(vehicle, limits)
   claim (result.verdict is :pass | :advisory) == rules.is_enough(role, vehicle, system, limits)
 
   // Brakes aren't condemned on a test that only measured grip, and nobody is sent to load a vehicle
@@ -83,6 +85,13 @@ pub fn judge(role: Role, vehicle: Vehicle, system: System, limits: Limits) -> St
 
 // Names the wheels that kept the system from passing.
 pub fn Strength.findings(self) -> List<Finding> {
+  claim if @required_newtons >= 0 and @advised_newtons >= 0 { @blames(result) }
+  claim every vehicle: Vehicle, limits: Limits {
+    if @is_of(vehicle, limits) { are_due(result, @vehicle, vehicle, @system, limits) }
+  } by {
+    if @is_of(vehicle, limits) { blames_as_due(self, result, vehicle, limits) }
+  }
+
   claim every finding in result {
     if finding.weak_in() is some(system) {
       system == @system

@@ -37,6 +37,8 @@ spec fn describes(each: Contribution, axle: Axle, system: System, limits: Limits
     and each.counted_newtons == rules.wheel_force(axle, side, system, limits)
     and each.needs_load == rules.needs_load(axle, side, system, limits)
     and each.axle_design_kg == axle.design_kg
+    and (each.ending is :accepted_lock | :light_lock) == rules.has_lock(axle, side, system)
+    and (each.ending is :held_back) == (each.needs_load and not rules.has_lock(axle, side, system))
 }
 
 // Each contribution describes a wheel that the system acts on, and each such wheel has one.
@@ -116,6 +118,83 @@ proof fn same_doubt(
   require stand_for(wheels, role, axles, system, limits)
   claim is_in_doubt(wheels, required, limits)
     == rules.load_may_explain(axles, system, limits, required)
+
+  spec total_kg = kg_of(wheels)
+  prove wheels.any(wheel => wheel.needs_load)
+    == axles.any(axle => any side: Side { rules.needs_load(axle, side, system, limits) })
+  prove wheels.any(wheel => is_short(wheel, required, total_kg))
+    == axles.any(axle => any side: Side {
+      rules.is_under_share(axle, side, system, limits, required, total_kg)
+    })
+}
+
+// This is the strength of this vehicle, under these limits.
+pub spec fn Strength.is_of(self, vehicle: Vehicle, limits: Limits) -> Bool {
+  opaque
+  floor = limits.strength(@vehicle, @system)
+  @verdict == rules.verdict_for(@vehicle, vehicle, @system, limits)
+    and @required_newtons == rules.force_for(floor.fail_below, vehicle)
+    and @advised_newtons == rules.force_for(floor.advise_below, vehicle)
+    and kg_of(@wheels) == rules.design_total(vehicle.axles, @system)
+    and stand_for(@wheels, @vehicle, vehicle.axles, @system, limits)
+}
+
+// The findings are just those that the system has against the vehicle's wheels.
+pub spec fn are_due(
+  found: [Finding],
+  role: Role,
+  vehicle: Vehicle,
+  system: System,
+  limits: Limits,
+) -> Bool {
+  (every finding in found {
+    finding.wheel.vehicle == role
+      and rules.due(finding.wheel, vehicle, system, limits) == charge_of(finding)
+  })
+    and every wheel: WheelId {
+      if wheel.vehicle == role and rules.due(wheel, vehicle, system, limits) is some(charge) {
+        has_charge(found, wheel, charge)
+      }
+    }
+}
+
+spec fn Strength.blame(self, each: Contribution) -> Charge? {
+  if @verdict == :pass { return none }
+  if each.needs_load and @verdict != :advisory {
+    limit: Fault = if each.ending is :held_back {
+      :held_back(@system)
+    } else {
+      :locked_early(@system)
+    }
+
+    return Charge { verdict: :retest, fault: limit }
+  }
+
+  force = if @verdict == :advisory { @advised_newtons } else { @required_newtons }
+  if not is_short(each, force, kg_of(@wheels)) { return none }
+  Charge {
+    verdict: @verdict,
+    fault: if each.ending is :turning { :weak(@system) } else { :slipping(@system) },
+  }
+}
+
+spec fn Strength.blames(self, found: [Finding]) -> Bool {
+  (every finding in found {
+    @wheels.any(each => each.wheel == finding.wheel and @blame(each) == charge_of(finding))
+  })
+    and every each in @wheels {
+      if @blame(each) is some(charge) { has_charge(found, each.wheel, charge) }
+    }
+}
+
+proof fn blames_as_due(whole: Strength, found: [Finding], vehicle: Vehicle, limits: Limits) {
+  require whole.is_of(vehicle, limits)
+  require if whole.required_newtons >= 0 and whole.advised_newtons >= 0 { whole.blames(found) }
+  claim are_due(found, whole.vehicle, vehicle, whole.system, limits)
+
+  prove every each in whole.wheels {
+    whole.blame(each) == rules.due(each.wheel, vehicle, whole.system, limits)
+  }
 }
 
 // No wheel that locked is recorded as turning.

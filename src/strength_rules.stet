@@ -1,5 +1,6 @@
 // What the strength claims mean, in terms of the sheet. This is kept apart from the code that it
 // checks, so that one slip can't change both.
+import ./charges { Charge, Fault }
 import ./limits { Limits }
 import ./sheet { Axle, Role, Side, System, Vehicle, WheelId }
 import ./units { Percent }
@@ -70,6 +71,26 @@ pub spec fn verdict_for(role: Role, vehicle: Vehicle, system: System, limits: Li
   required = force_for(floor.fail_below, vehicle)
   if force >= required { return :advisory }
   if load_may_explain(vehicle.axles, system, limits, required) { :retest } else { :fail }
+}
+
+// What the system has against this wheel of the vehicle.
+pub spec fn due(wheel: WheelId, vehicle: Vehicle, system: System, limits: Limits) -> Charge? {
+  axle = vehicle.axles.get(wheel.axle - 1) else return none
+  verdict = verdict_for(wheel.vehicle, vehicle, system, limits)
+  if verdict == :pass { return none }
+
+  did_lock = has_lock(axle, wheel.side, system)
+  if verdict != :advisory and needs_load(axle, wheel.side, system, limits) {
+    limit: Fault = if did_lock { :locked_early(system) } else { :held_back(system) }
+    return Charge { verdict: :retest, fault: limit }
+  }
+
+  floor = limits.strength(wheel.vehicle, system)
+  force =
+    force_for(if verdict == :advisory { floor.advise_below } else { floor.fail_below }, vehicle)
+  total_kg = design_total(vehicle.axles, system)
+  if not is_under_share(axle, wheel.side, system, limits, force, total_kg) { return none }
+  Charge { verdict, fault: if did_lock { :slipping(system) } else { :weak(system) } }
 }
 
 pub spec fn force_for(percent: Percent, vehicle: Vehicle) -> Int {
