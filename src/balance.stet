@@ -15,6 +15,21 @@ pub spec fn is_out_of_balance(axle: Axle, side: Side, system: System, limits: Li
     or lags_unread(own, other, limits.balance_from_newtons, limit)
 }
 
+// The wheel is within the advisory limit throughout, and the main brake could be compared.
+pub spec fn is_even(axle: Axle, side: Side, system: System, limits: Limits) -> Bool {
+  own = axle.wheel(side).run(system) else return true
+  other = axle.wheel(side.opposite).run(system) else return true
+  from = limits.balance_from_newtons
+  limit = limits.for_system(system).imbalance.advise_above
+  (every low in own.readings { not lags(low, other, from, limit) })
+    and not lags_unread(own, other, from, limit)
+    and if system == :main { share_a_pressure(own, other, from) }
+}
+
+pub proof fn even_is_not_charged(axle: Axle, side: Side, system: System, limits: Limits) {
+  claim is_even(axle, side, system, limits) == (due(axle, side, system, limits) is none)
+}
+
 pub spec fn due(axle: Axle, side: Side, system: System, limits: Limits) -> Charge? {
   own = axle.wheel(side).run(system) else return none
   other = axle.wheel(side.opposite).run(system) else return none

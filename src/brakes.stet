@@ -27,6 +27,21 @@ pub fn judge(sheet: Sheet, limits: Limits) -> Report {
     is_due(charge_of(finding), finding.wheel, sheet, limits)
   }
 
+  // The verdict is the worst that's due. So a sheet passes just when it's sound, and fails just
+  // when it shows a real defect. Nobody is sent to load a vehicle that's already full.
+  claim report_rules.is_the_worst(result.verdict, sheet, limits)
+  claim (result.verdict == :pass) == report_rules.is_sound(sheet, limits) by {
+    report_rules.passes_if_sound(result.verdict, sheet, limits)
+  }
+
+  claim (result.verdict == :fail) == report_rules.has_defect(sheet, limits) by {
+    report_rules.fails_if_defective(result.verdict, sheet, limits)
+  }
+
+  claim if report_rules.is_fully_loaded(sheet) { result.verdict != :retest } by {
+    report_rules.full_is_not_retested(result.verdict, sheet, limits)
+  }
+
   // One axle that's out of balance fails the test, whatever the others do.
   claim every role: Role, side: Side, system: System {
     every axle in sheet.axles(role) {
@@ -47,6 +62,7 @@ pub fn judge(sheet: Sheet, limits: Limits) -> Report {
 
   // Each system's strength is judged by the rules, and the whole is no better than any of them.
   claim has_each_system(result.systems, sheet, limits)
+  claim has_no_other_system(result.systems, sheet, limits)
   claim every system in result.systems { system.verdict.severity <= result.verdict.severity }
 
   // Any verdict but a pass has its reason in the report.
@@ -68,7 +84,7 @@ pub fn judge(sheet: Sheet, limits: Limits) -> Report {
 
 // Runs every check, and returns each system's strength and all that was found at the wheels.
 fn examine(sheet: Sheet, limits: Limits) -> (List<Strength>, List<Finding>) {
-  claim has_each_system(result.0, sheet, limits)
+  claim has_each_system(result.0, sheet, limits) and has_no_other_system(result.0, sheet, limits)
   claim every finding in result.1 { is_due(charge_of(finding), finding.wheel, sheet, limits) }
   claim every wheel: WheelId, charge: Charge {
     if is_due(charge, wheel, sheet, limits) { has_charge(result.1, wheel, charge) }
@@ -115,6 +131,7 @@ fn overall(systems: [Strength], found: [Finding]) -> Verdict {
 
 fn strengths(sheet: Sheet, limits: Limits) -> List<Strength> {
   claim has_each_system(result, sheet, limits)
+  claim has_no_other_system(result, sheet, limits)
   claim every each in result {
     sheet.vehicle(each.vehicle) is some(vehicle) and each.is_of(vehicle, limits)
   }
@@ -174,6 +191,13 @@ spec fn has_each_system(systems: [Strength], sheet: Sheet, limits: Limits) -> Bo
     if sheet.vehicle(role) is some(vehicle) {
       systems.any(found => is_judged(found, role, vehicle, system, limits))
     }
+  }
+}
+
+spec fn has_no_other_system(systems: [Strength], sheet: Sheet, limits: Limits) -> Bool {
+  every found in systems {
+    sheet.vehicle(found.vehicle) is some(vehicle)
+      and is_judged(found, found.vehicle, vehicle, found.system, limits)
   }
 }
 

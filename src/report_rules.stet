@@ -1,4 +1,6 @@
 // What the claims about a whole report mean, in terms of the sheet.
+part report_proofs
+
 import ./balance
 import ./brakes { Report }
 import ./charges { Charge, names }
@@ -33,6 +35,54 @@ pub spec fn is_due_for_strength(
   any system: System { strength_rules.due(wheel, vehicle, system, limits) == charge }
 }
 
+// Each system has the advised strength or passes on locks, and each wheel is within every advisory
+// limit.
+pub spec fn is_sound(sheet: Sheet, limits: Limits) -> Bool {
+  (every role: Role, system: System {
+    if sheet.vehicle(role) is some(vehicle) {
+      strength_rules.is_ample(role, vehicle, system, limits)
+    }
+  })
+    and every wheel: WheelId {
+      if sheet.axle_of(wheel) is some(axle) { is_sound_wheel(axle, wheel.side, limits) }
+    }
+}
+
+spec fn is_sound_wheel(axle: Axle, side: Side, limits: Limits) -> Bool {
+  axle.wheel(side).drag_newtons * 100_000 <= limits.drag.advise_above.units * axle.weight_kg * 981
+    and every system: System {
+      balance.is_even(axle, side, system, limits)
+        and not effort.is_feeble(axle, side, system, limits)
+    }
+}
+
+// Something is wrong that more load wouldn't put right.
+pub spec fn has_defect(sheet: Sheet, limits: Limits) -> Bool {
+  (any role: Role, system: System {
+    sheet.vehicle(role) is some(vehicle)
+      and strength_rules.verdict_for(role, vehicle, system, limits) == :fail
+  })
+    or any wheel: WheelId {
+      sheet.axle_of(wheel) is some(axle) and is_defective_wheel(axle, wheel.side, limits)
+    }
+}
+
+spec fn is_defective_wheel(axle: Axle, side: Side, limits: Limits) -> Bool {
+  axle.wheel(side).drag_newtons * 100_000
+      > limits.drag.fail_above.units * limits.full_test_weight(axle) * 981
+    or any system: System {
+      balance.is_out_of_balance(axle, side, system, limits)
+        or (effort.is_feeble(axle, side, system, limits)
+          and not strength_rules.has_lock(axle, side, system))
+    }
+}
+
+pub spec fn is_fully_loaded(sheet: Sheet) -> Bool {
+  every role: Role {
+    every axle in sheet.axles(role) { axle.weight_kg >= axle.design_kg }
+  }
+}
+
 // Each charge that's due is in the report, and the verdict is no better than any of them.
 pub spec fn heeds_each(report: Report, sheet: Sheet, limits: Limits) -> Bool {
   every wheel: WheelId, charge: Charge {
@@ -42,40 +92,22 @@ pub spec fn heeds_each(report: Report, sheet: Sheet, limits: Limits) -> Bool {
   }
 }
 
-pub proof fn faults_decide(report: Report, role: Role, side: Side, sheet: Sheet, limits: Limits) {
-  require heeds_each(report, sheet, limits)
-  claim every axle in sheet.axles(role) { is_no_better(report.verdict, axle, side, limits) }
-
-  prove every at in 0..sheet.axles(role).size {
-    is_no_better(report.verdict, sheet.axles(role)[at], side, limits)
-  } by {
-    fault_decides(
-      report,
-      WheelId { vehicle: role, axle: at + 1, side },
-      sheet.axles(role)[at],
-      sheet,
-      limits,
-    )
-  }
-}
-
-proof fn fault_decides(report: Report, wheel: WheelId, axle: Axle, sheet: Sheet, limits: Limits) {
-  require heeds_each(report, sheet, limits), sheet.axle_of(wheel) == axle
-  claim is_no_better(report.verdict, axle, wheel.side, limits)
-
-  prove every system: System {
-    if balance.due(axle, wheel.side, system, limits) is some(charge) {
-      is_due(charge, wheel, sheet, limits)
+// The verdict is one that the rules give to a system or a wheel, and no better than any of those.
+pub spec fn is_the_worst(verdict: Verdict, sheet: Sheet, limits: Limits) -> Bool {
+  (every role: Role, system: System {
+    if sheet.vehicle(role) is some(vehicle) {
+      strength_rules.verdict_for(role, vehicle, system, limits).severity <= verdict.severity
     }
-  }
-
-  prove if drag.due(axle, wheel.side, limits) is some(charge) {
-    is_due(charge, wheel, sheet, limits)
-  }
-}
-
-spec fn is_no_better(verdict: Verdict, axle: Axle, side: Side, limits: Limits) -> Bool {
-  (every system: System {
-    if balance.is_out_of_balance(axle, side, system, limits) { verdict == :fail }
-  }) and if drag.is_dragging(axle, side, limits) { verdict is :retest | :fail }
+  })
+    and (every wheel: WheelId, charge: Charge {
+      if is_due(charge, wheel, sheet, limits) { charge.verdict.severity <= verdict.severity }
+    })
+    and (verdict == :pass
+      or (any role: Role, system: System {
+        sheet.vehicle(role) is some(vehicle)
+          and strength_rules.verdict_for(role, vehicle, system, limits) == verdict
+      })
+      or any wheel: WheelId, charge: Charge {
+        is_due(charge, wheel, sheet, limits) and charge.verdict == verdict
+      })
 }

@@ -55,6 +55,13 @@ pub spec fn is_enough(role: Role, vehicle: Vehicle, system: System, limits: Limi
       > limits.lockup.pass_above.units * wheel_count(vehicle.axles, system)
 }
 
+// The same, for the advisory limit.
+pub spec fn is_ample(role: Role, vehicle: Vehicle, system: System, limits: Limits) -> Bool {
+  limit = limits.strength(role, system).advise_below
+  total_force(vehicle.axles, system, limits) * 100_000 >= limit.units * vehicle.design_kg * 981
+    or are_enough_locks(lock_count(vehicle.axles, system, limits), vehicle.axles, system, limits)
+}
+
 pub spec fn verdict_for(role: Role, vehicle: Vehicle, system: System, limits: Limits) -> Verdict {
   floor = limits.strength(role, system)
   force = total_force(vehicle.axles, system, limits)

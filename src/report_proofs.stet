@@ -1,0 +1,149 @@
+// Shows that what a user relies on follows from the exact rules.
+part of report_rules
+
+pub proof fn faults_decide(report: Report, role: Role, side: Side, sheet: Sheet, limits: Limits) {
+  require heeds_each(report, sheet, limits)
+  claim every axle in sheet.axles(role) { is_no_better(report.verdict, axle, side, limits) }
+
+  prove every at in 0..sheet.axles(role).size {
+    is_no_better(report.verdict, sheet.axles(role)[at], side, limits)
+  } by {
+    fault_decides(
+      report,
+      WheelId { vehicle: role, axle: at + 1, side },
+      sheet.axles(role)[at],
+      sheet,
+      limits,
+    )
+  }
+}
+
+proof fn fault_decides(report: Report, wheel: WheelId, axle: Axle, sheet: Sheet, limits: Limits) {
+  require heeds_each(report, sheet, limits), sheet.axle_of(wheel) == axle
+  claim is_no_better(report.verdict, axle, wheel.side, limits)
+
+  prove every system: System {
+    if balance.due(axle, wheel.side, system, limits) is some(charge) {
+      is_due(charge, wheel, sheet, limits)
+    }
+  }
+
+  prove if drag.due(axle, wheel.side, limits) is some(charge) {
+    is_due(charge, wheel, sheet, limits)
+  }
+}
+
+spec fn is_no_better(verdict: Verdict, axle: Axle, side: Side, limits: Limits) -> Bool {
+  (every system: System {
+    if balance.is_out_of_balance(axle, side, system, limits) { verdict == :fail }
+  }) and if drag.is_dragging(axle, side, limits) { verdict is :retest | :fail }
+}
+
+pub proof fn passes_if_sound(verdict: Verdict, sheet: Sheet, limits: Limits) {
+  require is_the_worst(verdict, sheet, limits)
+  claim (verdict == :pass) == is_sound(sheet, limits)
+
+  prove every role: Role, system: System {
+    if sheet.vehicle(role) is some(vehicle) {
+      strength_rules.is_ample(role, vehicle, system, limits)
+        == (strength_rules.verdict_for(role, vehicle, system, limits) == :pass)
+    }
+  }
+
+  prove every wheel: WheelId {
+    if sheet.axle_of(wheel) is some(axle) and not is_sound_wheel(axle, wheel.side, limits) {
+      verdict != :pass
+    }
+  } by {
+    if sheet.axle_of(wheel) is some(axle) { axle_decides(verdict, wheel, axle, sheet, limits) }
+  }
+
+  prove every wheel: WheelId, charge: Charge {
+    if is_due(charge, wheel, sheet, limits) { not is_sound(sheet, limits) }
+  } by {
+    charge_has_cause(charge, wheel, sheet, limits)
+  }
+}
+
+pub proof fn fails_if_defective(verdict: Verdict, sheet: Sheet, limits: Limits) {
+  require is_the_worst(verdict, sheet, limits)
+  claim (verdict == :fail) == has_defect(sheet, limits)
+
+  prove every wheel: WheelId {
+    if sheet.axle_of(wheel) is some(axle) and is_defective_wheel(axle, wheel.side, limits) {
+      verdict == :fail
+    }
+  } by {
+    if sheet.axle_of(wheel) is some(axle) { axle_decides(verdict, wheel, axle, sheet, limits) }
+  }
+
+  prove every wheel: WheelId, charge: Charge {
+    if is_due(charge, wheel, sheet, limits) and charge.verdict == :fail {
+      has_defect(sheet, limits)
+    }
+  } by {
+    charge_has_cause(charge, wheel, sheet, limits)
+  }
+}
+
+pub proof fn full_is_not_retested(verdict: Verdict, sheet: Sheet, limits: Limits) {
+  require is_the_worst(verdict, sheet, limits)
+  claim if is_fully_loaded(sheet) { verdict != :retest }
+
+  prove every wheel: WheelId, charge: Charge {
+    if is_due(charge, wheel, sheet, limits) and charge.verdict == :retest {
+      not is_fully_loaded(sheet)
+    }
+  } by {
+    charge_has_cause(charge, wheel, sheet, limits)
+  }
+}
+
+proof fn axle_decides(verdict: Verdict, wheel: WheelId, axle: Axle, sheet: Sheet, limits: Limits) {
+  require sheet.axle_of(wheel) == axle
+  require every charge: Charge {
+    if is_due(charge, wheel, sheet, limits) { charge.verdict.severity <= verdict.severity }
+  }
+
+  claim if not is_sound_wheel(axle, wheel.side, limits) { verdict != :pass }
+  claim if is_defective_wheel(axle, wheel.side, limits) { verdict == :fail }
+
+  prove every system: System {
+    balance.is_even(axle, wheel.side, system, limits)
+      == (balance.due(axle, wheel.side, system, limits) is none)
+  } by {
+    balance.even_is_not_charged(axle, wheel.side, system, limits)
+  }
+
+  prove every system: System {
+    if balance.due(axle, wheel.side, system, limits) is some(charge) {
+      is_due(charge, wheel, sheet, limits)
+    }
+  }
+
+  prove every system: System {
+    if effort.due(axle, wheel.side, system, limits) is some(charge) {
+      is_due(charge, wheel, sheet, limits)
+    }
+  }
+
+  prove if drag.due(axle, wheel.side, limits) is some(charge) {
+    is_due(charge, wheel, sheet, limits)
+  }
+}
+
+proof fn charge_has_cause(charge: Charge, wheel: WheelId, sheet: Sheet, limits: Limits) {
+  require is_due(charge, wheel, sheet, limits)
+  claim not is_sound(sheet, limits)
+  claim if charge.verdict == :fail { has_defect(sheet, limits) }
+  claim if charge.verdict == :retest { not is_fully_loaded(sheet) }
+
+  if sheet.axle_of(wheel) is some(axle) {
+    prove every system: System {
+      balance.is_even(axle, wheel.side, system, limits)
+        == (balance.due(axle, wheel.side, system, limits) is none)
+    } by {
+      balance.even_is_not_charged(axle, wheel.side, system, limits)
+    }
+  }
+}
