@@ -209,6 +209,41 @@ fn were_compared(own: Run, other: Run, from: Newtons) -> Bool {
   }
 }
 
+// A wheel that outlasts the opposite one's lock, and never comes near that force, is out of balance
+// whichever readings were taken and however the missing one is estimated.
+pub proof fn outlasting_is_no_escape(axle: Axle, side: Side, system: System, limits: Limits) {
+  claim if axle.wheel(side).run(system) is some(own)
+      and axle.wheel(side.opposite).run(system) is some(other)
+      and other.lock is some(lock)
+      and lock.bar > 0
+      and (own.lock is none or (own.lock is some(later) and later.bar > lock.bar))
+      and is_far_below(
+        own.peak(),
+        lock.newtons,
+        limits.balance_from_newtons,
+        limits.for_system(system).imbalance.fail_above,
+      ) {
+    is_out_of_balance(axle, side, system, limits)
+  }
+
+  if axle.wheel(side).run(system) is some(own)
+      and axle.wheel(side.opposite).run(system) is some(other)
+      and other.lock is some(lock)
+      and lock.bar > 0 {
+    spec from = limits.balance_from_newtons
+    spec limit = limits.for_system(system).imbalance.fail_above
+    if is_far_below(own.peak(), lock.newtons, from, limit) {
+      if own.readings.first_where(each => each.bar >= lock.bar) is some(low) {
+        prove lags(low, other, from, limit)
+      } else if own.lock is some(later) and later.bar > lock.bar {
+        spec before = own.readings.last() else Reading { bar: 0, newtons: 0 }
+        prove on_line(before, later, lock.bar) <= own.peak()
+        prove passes_below(own, own.readings.size, lock, from, limit)
+      }
+    }
+  }
+}
+
 // The code pairs readings by their step, and the rule pairs them by their pressure. The rest of
 // this file shows that those are the same.
 spec fn force_of(run: Run, step: Int) -> Int {

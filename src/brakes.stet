@@ -1,7 +1,7 @@
 // The library's entry point, which judges a whole test sheet.
 import json { Json }
 import ./balance
-import ./charges { Charge, charge_of, has_charge }
+import ./charges { Charge, charge_of, has_charge, names }
 import ./drag
 import ./effort
 import ./findings { Attention, Finding, rank }
@@ -58,6 +58,26 @@ pub fn judge(sheet: Sheet, limits: Limits) -> Report {
     }
   } by {
     report_rules.faults_decide(result, role, side, sheet, limits)
+  }
+
+  // The wheel at fault is named for either of those.
+  claim every wheel: WheelId {
+    if sheet.axle_of(wheel) is some(axle) {
+      (every system: System {
+        if balance.is_out_of_balance(axle, wheel.side, system, limits) {
+          names(result.attention, wheel, Charge { verdict: :fail, fault: :imbalance(system) })
+        }
+      })
+        and if drag.is_dragging(axle, wheel.side, limits) {
+          any verdict in [Verdict.retest, :fail] {
+            names(result.attention, wheel, Charge { verdict, fault: :drag })
+          }
+        }
+    }
+  } by {
+    if sheet.axle_of(wheel) is some(axle) {
+      report_rules.faults_are_due(wheel, axle, sheet, limits)
+    }
   }
 
   // Each system's strength is judged by the rules, and the whole is no better than any of them.

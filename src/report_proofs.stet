@@ -22,14 +22,20 @@ proof fn fault_decides(report: Report, wheel: WheelId, axle: Axle, sheet: Sheet,
   require heeds_each(report, sheet, limits), sheet.axle_of(wheel) == axle
   claim is_no_better(report.verdict, axle, wheel.side, limits)
 
-  prove every system: System {
-    if balance.due(axle, wheel.side, system, limits) is some(charge) {
-      is_due(charge, wheel, sheet, limits)
+  faults_are_due(wheel, axle, sheet, limits)
+}
+
+pub proof fn faults_are_due(wheel: WheelId, axle: Axle, sheet: Sheet, limits: Limits) {
+  require sheet.axle_of(wheel) == axle
+  claim every system: System {
+    if balance.is_out_of_balance(axle, wheel.side, system, limits) {
+      is_due(Charge { verdict: :fail, fault: :imbalance(system) }, wheel, sheet, limits)
     }
   }
 
-  prove if drag.due(axle, wheel.side, limits) is some(charge) {
-    is_due(charge, wheel, sheet, limits)
+  claim if drag.is_dragging(axle, wheel.side, limits) {
+    is_due(Charge { verdict: :retest, fault: :drag }, wheel, sheet, limits)
+      or is_due(Charge { verdict: :fail, fault: :drag }, wheel, sheet, limits)
   }
 }
 

@@ -131,6 +131,9 @@ pub spec fn has_each_step(run: Run, other: Run) -> Bool {
 // Whether `run` was read at each pressure that `other` was, and taken as far, unless it had locked.
 fn keeps_pace(run: Run, other: Run) -> Bool {
   claim if result { has_each_step(run, other) }
+  claim if result and run.lock is none and other.lock is some(lock) {
+    any reading in run.readings { reading.bar >= lock.bar }
+  }
 
   for i, reading in other.readings {
     is_matched = if run.readings.get(i) is some(own) {

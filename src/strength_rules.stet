@@ -80,6 +80,24 @@ pub spec fn verdict_for(role: Role, vehicle: Vehicle, system: System, limits: Li
   if load_may_explain(vehicle.axles, system, limits, required) { :retest } else { :fail }
 }
 
+// A system isn't failed if a full load could give it enough force. One that's short isn't excused
+// unless some wheel needs load.
+pub proof fn blame_is_fair(role: Role, vehicle: Vehicle, system: System, limits: Limits) {
+  spec axles = vehicle.axles
+  spec limit = limits.strength(role, system).fail_below
+  spec is_fully_tested = every axle in axles, side: Side {
+    not needs_load(axle, side, system, limits)
+  }
+
+  claim if best_total(axles, system, limits) * 100_000 >= limit.units * vehicle.design_kg * 981 {
+    verdict_for(role, vehicle, system, limits) != :fail
+  }
+
+  claim if is_fully_tested and not is_enough(role, vehicle, system, limits) {
+    verdict_for(role, vehicle, system, limits) == :fail
+  }
+}
+
 // What the system has against this wheel of the vehicle.
 pub spec fn due(wheel: WheelId, vehicle: Vehicle, system: System, limits: Limits) -> Charge? {
   axle = vehicle.axles.get(wheel.axle - 1) else return none
