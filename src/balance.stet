@@ -202,8 +202,6 @@ fn were_compared(own: Run, other: Run, from: Newtons) -> Bool {
   proved require sheet.has_each_step(other, own)
   claim result == share_a_pressure(own, other, from)
 
-  proof sheet.pressures_rise(own)
-  proof sheet.pressures_rise(other)
   any step in 0..min(own.readings.size, other.readings.size) {
     max(own.readings[step].newtons, other.readings[step].newtons) >= from
   }
@@ -226,21 +224,12 @@ pub proof fn outlasting_is_no_escape(axle: Axle, side: Side, system: System, lim
     is_out_of_balance(axle, side, system, limits)
   }
 
+  // The line from the last reading to the wheel's own lock never passes above its peak.
   if axle.wheel(side).run(system) is some(own)
-      and axle.wheel(side.opposite).run(system) is some(other)
-      and other.lock is some(lock)
-      and lock.bar > 0 {
-    spec from = limits.balance_from_newtons
-    spec limit = limits.for_system(system).imbalance.fail_above
-    if is_far_below(own.peak(), lock.newtons, from, limit) {
-      if own.readings.first_where(each => each.bar >= lock.bar) is some(low) {
-        prove lags(low, other, from, limit)
-      } else if own.lock is some(later) and later.bar > lock.bar {
-        spec before = own.readings.last() else Reading { bar: 0, newtons: 0 }
-        prove on_line(before, later, lock.bar) <= own.peak()
-        prove passes_below(own, own.readings.size, lock, from, limit)
-      }
-    }
+      and own.lock is some(later)
+      and axle.wheel(side.opposite).run(system)?.lock is some(lock) {
+    spec before = own.readings.last() else Reading { bar: 0, newtons: 0 }
+    prove if before.bar < lock.bar < later.bar { on_line(before, later, lock.bar) <= own.peak() }
   }
 }
 

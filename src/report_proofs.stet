@@ -83,6 +83,7 @@ pub proof fn fails_if_defective(verdict: Verdict, sheet: Sheet, limits: Limits) 
     if sheet.axle_of(wheel) is some(axle) { axle_decides(verdict, wheel, axle, sheet, limits) }
   }
 
+  // The other way round, each charge that fails comes from a defect.
   prove every wheel: WheelId, charge: Charge {
     if is_due(charge, wheel, sheet, limits) and charge.verdict == :fail {
       has_defect(sheet, limits)
@@ -113,13 +114,6 @@ proof fn axle_decides(verdict: Verdict, wheel: WheelId, axle: Axle, sheet: Sheet
 
   claim if not is_sound_wheel(axle, wheel.side, limits) { verdict != :pass }
   claim if is_defective_wheel(axle, wheel.side, limits) { verdict == :fail }
-
-  prove every system: System {
-    balance.is_even(axle, wheel.side, system, limits)
-      == (balance.due(axle, wheel.side, system, limits) is none)
-  } by {
-    balance.even_is_not_charged(axle, wheel.side, system, limits)
-  }
 
   prove every system: System {
     if balance.due(axle, wheel.side, system, limits) is some(charge) {
