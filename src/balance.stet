@@ -1,92 +1,12 @@
 // Compares the two wheels of one axle. Nothing here can see another axle.
+part balance_rules
+
 import ./charges { Charge }
 import ./findings { Finding, Imbalance, OfSystem }
 import ./limits { Ceiling, Limits }
 import ./sheet { Axle, Reading, Run, Side, System, WheelId }
 import ./units { Bar, Newtons, Percent, Tenths }
 import ./verdict { Verdict }
-
-// At some pressure, this wheel was turning and gave too little beside the opposite one.
-pub spec fn is_out_of_balance(axle: Axle, side: Side, system: System, limits: Limits) -> Bool {
-  own = axle.wheel(side).run(system) else return false
-  other = axle.wheel(side.opposite).run(system) else return false
-  limit = limits.for_system(system).imbalance.fail_above
-  (any low in own.readings { lags(low, other, limits.balance_from_newtons, limit) })
-    or lags_unread(own, other, limits.balance_from_newtons, limit)
-}
-
-// The wheel is within the advisory limit throughout, and the main brake could be compared.
-pub spec fn is_even(axle: Axle, side: Side, system: System, limits: Limits) -> Bool {
-  own = axle.wheel(side).run(system) else return true
-  other = axle.wheel(side.opposite).run(system) else return true
-  from = limits.balance_from_newtons
-  limit = limits.for_system(system).imbalance.advise_above
-  (every low in own.readings { not lags(low, other, from, limit) })
-    and not lags_unread(own, other, from, limit)
-    and if system == :main { share_a_pressure(own, other, from) }
-}
-
-pub proof fn even_is_not_charged(axle: Axle, side: Side, system: System, limits: Limits) {
-  claim is_even(axle, side, system, limits) == (due(axle, side, system, limits) is none)
-}
-
-pub spec fn due(axle: Axle, side: Side, system: System, limits: Limits) -> Charge? {
-  own = axle.wheel(side).run(system) else return none
-  other = axle.wheel(side.opposite).run(system) else return none
-  if is_out_of_balance(axle, side, system, limits) {
-    return Charge { verdict: :fail, fault: :imbalance(system) }
-  }
-
-  from = limits.balance_from_newtons
-  limit = limits.for_system(system).imbalance.advise_above
-  advice = Charge { verdict: :advisory, fault: :imbalance(system) }
-  if any low in own.readings { lags(low, other, from, limit) } { return advice }
-  if system == :main and not share_a_pressure(own, other, from) {
-    verdict: Verdict = if limits.is_light(axle) { :retest } else { :advisory }
-    return Charge { verdict, fault: :balance_unknown(system) }
-  }
-
-  if lags_unread(own, other, from, limit) { advice } else { none }
-}
-
-spec fn share_a_pressure(own: Run, other: Run, from: Int) -> Bool {
-  any one in own.readings, two in other.readings {
-    one.bar == two.bar and (one.newtons >= from or two.newtons >= from)
-  }
-}
-
-spec fn lags(low: Reading, other: Run, from: Int, limit: Percent) -> Bool {
-  (any high in other.readings {
-    high.bar == low.bar and is_far_below(low.newtons, high.newtons, from, limit)
-  })
-    or (other.lock is some(lock)
-      and lock.bar <= low.bar
-      and is_far_below(low.newtons, lock.newtons, from, limit))
-}
-
-// The other wheel locked between two of this one's points, and the line that joins them passes far
-// below that lock. The points are no force at 0 bar, each reading, and then any lock.
-spec fn lags_unread(own: Run, other: Run, from: Int, limit: Percent) -> Bool {
-  lock = other.lock else return false
-  any step in 0..=own.readings.size { passes_below(own, step, lock, from, limit) }
-}
-
-spec fn passes_below(own: Run, step: Int, lock: Reading, from: Int, limit: Percent) -> Bool {
-  before = own.readings.get(step - 1) else Reading { bar: 0, newtons: 0 }
-  next = own.readings.get(step) else own.lock
-  after = next else return false
-  before.bar < lock.bar < after.bar
-    and is_far_below(on_line(before, after, lock.bar), lock.newtons, from, limit)
-}
-
-spec fn on_line(before: Reading, after: Reading, bar: Bar) -> Int {
-  rise = max(after.newtons - before.newtons, 0) * (bar.units - before.bar.units)
-  before.newtons + rise.ceil_div(max(after.bar.units - before.bar.units, 1))
-}
-
-spec fn is_far_below(low: Int, high: Int, from: Int, limit: Percent) -> Bool {
-  high >= from and 1000 * (high - low) > limit.units * high
-}
 
 // Judges whether this wheel falls behind the one opposite, if the system acts on both.
 pub fn judge(wheel: WheelId, axle: Axle, system: System, limits: Limits) -> Finding? {
@@ -205,50 +125,4 @@ fn were_compared(own: Run, other: Run, from: Newtons) -> Bool {
   any step in 0..min(own.readings.size, other.readings.size) {
     max(own.readings[step].newtons, other.readings[step].newtons) >= from
   }
-}
-
-// A wheel that outlasts the opposite one's lock, and never comes near that force, is out of balance
-// whichever readings were taken and however the missing one is estimated.
-pub proof fn outlasting_is_no_escape(axle: Axle, side: Side, system: System, limits: Limits) {
-  claim if axle.wheel(side).run(system) is some(own)
-      and axle.wheel(side.opposite).run(system) is some(other)
-      and other.lock is some(lock)
-      and lock.bar > 0
-      and (own.lock is none or (own.lock is some(later) and later.bar > lock.bar))
-      and is_far_below(
-        own.peak(),
-        lock.newtons,
-        limits.balance_from_newtons,
-        limits.for_system(system).imbalance.fail_above,
-      ) {
-    is_out_of_balance(axle, side, system, limits)
-  }
-
-  // The line from the last reading to the wheel's own lock never passes above its peak.
-  if axle.wheel(side).run(system) is some(own)
-      and own.lock is some(later)
-      and axle.wheel(side.opposite).run(system)?.lock is some(lock) {
-    spec before = own.readings.last() else Reading { bar: 0, newtons: 0 }
-    prove if before.bar < lock.bar < later.bar { on_line(before, later, lock.bar) <= own.peak() }
-  }
-}
-
-// The code pairs readings by their step, and the rule pairs them by their pressure. The rest of
-// this file shows that those are the same.
-spec fn force_of(run: Run, step: Int) -> Int {
-  if 0 <= step < run.readings.size { run.readings[step].newtons } else { run.lock?.newtons else 0 }
-}
-
-spec fn lags_before(end: Int, own: Run, other: Run, from: Int, limit: Percent) -> Bool {
-  any step in 0..end {
-    is_far_below(force_of(own, step), force_of(other, step), from, limit)
-  }
-}
-
-proof fn steps_are_pressures(own: Run, other: Run, from: Int, limit: Percent) {
-  require sheet.has_each_step(other, own)
-  claim lags_before(own.readings.size, own, other, from, limit)
-    == any low in own.readings { lags(low, other, from, limit) }
-
-  sheet.pressures_rise(other)
 }
