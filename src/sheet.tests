@@ -74,6 +74,16 @@ test "a wheel that's turning can't skip a pressure" {
     == "truck.axles[0]: needs both wheels read at the same pressures, for as long as each one turns"
 }
 
+test "the backup and parking brakes can't skip a pressure either" {
+  system = each("backup", "parking")
+  main = run_json([1])
+  one = "{main}," + run_json([1, 2]).replace("main", system)
+  other = "{main}," + run_json([1]).replace("main", system)
+  expect outcome(sheet_json(one, one)) == "ok"
+  expect outcome(each(sheet_json(one, other), sheet_json(other, one)))
+    == "truck.axles[0]: needs both wheels read at the same pressures, for as long as each one turns"
+}
+
 test "a repeated field, or a pressure that would have to be rounded, is refused" {
   (from, to) = each((`"bar":1`, `"bar":1.005`), (`"lock":null`, `"lock":null,"lock":null`))
   expect Sheet.read(sheet_json(run_json([1]), run_json([1])).replace(from, to)) fails json.Error {

@@ -51,3 +51,12 @@ expect_fail "truck axle 50000 right"
 
 write_sheet 1 200000
 expect_fail "truck axle 1 right"
+
+# Both wheels now give nothing until they lock, and only the estimate shows that the right one lags.
+lock() { echo "],\"lock\":{\"bar\":$1,\"newtons\":4294967295}}]}"; }
+sed -e 's/"newtons":4294967295/"newtons":0/g' \
+  -e "s/]}]},\"right\"/$(lock 200001),\"right\"/" \
+  -e "s/]}]}}]}}\$/$(lock 200002)}]}}/" sheet > locked
+mv locked sheet
+expect_fail "truck axle 1 right"
+grep -q "main brake is an estimated 50.0% out of balance at 200001.00 bar" out
