@@ -35,6 +35,8 @@
 - Drag isn't subtracted from a wheel's braking force.
 - A wheel's share of a system is in proportion to its axle's design weight. It's named for being
   under its share only when the system doesn't pass.
+- A wheel that needs load is named for a retest when its system is retested or fails, and not when
+  the system only gets an advisory.
 - A wheel that locks on a fully loaded axle can leave its system short. That's a fail, and the wheel
   is named as slipping, which points to the tyre or the rollers.
 - A wheel that locks below the least effort gets an advisory, and still earns what the lockup rule
@@ -47,6 +49,7 @@
 - Balance is judged only where a system acts on both wheels of an axle.
 - If the main brake has no pressure at which an axle's wheels can be compared, that's a retest on a
   light axle, and otherwise an advisory. The backup and parking brakes don't need such a pressure.
+  A wheel that's named for falling behind the other's lock gets that finding instead.
 - Drag that's over the limit on a light axle is a retest if it would be within it once the axle was
   no longer light. Otherwise it's a fail.
 - Wheels are ranked by their worst verdict, and then by how far out their force is. Among retests, a

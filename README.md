@@ -65,22 +65,46 @@ load. It also fails if one of the others is under its share, and even a full loa
 `grip` couldn't pass it. Otherwise it's a retest. A fail anywhere outranks a retest.
 
 ## What's proved, and what's tested
-These are proved, for every sheet and set of limits for which the library returns a report:
-- An axle that's out of balance past the limit fails the whole test, whatever the other axles do.
+These are proved of `brakes.judge`, for every sheet and set of limits for which it returns a report.
+
+The verdict:
+- A sheet passes exactly when it's sound: each system has the advised strength or passes on locks,
+  each wheel gives the least effort and is within the advisory limits for balance and drag, and each
+  axle's main brake could be compared.
+- It fails exactly when a wheel is out of balance past the limit, keeps turning below the least
+  effort, or drags past the limit that a full test would have, or when a system fails on strength.
+  So nothing on another axle excuses an imbalance, and a retest hides none of those.
+- A wheel that drags past the limit means a retest or a fail.
+- A sheet whose axles are all fully loaded is never retested.
+- A wheel that keeps turning past the pressure at which the opposite one locked fails, if all of its
+  forces are out of balance with that lock. That leaves out a lock at 0 bar.
+
+Strength:
 - A system's force is the sum of one figure for each wheel that it acts on: the wheel's highest
   force, or its lockup credit if it earned one and that's more.
 - A system's strength gets a pass or an advisory exactly when that force meets the limit or the
-  lockup rule passes it. The whole verdict is never better than a system's.
-- A wheel that locked under a system is never called weak in it.
+  lockup rule passes it. Otherwise it fails or is retested, exactly as "Fail or retest?" says.
 - A system doesn't fail on strength if all of its wheels locked on axles that could take more load,
-  and its strength isn't retested if every axle is full.
-- A wheel that drags past the limit means a retest or a fail.
-- No wheel is listed twice, and any verdict but a pass has its reason in the report.
+  or if a full load at the supplied `grip` could give it enough force.
 
-These are only tested, by examples, against a plain model, and with trucks of known condition on
-simulated rollers: the rest of the choice between a fail and a retest, advisories, the least effort,
-which wheels are named and in what order, looking up a vehicle, a side or a limit, reading JSON, and
-the command's output.
+The wheels:
+- A wheel is named for each thing that the rules find wrong with it, with the right system and
+  verdict, and for nothing else. That includes the wheel that's out of balance or drags, and the
+  wheels that need load in a system that fails.
+- A wheel that locked under a system is never called weak in it.
+- No wheel is listed twice, and none comes after a wheel with a better verdict. Any verdict but a
+  pass has its reason in the report.
+
+The proofs start at a `Sheet` and `Limits`, and stop at the `Report`. They show that an estimated
+force lies on the straight line, and not that a real brake's does. No real roller data was used.
+
+These are only tested:
+- The figures in a finding and whether it's marked as an estimate, that it isn't repeated, a
+  system's efficiency and "pass on locks", and the order of systems, of wheels with the same verdict
+  and of one wheel's findings. Whole reports are compared with a plain model, as every limit varies.
+- That the rules tell real defects from too little load, and find an imbalance whichever pressures
+  were read, with trucks of known condition on simulated rollers.
+- Reading JSON, the report's words and JSON, the exit codes, and that very large sheets get a report.
 
 A sheet and its limits are checked at run time, as they're made. `read` fails and says where the
 mistake is. Building a bad one directly in code panics.
