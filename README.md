@@ -104,7 +104,8 @@ These are only tested:
   and of one wheel's findings. Whole reports are compared with a plain model, as every limit varies.
 - That the rules tell real defects from too little load, and find an imbalance whichever pressures
   were read, with trucks of known condition on simulated rollers.
-- Reading JSON, the report's words and JSON, the exit codes, and that very large sheets get a report.
+- Reading JSON, and that a complete sheet is accepted and gets a report, even a very large one.
+- The report's words and JSON, and the command's exit codes.
 
 A sheet and its limits are checked at run time, as they're made. `read` fails and says where the
 mistake is. Building a bad one directly in code panics.
