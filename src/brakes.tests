@@ -2,6 +2,7 @@ import ./findings { Issue, Limited, Shortfall }
 import ./fixtures { axle_of, even_axle, locking, turning, usual_limits, vehicle_of }
 import ./limits { Floor, SystemLimits }
 import ./sheet { Axle }
+import ./units
 
 // The usual limits, with no backup or parking brake required.
 fn main_only() -> Limits {
@@ -113,4 +114,15 @@ test "other wheels' force or locks don't carry an axle that hardly brakes" {
 test "a wheel that locks with hardly any force gets an advisory, and isn't called weak" {
   report = judge_truck([even_axle(locking([2000, 2500]))])
   expect report.verdict == :advisory and report.issues().all(issue => issue is :slipping(_))
+}
+
+test "too little load doesn't hide an axle that hardly brakes" {
+  // A full test takes 6.5 t, and 5% of that is 3,188.25 N.
+  weight_kg = units.Kilograms(each(2000, 6499, 6500))
+  good = even_axle(turning([60_000]))
+  expect judge_truck([good, even_axle(turning([3189]), weight_kg)]).verdict == :pass
+
+  report = judge_truck([good, even_axle(turning([each(1000, 2100, 3188)]), weight_kg)])
+  expect report.named() == ["2 left fail", "2 right fail"]
+  expect report.issues()[0] is :little_effort(short) and short.needed_newtons == 3189
 }
