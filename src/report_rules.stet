@@ -56,7 +56,7 @@ spec fn is_sound_wheel(axle: Axle, side: Side, limits: Limits) -> Bool {
     }
 }
 
-// Something is wrong that more load wouldn't put right.
+// Something is wrong that a test with enough load would find too.
 pub spec fn has_defect(sheet: Sheet, limits: Limits) -> Bool {
   (any role: Role, system: System {
     sheet.vehicle(role) is some(vehicle)
@@ -75,6 +75,13 @@ spec fn is_defective_wheel(axle: Axle, side: Side, limits: Limits) -> Bool {
         or (effort.is_feeble(axle, side, system, limits)
           and not strength_rules.has_lock(axle, side, system))
     }
+}
+
+// Taking load off an axle with no valve doesn't make a wheel's defect go away.
+pub proof fn lightness_hides_no_defect(light: Axle, loaded: Axle, side: Side, limits: Limits) {
+  require light == Axle { ..loaded, weight_kg: light.weight_kg } and not light.load_sensing
+  require light.weight_kg <= loaded.weight_kg <= limits.full_test_weight(light)
+  claim if is_defective_wheel(loaded, side, limits) { is_defective_wheel(light, side, limits) }
 }
 
 pub spec fn is_fully_loaded(sheet: Sheet) -> Bool {
