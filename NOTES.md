@@ -15,7 +15,8 @@
   pressure aren't compared. Some inspection manuals waive balance altogether when both wheels lock,
   so this may be stricter than the inspection.
 - **Is a light test always void?** Here it isn't. Force that was measured is real, so a light
-  vehicle that meets every limit passes. Some inspections refuse to test a light vehicle at all.
+  vehicle that meets every limit passes. A brake that neither locks nor has a valve has to give the
+  least effort of a full test, though. Some inspections refuse to test a light vehicle at all.
 - **Does the truck's parking brake have to hold the trailer too?** Here each vehicle is judged on
   its own design weight. To hold a whole train, raise the truck's parking limit to match.
 
@@ -24,7 +25,7 @@
 2. Each wheel's force counts exactly once for each brake system that acts on it, and for no other.
 3. A wheel that locks is treated under the supplied lockup rule, and that brake is never called weak.
 4. Brakes that fall short of the supplied strength never pass, unless the lockup rule passes them.
-5. Too little load is never blamed on the brakes, and a retest never hides a real defect.
+5. Too little load is never blamed on the brakes, and neither it nor a retest hides a real defect.
 6. A wheel that drags past the limit never passes.
 7. Every wheel with something wrong is named, once, and the worst come first.
 

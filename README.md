@@ -49,7 +49,7 @@ of your own inspection.** All but one are percentages, to one place.
 |-|-|
 | *system*`.truck`, `.trailer` | The sum of each wheel's highest force, against the vehicle's design weight. Use 0 for a system that isn't required |
 | *system*`.imbalance` | The difference across an axle at any one pressure, against the stronger wheel |
-| *system*`.least_effort` | A wheel that doesn't lock fails if it gives less than this, against its axle's tested weight |
+| *system*`.least_effort` | A wheel that doesn't lock fails if it gives less than this, against its axle's tested weight. On a light axle, it's against the least weight that isn't light, unless a valve held the wheel back |
 | `drag` | A released wheel's force, against its axle's tested weight |
 | `balance_from_newtons` | Two wheels are compared once the stronger one gives this much |
 | `light_below` | An axle is light below this share of its design weight |
@@ -74,6 +74,8 @@ The verdict:
 - It fails exactly when a wheel is out of balance past the limit, keeps turning below the least
   effort, or drags past the limit that a full test would have, or when a system fails on strength.
   So nothing on another axle excuses an imbalance, and a retest hides none of those.
+- A wheel that fails a test for one of those three still fails with the same readings on a lighter
+  axle. That's from the least weight that isn't light downward, and for an axle with no valve.
 - A wheel that drags past the limit means a retest or a fail.
 - A sheet whose axles are all fully loaded is never retested.
 - A wheel that keeps turning past the pressure at which the opposite one locked fails, if all of its

@@ -9,7 +9,12 @@ import ./units { least_force }
 
 pub spec fn is_feeble(axle: Axle, side: Side, system: System, limits: Limits) -> Bool {
   run = axle.wheel(side).run(system) else return false
-  run.peak() * 100_000 < limits.for_system(system).least_effort.units * axle.weight_kg * 981
+  least = limits.for_system(system).least_effort.units
+  if strength_rules.is_limited(axle, side, system, limits) {
+    run.peak() * 100_000 < least * axle.weight_kg * 981
+  } else {
+    run.peak() * 100_000 < least * limits.full_test_weight(axle) * 981
+  }
 }
 
 pub spec fn due(axle: Axle, side: Side, system: System, limits: Limits) -> Charge? {
@@ -28,7 +33,15 @@ pub fn judge(wheel: WheelId, axle: Axle, system: System, limits: Limits) -> Find
   }
 
   run = try axle.wheel(wheel.side).run(system)
-  needed_newtons = least_force(limits.for_system(system).least_effort, axle.weight_kg)
+
+  // A brake that gave all that it has would give no more in a full test, so it's judged as in one.
+  weight = if limits.is_cut_short(run, axle) {
+    axle.weight_kg
+  } else {
+    limits.full_test_weight(axle)
+  }
+
+  needed_newtons = least_force(limits.for_system(system).least_effort, weight)
   if run.peak() >= needed_newtons { return none }
 
   // A lock at so low a force points to the tyre or the rollers, and not to the brake.

@@ -1,6 +1,6 @@
 // The limits that the caller supplies. None of the numbers is built in.
 import json { Json }
-import ./sheet { Axle, Role, System }
+import ./sheet { Axle, Role, Run, System }
 import ./units { Kilograms, Newtons, Percent }
 
 pub data Limits {
@@ -18,7 +18,7 @@ pub data SystemLimits {
   truck: Floor,  // the force of all of the system's wheels, against the vehicle's design weight
   trailer: Floor,  // the same
   imbalance: Ceiling,  // the difference across an axle, against the stronger wheel
-  least_effort: Percent,  // the force of one wheel, against its axle's weight
+  least_effort: Percent,  // the force of one wheel, against its axle's weight in a full test
 }
 
 // What a wheel earns by locking. With the defaults, it only counts for the force that it gave.
@@ -75,6 +75,11 @@ pub fn Limits.full_test_weight(self, axle: Axle) -> Kilograms {
   claim result == axle.weight_kg or (result - 1) * 1000 < axle.design_kg * @light_below.units
 
   Kilograms(max(Int(axle.weight_kg), (@light_below.units * axle.design_kg).ceil_div(1000)))
+}
+
+// Whether a lock or a load-sensing valve ended the run. If not, its force is the same at any load.
+pub fn Limits.is_cut_short(self, run: Run, axle: Axle) -> Bool {
+  run.lock is not none or (axle.load_sensing and run.systems.has(:main) and @is_light(axle))
 }
 
 // Whether a lock on this axle earns what the lockup rule gives.

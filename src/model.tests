@@ -24,6 +24,14 @@ fn is_light(axle: Axle, rules: Limits) -> Bool {
   F64(axle.weight_kg) < F64(rules.light_below.units * axle.design_kg) / 1000.0
 }
 
+fn full_kg(axle: Axle, rules: Limits) -> Int {
+  divide_up(rules.light_below.units * axle.design_kg, 1000)
+}
+
+fn has_valve(axle: Axle, run: Run, rules: Limits) -> Bool {
+  axle.load_sensing and is_light(axle, rules) and run.systems.has(:main)
+}
+
 fn run_for(axle: Axle, side: Side, system: System) -> Run? {
   runs = if side == :left { axle.left.runs } else { axle.right.runs }
   runs.filter(run => run.systems.has(system)).first()
@@ -52,9 +60,9 @@ fn tally(wheel: WheelId, run: Run, axle: Axle, rules: Limits) -> Contribution {
   light = is_light(axle, rules)
   (has_lock, measured_newtons) = (run.lock is not none, top_force(run))
   is_accepted = has_lock and (rules.lockup.on_light_axles or not light)
-  has_valve = axle.load_sensing and light and run.systems.has(:main)
+  is_held = has_valve(axle, run, rules)
   credit = if is_accepted { divide_up(at_least(rules.lockup.credit, axle.design_kg), 2) } else { 0 }
-  ending: Ending = match (is_accepted, has_lock, has_valve) {
+  ending: Ending = match (is_accepted, has_lock, is_held) {
     (true, _, _) => :accepted_lock
     (_, true, _) => :light_lock
     (_, _, true) => :held_back
@@ -66,7 +74,7 @@ fn tally(wheel: WheelId, run: Run, axle: Axle, rules: Limits) -> Contribution {
     ending,
     measured_newtons,
     counted_newtons: max(Int(measured_newtons), credit),
-    needs_load: (has_lock and axle.weight_kg < axle.design_kg) or has_valve,
+    needs_load: (has_lock and axle.weight_kg < axle.design_kg) or is_held,
     axle_design_kg: axle.design_kg,
   }
 }
@@ -205,9 +213,17 @@ fn model_balance(
   if level(estimated?.verdict) > level(found?.verdict) { estimated } else { found }
 }
 
-fn model_effort(wheel: WheelId, axle: Axle, system: System, least: Percent) -> Finding? {
+fn model_effort(
+  wheel: WheelId,
+  axle: Axle,
+  system: System,
+  least: Percent,
+  rules: Limits,
+) -> Finding? {
   run = try run_for(axle, wheel.side, system)
-  needed_newtons = at_least(least, axle.weight_kg)
+  is_spent = run.lock is none and not has_valve(axle, run, rules)
+  kg = if is_spent and is_light(axle, rules) { full_kg(axle, rules) } else { Int(axle.weight_kg) }
+  needed_newtons = at_least(least, kg)
   short = Shortfall { system, newtons: top_force(run), needed_newtons }
   if short.newtons >= needed_newtons { return none }
   if run.lock is none {
@@ -219,12 +235,15 @@ fn model_effort(wheel: WheelId, axle: Axle, system: System, least: Percent) -> F
 
 fn model_drag(wheel: WheelId, axle: Axle, rules: Limits) -> Finding? {
   newtons = if wheel.side == :left { axle.left.drag_newtons } else { axle.right.drag_newtons }
-  full_kg = divide_up(rules.light_below.units * axle.design_kg, 1000)
   var outcome = Verdict.advisory, limit_newtons = at_most(rules.drag.advise_above, axle.weight_kg)
   if newtons <= limit_newtons { return none }
   if newtons > at_most(rules.drag.fail_above, axle.weight_kg) {
     limit_newtons = at_most(rules.drag.fail_above, axle.weight_kg)
-    outcome = if newtons > at_most(rules.drag.fail_above, full_kg) { :fail } else { :retest }
+    outcome = if newtons > at_most(rules.drag.fail_above, full_kg(axle, rules)) {
+      :fail
+    } else {
+      :retest
+    }
   }
 
   Finding { wheel, verdict: outcome, issue: :drag(Drag { newtons, limit_newtons }) }
@@ -242,7 +261,7 @@ fn model(readings: Sheet, rules: Limits) -> (List<Strength>, List<Finding>) {
       systems.push(whole)
       for (id, axle) in wheels_of(role, vehicle) {
         found.push(model_balance(id, axle, system, own.imbalance, rules))
-        found.push(model_effort(id, axle, system, own.least_effort))
+        found.push(model_effort(id, axle, system, own.least_effort, rules))
       }
     }
   }

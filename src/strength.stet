@@ -248,7 +248,7 @@ fn contribution(wheel: WheelId, axle: Axle, system: System, limits: Limits) -> C
 fn ending_of(run: Run, axle: Axle, limits: Limits) -> Ending {
   if run.lock is not none {
     if limits.accepts_lock(axle) { :accepted_lock } else { :light_lock }
-  } else if axle.load_sensing and run.systems.has(:main) and limits.is_light(axle) {
+  } else if limits.is_cut_short(run, axle) {
     :held_back
   } else {
     :turning

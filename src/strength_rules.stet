@@ -139,9 +139,13 @@ pub spec fn load_may_explain(axles: [Axle], system: System, limits: Limits, requ
 
 // The wheel locked on an axle that could take more load, or a valve held it back on a light one.
 pub spec fn needs_load(axle: Axle, side: Side, system: System, limits: Limits) -> Bool {
+  is_limited(axle, side, system, limits) and axle.weight_kg < axle.design_kg
+}
+
+// The wheel's force depends on its load, because it locked or a valve held it back.
+pub spec fn is_limited(axle: Axle, side: Side, system: System, limits: Limits) -> Bool {
   run = axle.wheel(side).run(system) else return false
-  if run.lock is not none { return axle.weight_kg < axle.design_kg }
-  axle.load_sensing and run.systems.has(:main) and limits.is_light(axle)
+  run.lock is not none or (axle.load_sensing and run.systems.has(:main) and limits.is_light(axle))
 }
 
 // More load wouldn't help the wheel, and it gave less than its share of `force`.
