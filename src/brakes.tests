@@ -126,3 +126,10 @@ test "too little load doesn't hide an axle that hardly brakes" {
   expect report.named() == ["2 left fail", "2 right fail"]
   expect report.issues()[0] is :little_effort(short) and short.needed_newtons == 3189
 }
+
+test "an axle isn't retested for its balance if more load couldn't change its readings" {
+  // These brakes meet the least effort, but don't reach the force at which wheels are compared.
+  good = even_axle(turning([60_000]))
+  small = Axle { ..even_axle(turning([1900]), units.Kilograms(each(1000, 3000))), design_kg: 3000 }
+  expect judge_truck([good, small]).named() == ["2 left advisory", "2 right advisory"]
+}

@@ -97,3 +97,9 @@ test "other programs can rely on the names in the JSON" {
       + `,"verdict":"advisory","issue":{"kind":"weak","system":"main","newtons":15000,`
       + `"needed_newtons":24525}}]}]}`
 }
+
+test "a full axle whose balance is unknown isn't sent for more load" {
+  truck = vehicle_of([even_axle(locking([30_000], copy System.all))])
+  text = report_text(brakes.judge(Sheet { truck }, usual_limits()))
+  expect text.contains("no readings to show its balance") and not text.contains("Load this axle")
+}
