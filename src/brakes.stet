@@ -42,6 +42,11 @@ pub fn judge(sheet: Sheet, limits: Limits) -> Report {
     report_rules.full_is_not_retested(result.verdict, sheet, limits)
   }
 
+  // Nor is anyone sent for load that couldn't change the test.
+  claim if result.verdict == :retest { report_rules.load_could_help(sheet, limits) } by {
+    report_rules.retest_has_use(result.verdict, sheet, limits)
+  }
+
   // One axle that's out of balance fails the test, whatever the others do.
   claim every role: Role, side: Side, system: System {
     every axle in sheet.axles(role) {

@@ -106,6 +106,19 @@ pub proof fn full_is_not_retested(verdict: Verdict, sheet: Sheet, limits: Limits
   }
 }
 
+pub proof fn retest_has_use(verdict: Verdict, sheet: Sheet, limits: Limits) {
+  require is_the_worst(verdict, sheet, limits)
+  claim if verdict == :retest { load_could_help(sheet, limits) }
+
+  prove every wheel: WheelId, charge: Charge {
+    if is_due(charge, wheel, sheet, limits) and charge.verdict == :retest {
+      load_could_help(sheet, limits)
+    }
+  } by {
+    charge_has_cause(charge, wheel, sheet, limits)
+  }
+}
+
 proof fn axle_decides(verdict: Verdict, wheel: WheelId, axle: Axle, sheet: Sheet, limits: Limits) {
   require sheet.axle_of(wheel) == axle
   require every charge: Charge {
@@ -137,6 +150,7 @@ proof fn charge_has_cause(charge: Charge, wheel: WheelId, sheet: Sheet, limits: 
   claim not is_sound(sheet, limits)
   claim if charge.verdict == :fail { has_defect(sheet, limits) }
   claim if charge.verdict == :retest { not is_fully_loaded(sheet) }
+  claim if charge.verdict == :retest { load_could_help(sheet, limits) }
 
   if sheet.axle_of(wheel) is some(axle) {
     prove every system: System {

@@ -90,6 +90,19 @@ pub spec fn is_fully_loaded(sheet: Sheet) -> Bool {
   }
 }
 
+// The axle can take more load, and that could change a wheel's force or the limit on its drag.
+pub spec fn could_use_load(axle: Axle, limits: Limits) -> Bool {
+  axle.weight_kg < axle.design_kg
+    and (axle.load_sensing or any side: Side {
+      drag.is_dragging(axle, side, limits)
+        or any system: System { strength_rules.has_lock(axle, side, system) }
+    })
+}
+
+pub spec fn load_could_help(sheet: Sheet, limits: Limits) -> Bool {
+  any role: Role { sheet.axles(role).any(axle => could_use_load(axle, limits)) }
+}
+
 // Each charge that's due is in the report, and the verdict is no better than any of them.
 pub spec fn heeds_each(report: Report, sheet: Sheet, limits: Limits) -> Bool {
   every wheel: WheelId, charge: Charge {

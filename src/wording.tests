@@ -1,5 +1,6 @@
 // No two numbers in a line are the same, so that one can't be printed in another's place.
 import json
+import ./drawn { DrawnLimits, DrawnSheet }
 import ./findings { Drag, Imbalance, Limited, OfSystem, Shortfall }
 import ./fixtures { axle_of, even_axle, locking, turning, usual_limits, vehicle_of }
 import ./sheet { Sheet, System }
@@ -102,4 +103,22 @@ test "a full axle whose balance is unknown isn't sent for more load" {
   truck = vehicle_of([even_axle(locking([30_000], copy System.all))])
   text = report_text(brakes.judge(Sheet { truck }, usual_limits()))
   expect text.contains("no readings to show its balance") and not text.contains("Load this axle")
+}
+
+test "only an axle that could use more load is sent for it" (
+  drawn: DrawnSheet,
+  rules: DrawnLimits,
+) {
+  readings = drawn.build()
+  report = brakes.judge(readings, rules.build())
+  for each in report.attention {
+    if not report_text(Report { ..report, attention: [each] }).contains("Load this axle") {
+      continue
+    }
+
+    vehicle = readings.vehicle(each.wheel.vehicle) else panic("a named wheel is on the sheet")
+    axle = vehicle.axles[each.wheel.axle - 1]
+    expect axle.weight_kg < axle.design_kg
+    expect axle.load_sensing or (axle.left.runs + axle.right.runs).any(run => run.lock is not none)
+  }
 }
