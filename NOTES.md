@@ -28,6 +28,7 @@
 5. Too little load is never blamed on the brakes, and neither it nor a retest hides a real defect.
 6. A wheel that drags past the limit never passes.
 7. Every wheel with something wrong is named, once, and the worst come first.
+8. Nobody is sent for more load that couldn't change the test.
 
 ## Other rules
 - A kilogram weighs 9.81 N. A value that's exactly on a limit is within it.
@@ -49,8 +50,9 @@
   spring brake's. An estimate is reported only if its verdict is worse than the readings'.
 - Balance is judged only where a system acts on both wheels of an axle.
 - If the main brake has no pressure at which an axle's wheels can be compared, that's a retest on a
-  light axle, and otherwise an advisory. The backup and parking brakes don't need such a pressure.
-  A wheel that's named for falling behind the other's lock gets that finding instead.
+  light axle with a lock or a valve, and otherwise an advisory. The backup and parking brakes don't
+  need such a pressure. A wheel that's named for falling behind the other's lock gets that finding
+  instead.
 - Drag that's over the limit on a light axle is a retest if it would be within it once the axle was
   no longer light. Otherwise it's a fail.
 - Wheels are ranked by their worst verdict, and then by how far out their force is. Among retests, a

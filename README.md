@@ -78,6 +78,7 @@ The verdict:
   axle. That's from the least weight that isn't light downward, and for an axle with no valve.
 - A wheel that drags past the limit means a retest or a fail.
 - A sheet whose axles are all fully loaded is never retested.
+- A sheet is retested only if an axle that's under its design weight has a lock, a valve or drag.
 - A wheel that keeps turning past the pressure at which the opposite one locked fails, if all of its
   forces are out of balance with that lock. That leaves out a lock at 0 bar.
 

@@ -5,6 +5,7 @@ import ./charges { Charge }
 import ./findings { Finding, Imbalance, OfSystem }
 import ./limits { Ceiling, Limits }
 import ./sheet { Axle, Reading, Run, Side, System, WheelId }
+import ./strength_rules
 import ./units { Bar, Newtons, Percent, Tenths }
 import ./verdict { Verdict }
 
@@ -25,9 +26,10 @@ pub fn judge(wheel: WheelId, axle: Axle, system: System, limits: Limits) -> Find
 
   // Only the main brake has to be compared, since a parking brake often locks at its first reading.
   if measured is none and system is :main and not were_compared(own, other, from) {
+    is_cut_short = limits.is_cut_short(own, axle) or limits.is_cut_short(other, axle)
     measured = Finding {
       wheel,
-      verdict: if limits.is_light(axle) { :retest } else { :advisory },
+      verdict: if is_cut_short and limits.is_light(axle) { :retest } else { :advisory },
       issue: :balance_unknown(OfSystem { system }),
     }
   }

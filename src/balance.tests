@@ -130,6 +130,12 @@ test "a main brake that was never compared doesn't simply pass" {
   expect verdicts(axle_of(left, right)) == (:advisory, :advisory)
 }
 
+test "forces that are too small to compare call for load only if a valve cut them" {
+  axle = axle_of(turning([1900]), turning([1900]), weight_kg: 3000)
+  expect verdicts(axle) == (:advisory, :advisory)
+  expect verdicts(Axle { ..axle, load_sensing: true }) == (:retest, :retest)
+}
+
 test "each system has its own limit, and needs both wheels" {
   axle = axle_of(turning([6000], [:main, :backup, :parking]), turning([10_000], [:main, :parking]))
   expect verdicts(axle, :main) == (:fail, :pass)

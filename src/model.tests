@@ -202,7 +202,13 @@ fn model_balance(
   lags.sort_by(lag => -lag.percent.units)
   var found = if lags.first() is some(lag) { grade(wheel, lag, ceiling) } else { none }
   if found is none and not was_compared and system == :main {
-    outcome: Verdict = if is_light(axle, rules) { :retest } else { :advisory }
+    has_lock = own.lock is not none or other.lock is not none
+    outcome: Verdict = if is_light(axle, rules) and (has_lock or axle.load_sensing) {
+      :retest
+    } else {
+      :advisory
+    }
+
     found = Finding { wheel, verdict: outcome, issue: :balance_unknown(OfSystem { system }) }
   }
 

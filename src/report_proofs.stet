@@ -115,8 +115,19 @@ pub proof fn retest_has_use(verdict: Verdict, sheet: Sheet, limits: Limits) {
       load_could_help(sheet, limits)
     }
   } by {
-    charge_has_cause(charge, wheel, sheet, limits)
+    retest_has_cause(charge, wheel, sheet, limits)
   }
+}
+
+proof fn retest_has_cause(charge: Charge, wheel: WheelId, sheet: Sheet, limits: Limits) {
+  require is_due(charge, wheel, sheet, limits), charge.verdict == :retest
+  claim load_could_help(sheet, limits)
+
+  if sheet.axle_of(wheel) is some(axle) and is_due_on_axle(charge, axle, wheel.side, limits) {
+    prove could_use_load(axle, limits)
+  }
+
+  prove sheet.axles(wheel.vehicle).any(axle => could_use_load(axle, limits))
 }
 
 proof fn axle_decides(verdict: Verdict, wheel: WheelId, axle: Axle, sheet: Sheet, limits: Limits) {
@@ -150,7 +161,6 @@ proof fn charge_has_cause(charge: Charge, wheel: WheelId, sheet: Sheet, limits: 
   claim not is_sound(sheet, limits)
   claim if charge.verdict == :fail { has_defect(sheet, limits) }
   claim if charge.verdict == :retest { not is_fully_loaded(sheet) }
-  claim if charge.verdict == :retest { load_could_help(sheet, limits) }
 
   if sheet.axle_of(wheel) is some(axle) {
     prove every system: System {

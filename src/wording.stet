@@ -15,7 +15,7 @@ pub fn report_text(report: Report) -> Text {
   for each in report.attention {
     text.add("{each.wheel.vehicle.name} axle {each.wheel.axle} {each.wheel.side.name}\n")
     for finding in each.findings {
-      text.add("  {finding.verdict.name}: {describe(finding.issue)}\n")
+      text.add("  {finding.verdict.name}: {describe(finding.issue, finding.verdict)}\n")
     }
   }
 
@@ -47,7 +47,7 @@ fn strength_row(strength: Strength) -> List<Text> {
   ]
 }
 
-fn describe(issue: Issue) -> Text {
+fn describe(issue: Issue, outcome: Verdict) -> Text {
   match issue {
     :weak(short) => "{short.system.name} brake is weak: {force(short.newtons)}, "
       + "where its share is {force(short.needed_newtons)}"
@@ -66,7 +66,11 @@ fn describe(issue: Issue) -> Text {
     :imbalance(lag) => "{lag.system.name} brake is {lag.percent}% out of balance at {lag.bar} bar: "
       + "{force(lag.newtons)} against {force(lag.other_newtons)}"
     :balance_unknown(of) => "{of.system.name} brake has no readings to show its balance. "
-      + "Load this axle, or use smaller steps"
+      + if outcome is :retest {
+        "Load this axle, or use smaller steps"
+      } else {
+        "Use smaller steps if a wheel locked, and otherwise more pressure"
+      }
     :drag(drag) => "drags with {force(drag.newtons)}, over the {force(drag.limit_newtons)} limit "
       + "for this load"
   }

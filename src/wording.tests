@@ -12,21 +12,25 @@ test "each kind of finding has its own words and figures" {
   lag = Imbalance { system, bar: 2.5, newtons: 8000, other_newtons: 15_000, percent: 46.7 }
   brake = "{system.name} brake"
 
-  expect describe(:weak(short)) == "{brake} is weak: 1,200 N, where its share is 24,525 N"
-  expect describe(:little_effort(short))
+  expect describe(:weak(short), :fail) == "{brake} is weak: 1,200 N, where its share is 24,525 N"
+  expect describe(:little_effort(short), :fail)
     == "{brake} gives little or no effort: 1,200 N, where the least is 24,525 N"
-  expect describe(:slipping(short))
+  expect describe(:slipping(short), :fail)
     == "{brake} locked, with only 1,200 N of 24,525 N. Check the tyre and the rollers"
-  expect describe(:locked_early(limited)) == "{brake} locked at 6,100 N. Load this axle"
-  expect describe(:held_back(limited)) == "load sensing held the {brake} to 6,100 N. Load this axle"
-  expect describe(:imbalance(lag))
+  expect describe(:locked_early(limited), :retest) == "{brake} locked at 6,100 N. Load this axle"
+  expect describe(:held_back(limited), :retest)
+    == "load sensing held the {brake} to 6,100 N. Load this axle"
+  expect describe(:imbalance(lag), :fail)
     == "{brake} is 46.7% out of balance at 2.50 bar: 8,000 N against 15,000 N"
-  expect describe(:imbalance(Imbalance { ..lag, is_estimate: true }))
+  expect describe(:imbalance(Imbalance { ..lag, is_estimate: true }), :fail)
     == "{brake} is an estimated 46.7% out of balance at 2.50 bar: about 8,000 N against 15,000 N. "
       + "Read it at that pressure to be sure"
-  expect describe(:balance_unknown(OfSystem { system }))
+  expect describe(:balance_unknown(OfSystem { system }), :retest)
     == "{brake} has no readings to show its balance. Load this axle, or use smaller steps"
-  expect describe(:drag(Drag { newtons: 3300, limit_newtons: 2884 }))
+  expect describe(:balance_unknown(OfSystem { system }), :advisory)
+    == "{brake} has no readings to show its balance. "
+      + "Use smaller steps if a wheel locked, and otherwise more pressure"
+  expect describe(:drag(Drag { newtons: 3300, limit_newtons: 2884 }), :fail)
     == "drags with 3,300 N, over the 2,884 N limit for this load"
 }
 
