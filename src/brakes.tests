@@ -133,3 +133,11 @@ test "an axle isn't retested for its balance if more load couldn't change its re
   small = Axle { ..even_axle(turning([1900]), units.Kilograms(each(1000, 3000))), design_kg: 3000 }
   expect judge_truck([good, small]).named() == ["2 left advisory", "2 right advisory"]
 }
+
+test "a truck that's at its design weight isn't sent for more load" {
+  // As on most trucks, the axles are built to carry more than the whole vehicle may weigh.
+  front = Axle { ..even_axle(locking([5000, 18_000]), weight_kg: 6900), design_kg: 7100 }
+  rear = Axle { ..even_axle(turning([6000, 24_000]), weight_kg: 11_100), design_kg: 11_500 }
+  report = judge(Sheet { truck: Vehicle { design_kg: 18_000, axles: [front, rear] } }, main_only())
+  expect report.verdict == :fail and report.named() == ["2 left fail", "2 right fail"]
+}
