@@ -38,7 +38,7 @@ pub fn judge(sheet: Sheet, limits: Limits) -> Report {
     report_rules.fails_if_defective(result.verdict, sheet, limits)
   }
 
-  claim if report_rules.is_fully_loaded(sheet) { result.verdict != :retest } by {
+  claim if report_rules.is_fully_loaded(sheet, limits) { result.verdict != :retest } by {
     report_rules.full_is_not_retested(result.verdict, sheet, limits)
   }
 

@@ -95,11 +95,11 @@ pub proof fn fails_if_defective(verdict: Verdict, sheet: Sheet, limits: Limits) 
 
 pub proof fn full_is_not_retested(verdict: Verdict, sheet: Sheet, limits: Limits) {
   require is_the_worst(verdict, sheet, limits)
-  claim if is_fully_loaded(sheet) { verdict != :retest }
+  claim if is_fully_loaded(sheet, limits) { verdict != :retest }
 
   prove every wheel: WheelId, charge: Charge {
     if is_due(charge, wheel, sheet, limits) and charge.verdict == :retest {
-      not is_fully_loaded(sheet)
+      not is_fully_loaded(sheet, limits)
     }
   } by {
     charge_has_cause(charge, wheel, sheet, limits)
@@ -160,7 +160,7 @@ proof fn charge_has_cause(charge: Charge, wheel: WheelId, sheet: Sheet, limits: 
   require is_due(charge, wheel, sheet, limits)
   claim not is_sound(sheet, limits)
   claim if charge.verdict == :fail { has_defect(sheet, limits) }
-  claim if charge.verdict == :retest { not is_fully_loaded(sheet) }
+  claim if charge.verdict == :retest { not is_fully_loaded(sheet, limits) }
 
   if sheet.axle_of(wheel) is some(axle) {
     prove every system: System {

@@ -7,7 +7,7 @@ import ./charges { Charge, names }
 import ./drag
 import ./effort
 import ./limits { Limits }
-import ./sheet { Axle, Role, Sheet, Side, System, WheelId }
+import ./sheet { Axle, Role, Sheet, Side, System, Vehicle, WheelId }
 import ./strength_rules
 import ./verdict { Verdict }
 
@@ -84,10 +84,17 @@ pub proof fn lightness_hides_no_defect(light: Axle, loaded: Axle, side: Side, li
   claim if is_defective_wheel(loaded, side, limits) { is_defective_wheel(light, side, limits) }
 }
 
-pub spec fn is_fully_loaded(sheet: Sheet) -> Bool {
+pub spec fn is_fully_loaded(sheet: Sheet, limits: Limits) -> Bool {
   every role: Role {
-    every axle in sheet.axles(role) { axle.weight_kg >= axle.design_kg }
+    if sheet.vehicle(role) is some(vehicle) { is_full(vehicle, limits) }
   }
+}
+
+// Each axle is at its design weight, or the whole vehicle is and none of its axles is light.
+spec fn is_full(vehicle: Vehicle, limits: Limits) -> Bool {
+  vehicle.axles.all(axle => axle.weight_kg >= axle.design_kg)
+    or (vehicle.axles.sum(axle => Int(axle.weight_kg)) >= vehicle.design_kg
+      and not vehicle.axles.any(axle => limits.is_light(axle)))
 }
 
 // The axle can take more load, and that could change a wheel's force or the limit on its drag.
