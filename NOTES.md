@@ -39,8 +39,8 @@
   under its share only when the system doesn't pass.
 - A wheel that needs load is named for a retest when its system is retested or fails, and not when
   the system only gets an advisory.
-- A wheel that locks on a fully loaded axle can leave its system short. That's a fail, and the wheel
-  is named as slipping, which points to the tyre or the rollers.
+- A wheel that locks on an axle that can't take more load can leave its system short. That's a fail,
+  and the wheel is named as slipping, which points to the tyre or the rollers.
 - A wheel that locks below the least effort gets an advisory, and still earns what the lockup rule
   gives. One that keeps turning below it fails, at any load, and with or without load sensing.
 - A wheel that's still turning is compared with the force at which the opposite one locked, at that

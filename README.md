@@ -59,10 +59,12 @@ of your own inspection.** All but one are percentages, to one place.
 | `lockup.on_light_axles` | Whether a lock on a light axle earns those two. The default is false |
 
 ## Fail or retest?
-A wheel *needs load* if it locked on an axle that's under its design weight, or if a load-sensing
-valve held it back on a light axle. A system that's short of force fails if none of its wheels needs
-load. It also fails if one of the others is under its share, and even a full load at the supplied
-`grip` couldn't pass it. Otherwise it's a retest. A fail anywhere outranks a retest.
+An axle *could take more load* if it's light, or if both it and its vehicle are under their design
+weights. A wheel *needs load* if it locked on such an axle, or if a load-sensing valve held it back
+on a light one. A system that's short of force fails if none of its wheels needs load. It also fails
+if one of the others is under its share, and wouldn't pass even if those that need load gave the
+supplied `grip` at their axles' design weights. Otherwise it's a retest. A fail anywhere outranks a
+retest.
 
 ## What's proved, and what's tested
 These are proved of `brakes.judge`, for every sheet and set of limits for which it returns a report.
@@ -77,7 +79,8 @@ The verdict:
 - A wheel that fails a test for one of those three still fails with the same readings on a lighter
   axle. That's from the least weight that isn't light downward, and for an axle with no valve.
 - A wheel that drags past the limit means a retest or a fail.
-- A sheet whose axles are all fully loaded is never retested.
+- A sheet is never retested if each vehicle is fully loaded. That's when each of its axles is at its
+  design weight, or the whole vehicle is and no axle is light.
 - A sheet is retested only if an axle that's under its design weight has a lock, a valve or drag.
 - A wheel that keeps turning past the pressure at which the opposite one locked fails, if all of its
   forces are out of balance with that lock. That leaves out a lock at 0 bar.
@@ -88,7 +91,7 @@ Strength:
 - A system's strength gets a pass or an advisory exactly when that force meets the limit or the
   lockup rule passes it. Otherwise it fails or is retested, exactly as "Fail or retest?" says.
 - A system doesn't fail on strength if all of its wheels locked on axles that could take more load,
-  or if a full load at the supplied `grip` could give it enough force.
+  or if those that need load could give it enough force at the supplied `grip`.
 
 The wheels:
 - A wheel is named for each thing that the rules find wrong with it, with the right system and

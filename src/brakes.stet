@@ -233,13 +233,16 @@ spec fn is_judged(
   system: System,
   limits: Limits,
 ) -> Bool {
+  is_laden = strength_rules.is_at_design_weight(vehicle)
   found.vehicle == role
     and found.system == system
     and found.verdict == strength_rules.verdict_for(role, vehicle, system, limits)
     and found.counted_newtons == strength_rules.total_force(vehicle.axles, system, limits)
     and (found.verdict is :pass | :advisory)
       == strength_rules.is_enough(role, vehicle, system, limits)
-    and (if strength_rules.all_lock_early(vehicle.axles, system) { found.verdict != :fail })
+    and (if strength_rules.all_lock_early(vehicle.axles, system, limits, is_laden) {
+      found.verdict != :fail
+    })
     and if found.verdict == :retest { vehicle.axles.any(axle => axle.weight_kg < axle.design_kg) }
 }
 

@@ -56,8 +56,9 @@ fn wheels_of(role: Role, vehicle: Vehicle) -> List<(WheelId, Axle)> {
   wheels
 }
 
-fn tally(wheel: WheelId, run: Run, axle: Axle, rules: Limits) -> Contribution {
+fn tally(wheel: WheelId, run: Run, axle: Axle, spare_kg: Int, rules: Limits) -> Contribution {
   light = is_light(axle, rules)
+  has_room = light or (spare_kg > 0 and axle.weight_kg < axle.design_kg)
   (has_lock, measured_newtons) = (run.lock is not none, top_force(run))
   is_accepted = has_lock and (rules.lockup.on_light_axles or not light)
   is_held = has_valve(axle, run, rules)
@@ -74,7 +75,7 @@ fn tally(wheel: WheelId, run: Run, axle: Axle, rules: Limits) -> Contribution {
     ending,
     measured_newtons,
     counted_newtons: max(Int(measured_newtons), credit),
-    needs_load: (has_lock and axle.weight_kg < axle.design_kg) or is_held,
+    needs_load: (has_lock and has_room) or is_held,
     axle_design_kg: axle.design_kg,
   }
 }
@@ -108,8 +109,9 @@ fn model_strength(
   floor: Floor,
   rules: Limits,
 ) -> Strength {
+  spare_kg = vehicle.design_kg - vehicle.axles.sum(axle => Int(axle.weight_kg))
   wheels = wheels_of(role, vehicle).filter_map(((id, axle)) => {
-    run_for(axle, id.side, system).map(run => tally(id, run, axle, rules))
+    run_for(axle, id.side, system).map(run => tally(id, run, axle, spare_kg, rules))
   })
 
   force = wheels.sum(wheel => wheel.counted_newtons)

@@ -67,6 +67,9 @@ pub fn Sheet.vehicle(self, role: Role) -> read Vehicle? {
   }
 }
 
+// Whether it was tested at its design weight. Its axles are often built to carry more than that.
+pub fn Vehicle.is_laden(self) -> Bool { @axles.sum(axle => Int(axle.weight_kg)) >= @design_kg }
+
 pub fn Axle.wheel(self, side: Side) -> read Wheel {
   claim result == if side == :left { @left } else { @right }
 

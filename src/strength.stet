@@ -48,16 +48,20 @@ pub fn judge(role: Role, vehicle: Vehicle, system: System, limits: Limits) -> St
 
   // Brakes aren't condemned on a test that only measured grip, and nobody is sent to load a vehicle
   // that's already full.
-  claim if rules.all_lock_early(vehicle.axles, system) { result.verdict != :fail }
+  claim if rules.all_lock_early(vehicle.axles, system, limits, rules.is_at_design_weight(vehicle)) {
+    result.verdict != :fail
+  }
+
   claim if result.verdict == :retest { vehicle.axles.any(axle => axle.weight_kg < axle.design_kg) }
 
   floor = limits.strength(role, system)
-  wheels = contributions(role, vehicle.axles, system, limits)
+  is_laden = vehicle.is_laden()
+  wheels = contributions(role, vehicle.axles, system, limits, is_laden)
   counted = wheels.sum(wheel => wheel.counted_newtons)
   required = least_force(floor.fail_below, vehicle.design_kg)
   advised = least_force(floor.advise_below, vehicle.design_kg)
   locks = wheels.count(wheel => wheel.ending is :accepted_lock)
-  proof same_doubt(wheels, role, vehicle.axles, system, limits, required)
+  proof same_doubt(wheels, role, vehicle.axles, system, limits, is_laden, required)
   passed_on_locks = counted < advised and limits.lockup.passes(locks, wheels.size)
 
   verdict: Verdict = if counted >= advised or passed_on_locks {
@@ -161,22 +165,28 @@ fn Contribution.share_of(self, force: Int, total_kg: Int) -> Int {
   force.mul_div(@axle_design_kg, total_kg, :up) else panic("a share is no more than the whole")
 }
 
-fn contributions(role: Role, axles: [Axle], system: System, limits: Limits) -> List<Contribution> {
-  claim covers(result, axles, system, limits)
+fn contributions(
+  role: Role,
+  axles: [Axle],
+  system: System,
+  limits: Limits,
+  is_laden: Bool,
+) -> List<Contribution> {
+  claim covers(result, axles, system, limits, is_laden)
   claim are_truthful(result, role, axles, system)
-  claim adds_up(result, axles, system, limits)
-  claim stand_for(result, role, axles, system, limits)
+  claim adds_up(result, axles, system, limits, is_laden)
+  claim stand_for(result, role, axles, system, limits, is_laden)
 
   var wheels = List<Contribution>()
   for at, axle in axles {
     // The wheels so far are those of the axles so far, once each.
-    invariant covers(wheels, axles[..at], system, limits)
-    invariant adds_up(wheels, axles[..at], system, limits)
+    invariant covers(wheels, axles[..at], system, limits, is_laden)
+    invariant adds_up(wheels, axles[..at], system, limits, is_laden)
     invariant lists_each(wheels, axles, at, system)
 
-    pair = axle_contributions(role, at + 1, axle, system, limits)
-    proof covers_one_more(wheels, pair, axles, at, system, limits)
-    proof adds_one_more(wheels, pair, axles, at, system, limits)
+    pair = axle_contributions(role, at + 1, axle, system, limits, is_laden)
+    proof covers_one_more(wheels, pair, axles, at, system, limits, is_laden)
+    proof adds_one_more(wheels, pair, axles, at, system, limits, is_laden)
     wheels.append(pair)
   }
 
@@ -189,10 +199,11 @@ fn axle_contributions(
   axle: Axle,
   system: System,
   limits: Limits,
+  is_laden: Bool,
 ) -> List<Contribution> {
-  claim covers(result, [axle], system, limits)
-  claim adds_up(result, [axle], system, limits)
-  claim every each in result { describes(each, axle, system, limits) }
+  claim covers(result, [axle], system, limits, is_laden)
+  claim adds_up(result, [axle], system, limits, is_laden)
+  claim every each in result { describes(each, axle, system, limits, is_laden) }
   claim every side: Side {
     if rules.is_braked(axle, side, system) { result.any(each => each.wheel.side == side) }
   }
@@ -204,25 +215,39 @@ fn axle_contributions(
   }
 
   Side.all.filter_map(
-    side => contribution(WheelId { vehicle: role, axle: number, side }, axle, system, limits)
+    side => contribution(
+      WheelId { vehicle: role, axle: number, side },
+      axle,
+      system,
+      limits,
+      is_laden,
+    )
   )
 }
 
 // Returns none if the system doesn't act on this wheel.
-fn contribution(wheel: WheelId, axle: Axle, system: System, limits: Limits) -> Contribution? {
+fn contribution(
+  wheel: WheelId,
+  axle: Axle,
+  system: System,
+  limits: Limits,
+  is_laden: Bool,
+) -> Contribution? {
   claim if result is some(found) {
-    found.wheel == wheel and describes(found, axle, system, limits)
+    found.wheel == wheel and describes(found, axle, system, limits, is_laden)
   }
 
   claim (result is not none) == rules.is_braked(axle, wheel.side, system)
+  claim (if result is some(found) { best_of(found, limits) } else { 0 })
+    == rules.best_force(axle, wheel.side, system, limits, is_laden)
   claim (result?.counted_newtons else 0) == rules.wheel_force(axle, wheel.side, system, limits)
   claim (result?.ending == :accepted_lock)
     == rules.has_accepted_lock(axle, wheel.side, system, limits)
   claim if result is some(found) {
     if found.needs_load {
-      axle.weight_kg < axle.design_kg
+      rules.has_room(axle, limits, is_laden)
     } else {
-      not rules.is_idle_or_early(axle, wheel.side, system)
+      not rules.is_idle_or_early(axle, wheel.side, system, limits, is_laden)
     }
   }
 
@@ -240,7 +265,7 @@ fn contribution(wheel: WheelId, axle: Axle, system: System, limits: Limits) -> C
     ending,
     measured_newtons: measured,
     counted_newtons: counted,
-    needs_load: ending is not :turning and axle.weight_kg < axle.design_kg,
+    needs_load: ending is not :turning and limits.can_take_load(axle, is_laden),
     axle_design_kg: axle.design_kg,
   }
 }

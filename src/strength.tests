@@ -87,6 +87,23 @@ test "a lock calls for more load only while the axle can take more" {
   expect main_brake([even_axle(locking([20_000]), weight_kg: 10_000)], limits).verdict == :fail
 }
 
+test "a vehicle at its design weight calls for load only on a light axle" {
+  limits = with_rule(LockupRule {})
+  (weight_kg, design_kg, outcome) = each(
+    (9000, 19_000, Verdict.fail),
+    (8999, 19_000, Verdict.retest),
+    (6500, 16_500, Verdict.fail),
+    (6499, 16_499, Verdict.retest),
+  )
+  front = even_axle(locking([10_000]), Kilograms(weight_kg))
+  vehicle = Vehicle {
+    design_kg: Kilograms(design_kg),
+    axles: [front, even_axle(turning([25_000]))],
+  }
+
+  expect judge(:truck, vehicle, :main, limits).verdict == outcome
+}
+
 test "a weak brake that never locks fails, even on a light axle" {
   expect main_brake([even_axle(turning([5000]), weight_kg: 2000)]).verdict == :fail
 }

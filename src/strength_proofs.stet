@@ -2,17 +2,23 @@
 part of strength
 
 // The contributions stand for exactly the wheels of these axles that the system acts on.
-spec fn covers(wheels: [Contribution], axles: [Axle], system: System, limits: Limits) -> Bool {
+spec fn covers(
+  wheels: [Contribution],
+  axles: [Axle],
+  system: System,
+  limits: Limits,
+  is_laden: Bool,
+) -> Bool {
   wheels.sum(wheel => wheel.counted_newtons) == rules.total_force(axles, system, limits)
     and wheels.size == rules.wheel_count(axles, system)
     and wheels.count(wheel => wheel.ending is :accepted_lock)
       == rules.lock_count(axles, system, limits)
     and (wheels.all(wheel => not wheel.needs_load)
-      or axles.any(axle => axle.weight_kg < axle.design_kg))
+      or axles.any(axle => rules.has_room(axle, limits, is_laden)))
     and (wheels.all(wheel => wheel.needs_load)
       or axles.any(
-        axle => not (rules.is_idle_or_early(axle, :left, system)
-          and rules.is_idle_or_early(axle, :right, system))
+        axle => not (rules.is_idle_or_early(axle, :left, system, limits, is_laden)
+          and rules.is_idle_or_early(axle, :right, system, limits, is_laden))
       ))
 }
 
@@ -23,19 +29,27 @@ proof fn covers_one_more(
   at: Size,
   system: System,
   limits: Limits,
+  is_laden: Bool,
 ) {
   require at < axles.size
-  require covers(wheels, axles[..at], system, limits), covers(pair, [axles[at]], system, limits)
-  claim covers(wheels + pair, axles[..at + 1], system, limits)
+  require covers(wheels, axles[..at], system, limits, is_laden),
+    covers(pair, [axles[at]], system, limits, is_laden)
+  claim covers(wheels + pair, axles[..at + 1], system, limits, is_laden)
 
   prove axles[..at + 1] == axles[..at] + [axles[at]]
 }
 
-spec fn describes(each: Contribution, axle: Axle, system: System, limits: Limits) -> Bool {
+spec fn describes(
+  each: Contribution,
+  axle: Axle,
+  system: System,
+  limits: Limits,
+  is_laden: Bool,
+) -> Bool {
   side = each.wheel.side
   rules.is_braked(axle, side, system)
     and each.counted_newtons == rules.wheel_force(axle, side, system, limits)
-    and each.needs_load == rules.needs_load(axle, side, system, limits)
+    and each.needs_load == rules.needs_load(axle, side, system, limits, is_laden)
     and each.axle_design_kg == axle.design_kg
     and (each.ending is :accepted_lock | :light_lock) == rules.has_lock(axle, side, system)
     and (each.ending is :held_back) == (each.needs_load and not rules.has_lock(axle, side, system))
@@ -48,11 +62,12 @@ spec fn stand_for(
   axles: [Axle],
   system: System,
   limits: Limits,
+  is_laden: Bool,
 ) -> Bool {
   (every each in wheels {
     each.wheel.vehicle == role
       and axles.get(each.wheel.axle - 1) is some(axle)
-      and describes(each, axle, system, limits)
+      and describes(each, axle, system, limits, is_laden)
   }) and lists_each(wheels, axles, axles.size, system)
 }
 
@@ -64,11 +79,18 @@ spec fn lists_each(wheels: [Contribution], axles: [Axle], end: Int, system: Syst
   }
 }
 
-spec fn adds_up(wheels: [Contribution], axles: [Axle], system: System, limits: Limits) -> Bool {
+spec fn adds_up(
+  wheels: [Contribution],
+  axles: [Axle],
+  system: System,
+  limits: Limits,
+  is_laden: Bool,
+) -> Bool {
   kg_of(wheels) == rules.design_total(axles, system)
-    and wheels.sum(wheel => best_of(wheel, limits)) == rules.best_total(axles, system, limits)
+    and wheels.sum(wheel => best_of(wheel, limits))
+      == rules.best_total(axles, system, limits, is_laden)
     and wheels.count(wheel => wheel.needs_load or wheel.ending is :accepted_lock)
-      == rules.best_lock_count(axles, system, limits)
+      == rules.best_lock_count(axles, system, limits, is_laden)
 }
 
 spec fn kg_of(wheels: [Contribution]) -> Int { wheels.sum(wheel => Int(wheel.axle_design_kg)) }
@@ -86,10 +108,12 @@ proof fn adds_one_more(
   at: Size,
   system: System,
   limits: Limits,
+  is_laden: Bool,
 ) {
   require at < axles.size
-  require adds_up(wheels, axles[..at], system, limits), adds_up(pair, [axles[at]], system, limits)
-  claim adds_up(wheels + pair, axles[..at + 1], system, limits)
+  require adds_up(wheels, axles[..at], system, limits, is_laden),
+    adds_up(pair, [axles[at]], system, limits, is_laden)
+  claim adds_up(wheels + pair, axles[..at + 1], system, limits, is_laden)
 
   prove axles[..at + 1] == axles[..at] + [axles[at]]
 }
@@ -112,19 +136,21 @@ proof fn same_doubt(
   axles: [Axle],
   system: System,
   limits: Limits,
+  is_laden: Bool,
   required: Int,
 ) {
-  require wheels.size == rules.wheel_count(axles, system), adds_up(wheels, axles, system, limits)
-  require stand_for(wheels, role, axles, system, limits)
+  require wheels.size == rules.wheel_count(axles, system),
+    adds_up(wheels, axles, system, limits, is_laden)
+  require stand_for(wheels, role, axles, system, limits, is_laden)
   claim is_in_doubt(wheels, required, limits)
-    == rules.load_may_explain(axles, system, limits, required)
+    == rules.load_may_explain(axles, system, limits, is_laden, required)
 
   spec total_kg = kg_of(wheels)
   prove wheels.any(wheel => wheel.needs_load)
-    == axles.any(axle => any side: Side { rules.needs_load(axle, side, system, limits) })
+    == axles.any(axle => any side: Side { rules.needs_load(axle, side, system, limits, is_laden) })
   prove wheels.any(wheel => is_short(wheel, required, total_kg))
     == axles.any(axle => any side: Side {
-      rules.is_under_share(axle, side, system, limits, required, total_kg)
+      rules.is_under_share(axle, side, system, limits, is_laden, required, total_kg)
     })
 }
 
@@ -136,7 +162,14 @@ pub spec fn Strength.is_of(self, vehicle: Vehicle, limits: Limits) -> Bool {
     and @required_newtons == rules.force_for(floor.fail_below, vehicle)
     and @advised_newtons == rules.force_for(floor.advise_below, vehicle)
     and kg_of(@wheels) == rules.design_total(vehicle.axles, @system)
-    and stand_for(@wheels, @vehicle, vehicle.axles, @system, limits)
+    and stand_for(
+      @wheels,
+      @vehicle,
+      vehicle.axles,
+      @system,
+      limits,
+      rules.is_at_design_weight(vehicle),
+    )
 }
 
 // The findings are just those that the system has against the vehicle's wheels.

@@ -77,19 +77,22 @@ pub spec fn verdict_for(role: Role, vehicle: Vehicle, system: System, limits: Li
 
   required = force_for(floor.fail_below, vehicle)
   if force >= required { return :advisory }
-  if load_may_explain(vehicle.axles, system, limits, required) { :retest } else { :fail }
+  is_laden = is_at_design_weight(vehicle)
+  if load_may_explain(vehicle.axles, system, limits, is_laden, required) { :retest } else { :fail }
 }
 
 // A system isn't failed if a full load could give it enough force. One that's short isn't excused
 // unless some wheel needs load.
 pub proof fn blame_is_fair(role: Role, vehicle: Vehicle, system: System, limits: Limits) {
   spec axles = vehicle.axles
+  spec is_laden = is_at_design_weight(vehicle)
   spec limit = limits.strength(role, system).fail_below
   spec is_fully_tested = every axle in axles, side: Side {
-    not needs_load(axle, side, system, limits)
+    not needs_load(axle, side, system, limits, is_laden)
   }
 
-  claim if best_total(axles, system, limits) * 100_000 >= limit.units * vehicle.design_kg * 981 {
+  claim if best_total(axles, system, limits, is_laden) * 100_000
+      >= limit.units * vehicle.design_kg * 981 {
     verdict_for(role, vehicle, system, limits) != :fail
   }
 
@@ -104,8 +107,9 @@ pub spec fn due(wheel: WheelId, vehicle: Vehicle, system: System, limits: Limits
   verdict = verdict_for(wheel.vehicle, vehicle, system, limits)
   if verdict == :pass { return none }
 
+  is_laden = is_at_design_weight(vehicle)
   did_lock = has_lock(axle, wheel.side, system)
-  if verdict != :advisory and needs_load(axle, wheel.side, system, limits) {
+  if verdict != :advisory and needs_load(axle, wheel.side, system, limits, is_laden) {
     limit: Fault = if did_lock { :locked_early(system) } else { :held_back(system) }
     return Charge { verdict: :retest, fault: limit }
   }
@@ -114,7 +118,7 @@ pub spec fn due(wheel: WheelId, vehicle: Vehicle, system: System, limits: Limits
   force =
     force_for(if verdict == :advisory { floor.advise_below } else { floor.fail_below }, vehicle)
   total_kg = design_total(vehicle.axles, system)
-  if not is_under_share(axle, wheel.side, system, limits, force, total_kg) { return none }
+  if not is_under_share(axle, wheel.side, system, limits, is_laden, force, total_kg) { return none }
   Charge { verdict, fault: if did_lock { :slipping(system) } else { :weak(system) } }
 }
 
@@ -127,19 +131,40 @@ pub spec fn are_enough_locks(locks: Int, axles: [Axle], system: System, limits: 
 }
 
 // Some wheel needs load. Either no other wheel is to blame, or a full load could pass the system.
-pub spec fn load_may_explain(axles: [Axle], system: System, limits: Limits, required: Int) -> Bool {
+pub spec fn load_may_explain(
+  axles: [Axle],
+  system: System,
+  limits: Limits,
+  is_laden: Bool,
+  required: Int,
+) -> Bool {
   total_kg = design_total(axles, system)
-  axles.any(axle => any side: Side { needs_load(axle, side, system, limits) })
+  axles.any(axle => any side: Side { needs_load(axle, side, system, limits, is_laden) })
     and (not axles.any(axle => any side: Side {
-      is_under_share(axle, side, system, limits, required, total_kg)
+      is_under_share(axle, side, system, limits, is_laden, required, total_kg)
     })
-      or best_total(axles, system, limits) >= required
-      or are_enough_locks(best_lock_count(axles, system, limits), axles, system, limits))
+      or best_total(axles, system, limits, is_laden) >= required
+      or are_enough_locks(best_lock_count(axles, system, limits, is_laden), axles, system, limits))
 }
 
 // The wheel locked on an axle that could take more load, or a valve held it back on a light one.
-pub spec fn needs_load(axle: Axle, side: Side, system: System, limits: Limits) -> Bool {
-  is_limited(axle, side, system, limits) and axle.weight_kg < axle.design_kg
+pub spec fn needs_load(
+  axle: Axle,
+  side: Side,
+  system: System,
+  limits: Limits,
+  is_laden: Bool,
+) -> Bool {
+  is_limited(axle, side, system, limits) and has_room(axle, limits, is_laden)
+}
+
+pub spec fn is_at_design_weight(vehicle: Vehicle) -> Bool {
+  vehicle.axles.sum(axle => Int(axle.weight_kg)) >= vehicle.design_kg
+}
+
+// The axle could take more load. If its vehicle is at its design weight, it has to be light.
+pub spec fn has_room(axle: Axle, limits: Limits, is_laden: Bool) -> Bool {
+  axle.weight_kg < axle.design_kg and if is_laden { limits.is_light(axle) }
 }
 
 // The wheel's force depends on its load, because it locked or a valve held it back.
@@ -154,11 +179,12 @@ pub spec fn is_under_share(
   side: Side,
   system: System,
   limits: Limits,
+  is_laden: Bool,
   force: Int,
   total_kg: Int,
 ) -> Bool {
   is_braked(axle, side, system)
-    and not needs_load(axle, side, system, limits)
+    and not needs_load(axle, side, system, limits, is_laden)
     and wheel_force(axle, side, system, limits) * total_kg < force * axle.design_kg
 }
 
@@ -172,38 +198,58 @@ pub spec fn design_part(axle: Axle, side: Side, system: System) -> Int {
 }
 
 // The most that the system could count under a full load.
-pub spec fn best_total(axles: [Axle], system: System, limits: Limits) -> Int {
+pub spec fn best_total(axles: [Axle], system: System, limits: Limits, is_laden: Bool) -> Int {
   axles.sum(
-    axle => best_force(axle, :left, system, limits) + best_force(axle, :right, system, limits)
+    axle => best_force(axle, :left, system, limits, is_laden)
+      + best_force(axle, :right, system, limits, is_laden)
   )
 }
 
-pub spec fn best_force(axle: Axle, side: Side, system: System, limits: Limits) -> Int {
+pub spec fn best_force(
+  axle: Axle,
+  side: Side,
+  system: System,
+  limits: Limits,
+  is_laden: Bool,
+) -> Int {
   force = wheel_force(axle, side, system, limits)
-  if not needs_load(axle, side, system, limits) { return force }
+  if not needs_load(axle, side, system, limits, is_laden) { return force }
   percent = max(limits.grip.units, limits.lockup.credit.units)
   max(force, (percent * axle.design_kg * 981 + 199_999) / 200_000)
 }
 
-pub spec fn best_lock_count(axles: [Axle], system: System, limits: Limits) -> Int {
-  axles.count(axle => may_lock(axle, :left, system, limits))
-    + axles.count(axle => may_lock(axle, :right, system, limits))
+pub spec fn best_lock_count(axles: [Axle], system: System, limits: Limits, is_laden: Bool) -> Int {
+  axles.count(axle => may_lock(axle, :left, system, limits, is_laden))
+    + axles.count(axle => may_lock(axle, :right, system, limits, is_laden))
 }
 
-pub spec fn may_lock(axle: Axle, side: Side, system: System, limits: Limits) -> Bool {
-  needs_load(axle, side, system, limits) or has_accepted_lock(axle, side, system, limits)
+pub spec fn may_lock(
+  axle: Axle,
+  side: Side,
+  system: System,
+  limits: Limits,
+  is_laden: Bool,
+) -> Bool {
+  needs_load(axle, side, system, limits, is_laden) or has_accepted_lock(axle, side, system, limits)
 }
 
 // The system has wheels, and each of them locked on an axle that could take more load.
-pub spec fn all_lock_early(axles: [Axle], system: System) -> Bool {
+pub spec fn all_lock_early(axles: [Axle], system: System, limits: Limits, is_laden: Bool) -> Bool {
   wheel_count(axles, system) > 0 and every axle in axles {
-    is_idle_or_early(axle, :left, system) and is_idle_or_early(axle, :right, system)
+    is_idle_or_early(axle, :left, system, limits, is_laden)
+      and is_idle_or_early(axle, :right, system, limits, is_laden)
   }
 }
 
-pub spec fn is_idle_or_early(axle: Axle, side: Side, system: System) -> Bool {
+pub spec fn is_idle_or_early(
+  axle: Axle,
+  side: Side,
+  system: System,
+  limits: Limits,
+  is_laden: Bool,
+) -> Bool {
   not is_braked(axle, side, system)
-    or (has_lock(axle, side, system) and axle.weight_kg < axle.design_kg)
+    or (has_lock(axle, side, system) and has_room(axle, limits, is_laden))
 }
 
 // The wheel is on one of these axles, and didn't lock under this system.
