@@ -1,6 +1,6 @@
 import ./findings { Issue, Limited, Shortfall }
 import ./fixtures { axle_of, even_axle, locking, turning, usual_limits, vehicle_of }
-import ./limits { Floor, SystemLimits }
+import ./limits { Floor, LockupRule, SystemLimits }
 import ./sheet { Axle }
 import ./units
 
@@ -140,4 +140,15 @@ test "a truck that's at its design weight isn't sent for more load" {
   rear = Axle { ..even_axle(turning([6000, 24_000]), weight_kg: 11_100), design_kg: 11_500 }
   report = judge(Sheet { truck: Vehicle { design_kg: 18_000, axles: [front, rear] } }, main_only())
   expect report.verdict == :fail and report.named() == ["2 left fail", "2 right fail"]
+}
+
+test "a wheel that slips is named with the force that it gave, and not with its credit" {
+  limits = Limits { ..main_only(), lockup: LockupRule { credit: 30 } }  // That's 14,715 N.
+  truck = vehicle_of([axle_of(locking([5000, 12_000]), locking([5000, 6000]))])
+  report = judge(Sheet { truck }, limits)
+  expect report.issues() == [
+    :slipping(Shortfall { system: :main, newtons: 6000, needed_newtons: 24_525 }),
+    :slipping(Shortfall { system: :main, newtons: 12_000, needed_newtons: 24_525 }),
+  ]
+  expect report.named() == ["1 right fail", "1 left fail"]
 }
