@@ -1,7 +1,8 @@
+import ./drawn { DrawnLimits, DrawnSheet }
 import ./findings { Issue, Limited, Shortfall }
 import ./fixtures { axle_of, even_axle, locking, turning, usual_limits, vehicle_of }
 import ./limits { Floor, LockupRule, SystemLimits }
-import ./sheet { Axle }
+import ./sheet { Axle, Wheel }
 import ./units
 
 // The usual limits, with no backup or parking brake required.
@@ -151,4 +152,32 @@ test "a wheel that slips is named with the force that it gave, and not with its 
     :slipping(Shortfall { system: :main, newtons: 12_000, needed_newtons: 24_525 }),
   ]
   expect report.named() == ["1 right fail", "1 left fail"]
+}
+
+test "each force that a finding gives for a wheel was entered for it, unless it's an estimate" (
+  drawn: DrawnSheet,
+  rules: DrawnLimits,
+) {
+  readings = drawn.build()
+  lockup = each(rules.lockup, LockupRule { credit: 10 })  // Few drawn credits leave a wheel short.
+  limits = Limits { ..rules.build(), lockup }
+  for finding in judge(readings, limits).attention.flat_map(each => each.findings) {
+    vehicle = readings.vehicle(finding.wheel.vehicle) else panic("a named wheel is on the sheet")
+    wheel = vehicle.axles[finding.wheel.axle - 1].wheel(finding.wheel.side)
+    match finding.issue {
+      :weak(short) | :little_effort(short) | :slipping(short) =>
+        expect wheel.gave(short.newtons, short.system)
+      :locked_early(limited) | :held_back(limited) =>
+        expect wheel.gave(limited.newtons, limited.system)
+      :imbalance(lag) => expect lag.is_estimate or wheel.gave(lag.newtons, lag.system)
+      :drag(found) => expect found.newtons == wheel.drag_newtons
+      :balance_unknown(_) => {}
+    }
+  }
+}
+
+fn Wheel.gave(self, newtons: Int, system: System) -> Bool {
+  run = @run(system) else return false
+  run.readings.any(each => each.newtons == newtons)
+    or (run.lock is some(lock) and lock.newtons == newtons)
 }
