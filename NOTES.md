@@ -36,7 +36,8 @@
   lockup credit is rounded up to a whole newton, so that a credit equal to the limit meets it.
 - Drag isn't subtracted from a wheel's braking force.
 - A wheel's share of a system is in proportion to its axle's design weight. It's named for being
-  under its share only when the system doesn't pass.
+  under its share only when the system doesn't pass. That counts any lockup credit, but the finding
+  gives the force that was measured.
 - A wheel that needs load is named for a retest when its system is retested or fails, and not when
   the system only gets an advisory.
 - A wheel that locks on an axle that can't take more load can leave its system short. That's a fail,

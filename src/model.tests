@@ -154,7 +154,7 @@ fn model_blame(wheel: Contribution, whole: Strength) -> Finding? {
   }
 
   if wheel.counted_newtons >= needed_newtons { return none }
-  short = Shortfall { system: whole.system, newtons: wheel.counted_newtons, needed_newtons }
+  short = Shortfall { system: whole.system, newtons: wheel.measured_newtons, needed_newtons }
   issue: Issue = if wheel.ending == :accepted_lock { :slipping(short) } else { :weak(short) }
   Finding { wheel: wheel.wheel, verdict: whole.verdict, issue }
 }

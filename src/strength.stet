@@ -119,7 +119,7 @@ fn Contribution.finding(self, system: System, verdict: Verdict, share: Int) -> F
   }
 
   if @counted_newtons >= share { return none }
-  short = Shortfall { system, newtons: @counted_newtons, needed_newtons: share }
+  short = Shortfall { system, newtons: @measured_newtons, needed_newtons: share }
   issue: Issue = if @ending is :turning { :weak(short) } else { :slipping(short) }
   Finding { wheel: @wheel, verdict, issue }
 }
