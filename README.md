@@ -11,12 +11,11 @@ strength, balance and drag. It answers **pass**, **advisory**, **retest** with m
 The first prints [this report](examples/light-trailer.txt). The command exits with 0 for a pass or an
 advisory, 1 for a fail, 3 for a retest, and 2 if it has no verdict, as when the input is refused.
 
-To use the library from a module in src/:
+To use the library in another project, run `stet add DIR workshop/brakes` there, where DIR is this
+folder. [brakes.stet](brakes.stet) lists what it offers.
 
 ```stet
-import ./brakes
-import ./limits { Limits }
-import ./sheet { Sheet }
+import workshop/brakes { Limits, Sheet }
 
 pub fn is_ready(sheet_json: Str, limits_json: Str) -> Bool {
   report = brakes.judge(Sheet.read(sheet_json), Limits.read(limits_json))
@@ -111,7 +110,7 @@ These are only tested:
 - That the rules tell real defects from too little load, and find an imbalance whichever pressures
   were read, with trucks of known condition on simulated rollers.
 - Reading JSON, and that a complete sheet is accepted and gets a report, even a very large one.
-- The report's words and JSON, and the command's exit codes.
+- The report's words and JSON, the command's exit codes, and use from another project.
 
 A sheet and its limits are checked at run time, as they're made. `read` fails and says where the
 mistake is. Building a bad one directly in code panics.

@@ -1,4 +1,4 @@
-// The library's entry point, which judges a whole test sheet.
+// Judges a whole test sheet. Other projects reach this through the brakes.stet at the top.
 import json { Json }
 import ./balance
 import ./charges { Charge, charge_of, has_charge, names }

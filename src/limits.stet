@@ -38,7 +38,7 @@ pub data Ceiling { advise_above: Percent, fail_above: Percent }
 pub Limits is Json
 
 // Reads limits from JSON. An unknown field is refused, so that a misspelled limit isn't ignored.
-pub fn Limits.read(source: [u8]) -> Limits { json.decode_strict<Limits>(source) }
+pub fn Limits.read(source: [u8]) -> Limits fails json.Error { json.decode_strict<Limits>(source) }
 
 pub fn Limits.for_system(self, system: System) -> SystemLimits {
   claim result

@@ -56,7 +56,7 @@ pub Sheet is Json
 
 // Reads a sheet from JSON. An unknown field is refused, since a misspelled "lock" would otherwise
 // turn a locked wheel into a weak one.
-pub fn Sheet.read(source: [u8]) -> Sheet { json.decode_strict<Sheet>(source) }
+pub fn Sheet.read(source: [u8]) -> Sheet fails json.Error { json.decode_strict<Sheet>(source) }
 
 pub fn Sheet.vehicle(self, role: Role) -> read Vehicle? {
   claim result == if role == :truck { @truck } else { @trailer }
