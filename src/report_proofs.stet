@@ -88,8 +88,6 @@ pub proof fn fails_if_defective(verdict: Verdict, sheet: Sheet, limits: Limits) 
     if is_due(charge, wheel, sheet, limits) and charge.verdict == :fail {
       has_defect(sheet, limits)
     }
-  } by {
-    charge_has_cause(charge, wheel, sheet, limits)
   }
 }
 
