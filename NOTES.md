@@ -1,6 +1,19 @@
 # Notes
 
 ## Open questions about the spec
+- **How near to full is full enough?** Here a lock calls for more load until its axle or its vehicle
+  is at the design weight. So a truck with 23% efficiency can be retested at 1 kg under that, and
+  only fail once it's reached. The alternative is to scale a lock's force by the load that's left to
+  add, and fail what would still be short. That assumes that grip doesn't change with load.
+- **Does a load-sensing valve still cut the force once its axle isn't light?** Here it doesn't. With
+  the example's limits, the same short readings are a retest at 64% load and "weak" at 65%. If real
+  valves cut up to a full load, a sound brake can fail, and they should be treated like a lock.
+- **Which load settles drag and the least effort?** Both limits grow with the weight, and any test
+  that isn't light is final. So 2,600 N of drag fails a 10 t axle at 6.5 t or less, and passes at
+  10 t. The alternative is to hold both against the design weight.
+- **Should readings that can't be right be refused?** Here they're believed. A `design_kg` that's
+  typed in tonnes passes weak brakes at an efficiency of 10,000%. Wheels that all lock at 0 N, or at
+  0 bar on the main brake, get only an advisory. Refusing them takes limits that the spec lacks.
 - **What if a wheel wasn't read at the pressure where the opposite one locked?** Here its force at
   that pressure is estimated, on the straight line between its points on either side, and it can
   fail on that. The report says that it's an estimate, and a real reading there takes its place. A
@@ -12,8 +25,9 @@
   neither. It also says whether a lock on a light axle qualifies.
 - **Can a wheel that locks fail on balance?** Here it can, but only at a pressure below the one at
   which it locked, since that measures the brake and not the tyre. So the forces of two locks at one
-  pressure aren't compared. Some inspection manuals waive balance altogether when both wheels lock,
-  so this may be stricter than the inspection.
+  pressure aren't compared: 12,000 N against 30,000 N passes if both lock at 6 bar, and fails if the
+  weaker one locks at 6.01. Nor are a spring brake's two locks. Some inspection manuals waive
+  balance altogether when both wheels lock, so this may be stricter than the inspection.
 - **Is a light test always void?** Here it isn't. Force that was measured is real, so a light
   vehicle that meets every limit passes. A brake that neither locks nor has a valve has to give the
   least effort of a full test, though. Some inspections refuse to test a light vehicle at all.
@@ -60,3 +74,5 @@
   wheel that may need repair comes before one that only needs load.
 - A required system that acts on no wheel fails, with no wheel named.
 - An unknown field in a sheet or the limits is refused. Forces and weights go up to 4,294,967,295.
+- An efficiency that's too large to hold panics, and the command exits with 101. That takes over two
+  million axles on one vehicle.

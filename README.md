@@ -75,8 +75,8 @@ The verdict:
 - It fails exactly when a wheel is out of balance past the limit, keeps turning below the least
   effort, or drags past the limit that a full test would have, or when a system fails on strength.
   So nothing on another axle excuses an imbalance, and a retest hides none of those.
-- A wheel that fails a test for one of those three still fails with the same readings on a lighter
-  axle. That's from the least weight that isn't light downward, and for an axle with no valve.
+- On a light axle with no valve, a wheel fails for balance, effort or drag if the same readings
+  would fail it at the least weight that isn't light.
 - A wheel that drags past the limit means a retest or a fail.
 - A sheet is never retested if each vehicle is fully loaded. That's when each of its axles is at its
   design weight, or the whole vehicle is and no axle is light.
@@ -105,10 +105,13 @@ force lies on the straight line, and not that a real brake's does. No real rolle
 
 These are only tested:
 - The figures in a finding and whether it's marked as an estimate, that it isn't repeated, a
-  system's efficiency and "pass on locks", and the order of systems, of wheels with the same verdict
-  and of one wheel's findings. Whole reports are compared with a plain model, as every limit varies.
-- That the rules tell real defects from too little load, and find an imbalance whichever pressures
-  were read, with trucks of known condition on simulated rollers.
+  system's efficiency, required and advised forces, list of wheels and "pass on locks", and the
+  order of systems, of wheels with the same verdict and of one wheel's findings. Whole reports are
+  compared with a plain model, as every limit varies.
+- That the rules tell real defects from too little load, with trucks of known condition on simulated
+  rollers. Their valves only cut the force on a light axle.
+- That an imbalance is found whichever pressures were read, if the weaker wheel outlasts the other's
+  lock. One that locks no later is only judged on the readings before that.
 - Reading JSON, and that a complete sheet is accepted and gets a report, even a very large one.
 - The report's words and JSON, the command's exit codes, and use from another project.
 
