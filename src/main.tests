@@ -73,6 +73,17 @@ test "bad input gets a message and no verdict" with scenarios {
   })
 }
 
+test "a design weight that's typed in tonnes gets a message and no verdict" with scenarios {
+  with_tool(() => {
+    write_file("sheet", trailer_json(20_000).replace(`{"design_kg":10000`, `{"design_kg":10`))
+    expect run_command("limits sheet") == CommandResult {
+      exit_code: 2,
+      stderr: "brake-test: sheet: \"trailer.axles[0].design_kg\": "
+        + "is more than twice its vehicle's design weight\n",
+    }
+  })
+}
+
 test "a report that's lost isn't taken for a verdict" with scenarios {
   with_tool(() => {
     process = start_command("limits sheet")
