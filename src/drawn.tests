@@ -15,8 +15,12 @@ pub type DrawnAxles = List<DrawnAxle> where 1 <= it.size <= 3
 pub type DrawnSheet = truck(DrawnAxles) | trailer(DrawnAxles) | both(DrawnAxles, DrawnAxles)
 
 // The readings are at 2, 4 and 6 bar. A lock comes between two of those, or at one of them.
-fn build_run(drawn: DrawnRun, power: Level, systems: List<System>) -> Run {
-  forces = List.filled_by(3, i => Newtons((i + 1) * (12 - power) * (1100 - 130 * drawn.nudges[i])))
+// A sheet can't have a force that's more than its axle's weight, which is `most`.
+fn build_run(drawn: DrawnRun, power: Level, most: Int, systems: List<System>) -> Run {
+  forces = List.filled_by(3, i => {
+    Newtons(min((i + 1) * (12 - power) * (1100 - 130 * drawn.nudges[i]), most))
+  })
+
   readings = List.filled_by(3, i => Reading { bar: Bar(2 * i + 2), newtons: forces[i] })
   after = drawn.locks_after else return Run { systems, readings }
   step = min(Int(after), 2)
@@ -24,28 +28,33 @@ fn build_run(drawn: DrawnRun, power: Level, systems: List<System>) -> Run {
   Run { systems, readings: copy readings[..step], lock: Reading { bar, newtons: forces[step] } }
 }
 
-fn build_wheel(drawn: DrawnWheel, power: Level) -> Wheel {
-  main = build_run(drawn.main, power, [:main])
+fn build_wheel(drawn: DrawnWheel, power: Level, most: Int) -> Wheel {
+  main = build_run(drawn.main, power, most, [:main])
   runs: List<Run> = match drawn.layout {
     :main_only => [main]
-    :shared => [build_run(drawn.main, power, [:backup, :main, :parking])]
-    :separate => [build_run(drawn.other, power, [:parking, :backup]), main]
-    :backup_only => [build_run(drawn.main, power, [:main, :backup])]
-    :parking_only => [main, build_run(drawn.other, power, [:parking])]
+    :shared => [build_run(drawn.main, power, most, [:backup, :main, :parking])]
+    :separate => [build_run(drawn.other, power, most, [:parking, :backup]), main]
+    :backup_only => [build_run(drawn.main, power, most, [:main, :backup])]
+    :parking_only => [main, build_run(drawn.other, power, most, [:parking])]
   }
 
   Wheel { drag_newtons: Newtons(20 * drawn.drag * drawn.drag), runs }
 }
 
-fn build_vehicle(drawn: [DrawnAxle]) -> Vehicle {
-  axles = List.filled_by(drawn.size, i => Axle {
-    weight_kg: Kilograms(1500 + 700 * drawn[i].load),
-    design_kg: Kilograms(7100 + 1400 * i),
-    load_sensing: drawn[i].sensing,
-    left: build_wheel(drawn[i].left, drawn[i].power),
-    right: build_wheel(drawn[i].right, drawn[i].power),
-  })
+fn build_axle(drawn: DrawnAxle, design_kg: Kilograms) -> Axle {
+  weight_kg = Kilograms(1500 + 700 * drawn.load)
+  most = Int(weight_kg) * 981 / 100
+  Axle {
+    weight_kg,
+    design_kg,
+    load_sensing: drawn.sensing,
+    left: build_wheel(drawn.left, drawn.power, most),
+    right: build_wheel(drawn.right, drawn.power, most),
+  }
+}
 
+fn build_vehicle(drawn: [DrawnAxle]) -> Vehicle {
+  axles = List.filled_by(drawn.size, i => build_axle(drawn[i], Kilograms(7100 + 1400 * i)))
   Vehicle { design_kg: Kilograms(7000 * axles.size), axles }
 }
 

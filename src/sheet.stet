@@ -167,3 +167,26 @@ pub proof fn pressures_rise(run: Run) {
     every reading in run.readings { reading.bar < lock.bar }
   }
 }
+
+// No axle is built for more than twice its vehicle's weight, or weighs more than twice what it's
+// built for. No force is more than its whole axle's weight.
+pub spec fn is_believable(vehicle: Vehicle) -> Bool {
+  every axle in vehicle.axles {
+    axle.design_kg <= 2 * vehicle.design_kg
+      and axle.weight_kg <= 2 * axle.design_kg
+      and is_within(axle.left, axle.weight_kg)
+      and is_within(axle.right, axle.weight_kg)
+  }
+}
+
+spec fn is_within(wheel: Wheel, weight_kg: Int) -> Bool {
+  100 * wheel.drag_newtons <= 981 * weight_kg and every run in wheel.runs {
+    (every reading in run.readings { 100 * reading.newtons <= 981 * weight_kg })
+      and if run.lock is some(lock) { 100 * lock.newtons <= 981 * weight_kg }
+  }
+}
+
+// This holds however the sheet was made.
+pub proof fn every_sheet_is_believable(sheet: Sheet, role: Role) {
+  claim if sheet.vehicle(role) is some(vehicle) { is_believable(vehicle) }
+}

@@ -1,3 +1,5 @@
+import ./drawn { DrawnSheet }
+
 fn wheel_json(runs: Str) -> Text { `{"drag_newtons":0,"runs":[` + runs + "]}" }
 
 fn sheet_json(left_runs: Str, right_runs: Str) -> Text {
@@ -97,4 +99,71 @@ test "impossible numbers, unknown fields and empty sheets are refused" {
   expect Sheet.read(good.replace(from, to)) fails json.Error { .. }
   expect outcome(`{}`) == ": needs a truck or a trailer"
   expect outcome(`{"trailer":{"design_kg":1,"axles":[]}}`) == "trailer: needs at least one axle"
+}
+
+// A sheet as it's typed, which needn't be one that's accepted.
+data Typed is Json { truck: Vehicle?, trailer: Vehicle? }
+
+// Returns the wheel with each of its forces in turn set to `newtons`, and that force's path.
+fn with_each_force(wheel: Wheel, newtons: Newtons) -> List<(Text, Wheel)> {
+  var wheels: List<(Text, Wheel)> = [("drag_newtons", Wheel { ..wheel, drag_newtons: newtons })]
+  for at, run in wheel.runs {
+    var runs = List<(Text, Run)>()
+    if run.lock is some(lock) {
+      runs.push(("lock", Run { ..run, lock: Reading { ..lock, newtons } }))
+    }
+
+    for step in 0..run.readings.size {
+      var readings = copy run.readings
+      readings[step].newtons = newtons
+      runs.push(("readings[{step}]", Run { ..run, readings }))
+    }
+
+    for (place, changed) in runs {
+      var all = copy wheel.runs
+      all[at] = changed
+      wheels.push(("runs[{at}].{place}.newtons", Wheel { ..wheel, runs: all }))
+    }
+  }
+
+  wheels
+}
+
+// Returns the axle with each of its figures in turn `excess` past its limit, and that figure's
+// path.
+fn with_each_figure(axle: Axle, vehicle_kg: Int, excess: Int) -> List<(Text, Axle)> {
+  var axles: List<(Text, Axle)> = [
+    ("design_kg", Axle { ..axle, design_kg: Kilograms(2 * vehicle_kg + excess) }),
+    ("weight_kg", Axle { ..axle, weight_kg: Kilograms(2 * Int(axle.design_kg) + excess) }),
+  ]
+
+  newtons = Newtons(Int(axle.weight_kg) * 981 / 100 + excess)
+  for (place, left) in with_each_force(axle.left, newtons) {
+    axles.push(("left.{place}", Axle { ..axle, left }))
+  }
+
+  for (place, right) in with_each_force(axle.right, newtons) {
+    axles.push(("right.{place}", Axle { ..axle, right }))
+  }
+
+  axles
+}
+
+test "any figure is accepted on its limit, and is refused by name past it" (drawn: DrawnSheet) {
+  good = drawn.build()
+  (role, excess) = (each(Role.all), each(0, 1))
+  vehicle = good.vehicle(role) else return
+  for at, axle in vehicle.axles {
+    for (place, changed) in with_each_figure(axle, vehicle.design_kg, excess) {
+      var axles = copy vehicle.axles
+      axles[at] = changed
+      typed = match role {
+        :truck => Typed { truck: Vehicle { ..vehicle, axles }, trailer: good.trailer }
+        :trailer => Typed { truck: good.truck, trailer: Vehicle { ..vehicle, axles } }
+      }
+
+      expected: Text = if excess == 0 { "ok" } else { "{role.name}.axles[{at}].{place}" }
+      expect outcome(json.encode(typed)).cut(':').0 == expected
+    }
+  }
 }
