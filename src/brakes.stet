@@ -21,6 +21,9 @@ pub data Report {
 pub Report is Json
 
 pub fn judge(sheet: Sheet, limits: Limits) -> Report {
+  // Every sheet gets a report. A vehicle's totals fit unless it has over 100 million axles.
+  claim never panics except [prelude.Slice.sum]
+
   // A wheel is named for all that's wrong with it, and for nothing else.
   claim report_rules.heeds_each(result, sheet, limits)
   claim every each in result.attention, finding in each.findings {
