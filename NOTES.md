@@ -5,9 +5,6 @@
   is at the design weight. So a truck with 23% efficiency can be retested at 1 kg under that, and
   only fail once it's reached. The alternative is to scale a lock's force by the load that's left to
   add, and fail what would still be short. That assumes that grip doesn't change with load.
-- **Should readings that can't be right be refused?** Here they're believed. A `design_kg` that's
-  typed in tonnes passes weak brakes at an efficiency of 10,000%. Wheels that all lock at 0 N, or at
-  0 bar on the main brake, get only an advisory. Refusing them takes limits that the spec lacks.
 
 ## Rules that must always hold
 1. Strong brakes on one axle never excuse a failed balance test on another.
@@ -19,6 +16,7 @@
 6. A wheel that drags past the limit never passes.
 7. Every wheel with something wrong is named, once, and the worst come first.
 8. Nobody is sent for more load that couldn't change the test.
+9. Every sheet that's accepted gets a report.
 
 ## Other rules
 - A kilogram weighs 9.81 N. A value that's exactly on a limit is within it.
@@ -63,6 +61,5 @@
 - Wheels are ranked by their worst verdict, and then by how far out their force is. Among retests, a
   wheel that may need repair comes before one that only needs load.
 - A required system that acts on no wheel fails, with no wheel named.
+- A sheet with several figures that can't be right is refused for the first one.
 - An unknown field in a sheet or the limits is refused. Forces and weights go up to 4,294,967,295.
-- An efficiency that's too large to hold panics, and the command exits with 101. That takes over two
-  million axles on one vehicle.

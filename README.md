@@ -40,6 +40,14 @@ wheels of an axle at the same pressures, for as long as each one turns. For a sp
 reading at 0 bar. If one wheel locks and the other isn't read at that pressure, the other's force
 there is estimated from its points on either side. The report says so, as `is_estimate` in JSON.
 
+A sheet is refused, with a message that names the figure, if:
+- an axle's design weight is more than twice its vehicle's
+- an axle's tested weight is more than twice its own design weight, or
+- a reading, a lock or a drag is more than its whole axle's tested weight, at 9.81 N a kilogram.
+
+A figure that's exactly on one of those limits is accepted. They catch gross slips, such as a
+vehicle's weight in tonnes. **Smaller slips go unnoticed,** and can change the verdict.
+
 ## The limits
 No limit is built in. **[The example's](examples/limits.json) are for illustration, so supply those
 of your own inspection.** All but one are percentages, to one place.
@@ -67,6 +75,10 @@ retest.
 
 ## What's proved, and what's tested
 These are proved of `brakes.judge`, for every sheet and set of limits for which it returns a report.
+
+The sheet:
+- No sheet has a figure past the three limits above, however it was made, and the check for them
+  finds nothing in a sheet that's within them.
 
 The verdict:
 - A sheet passes exactly when it's sound: each system has the advised strength or passes on locks,
@@ -112,7 +124,7 @@ These are only tested:
   rollers. Their valves only cut the force on a light axle.
 - That an imbalance is found whichever pressures were read, if the weaker wheel outlasts the other's
   lock. One that locks no later is only judged on the readings before that.
-- Reading JSON, and that a complete sheet is accepted and gets a report, even a very large one.
+- Reading JSON, which figure a refusal names, and that a complete sheet is accepted and gets a report, even a very large one.
 - The report's words and JSON, the command's exit codes, and use from another project.
 
 A sheet and its limits are checked at run time, as they're made. `read` fails and says where the

@@ -1,7 +1,7 @@
 // The test sheet, which is all that the mechanic enters. A sheet that's incomplete or ambiguous
-// can't be built, so the rules never have to guess.
+// can't be built, so the rules never have to guess. Nor can one with a figure that can't be right.
 import json { Json }
-import ./units { Bar, Kilograms, Newtons }
+import ./units { Bar, Kilograms, Newtons, most_force }
 
 pub type System = main | backup | parking
 pub type Role = truck | trailer
@@ -17,7 +17,8 @@ claim every side: Side { side.opposite != side }
 pub data WheelId { vehicle: Role, axle: Size, side: Side }
 
 pub data Sheet { truck: Vehicle? = none, trailer: Vehicle? = none }
-  where truck is not none or trailer is not none, "needs a truck or a trailer"
+  where truck is not none or trailer is not none, "needs a truck or a trailer",
+    first_slip(truck, trailer) is none, "has a figure that can't be right"
 
 // `design_kg` is the weight that the brakes have to stop. The axles are listed from the front.
 pub data Vehicle { design_kg: Kilograms, axles: List<Axle> }
@@ -54,9 +55,21 @@ pub data Reading { bar: Bar, newtons: Newtons }
 
 pub Sheet is Json
 
+// A sheet whose figures haven't been checked against each other. A `where` on the sheet can't say
+// which figure is wrong, so it's read as this first.
+data Entered is Json { truck: Vehicle? = none, trailer: Vehicle? = none }
+  where truck is not none or trailer is not none, "needs a truck or a trailer"
+
 // Reads a sheet from JSON. An unknown field is refused, since a misspelled "lock" would otherwise
 // turn a locked wheel into a weak one.
-pub fn Sheet.read(source: [u8]) -> Sheet fails json.Error { json.decode_strict<Sheet>(source) }
+pub fn Sheet.read(source: [u8]) -> Sheet fails json.Error {
+  Entered { truck, trailer } = take json.decode_strict<Entered>(source)
+  if first_slip(truck, trailer) is some(slip) {
+    fail json.Error { path: "{slip.path}", reason: slip.reason }.with_logged_path(slip.path)
+  }
+
+  Sheet { truck, trailer }
+}
 
 pub fn Sheet.vehicle(self, role: Role) -> read Vehicle? {
   claim result == if role == :truck { @truck } else { @trailer }
@@ -150,6 +163,60 @@ fn keeps_pace(run: Run, other: Run) -> Bool {
 
   other_lock = other.lock else return true
   run.lock is not none or run.readings.any(reading => reading.bar >= other_lock.bar)
+}
+
+// A figure that can't be right, such as a weight that was typed in tonnes, and where it is.
+type Slip { path: LogLine, reason: LogLine }
+
+fn first_slip(truck: Vehicle?, trailer: Vehicle?) -> Slip? {
+  claim (result is none)
+    == ((if truck is some(vehicle) { is_believable(vehicle) })
+      and if trailer is some(vehicle) { is_believable(vehicle) })
+
+  if truck is some(vehicle) and vehicle.slip(:truck) is some(slip) { return slip }
+  (try trailer).slip(:trailer)
+}
+
+fn Vehicle.slip(self, role: Role) -> Slip? {
+  claim (result is none) == is_believable(self)
+
+  for at, axle in @axles {
+    slip = axle.slip(@design_kg) else continue
+    return Slip { ..slip, path: "{role}.axles[{at}].{slip.path}" }
+  }
+
+  none
+}
+
+fn Axle.slip(self, vehicle_kg: Kilograms) -> Slip? {
+  if @design_kg > 2 * Int(vehicle_kg) {
+    return Slip { path: "design_kg", reason: "is more than twice its vehicle's design weight" }
+  }
+
+  if @weight_kg > 2 * Int(@design_kg) {
+    return Slip { path: "weight_kg", reason: "is more than twice its axle's design weight" }
+  }
+
+  for side in Side.all {
+    path = @wheel(side).force_over(most_force(100, @weight_kg)) else continue
+    return Slip { path: "{side}.{path}", reason: "is more than its whole axle's tested weight" }
+  }
+
+  none
+}
+
+// Returns the path of the first force that's more than `most`.
+fn Wheel.force_over(self, most: Int) -> LogLine? {
+  if @drag_newtons > most { return "drag_newtons" }
+  for at, run in @runs {
+    if run.readings.find_where(reading => reading.newtons > most) is some(step) {
+      return "runs[{at}].readings[{step}].newtons"
+    }
+
+    if run.lock is some(lock) and lock.newtons > most { return "runs[{at}].lock.newtons" }
+  }
+
+  none
 }
 
 pub spec fn Sheet.axles(self, role: Role) -> [Axle] {
