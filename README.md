@@ -74,11 +74,13 @@ supplied `grip` at their axles' design weights. Otherwise it's a retest. A fail 
 retest.
 
 ## What's proved, and what's tested
-These are proved of `brakes.judge`, for every sheet and set of limits for which it returns a report.
+These are proved of `brakes.judge`, for every sheet and set of limits.
 
 The sheet:
 - No sheet has a figure past the three limits above, however it was made, and the check for them
   finds nothing in a sheet that's within them.
+- Judging a sheet doesn't panic, unless a vehicle's total force or weight is too large to hold. That
+  takes over 100 million axles, and a sheet of about 20 GB.
 
 The verdict:
 - A sheet passes exactly when it's sound: each system has the advised strength or passes on locks,

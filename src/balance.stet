@@ -6,7 +6,7 @@ import ./findings { Finding, Imbalance, OfSystem }
 import ./limits { Ceiling, Limits }
 import ./sheet { Axle, Reading, Run, Side, System, WheelId }
 import ./strength_rules
-import ./units { Bar, Newtons, Percent, Tenths }
+import ./units { Bar, Newtons, Percent }
 import ./verdict { Verdict }
 
 // Judges whether this wheel falls behind the one opposite, if the system acts on both.
@@ -106,7 +106,8 @@ fn compare(low: Reading, other_newtons: Newtons, system: System, from: Newtons) 
   if other_newtons < from or other_newtons <= low.newtons { return none }
 
   // Rounding up keeps a difference that's just over a limit from landing on it.
-  percent = Tenths.units((1000 * Int(other_newtons - low.newtons)).ceil_div(other_newtons))
+  percent =
+    Percent(Percent.units((1000 * Int(other_newtons - low.newtons)).ceil_div(other_newtons)))
   Imbalance { system, bar: low.bar, newtons: low.newtons, other_newtons, percent }
 }
 

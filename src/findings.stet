@@ -1,7 +1,7 @@
 // What can be wrong at one wheel, and which wheels need attention first.
 import json { Json }
 import ./sheet { System, WheelId }
-import ./units { Bar, Newtons, Tenths }
+import ./units { Bar, Newtons, Percent }
 import ./verdict { Verdict, worst }
 
 pub data Finding { wheel: WheelId, verdict: Verdict, issue: Issue }
@@ -19,8 +19,10 @@ pub type Issue =
 pub Issue is Json { tag = :member("kind") }
 
 pub data Shortfall { system: System, newtons: Int, needed_newtons: Int }
+  where 0 <= newtons < needed_newtons
+
 pub data Limited { system: System, newtons: Int }
-pub data Drag { newtons: Newtons, limit_newtons: Int }
+pub data Drag { newtons: Newtons, limit_newtons: Int } where 0 <= limit_newtons < newtons
 pub data OfSystem { system: System }
 
 pub data Imbalance {
@@ -28,7 +30,7 @@ pub data Imbalance {
   bar: Bar,
   newtons: Newtons,
   other_newtons: Newtons,
-  percent: Tenths,
+  percent: Percent,
   is_estimate: Bool = false,  // the wheel wasn't read at this pressure, where the other one locked
 }
 
@@ -99,7 +101,11 @@ fn Issue.gap(self) -> Int {
   }
 }
 
-fn gap_between(low: Int, high: Int) -> Int { (1000 * (high - low)).ceil_div(high) }
+fn gap_between(low: Int, high: Int) -> Int {
+  require 0 <= low < high
+
+  1000.mul_div(high - low, high, :up) else never
+}
 
 // The system in which this finding calls its wheel weak, if it does.
 pub spec fn Finding.weak_in(self) -> System? {

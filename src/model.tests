@@ -172,7 +172,7 @@ fn between_points(run: Run, bar: Bar) -> Reading? {
 
 fn model_lag(low: Reading, high: Reading, system: System, rules: Limits) -> Imbalance? {
   if high.newtons < rules.balance_from_newtons or high.newtons <= low.newtons { return none }
-  percent = Tenths.units(divide_up(1000 * (Int(high.newtons) - low.newtons), high.newtons))
+  percent = Percent(Tenths.units(divide_up(1000 * (Int(high.newtons) - low.newtons), high.newtons)))
   Imbalance { system, bar: low.bar, newtons: low.newtons, other_newtons: high.newtons, percent }
 }
 
@@ -232,8 +232,8 @@ fn model_effort(
   is_spent = run.lock is none and not has_valve(axle, run, rules)
   kg = if is_spent and is_light(axle, rules) { full_kg(axle, rules) } else { Int(axle.weight_kg) }
   needed_newtons = at_least(least, kg)
+  if top_force(run) >= needed_newtons { return none }
   short = Shortfall { system, newtons: top_force(run), needed_newtons }
-  if short.newtons >= needed_newtons { return none }
   if run.lock is none {
     return Finding { wheel, verdict: :fail, issue: :little_effort(short) }
   }

@@ -29,7 +29,7 @@ pub data Contribution {
   counted_newtons: Int,  // with any credit from the lockup rule
   needs_load: Bool,      // more load could raise its force
   axle_design_kg: Kilograms,
-}
+} where measured_newtons <= counted_newtons
 
 // What ended a wheel's run.
 pub type Ending =
@@ -39,6 +39,7 @@ pub type Ending =
   | light_lock     // a lock that doesn't, since the axle was light
 
 pub fn judge(role: Role, vehicle: Vehicle, system: System, limits: Limits) -> Strength {
+  proved require sheet.is_believable(vehicle)
   claim result.vehicle == role and result.system == system
   claim are_truthful(result.wheels, role, vehicle.axles, system)
   claim result.counted_newtons == rules.total_force(vehicle.axles, system, limits)
@@ -61,6 +62,10 @@ pub fn judge(role: Role, vehicle: Vehicle, system: System, limits: Limits) -> St
   required = least_force(floor.fail_below, vehicle.design_kg)
   advised = least_force(floor.advise_below, vehicle.design_kg)
   locks = wheels.count(wheel => wheel.ending is :accepted_lock)
+
+  // No wheel counts for much over four times the vehicle's weight, so the efficiency fits.
+  prove every wheel in wheels { wheel.counted_newtons <= 40 * vehicle.design_kg }
+  prove counted <= 40 * vehicle.design_kg * wheels.size
   proof same_doubt(wheels, role, vehicle.axles, system, limits, is_laden, required)
   passed_on_locks = counted < advised and limits.lockup.passes(locks, wheels.size)
 
@@ -158,6 +163,7 @@ fn total_design_kg(wheels: [Contribution]) -> Int { wheels.sum(wheel => Int(whee
 
 // A system's wheels share a force in proportion to the design weights of their axles.
 fn Contribution.share_of(self, force: Int, total_kg: Int) -> Int {
+  require @axle_design_kg <= total_kg
   claim if force >= 0 and total_kg >= 1 {
     (@counted_newtons < result) == (@counted_newtons * total_kg < force * @axle_design_kg)
   }

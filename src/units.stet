@@ -37,6 +37,8 @@ pub fn most_force(percent: Percent, weight: Kilograms) -> Int {
 // Returns a force as a percentage of a weight. It rounds down, so that a force that's short of a
 // limit never appears to meet it.
 pub fn efficiency(force: Int, weight: Kilograms) -> Tenths {
+  require force >= 0 and i128(force) * scale <= i128(Int.max_value()) * gravity * weight
+
   Tenths.units(
     force.mul_div(scale, gravity * Int(weight), :down) else panic("a force is too large")
   )
