@@ -2,6 +2,7 @@
 import ./brakes { Report }
 import ./fixtures { usual_limits }
 import ./sheet { Sheet }
+import ./wording { report_text }
 
 fn point(bar: Str, newtons: Int) -> Text { `{"bar":` + bar + `,"newtons":` + "{newtons}}" }
 
@@ -63,4 +64,59 @@ test "a reading, a lock or a drag can be its whole axle's weight, and no more" {
 
   expect refusal(source.replace(from, to))
     == "truck.axles[0].left.{place}: is more than its whole axle's tested weight"
+}
+
+// It's built for 18 t. Its front main brakes keep turning, and its rear ones lock.
+fn truck(front_kg: Int, front_newtons: Int, rear_kg: Int, rear_newtons: Int) -> Report {
+  front = wheel([run(`"main"`, [point("1", 3000), point("6", front_newtons)])])
+  rear = wheel([run(`"main"`, [point("1", 3000)], point("4", rear_newtons)), spring_brake()])
+  axles = [axle(front_kg, 7100, front, front), axle(rear_kg, 11_500, rear, rear)]
+  report_for(vehicle("truck", 18_000, axles))
+}
+
+// The lines of the report that name wheels.
+fn Report.named(self) -> Text { report_text(self).cut_text("worst first:\n").1 else "" }
+
+fn both_sides(number: Int, finding: Str) -> Text {
+  "truck axle {number} left\n  {finding}\ntruck axle {number} right\n  {finding}\n"
+}
+
+fn slipping_rear(force: Str) -> Text {
+  both_sides(
+    2,
+    "fail: main brake locked, with only {force} of 27,294 N. Check the tyre and the rollers",
+  )
+}
+
+fn weak_front() -> Text {
+  both_sides(1, "fail: main brake is weak: 10,000 N, where its share is 16,852 N")
+}
+
+test "a hopeless truck isn't sent for one more kilogram" {
+  report = truck(7000, 10_000, 10_999, 10_000)
+  expect report.verdict == :fail and report.named() == slipping_rear("10,000 N") + weak_front()
+  expect report.systems[0].wheels.all(each => not each.needs_load)
+  expect report_text(report) == report_text(truck(7000, 10_000, 11_000, 10_000))
+}
+
+test "a locked axle could take what its vehicle lacks" {
+  // The rear could weigh 11,000 kg, where each wheel's best is 22,000 N.
+  retest = truck(7000, 22_145, 10_000, 20_000)
+  expect retest.verdict == :retest
+  expect retest.named() == both_sides(2, "retest: main brake locked at 20,000 N. Load this axle")
+
+  report = truck(7000, 22_144, 10_000, 20_000)
+  expect report.verdict == :fail and report.named() == slipping_rear("20,000 N")
+}
+
+test "a locked axle can't take more than it's built for" {
+  // The rear could weigh 11,500 kg, where each wheel's best is 23,000 N.
+  expect truck(5000, 21_145, 10_000, 20_000).verdict == :retest
+  expect truck(5000, 21_144, 10_000, 20_000).verdict == :fail
+}
+
+test "a locked wheel isn't blamed if its best is over its share" {
+  report = truck(7000, 10_000, 8000, 24_000)
+  expect report.verdict == :fail and report.systems[0].efficiency == 38.5
+  expect report.named() == weak_front()
 }
