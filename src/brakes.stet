@@ -50,6 +50,13 @@ pub fn judge(sheet: Sheet, limits: Limits) -> Report {
     report_rules.retest_has_use(result.verdict, sheet, limits)
   }
 
+  // Nor to load an axle that isn't light, for a system that couldn't pass anyway.
+  claim every each in result.attention, finding in each.findings {
+    if finding.verdict == :retest {
+      report_rules.is_worth_loading(charge_of(finding), finding.wheel, sheet, limits)
+    }
+  }
+
   // One axle that's out of balance fails the test, whatever the others do.
   claim every role: Role, side: Side, system: System {
     every axle in sheet.axles(role) {

@@ -110,6 +110,17 @@ pub spec fn load_could_help(sheet: Sheet, limits: Limits) -> Bool {
   any role: Role { sheet.axles(role).any(axle => could_use_load(axle, limits)) }
 }
 
+// The wheel's axle is light, or the charge is about a system that could pass at its best.
+pub spec fn is_worth_loading(charge: Charge, wheel: WheelId, sheet: Sheet, limits: Limits) -> Bool {
+  vehicle = sheet.vehicle(wheel.vehicle) else return false
+  axle = sheet.axle_of(wheel) else return false
+  limits.is_light(axle) or match charge.fault {
+    :locked_early(system) | :weak(system) | :slipping(system) =>
+      strength_rules.could_pass(wheel.vehicle, vehicle, system, limits)
+    else => false
+  }
+}
+
 // Each charge that's due is in the report, and the verdict is no better than any of them.
 pub spec fn heeds_each(report: Report, sheet: Sheet, limits: Limits) -> Bool {
   every wheel: WheelId, charge: Charge {

@@ -10,14 +10,15 @@ import ./units { Bar, Kilograms, Newtons }
 // load.
 type Power = Int where 0 <= it <= 90
 type Load = Int where 15 <= it <= 100
-type Grip = Int where 56 <= it <= 70
+type AnyGrip = Int where 20 <= it <= 85
+type Grip = AnyGrip where 56 <= it <= 70
 
 type Tonnes = Int where 6 <= it <= 12
 data RealAxle { tonnes: Tonnes, load: Load, load_sensing: Bool, left: Power, right: Power }
 type RealAxles = List<RealAxle> where 1 <= it.size <= 5
 
 // The force rises in 10 steps, until it reaches what the tyre can hold.
-fn roll(axle: RealAxle, power: Power, grip: Grip) -> Wheel {
+fn roll(axle: RealAxle, power: Power, grip: AnyGrip) -> Wheel {
   design_newtons = axle.tonnes * 4905
   most = design_newtons * axle.load * grip / 10_000
   valve = if axle.load_sensing { min(Int(axle.load), 65) } else { 65 }
@@ -35,7 +36,7 @@ fn roll(axle: RealAxle, power: Power, grip: Grip) -> Wheel {
   Wheel { drag_newtons: 0, runs: [Run { systems: copy System.all, readings, lock }] }
 }
 
-fn test_truck(real: [RealAxle], grip: Grip, lockup: LockupRule) -> Report {
+fn test_truck(real: [RealAxle], grip: AnyGrip, lockup: LockupRule) -> Report {
   axles = real.map(axle => Axle {
     weight_kg: Kilograms(axle.tonnes * 10 * axle.load),
     design_kg: Kilograms(axle.tonnes * 1000),
@@ -81,6 +82,20 @@ test "a fully loaded truck is never sent for more load" (
   lockup: LockupRule,
 ) {
   expect test_truck(loaded(real), grip, lockup).verdict != :retest
+}
+
+test "a truck with no light axle is retested only if its tyres could pass under a full load" (
+  real: RealAxles,
+  grip: AnyGrip,
+) {
+  // These brakes lock every wheel, so the main brake's efficiency at a full load is the grip.
+  strong =
+    real.map(axle => RealAxle { ..axle, load: Load(65 + axle.load / 3), left: 90, right: 90 })
+  outcome = test_truck(strong, grip, LockupRule {}).systems[0].verdict
+
+  // At exactly the limit of 50%, it turns on how the rollers rounded each force.
+  if grip < 50 { expect outcome == :fail }
+  if grip > 50 { expect outcome != :fail }
 }
 
 test "a dead brake fails at any load, and comes first" (

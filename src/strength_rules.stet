@@ -197,6 +197,52 @@ pub spec fn design_part(axle: Axle, side: Side, system: System) -> Int {
   if is_braked(axle, side, system) { axle.design_kg } else { 0 }
 }
 
+// The system would pass, by force or on locks, with every wheel at its best.
+pub spec fn could_pass(role: Role, vehicle: Vehicle, system: System, limits: Limits) -> Bool {
+  spare_kg = spare_weight(vehicle)
+  total_at_best(vehicle.axles, system, limits, spare_kg)
+      >= force_for(limits.strength(role, system).fail_below, vehicle)
+    or are_enough_locks(
+      best_lock_count(vehicle.axles, system, limits, spare_kg <= 0),
+      vehicle.axles,
+      system,
+      limits,
+    )
+}
+
+// What the vehicle lacks of its design weight.
+pub spec fn spare_weight(vehicle: Vehicle) -> Int {
+  vehicle.design_kg - vehicle.axles.sum(axle => Int(axle.weight_kg))
+}
+
+pub spec fn total_at_best(axles: [Axle], system: System, limits: Limits, spare_kg: Int) -> Int {
+  axles.sum(
+    axle => force_at_best(axle, :left, system, limits, spare_kg)
+      + force_at_best(axle, :right, system, limits, spare_kg)
+  )
+}
+
+// The most that the wheel could count for under more load. Once an axle isn't light, its grip
+// stays the same.
+pub spec fn force_at_best(
+  axle: Axle,
+  side: Side,
+  system: System,
+  limits: Limits,
+  spare_kg: Int,
+) -> Int {
+  run = axle.wheel(side).run(system) else return 0
+  force = wheel_force(axle, side, system, limits)
+  if not needs_load(axle, side, system, limits, spare_kg <= 0) { return force }
+  if limits.is_light(axle) {
+    percent = max(limits.grip.units, limits.lockup.credit.units)
+    return max(force, (percent * axle.design_kg * 981 + 199_999) / 200_000)
+  }
+
+  most_kg = min(Int(axle.design_kg), axle.weight_kg + spare_kg)
+  max(force, (run.peak() * most_kg + axle.weight_kg - 1) / axle.weight_kg)
+}
+
 // The most that the system could count under a full load.
 pub spec fn best_total(axles: [Axle], system: System, limits: Limits, is_laden: Bool) -> Int {
   axles.sum(
