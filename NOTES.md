@@ -1,11 +1,5 @@
 # Notes
 
-## Open questions about the spec
-- **How near to full is full enough?** Here a lock calls for more load until its axle or its vehicle
-  is at the design weight. So a truck with 23% efficiency can be retested at 1 kg under that, and
-  only fail once it's reached. The alternative is to scale a lock's force by the load that's left to
-  add, and fail what would still be short. That assumes that grip doesn't change with load.
-
 ## Rules that must always hold
 1. Strong brakes on one axle never excuse a failed balance test on another.
 2. Each wheel's force counts exactly once for each brake system that acts on it, and for no other.
@@ -15,7 +9,8 @@
    On a light axle, an imbalance that only an estimate shows isn't yet a defect, but it never passes.
 6. A wheel that drags past the limit never passes.
 7. Every wheel with something wrong is named, once, and the worst come first.
-8. Nobody is sent for more load that couldn't change the test.
+8. Nobody is sent for more load that couldn't change the test. Nobody is told to load an axle that
+   isn't light for a system that couldn't pass with every wheel at its best.
 9. Every sheet that's accepted gets a report.
 
 ## Other rules
@@ -32,12 +27,13 @@
 - A lockup rule can credit a locked wheel with a force, pass a system on the share of its wheels
   that lock, do both, or do neither. It also says whether a lock on a light axle qualifies.
 - A wheel's share of a system is in proportion to its axle's design weight. It's named for being
-  under its share only when the system doesn't pass. That counts any lockup credit, but the finding
-  gives the force that was measured.
+  under its share only when the system doesn't pass. That goes by its best, with any lockup credit,
+  but the finding gives the force that was measured. A best isn't in the report's text or JSON.
+- Each axle's best takes all that its vehicle lacks, even if another axle's does too.
 - A wheel that needs load is named for a retest when its system is retested or fails, and not when
   the system only gets an advisory.
-- A wheel that locks on an axle that can't take more load can leave its system short. That's a fail,
-  and the wheel is named as slipping, which points to the tyre or the rollers.
+- A wheel that locks and doesn't need load can leave its system short. If it's under its share, it's
+  named as slipping, which points to the tyre or the rollers.
 - A wheel that locks below the least effort, even at 0 N, gets an advisory, and still earns what the
   lockup rule gives. One that keeps turning below it fails, at any load, and with or without load
   sensing.

@@ -60,18 +60,28 @@ of your own inspection.** All but one are percentages, to one place.
 | `drag` | A released wheel's force, against its axle's tested weight |
 | `balance_from_newtons` | Two wheels are compared once the stronger one gives this much |
 | `light_below` | An axle is light below this share of its design weight |
-| `grip` | The most force that the rollers can take, against the weight on the wheel |
+| `grip` | The most force that the rollers can take, against the weight on the wheel. It's used only for light axles |
 | `lockup.credit` | A locked wheel counts for at least this much of half its axle's design weight. The default is 0 |
 | `lockup.pass_above` | A system passes on strength if more than this share of its wheels lock. The default of 100 means never |
 | `lockup.on_light_axles` | Whether a lock on a light axle earns those two. The default is false |
 
 ## Fail or retest?
 An axle *could take more load* if it's light, or if both it and its vehicle are under their design
-weights. A wheel *needs load* if it locked on such an axle, or if a load-sensing valve held it back
-on a light one. A system that's short of force fails if none of its wheels needs load. It also fails
-if one of the others is under its share, and wouldn't pass even if those that need load gave the
-supplied `grip` at their axles' design weights. Otherwise it's a retest. A fail anywhere outranks a
-retest.
+weights. A wheel's *best* is what it counts for now, unless it locked on such an axle or a
+load-sensing valve held it back on a light one. Then its best is this, if it's more:
+- On a light axle, the supplied `grip` or `lockup.credit`, whichever is more, at the axle's design
+  weight.
+- On any other, its highest force, times the most that its axle could weigh, over its tested weight,
+  rounded up. That takes grip to stay the same. The most is the axle's design weight or, if it's
+  less, its tested weight plus what the whole vehicle lacks of its design weight.
+
+A system *could pass* if it would meet its limit, or pass on locks, with every wheel at its best. A
+wheel that a lock or a valve cut short *needs load* if its axle is light, or if its axle could take
+more load and its system could pass.
+
+A system that's short of force fails if none of its wheels needs load. It also fails if it couldn't
+pass and one of the others is under its share, even at its best. Otherwise it's a retest. A fail
+anywhere outranks a retest. A best never counts towards efficiency or a pass.
 
 ## What's proved, and what's tested
 These are proved of `brakes.judge`, for every sheet and set of limits.
@@ -95,6 +105,8 @@ The verdict:
 - A sheet is never retested if each vehicle is fully loaded. That's when each of its axles is at its
   design weight, or the whole vehicle is and no axle is light.
 - A sheet is retested only if an axle that's under its design weight has a lock, a valve or drag.
+- A wheel on an axle that isn't light is named for a retest only over the strength of a system that
+  could pass.
 - A wheel that keeps turning past the pressure at which the opposite one locked fails, if all of its
   forces are out of balance with that lock. That leaves out a lock at 0 bar.
 
@@ -103,8 +115,8 @@ Strength:
   force, or its lockup credit if it earned one and that's more.
 - A system's strength gets a pass or an advisory exactly when that force meets the limit or the
   lockup rule passes it. Otherwise it fails or is retested, exactly as "Fail or retest?" says.
-- A system doesn't fail on strength if all of its wheels locked on axles that could take more load,
-  or if those that need load could give it enough force at the supplied `grip`.
+- A system doesn't fail on strength if it could pass, or if all of its wheels locked on light axles.
+  One that couldn't pass fails if its vehicle has no light axle.
 
 The wheels:
 - A wheel is named for each thing that the rules find wrong with it, with the right system and
@@ -115,7 +127,8 @@ The wheels:
   pass has its reason in the report.
 
 The proofs start at a `Sheet` and `Limits`, and stop at the `Report`. They show that an estimated
-force lies on the straight line, and not that a real brake's does. No real roller data was used.
+force lies on the straight line, and not that a real brake's does. Nor do they show that real grip
+stays the same under more load. No real roller data was used.
 
 These are only tested:
 - The figures in a finding and whether it's marked as an estimate, that it isn't repeated, a

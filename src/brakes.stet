@@ -55,6 +55,8 @@ pub fn judge(sheet: Sheet, limits: Limits) -> Report {
     if finding.verdict == :retest {
       report_rules.is_worth_loading(charge_of(finding), finding.wheel, sheet, limits)
     }
+  } by {
+    report_rules.retest_is_worthwhile(charge_of(finding), finding.wheel, sheet, limits)
   }
 
   // One axle that's out of balance fails the test, whatever the others do.
@@ -243,16 +245,13 @@ spec fn is_judged(
   system: System,
   limits: Limits,
 ) -> Bool {
-  is_laden = strength_rules.is_at_design_weight(vehicle)
   found.vehicle == role
     and found.system == system
     and found.verdict == strength_rules.verdict_for(role, vehicle, system, limits)
     and found.counted_newtons == strength_rules.total_force(vehicle.axles, system, limits)
     and (found.verdict is :pass | :advisory)
       == strength_rules.is_enough(role, vehicle, system, limits)
-    and (if strength_rules.all_lock_early(vehicle.axles, system, limits, is_laden) {
-      found.verdict != :fail
-    })
+    and (if strength_rules.all_lock_early(vehicle.axles, system, limits) { found.verdict != :fail })
     and if found.verdict == :retest { vehicle.axles.any(axle => axle.weight_kg < axle.design_kg) }
 }
 

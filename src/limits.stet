@@ -69,9 +69,10 @@ pub fn Limits.is_light(self, axle: Axle) -> Bool {
   1000 * Int(axle.weight_kg) < @light_below.units * axle.design_kg
 }
 
-// A laden vehicle can't take more load, but one that leaves an axle light can be loaded better.
-pub fn Limits.can_take_load(self, axle: Axle, is_laden: Bool) -> Bool {
-  if is_laden { @is_light(axle) } else { axle.weight_kg < axle.design_kg }
+// A vehicle with no weight to spare can't take more load, but one that leaves an axle light can be
+// loaded better.
+pub fn Limits.can_take_load(self, axle: Axle, spare_kg: Int) -> Bool {
+  if spare_kg <= 0 { @is_light(axle) } else { axle.weight_kg < axle.design_kg }
 }
 
 // Returns the axle's weight, or if it's light, the least weight at which it wouldn't be.

@@ -70,13 +70,25 @@ fn tally(wheel: WheelId, run: Run, axle: Axle, spare_kg: Int, rules: Limits) -> 
     else => :turning
   }
 
+  counted_newtons = max(Int(measured_newtons), credit)
+  needs_load = (has_lock and has_room) or is_held
+  var bests: List<Int> = [counted_newtons]
+  if needs_load and light {
+    bests.push(divide_up(at_least(rules.lockup.credit, axle.design_kg), 2))
+    bests.push(divide_up(at_least(rules.grip, axle.design_kg), 2))
+  } else if needs_load {
+    most_kg = min(Int(axle.design_kg), axle.weight_kg + spare_kg)
+    bests.push(divide_up(measured_newtons * most_kg, axle.weight_kg))
+  }
+
   Contribution {
     wheel,
     ending,
     measured_newtons,
-    counted_newtons: max(Int(measured_newtons), credit),
-    needs_load: (has_lock and has_room) or is_held,
+    counted_newtons,
+    needs_load,
     axle_design_kg: axle.design_kg,
+    best_newtons: bests.max() else panic("it has one"),
   }
 }
 
@@ -84,22 +96,17 @@ fn share(wheel: Contribution, wheels: [Contribution], force: Int) -> Int {
   divide_up(force * wheel.axle_design_kg, wheels.sum(each => Int(each.axle_design_kg)))
 }
 
-fn model_shortfall(wheels: [Contribution], required: Int, rules: Limits) -> Verdict {
+fn is_hopeless(wheels: [Contribution], required: Int, rules: Limits) -> Bool {
+  locks = wheels.count(wheel => wheel.needs_load or wheel.ending == :accepted_lock)
+  wheels.sum(wheel => wheel.best_newtons) < required
+    and 1000 * locks <= rules.lockup.pass_above.units * wheels.size
+}
+
+fn model_shortfall(wheels: [Contribution], required: Int, hopeless: Bool) -> Verdict {
   tested = wheels.filter(wheel => not wheel.needs_load)
   if tested.size == wheels.size { return :fail }
-  if tested.all(wheel => wheel.counted_newtons >= share(wheel, wheels, required)) { return :retest }
-
-  var best = tested.sum(wheel => wheel.counted_newtons)
-  var locks = tested.count(wheel => wheel.ending == :accepted_lock)
-  for wheel in wheels.filter(each => each.needs_load) {
-    credit = divide_up(at_least(rules.lockup.credit, wheel.axle_design_kg), 2)
-    grip = divide_up(at_least(rules.grip, wheel.axle_design_kg), 2)
-    best += max(wheel.counted_newtons, max(credit, grip))
-    locks += 1
-  }
-
-  has_locks = 1000 * locks > rules.lockup.pass_above.units * wheels.size
-  if best >= required or has_locks { :retest } else { :fail }
+  if tested.all(wheel => wheel.best_newtons >= share(wheel, wheels, required)) { return :retest }
+  if hopeless { :fail } else { :retest }
 }
 
 fn model_strength(
@@ -110,7 +117,7 @@ fn model_strength(
   rules: Limits,
 ) -> Strength {
   spare_kg = vehicle.design_kg - vehicle.axles.sum(axle => Int(axle.weight_kg))
-  wheels = wheels_of(role, vehicle).filter_map(((id, axle)) => {
+  var wheels = wheels_of(role, vehicle).filter_map(((id, axle)) => {
     run_for(axle, id.side, system).map(run => tally(id, run, axle, spare_kg, rules))
   })
 
@@ -119,9 +126,16 @@ fn model_strength(
   advised = at_least(floor.advise_below, vehicle.design_kg)
   locks = wheels.count(wheel => wheel.ending == :accepted_lock)
   has_locks = 1000 * locks > rules.lockup.pass_above.units * wheels.size
+  hopeless = force < required and not has_locks and is_hopeless(wheels, required, rules)
+  for edit each in wheels {
+    if hopeless and not is_light(vehicle.axles[each.wheel.axle - 1], rules) {
+      each.needs_load = false
+    }
+  }
+
   var outcome = Verdict.pass
   if force < advised and not has_locks {
-    outcome = if force < required { model_shortfall(wheels, required, rules) } else { :advisory }
+    outcome = if force < required { model_shortfall(wheels, required, hopeless) } else { :advisory }
   }
 
   Strength {
@@ -153,7 +167,7 @@ fn model_blame(wheel: Contribution, whole: Strength) -> Finding? {
     :retest | :fail => share(wheel, whole.wheels, whole.required_newtons)
   }
 
-  if wheel.counted_newtons >= needed_newtons { return none }
+  if wheel.best_newtons >= needed_newtons { return none }
   short = Shortfall { system: whole.system, newtons: wheel.measured_newtons, needed_newtons }
   issue: Issue = if wheel.ending == :accepted_lock { :slipping(short) } else { :weak(short) }
   Finding { wheel: wheel.wheel, verdict: whole.verdict, issue }

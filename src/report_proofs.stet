@@ -128,6 +128,12 @@ proof fn retest_has_cause(charge: Charge, wheel: WheelId, sheet: Sheet, limits: 
   prove sheet.axles(wheel.vehicle).any(axle => could_use_load(axle, limits))
 }
 
+pub proof fn retest_is_worthwhile(charge: Charge, wheel: WheelId, sheet: Sheet, limits: Limits) {
+  claim if is_due(charge, wheel, sheet, limits) and charge.verdict == :retest {
+    is_worth_loading(charge, wheel, sheet, limits)
+  }
+}
+
 proof fn axle_decides(verdict: Verdict, wheel: WheelId, axle: Axle, sheet: Sheet, limits: Limits) {
   require sheet.axle_of(wheel) == axle
   require every charge: Charge {

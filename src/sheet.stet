@@ -80,8 +80,9 @@ pub fn Sheet.vehicle(self, role: Role) -> read Vehicle? {
   }
 }
 
-// Whether it was tested at its design weight. Its axles are often built to carry more than that.
-pub fn Vehicle.is_laden(self) -> Bool { @axles.sum(axle => Int(axle.weight_kg)) >= @design_kg }
+// What it lacked of its design weight when it was tested, which is negative if it was over that.
+// Its axles are often built to carry more.
+pub fn Vehicle.spare_kg(self) -> Int { @design_kg - @axles.sum(axle => Int(axle.weight_kg)) }
 
 pub fn Axle.wheel(self, side: Side) -> read Wheel {
   claim result == if side == :left { @left } else { @right }
@@ -241,9 +242,12 @@ pub spec fn is_believable(vehicle: Vehicle) -> Bool {
   every axle in vehicle.axles {
     axle.design_kg <= 2 * vehicle.design_kg
       and axle.weight_kg <= 2 * axle.design_kg
-      and is_within(axle.left, axle.weight_kg)
-      and is_within(axle.right, axle.weight_kg)
+      and has_believable_forces(axle)
   }
+}
+
+pub spec fn has_believable_forces(axle: Axle) -> Bool {
+  is_within(axle.left, axle.weight_kg) and is_within(axle.right, axle.weight_kg)
 }
 
 spec fn is_within(wheel: Wheel, weight_kg: Int) -> Bool {

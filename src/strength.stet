@@ -1,6 +1,7 @@
 // Judges whether one brake system is strong enough to stop one vehicle.
 part strength_proofs
 
+import json { Json }
 import ./charges { Charge, Fault, charge_of, has_charge }
 import ./findings { Finding, Issue, Limited, Shortfall }
 import ./limits { Limits }
@@ -27,9 +28,12 @@ pub data Contribution {
   ending: Ending,
   measured_newtons: Newtons,
   counted_newtons: Int,  // with any credit from the lockup rule
-  needs_load: Bool,      // more load could raise its force
+  needs_load: Bool,      // it has to be tested under more load
   axle_design_kg: Kilograms,
+  best_newtons: Int = 0,  // the most that it could count for under more load
 } where measured_newtons <= counted_newtons
+
+pub Contribution is Json { skip best_newtons }
 
 // What ended a wheel's run.
 pub type Ending =
@@ -49,15 +53,15 @@ pub fn judge(role: Role, vehicle: Vehicle, system: System, limits: Limits) -> St
 
   // Brakes aren't condemned on a test that only measured grip, and nobody is sent to load a vehicle
   // that's already full.
-  claim if rules.all_lock_early(vehicle.axles, system, limits, rules.is_at_design_weight(vehicle)) {
-    result.verdict != :fail
+  claim if rules.all_lock_early(vehicle.axles, system, limits) { result.verdict != :fail } by {
+    rules.blame_is_fair(role, vehicle, system, limits)
   }
 
   claim if result.verdict == :retest { vehicle.axles.any(axle => axle.weight_kg < axle.design_kg) }
 
   floor = limits.strength(role, system)
-  is_laden = vehicle.is_laden()
-  wheels = contributions(role, vehicle.axles, system, limits, is_laden)
+  spare_kg = vehicle.spare_kg()
+  var wheels = contributions(role, vehicle.axles, system, limits, spare_kg)
   counted = wheels.sum(wheel => wheel.counted_newtons)
   required = least_force(floor.fail_below, vehicle.design_kg)
   advised = least_force(floor.advise_below, vehicle.design_kg)
@@ -66,14 +70,21 @@ pub fn judge(role: Role, vehicle: Vehicle, system: System, limits: Limits) -> St
   // No wheel counts for much over four times the vehicle's weight, so the efficiency fits.
   prove every wheel in wheels { wheel.counted_newtons <= 40 * vehicle.design_kg }
   prove counted <= 40 * vehicle.design_kg * wheels.size
-  proof same_doubt(wheels, role, vehicle.axles, system, limits, is_laden, required)
   passed_on_locks = counted < advised and limits.lockup.passes(locks, wheels.size)
+
+  // If no load could pass the system, only a light axle is still worth loading.
+  has_hope = passes_at_best(wheels, required, limits)
+  if not has_hope {
+    wheels = needing_load_only_if_light(wheels, vehicle.axles, limits)
+  }
+
+  proof same_doubt(wheels, role, vehicle.axles, system, limits, spare_kg, has_hope, required)
 
   verdict: Verdict = if counted >= advised or passed_on_locks {
     :pass
   } else if counted >= required {
     :advisory
-  } else if load_may_be_the_cause(wheels, required, limits) {
+  } else if load_may_be_the_cause(wheels, required, has_hope) {
     :retest
   } else {
     :fail
@@ -123,40 +134,47 @@ fn Contribution.finding(self, system: System, verdict: Verdict, share: Int) -> F
     return Finding { wheel: @wheel, verdict: :retest, issue }
   }
 
-  if @counted_newtons >= share { return none }
+  if not @is_under(share) { return none }
   short = Shortfall { system, newtons: @measured_newtons, needed_newtons: share }
   issue: Issue = if @ending is :turning { :weak(short) } else { :slipping(short) }
   Finding { wheel: @wheel, verdict, issue }
 }
 
-// A shortfall is a real defect if no wheel needs load. Otherwise it takes both a fully tested wheel
-// to blame, and a gap that a full load couldn't close.
-fn load_may_be_the_cause(wheels: [Contribution], required: Int, limits: Limits) -> Bool {
+// Whether even its best is less than this share.
+fn Contribution.is_under(self, share: Int) -> Bool { max(@counted_newtons, @best_newtons) < share }
+
+// Whether the system would pass, by force or on locks, with every wheel at its best.
+fn passes_at_best(wheels: [Contribution], required: Int, limits: Limits) -> Bool {
+  possible_locks = wheels.count(wheel => wheel.needs_load or wheel.ending is :accepted_lock)
+  wheels.sum(wheel => wheel.best_newtons) >= required
+    or limits.lockup.passes(possible_locks, wheels.size)
+}
+
+fn needing_load_only_if_light(
+  wheels: [Contribution],
+  axles: [Axle],
+  limits: Limits,
+) -> List<Contribution> {
+  proved require every each in wheels { 1 <= each.wheel.axle <= axles.size }
+
+  wheels.map(each => Contribution {
+    ..each,
+    needs_load: each.needs_load and limits.is_light(axles[each.wheel.axle - 1]),
+  })
+}
+
+// A shortfall is a real defect if no wheel needs load. Otherwise it takes both another wheel to
+// blame, and a gap that more load couldn't close.
+fn load_may_be_the_cause(wheels: [Contribution], required: Int, has_hope: Bool) -> Bool {
   proved require required >= 0
-  claim result == is_in_doubt(wheels, required, limits)
-  claim if result { wheels.any(wheel => wheel.needs_load) }
-  claim if wheels.size > 0 and wheels.all(wheel => wheel.needs_load) { result }
+  claim result == is_in_doubt(wheels, required, has_hope)
 
   if not wheels.any(wheel => wheel.needs_load) { return false }
 
   total_kg = total_design_kg(wheels)
-  has_culprit = wheels.any(wheel => {
-    not wheel.needs_load and wheel.counted_newtons < wheel.share_of(required, total_kg)
+  has_hope or not wheels.any(wheel => {
+    not wheel.needs_load and wheel.is_under(wheel.share_of(required, total_kg))
   })
-
-  possible_locks = wheels.count(wheel => wheel.needs_load or wheel.ending is :accepted_lock)
-  not has_culprit
-    or wheels.sum(wheel => wheel.best_case(limits)) >= required
-    or limits.lockup.passes(possible_locks, wheels.size)
-}
-
-// Returns the most that the wheel could count for under a full load.
-fn Contribution.best_case(self, limits: Limits) -> Int {
-  claim result == best_of(self, limits)
-
-  if not @needs_load { return @counted_newtons }
-  percent = max(limits.grip, limits.lockup.credit)
-  max(@counted_newtons, least_wheel_force(percent, @axle_design_kg))
 }
 
 fn total_design_kg(wheels: [Contribution]) -> Int { wheels.sum(wheel => Int(wheel.axle_design_kg)) }
@@ -165,7 +183,7 @@ fn total_design_kg(wheels: [Contribution]) -> Int { wheels.sum(wheel => Int(whee
 fn Contribution.share_of(self, force: Int, total_kg: Int) -> Int {
   require @axle_design_kg <= total_kg
   claim if force >= 0 and total_kg >= 1 {
-    (@counted_newtons < result) == (@counted_newtons * total_kg < force * @axle_design_kg)
+    @is_under(result) == (max(@counted_newtons, @best_newtons) * total_kg < force * @axle_design_kg)
   }
 
   force.mul_div(@axle_design_kg, total_kg, :up) else panic("a share is no more than the whole")
@@ -176,23 +194,24 @@ fn contributions(
   axles: [Axle],
   system: System,
   limits: Limits,
-  is_laden: Bool,
+  spare_kg: Int,
 ) -> List<Contribution> {
-  claim covers(result, axles, system, limits, is_laden)
+  proved require every axle in axles { sheet.has_believable_forces(axle) }
+  claim covers(result, axles, system, limits)
   claim are_truthful(result, role, axles, system)
-  claim adds_up(result, axles, system, limits, is_laden)
-  claim stand_for(result, role, axles, system, limits, is_laden)
+  claim adds_up(result, axles, system, limits, spare_kg)
+  claim stand_for(result, role, axles, system, limits, spare_kg, true)
 
   var wheels = List<Contribution>()
   for at, axle in axles {
     // The wheels so far are those of the axles so far, once each.
-    invariant covers(wheels, axles[..at], system, limits, is_laden)
-    invariant adds_up(wheels, axles[..at], system, limits, is_laden)
+    invariant covers(wheels, axles[..at], system, limits)
+    invariant adds_up(wheels, axles[..at], system, limits, spare_kg)
     invariant lists_each(wheels, axles, at, system)
 
-    pair = axle_contributions(role, at + 1, axle, system, limits, is_laden)
-    proof covers_one_more(wheels, pair, axles, at, system, limits, is_laden)
-    proof adds_one_more(wheels, pair, axles, at, system, limits, is_laden)
+    pair = axle_contributions(role, at + 1, axle, system, limits, spare_kg)
+    proof covers_one_more(wheels, pair, axles, at, system, limits)
+    proof adds_one_more(wheels, pair, axles, at, system, limits, spare_kg)
     wheels.append(pair)
   }
 
@@ -205,11 +224,12 @@ fn axle_contributions(
   axle: Axle,
   system: System,
   limits: Limits,
-  is_laden: Bool,
+  spare_kg: Int,
 ) -> List<Contribution> {
-  claim covers(result, [axle], system, limits, is_laden)
-  claim adds_up(result, [axle], system, limits, is_laden)
-  claim every each in result { describes(each, axle, system, limits, is_laden) }
+  proved require sheet.has_believable_forces(axle)
+  claim covers(result, [axle], system, limits)
+  claim adds_up(result, [axle], system, limits, spare_kg)
+  claim every each in result { describes(each, axle, system, limits, spare_kg, true) }
   claim every side: Side {
     if rules.is_braked(axle, side, system) { result.any(each => each.wheel.side == side) }
   }
@@ -226,7 +246,7 @@ fn axle_contributions(
       axle,
       system,
       limits,
-      is_laden,
+      spare_kg,
     )
   )
 }
@@ -237,25 +257,19 @@ fn contribution(
   axle: Axle,
   system: System,
   limits: Limits,
-  is_laden: Bool,
+  spare_kg: Int,
 ) -> Contribution? {
+  proved require sheet.has_believable_forces(axle)
   claim if result is some(found) {
-    found.wheel == wheel and describes(found, axle, system, limits, is_laden)
+    found.wheel == wheel and describes(found, axle, system, limits, spare_kg, true)
   }
 
   claim (result is not none) == rules.is_braked(axle, wheel.side, system)
-  claim (if result is some(found) { best_of(found, limits) } else { 0 })
-    == rules.best_force(axle, wheel.side, system, limits, is_laden)
+  claim (result?.best_newtons else 0)
+    == rules.force_at_best(axle, wheel.side, system, limits, spare_kg)
   claim (result?.counted_newtons else 0) == rules.wheel_force(axle, wheel.side, system, limits)
   claim (result?.ending == :accepted_lock)
     == rules.has_accepted_lock(axle, wheel.side, system, limits)
-  claim if result is some(found) {
-    if found.needs_load {
-      rules.has_room(axle, limits, is_laden)
-    } else {
-      not rules.is_idle_or_early(axle, wheel.side, system, limits, is_laden)
-    }
-  }
 
   run = try axle.wheel(wheel.side).run(system)
   ending = ending_of(run, axle, limits)
@@ -266,14 +280,39 @@ fn contribution(
     Int(measured)
   }
 
+  needs_load = ending is not :turning and limits.can_take_load(axle, spare_kg)
   Contribution {
     wheel,
     ending,
     measured_newtons: measured,
     counted_newtons: counted,
-    needs_load: ending is not :turning and limits.can_take_load(axle, is_laden),
+    needs_load,
     axle_design_kg: axle.design_kg,
+    best_newtons: if needs_load {
+      max(counted, loaded_force(measured, axle, limits, spare_kg))
+    } else {
+      counted
+    },
   }
+}
+
+// Returns the most that a wheel could give under more load, if a lock or a valve cut it short. A
+// light axle shows little about its grip, but after that, grip is taken to stay the same.
+fn loaded_force(measured: Newtons, axle: Axle, limits: Limits, spare_kg: Int) -> Int {
+  proved require limits.can_take_load(axle, spare_kg), 100 * measured <= 981 * axle.weight_kg
+  claim if not limits.is_light(axle) {
+    result
+      == (measured * min(Int(axle.design_kg), axle.weight_kg + spare_kg) + axle.weight_kg - 1)
+        / axle.weight_kg
+  }
+
+  if limits.is_light(axle) {
+    return least_wheel_force(max(limits.grip, limits.lockup.credit), axle.design_kg)
+  }
+
+  most_kg = axle.weight_kg + min(Int(axle.design_kg) - axle.weight_kg, spare_kg)
+  Int(measured).mul_div(most_kg, axle.weight_kg, :ceiling)
+    else panic("no force is more than its axle's weight")
 }
 
 fn ending_of(run: Run, axle: Axle, limits: Limits) -> Ending {

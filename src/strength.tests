@@ -83,19 +83,21 @@ test "an empty truck whose wheels all lock is retested, however poor the grip" {
 
 test "a lock calls for more load only while the axle can take more" {
   limits = with_rule(LockupRule {})
-  expect main_brake([even_axle(locking([20_000]), weight_kg: 9999)], limits).verdict == :retest
-  expect main_brake([even_axle(locking([20_000]), weight_kg: 10_000)], limits).verdict == :fail
+  expect main_brake([even_axle(locking([24_524]), weight_kg: 9999)], limits).verdict == :retest
+  expect main_brake([even_axle(locking([24_524]), weight_kg: 10_000)], limits).verdict == :fail
+  expect main_brake([even_axle(locking([20_000]), weight_kg: 9999)], limits).verdict == :fail
 }
 
 test "a vehicle at its design weight calls for load only on a light axle" {
   limits = with_rule(LockupRule {})
-  (weight_kg, design_kg, outcome) = each(
-    (9000, 19_000, Verdict.fail),
-    (8999, 19_000, Verdict.retest),
-    (6500, 16_500, Verdict.fail),
-    (6499, 16_499, Verdict.retest),
+  (weight_kg, newtons, design_kg, outcome) = each(
+    (9000, 21_597, 19_000, Verdict.fail),
+    (8999, 21_597, 19_000, Verdict.retest),
+    (8999, 10_000, 19_000, Verdict.fail),
+    (6500, 10_000, 16_500, Verdict.fail),
+    (6499, 10_000, 16_499, Verdict.retest),
   )
-  front = even_axle(locking([10_000]), Kilograms(weight_kg))
+  front = even_axle(locking([Newtons(newtons)]), Kilograms(weight_kg))
   vehicle = Vehicle {
     design_kg: Kilograms(design_kg),
     axles: [front, even_axle(turning([25_000]))],
@@ -122,6 +124,42 @@ test "what a full load could make up goes by the supplied grip" {
   front = even_axle(locking([6000]), weight_kg: 2000)
   expect main_brake([front, even_axle(turning([Newtons(rear)]))], limits).verdict == :retest
   expect main_brake([front, even_axle(turning([Newtons(rear - 1)]))], limits).verdict == :fail
+}
+
+test "once an axle isn't light, its own grip counts and the supplied one doesn't" {
+  // At 10 t, each front wheel's best is 37,502 N, rounded up. That leaves 11,548 N for a rear one.
+  limits = Limits { ..usual_limits(), grip: each(10, 100) }
+  front = even_axle(locking([30_001]), weight_kg: 8000)
+  expect main_brake([front, even_axle(turning([11_548]))], limits).verdict == :retest
+  expect main_brake([front, even_axle(turning([11_547]))], limits).verdict == :fail
+}
+
+test "a credit is a wheel's best if it's more, and isn't scaled by the load" {
+  limits = with_rule(LockupRule { credit: 45 })  // That's 22,073 N.
+  (newtons, best) = each((10_000, 22_073), (19_000, 23_750))
+  strength = main_brake([even_axle(locking([Newtons(newtons)]), weight_kg: 8000)], limits)
+  expect strength.verdict == :fail and strength.counted_newtons == 2 * 22_073
+  expect strength.wheels.all(wheel => wheel.best_newtons == best)
+}
+
+test "in a system that couldn't pass, only a light axle needs load" {
+  // The front could give 19,620 N a wheel, and the rear 25,000 N, which is over its share.
+  limits = Limits { ..with_rule(LockupRule { on_light_axles: each(false, true) }), grip: 40 }
+  front = even_axle(locking([6000]), weight_kg: 2000)
+  (newtons, outcome) = each((20_000, Verdict.retest), (19_000, Verdict.fail))
+  strength = main_brake([front, even_axle(locking([Newtons(newtons)]), weight_kg: 8000)], limits)
+  expect strength.verdict == outcome
+  expect strength.wheels.map(wheel => wheel.needs_load) == [true, true, false, false]
+}
+
+test "an axle that isn't light still needs load if its system could pass on locks" {
+  axles: List<Axle> = [
+    even_axle(locking([6000]), weight_kg: 2000),
+    even_axle(locking([6000]), weight_kg: 8000),
+  ]
+  strength = main_brake(axles)
+  expect strength.verdict == :retest and strength.wheels.all(wheel => wheel.needs_load)
+  expect main_brake(axles, with_rule(LockupRule {})).verdict == :fail
 }
 
 test "a shortfall is retested if the lockup rule could pass it under load" {

@@ -2,24 +2,11 @@
 part of strength
 
 // The contributions stand for exactly the wheels of these axles that the system acts on.
-spec fn covers(
-  wheels: [Contribution],
-  axles: [Axle],
-  system: System,
-  limits: Limits,
-  is_laden: Bool,
-) -> Bool {
+spec fn covers(wheels: [Contribution], axles: [Axle], system: System, limits: Limits) -> Bool {
   wheels.sum(wheel => wheel.counted_newtons) == rules.total_force(axles, system, limits)
     and wheels.size == rules.wheel_count(axles, system)
     and wheels.count(wheel => wheel.ending is :accepted_lock)
       == rules.lock_count(axles, system, limits)
-    and (wheels.all(wheel => not wheel.needs_load)
-      or axles.any(axle => rules.has_room(axle, limits, is_laden)))
-    and (wheels.all(wheel => wheel.needs_load)
-      or axles.any(
-        axle => not (rules.is_idle_or_early(axle, :left, system, limits, is_laden)
-          and rules.is_idle_or_early(axle, :right, system, limits, is_laden))
-      ))
 }
 
 proof fn covers_one_more(
@@ -29,12 +16,10 @@ proof fn covers_one_more(
   at: Size,
   system: System,
   limits: Limits,
-  is_laden: Bool,
 ) {
   require at < axles.size
-  require covers(wheels, axles[..at], system, limits, is_laden),
-    covers(pair, [axles[at]], system, limits, is_laden)
-  claim covers(wheels + pair, axles[..at + 1], system, limits, is_laden)
+  require covers(wheels, axles[..at], system, limits), covers(pair, [axles[at]], system, limits)
+  claim covers(wheels + pair, axles[..at + 1], system, limits)
 
   prove axles[..at + 1] == axles[..at] + [axles[at]]
 }
@@ -44,12 +29,14 @@ spec fn describes(
   axle: Axle,
   system: System,
   limits: Limits,
-  is_laden: Bool,
+  spare_kg: Int,
+  has_hope: Bool,
 ) -> Bool {
   side = each.wheel.side
   rules.is_braked(axle, side, system)
     and each.counted_newtons == rules.wheel_force(axle, side, system, limits)
-    and each.needs_load == rules.needs_load(axle, side, system, limits, is_laden)
+    and each.best_newtons == rules.force_at_best(axle, side, system, limits, spare_kg)
+    and each.needs_load == rules.needs_load(axle, side, system, limits, spare_kg, has_hope)
     and each.axle_design_kg == axle.design_kg
     and (each.ending is :accepted_lock | :light_lock) == rules.has_lock(axle, side, system)
     and (each.ending is :held_back) == (each.needs_load and not rules.has_lock(axle, side, system))
@@ -62,12 +49,13 @@ spec fn stand_for(
   axles: [Axle],
   system: System,
   limits: Limits,
-  is_laden: Bool,
+  spare_kg: Int,
+  has_hope: Bool,
 ) -> Bool {
   (every each in wheels {
     each.wheel.vehicle == role
       and axles.get(each.wheel.axle - 1) is some(axle)
-      and describes(each, axle, system, limits, is_laden)
+      and describes(each, axle, system, limits, spare_kg, has_hope)
   }) and lists_each(wheels, axles, axles.size, system)
 }
 
@@ -84,22 +72,16 @@ spec fn adds_up(
   axles: [Axle],
   system: System,
   limits: Limits,
-  is_laden: Bool,
+  spare_kg: Int,
 ) -> Bool {
   kg_of(wheels) == rules.design_total(axles, system)
-    and wheels.sum(wheel => best_of(wheel, limits))
-      == rules.best_total(axles, system, limits, is_laden)
+    and wheels.sum(wheel => wheel.best_newtons)
+      == rules.total_at_best(axles, system, limits, spare_kg)
     and wheels.count(wheel => wheel.needs_load or wheel.ending is :accepted_lock)
-      == rules.best_lock_count(axles, system, limits, is_laden)
+      == rules.best_lock_count(axles, system, limits, spare_kg)
 }
 
 spec fn kg_of(wheels: [Contribution]) -> Int { wheels.sum(wheel => Int(wheel.axle_design_kg)) }
-
-spec fn best_of(wheel: Contribution, limits: Limits) -> Int {
-  if not wheel.needs_load { return wheel.counted_newtons }
-  percent = max(limits.grip.units, limits.lockup.credit.units)
-  max(wheel.counted_newtons, (percent * wheel.axle_design_kg * 981 + 199_999) / 200_000)
-}
 
 proof fn adds_one_more(
   wheels: [Contribution],
@@ -108,26 +90,24 @@ proof fn adds_one_more(
   at: Size,
   system: System,
   limits: Limits,
-  is_laden: Bool,
+  spare_kg: Int,
 ) {
   require at < axles.size
-  require adds_up(wheels, axles[..at], system, limits, is_laden),
-    adds_up(pair, [axles[at]], system, limits, is_laden)
-  claim adds_up(wheels + pair, axles[..at + 1], system, limits, is_laden)
+  require adds_up(wheels, axles[..at], system, limits, spare_kg),
+    adds_up(pair, [axles[at]], system, limits, spare_kg)
+  claim adds_up(wheels + pair, axles[..at + 1], system, limits, spare_kg)
 
   prove axles[..at + 1] == axles[..at] + [axles[at]]
 }
 
 spec fn is_short(wheel: Contribution, force: Int, total_kg: Int) -> Bool {
-  not wheel.needs_load and wheel.counted_newtons * total_kg < force * wheel.axle_design_kg
+  not wheel.needs_load
+    and max(wheel.counted_newtons, wheel.best_newtons) * total_kg < force * wheel.axle_design_kg
 }
 
-spec fn is_in_doubt(wheels: [Contribution], required: Int, limits: Limits) -> Bool {
+spec fn is_in_doubt(wheels: [Contribution], required: Int, has_hope: Bool) -> Bool {
   wheels.any(wheel => wheel.needs_load)
-    and (not wheels.any(wheel => is_short(wheel, required, kg_of(wheels)))
-      or wheels.sum(wheel => best_of(wheel, limits)) >= required
-      or 1000 * wheels.count(wheel => wheel.needs_load or wheel.ending is :accepted_lock)
-        > limits.lockup.pass_above.units * wheels.size)
+    and (has_hope or not wheels.any(wheel => is_short(wheel, required, kg_of(wheels))))
 }
 
 proof fn same_doubt(
@@ -136,21 +116,23 @@ proof fn same_doubt(
   axles: [Axle],
   system: System,
   limits: Limits,
-  is_laden: Bool,
+  spare_kg: Int,
+  has_hope: Bool,
   required: Int,
 ) {
-  require wheels.size == rules.wheel_count(axles, system),
-    adds_up(wheels, axles, system, limits, is_laden)
-  require stand_for(wheels, role, axles, system, limits, is_laden)
-  claim is_in_doubt(wheels, required, limits)
-    == rules.load_may_explain(axles, system, limits, is_laden, required)
+  require kg_of(wheels) == rules.design_total(axles, system)
+  require stand_for(wheels, role, axles, system, limits, spare_kg, has_hope)
+  claim is_in_doubt(wheels, required, has_hope)
+    == rules.load_may_explain(axles, system, limits, spare_kg, has_hope, required)
 
   spec total_kg = kg_of(wheels)
-  prove wheels.any(wheel => wheel.needs_load)
-    == axles.any(axle => any side: Side { rules.needs_load(axle, side, system, limits, is_laden) })
+  prove wheels.any(wheel => wheel.needs_load) == axles.any(axle => any side: Side {
+    rules.needs_load(axle, side, system, limits, spare_kg, has_hope)
+  })
+
   prove wheels.any(wheel => is_short(wheel, required, total_kg))
     == axles.any(axle => any side: Side {
-      rules.is_under_share(axle, side, system, limits, is_laden, required, total_kg)
+      rules.is_under_share(axle, side, system, limits, spare_kg, has_hope, required, total_kg)
     })
 }
 
@@ -168,7 +150,8 @@ pub spec fn Strength.is_of(self, vehicle: Vehicle, limits: Limits) -> Bool {
       vehicle.axles,
       @system,
       limits,
-      rules.is_at_design_weight(vehicle),
+      rules.spare_weight(vehicle),
+      rules.could_pass(@vehicle, vehicle, @system, limits),
     )
 }
 

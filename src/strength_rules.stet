@@ -77,27 +77,43 @@ pub spec fn verdict_for(role: Role, vehicle: Vehicle, system: System, limits: Li
 
   required = force_for(floor.fail_below, vehicle)
   if force >= required { return :advisory }
-  is_laden = is_at_design_weight(vehicle)
-  if load_may_explain(vehicle.axles, system, limits, is_laden, required) { :retest } else { :fail }
+  has_hope = could_pass(role, vehicle, system, limits)
+  if load_may_explain(vehicle.axles, system, limits, spare_weight(vehicle), has_hope, required) {
+    :retest
+  } else {
+    :fail
+  }
 }
 
-// A system isn't failed if a full load could give it enough force. One that's short isn't excused
-// unless some wheel needs load.
+// A system isn't failed if it could pass with every wheel at its best, or if all of its wheels
+// locked on light axles. One that's short isn't excused unless more load could raise some wheel's
+// force. If no axle is light, that has to be enough to pass it.
 pub proof fn blame_is_fair(role: Role, vehicle: Vehicle, system: System, limits: Limits) {
   spec axles = vehicle.axles
-  spec is_laden = is_at_design_weight(vehicle)
-  spec limit = limits.strength(role, system).fail_below
+  spec verdict = verdict_for(role, vehicle, system, limits)
   spec is_fully_tested = every axle in axles, side: Side {
-    not needs_load(axle, side, system, limits, is_laden)
+    not could_gain(axle, side, system, limits, spare_weight(vehicle))
   }
 
-  claim if best_total(axles, system, limits, is_laden) * 100_000
-      >= limit.units * vehicle.design_kg * 981 {
-    verdict_for(role, vehicle, system, limits) != :fail
+  claim if could_pass(role, vehicle, system, limits) { verdict != :fail }
+  claim if all_lock_early(axles, system, limits) { verdict != :fail }
+  claim if is_fully_tested and not is_enough(role, vehicle, system, limits) { verdict == :fail }
+  claim if not could_pass(role, vehicle, system, limits)
+      and not axles.any(axle => limits.is_light(axle)) {
+    verdict == :fail
   }
 
-  claim if is_fully_tested and not is_enough(role, vehicle, system, limits) {
-    verdict_for(role, vehicle, system, limits) == :fail
+  prove every axle in axles, side: Side {
+    force_at_best(axle, side, system, limits, spare_weight(vehicle))
+      >= wheel_force(axle, side, system, limits)
+  }
+
+  prove total_at_best(axles, system, limits, spare_weight(vehicle))
+    >= total_force(axles, system, limits)
+  prove best_lock_count(axles, system, limits, spare_weight(vehicle))
+    >= lock_count(axles, system, limits)
+  prove if all_lock_early(axles, system, limits) {
+    axles.any(axle => is_braked(axle, :left, system) or is_braked(axle, :right, system))
   }
 }
 
@@ -107,9 +123,10 @@ pub spec fn due(wheel: WheelId, vehicle: Vehicle, system: System, limits: Limits
   verdict = verdict_for(wheel.vehicle, vehicle, system, limits)
   if verdict == :pass { return none }
 
-  is_laden = is_at_design_weight(vehicle)
+  spare_kg = spare_weight(vehicle)
+  has_hope = could_pass(wheel.vehicle, vehicle, system, limits)
   did_lock = has_lock(axle, wheel.side, system)
-  if verdict != :advisory and needs_load(axle, wheel.side, system, limits, is_laden) {
+  if verdict != :advisory and needs_load(axle, wheel.side, system, limits, spare_kg, has_hope) {
     limit: Fault = if did_lock { :locked_early(system) } else { :held_back(system) }
     return Charge { verdict: :retest, fault: limit }
   }
@@ -118,7 +135,10 @@ pub spec fn due(wheel: WheelId, vehicle: Vehicle, system: System, limits: Limits
   force =
     force_for(if verdict == :advisory { floor.advise_below } else { floor.fail_below }, vehicle)
   total_kg = design_total(vehicle.axles, system)
-  if not is_under_share(axle, wheel.side, system, limits, is_laden, force, total_kg) { return none }
+  if not is_under_share(axle, wheel.side, system, limits, spare_kg, has_hope, force, total_kg) {
+    return none
+  }
+
   Charge { verdict, fault: if did_lock { :slipping(system) } else { :weak(system) } }
 }
 
@@ -130,41 +150,49 @@ pub spec fn are_enough_locks(locks: Int, axles: [Axle], system: System, limits: 
   1000 * locks > limits.lockup.pass_above.units * wheel_count(axles, system)
 }
 
-// Some wheel needs load. Either no other wheel is to blame, or a full load could pass the system.
+// Some wheel needs load. Either no other wheel is to blame, or the system could pass, which is what
+// `has_hope` says here and below.
 pub spec fn load_may_explain(
   axles: [Axle],
   system: System,
   limits: Limits,
-  is_laden: Bool,
+  spare_kg: Int,
+  has_hope: Bool,
   required: Int,
 ) -> Bool {
   total_kg = design_total(axles, system)
-  axles.any(axle => any side: Side { needs_load(axle, side, system, limits, is_laden) })
-    and (not axles.any(axle => any side: Side {
-      is_under_share(axle, side, system, limits, is_laden, required, total_kg)
-    })
-      or best_total(axles, system, limits, is_laden) >= required
-      or are_enough_locks(best_lock_count(axles, system, limits, is_laden), axles, system, limits))
+  axles.any(axle => any side: Side { needs_load(axle, side, system, limits, spare_kg, has_hope) })
+    and (has_hope or not axles.any(axle => any side: Side {
+      is_under_share(axle, side, system, limits, spare_kg, has_hope, required, total_kg)
+    }))
 }
 
-// The wheel locked on an axle that could take more load, or a valve held it back on a light one.
+// More load could raise the wheel's force, and either its axle is light or its system could pass.
 pub spec fn needs_load(
   axle: Axle,
   side: Side,
   system: System,
   limits: Limits,
-  is_laden: Bool,
+  spare_kg: Int,
+  has_hope: Bool,
 ) -> Bool {
-  is_limited(axle, side, system, limits) and has_room(axle, limits, is_laden)
+  could_gain(axle, side, system, limits, spare_kg) and (has_hope or limits.is_light(axle))
 }
 
-pub spec fn is_at_design_weight(vehicle: Vehicle) -> Bool {
-  vehicle.axles.sum(axle => Int(axle.weight_kg)) >= vehicle.design_kg
+// The wheel locked on an axle that could take more load, or a valve held it back on a light one.
+pub spec fn could_gain(
+  axle: Axle,
+  side: Side,
+  system: System,
+  limits: Limits,
+  spare_kg: Int,
+) -> Bool {
+  is_limited(axle, side, system, limits) and has_room(axle, limits, spare_kg)
 }
 
 // The axle could take more load. If its vehicle is at its design weight, it has to be light.
-pub spec fn has_room(axle: Axle, limits: Limits, is_laden: Bool) -> Bool {
-  axle.weight_kg < axle.design_kg and if is_laden { limits.is_light(axle) }
+pub spec fn has_room(axle: Axle, limits: Limits, spare_kg: Int) -> Bool {
+  axle.weight_kg < axle.design_kg and if spare_kg <= 0 { limits.is_light(axle) }
 }
 
 // The wheel's force depends on its load, because it locked or a valve held it back.
@@ -173,19 +201,20 @@ pub spec fn is_limited(axle: Axle, side: Side, system: System, limits: Limits) -
   run.lock is not none or (axle.load_sensing and run.systems.has(:main) and limits.is_light(axle))
 }
 
-// More load wouldn't help the wheel, and it gave less than its share of `force`.
+// The wheel doesn't need load, and even its best is less than its share of `force`.
 pub spec fn is_under_share(
   axle: Axle,
   side: Side,
   system: System,
   limits: Limits,
-  is_laden: Bool,
+  spare_kg: Int,
+  has_hope: Bool,
   force: Int,
   total_kg: Int,
 ) -> Bool {
   is_braked(axle, side, system)
-    and not needs_load(axle, side, system, limits, is_laden)
-    and wheel_force(axle, side, system, limits) * total_kg < force * axle.design_kg
+    and not needs_load(axle, side, system, limits, spare_kg, has_hope)
+    and force_at_best(axle, side, system, limits, spare_kg) * total_kg < force * axle.design_kg
 }
 
 // Adds up the axle's design weight once for each wheel.
@@ -203,7 +232,7 @@ pub spec fn could_pass(role: Role, vehicle: Vehicle, system: System, limits: Lim
   total_at_best(vehicle.axles, system, limits, spare_kg)
       >= force_for(limits.strength(role, system).fail_below, vehicle)
     or are_enough_locks(
-      best_lock_count(vehicle.axles, system, limits, spare_kg <= 0),
+      best_lock_count(vehicle.axles, system, limits, spare_kg),
       vehicle.axles,
       system,
       limits,
@@ -233,7 +262,7 @@ pub spec fn force_at_best(
 ) -> Int {
   run = axle.wheel(side).run(system) else return 0
   force = wheel_force(axle, side, system, limits)
-  if not needs_load(axle, side, system, limits, spare_kg <= 0) { return force }
+  if not could_gain(axle, side, system, limits, spare_kg) { return force }
   if limits.is_light(axle) {
     percent = max(limits.grip.units, limits.lockup.credit.units)
     return max(force, (percent * axle.design_kg * 981 + 199_999) / 200_000)
@@ -243,30 +272,9 @@ pub spec fn force_at_best(
   max(force, (run.peak() * most_kg + axle.weight_kg - 1) / axle.weight_kg)
 }
 
-// The most that the system could count under a full load.
-pub spec fn best_total(axles: [Axle], system: System, limits: Limits, is_laden: Bool) -> Int {
-  axles.sum(
-    axle => best_force(axle, :left, system, limits, is_laden)
-      + best_force(axle, :right, system, limits, is_laden)
-  )
-}
-
-pub spec fn best_force(
-  axle: Axle,
-  side: Side,
-  system: System,
-  limits: Limits,
-  is_laden: Bool,
-) -> Int {
-  force = wheel_force(axle, side, system, limits)
-  if not needs_load(axle, side, system, limits, is_laden) { return force }
-  percent = max(limits.grip.units, limits.lockup.credit.units)
-  max(force, (percent * axle.design_kg * 981 + 199_999) / 200_000)
-}
-
-pub spec fn best_lock_count(axles: [Axle], system: System, limits: Limits, is_laden: Bool) -> Int {
-  axles.count(axle => may_lock(axle, :left, system, limits, is_laden))
-    + axles.count(axle => may_lock(axle, :right, system, limits, is_laden))
+pub spec fn best_lock_count(axles: [Axle], system: System, limits: Limits, spare_kg: Int) -> Int {
+  axles.count(axle => may_lock(axle, :left, system, limits, spare_kg))
+    + axles.count(axle => may_lock(axle, :right, system, limits, spare_kg))
 }
 
 pub spec fn may_lock(
@@ -274,28 +282,16 @@ pub spec fn may_lock(
   side: Side,
   system: System,
   limits: Limits,
-  is_laden: Bool,
+  spare_kg: Int,
 ) -> Bool {
-  needs_load(axle, side, system, limits, is_laden) or has_accepted_lock(axle, side, system, limits)
+  could_gain(axle, side, system, limits, spare_kg) or has_accepted_lock(axle, side, system, limits)
 }
 
-// The system has wheels, and each of them locked on an axle that could take more load.
-pub spec fn all_lock_early(axles: [Axle], system: System, limits: Limits, is_laden: Bool) -> Bool {
-  wheel_count(axles, system) > 0 and every axle in axles {
-    is_idle_or_early(axle, :left, system, limits, is_laden)
-      and is_idle_or_early(axle, :right, system, limits, is_laden)
+// The system has wheels, and each of them locked on a light axle.
+pub spec fn all_lock_early(axles: [Axle], system: System, limits: Limits) -> Bool {
+  wheel_count(axles, system) > 0 and every axle in axles, side: Side {
+    if is_braked(axle, side, system) { has_lock(axle, side, system) and limits.is_light(axle) }
   }
-}
-
-pub spec fn is_idle_or_early(
-  axle: Axle,
-  side: Side,
-  system: System,
-  limits: Limits,
-  is_laden: Bool,
-) -> Bool {
-  not is_braked(axle, side, system)
-    or (has_lock(axle, side, system) and has_room(axle, limits, is_laden))
 }
 
 // The wheel is on one of these axles, and didn't lock under this system.
