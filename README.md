@@ -39,6 +39,9 @@ Every wheel needs a run for the main brake, and can have at most one for each sy
 wheels of an axle at the same pressures, for as long as each one turns. For a spring brake, give one
 reading at 0 bar. If one wheel locks and the other isn't read at that pressure, the other's force
 there is estimated from its points on either side. The report says so, as `is_estimate` in JSON.
+On a light axle, an imbalance that's past the fail limit only by estimate is a *guess*, and gets a
+retest. It's no guess if the readings fail it, or if even the wheel's highest force is past that
+limit against the opposite lock.
 
 A sheet is refused, with a message that names the figure, if:
 - an axle's design weight is more than twice its vehicle's
@@ -96,12 +99,13 @@ The verdict:
 - A sheet passes exactly when it's sound: each system has the advised strength or passes on locks,
   each wheel gives the least effort and is within the advisory limits for balance and drag, and each
   axle's main brake could be compared.
-- It fails exactly when a wheel is out of balance past the limit, keeps turning below the least
-  effort, or drags past the limit that a full test would have, or when a system fails on strength.
-  So nothing on another axle excuses an imbalance, and a retest hides none of those.
+- It fails exactly when a wheel is out of balance past the limit other than by a guess, keeps
+  turning below the least effort, or drags past the limit that a full test would have, or when a
+  system fails on strength. So nothing on another axle excuses an imbalance, and a retest hides none
+  of those.
 - On a light axle with no valve, a wheel fails for balance, effort or drag if the same readings
-  would fail it at the least weight that isn't light.
-- A wheel that drags past the limit means a retest or a fail.
+  would fail it at the least weight that isn't light. That leaves out only a guess.
+- A wheel that drags past the limit means a retest or a fail, and so does a guessed imbalance.
 - A sheet is never retested if each vehicle is fully loaded. That's when each of its axles is at its
   design weight, or the whole vehicle is and no axle is light.
 - A sheet is retested only if an axle that's under its design weight has a lock, a valve or drag.

@@ -13,6 +13,10 @@ import ./verdict { Verdict }
 pub fn judge(wheel: WheelId, axle: Axle, system: System, limits: Limits) -> Finding? {
   claim charges.matches(result, wheel, due(axle, wheel.side, system, limits))
   claim (result?.verdict == :fail) == is_out_of_balance(axle, wheel.side, system, limits)
+  claim if is_past_limit(axle, wheel.side, system, limits) {
+    result?.verdict is some(:retest | :fail)
+  }
+
   claim result?.weak_in() is none
 
   own = try axle.wheel(wheel.side).run(system)
@@ -36,11 +40,25 @@ pub fn judge(wheel: WheelId, axle: Axle, system: System, limits: Limits) -> Find
 
   // An estimate is reported only if it's worse than what the readings show.
   estimated = judge_lag(wheel, unread_lag(own, other, system, from), ceiling) else return measured
-  if estimated.verdict.severity > (measured?.verdict.severity else 0) {
-    estimated
-  } else {
-    measured
+  if estimated.verdict.severity <= (measured?.verdict.severity else 0) { return measured }
+
+  // A light axle doesn't fail on a guess. It's no guess if even the highest force is too low.
+  if estimated.verdict is :fail
+      and limits.is_light(axle)
+      and not never_nears_lock(own, other, system, from, ceiling) {
+    return Finding { ..estimated, verdict: :retest }
   }
+
+  estimated
+}
+
+// Whether even the highest force of `own` is past the fail limit against the other wheel's lock.
+fn never_nears_lock(own: Run, other: Run, system: System, from: Newtons, ceiling: Ceiling) -> Bool {
+  claim result == peaks_below(own, other, from, ceiling.fail_above)
+
+  lock = other.lock else return false
+  highest = Reading { bar: lock.bar, newtons: own.peak() }
+  compare(highest, lock.newtons, system, from) is some(lag) and lag.percent > ceiling.fail_above
 }
 
 fn judge_lag(wheel: WheelId, found: Imbalance?, ceiling: Ceiling) -> Finding? {

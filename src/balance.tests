@@ -101,8 +101,29 @@ test "an estimate is reported only if it's worse than what was read" {
 
 test "a wheel with no earlier reading is estimated from no force at 0 bar" {
   left = run_of([], lock: (3, 6000))
-  expect verdicts(axle_of(left, run_of([], lock: (6, 6000)), 3000)) == (:retest, :fail)
-  expect verdicts(axle_of(left, run_of([], lock: (4.2, 6000)), 3000)) == (:retest, :retest)
+  expect verdicts(axle_of(left, run_of([], lock: (6, 6000)))) == (:advisory, :fail)
+
+  far = axle_of(left, run_of([], lock: (6, 6000)), 3000)
+  expect verdicts(far) == (:retest, :retest)
+  expect finding(:right, far)?.issue is some(:imbalance(lag)) and lag.newtons == 3000
+
+  near = axle_of(left, run_of([], lock: (4.2, 6000)), 3000)
+  expect verdicts(near) == (:retest, :retest)
+  expect finding(:right, near)?.issue is some(:balance_unknown(_))
+}
+
+test "on a light axle, only a fail that rests on an estimate becomes a retest" {
+  left = run_of([(1, 5000)], lock: (3, 15_000))
+  (first, last, outcome) = each(
+    (5000, 14_000, Verdict.retest),
+    (3600, 14_000, Verdict.retest),    // The readings give an advisory.
+    (3000, 14_000, Verdict.fail),      // The readings fail it.
+    (5000, 10_499, Verdict.fail),      // So does its highest force.
+    (5000, 20_000, Verdict.advisory),  // The estimate is 11,000 N.
+  )
+
+  right = run_of([(1, Newtons(first))], lock: (6, Newtons(last)))
+  expect verdicts(axle_of(left, right, weight_kg: 3000)) == (:pass, outcome)
 }
 
 test "nothing is estimated from a spring brake's lock at 0 bar" {

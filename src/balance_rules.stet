@@ -1,8 +1,30 @@
 // What the balance claims mean, in terms of the sheet, and the lemmas that go with them.
 part of balance
 
-// At some pressure, this wheel was turning and gave too little beside the opposite one.
+// The wheel is past the fail limit, and isn't one on a light axle that only an estimate puts there.
 pub spec fn is_out_of_balance(axle: Axle, side: Side, system: System, limits: Limits) -> Bool {
+  is_past_limit(axle, side, system, limits)
+    and not (limits.is_light(axle) and rests_on_estimate(axle, side, system, limits))
+}
+
+// Only an estimate puts the wheel past the fail limit. No reading does, nor does its highest force.
+pub spec fn rests_on_estimate(axle: Axle, side: Side, system: System, limits: Limits) -> Bool {
+  own = axle.wheel(side).run(system) else return false
+  other = axle.wheel(side.opposite).run(system) else return false
+  from = limits.balance_from_newtons
+  limit = limits.for_system(system).imbalance.fail_above
+  lags_unread(own, other, from, limit)
+    and (every low in own.readings { not lags(low, other, from, limit) })
+    and not peaks_below(own, other, from, limit)
+}
+
+spec fn peaks_below(own: Run, other: Run, from: Int, limit: Percent) -> Bool {
+  other.lock is some(lock) and is_far_below(own.peak(), lock.newtons, from, limit)
+}
+
+// At some pressure, this wheel was turning and gave too little beside the opposite one, by a
+// reading or by an estimate.
+pub spec fn is_past_limit(axle: Axle, side: Side, system: System, limits: Limits) -> Bool {
   own = axle.wheel(side).run(system) else return false
   other = axle.wheel(side.opposite).run(system) else return false
   limit = limits.for_system(system).imbalance.fail_above
@@ -30,6 +52,10 @@ pub spec fn due(axle: Axle, side: Side, system: System, limits: Limits) -> Charg
   other = axle.wheel(side.opposite).run(system) else return none
   if is_out_of_balance(axle, side, system, limits) {
     return Charge { verdict: :fail, fault: :imbalance(system) }
+  }
+
+  if is_past_limit(axle, side, system, limits) {
+    return Charge { verdict: :retest, fault: :imbalance(system) }
   }
 
   from = limits.balance_from_newtons

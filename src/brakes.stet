@@ -68,6 +68,15 @@ pub fn judge(sheet: Sheet, limits: Limits) -> Report {
     report_rules.faults_decide(result, role, side, sheet, limits)
   }
 
+  // An imbalance that's past the fail limit never passes, even if it's only an estimate.
+  claim every role: Role, side: Side, system: System {
+    every axle in sheet.axles(role) {
+      if balance.is_past_limit(axle, side, system, limits) { result.verdict is :retest | :fail }
+    }
+  } by {
+    report_rules.faults_decide(result, role, side, sheet, limits)
+  }
+
   // A wheel that drags never passes.
   claim every role: Role, side: Side {
     every axle in sheet.axles(role) {
@@ -77,7 +86,7 @@ pub fn judge(sheet: Sheet, limits: Limits) -> Report {
     report_rules.faults_decide(result, role, side, sheet, limits)
   }
 
-  // The wheel at fault is named for either of those.
+  // The wheel at fault is named for being out of balance, or for dragging.
   claim every wheel: WheelId {
     if sheet.axle_of(wheel) is some(axle) {
       (every system: System {

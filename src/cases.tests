@@ -2,6 +2,7 @@
 import ./brakes { Report }
 import ./fixtures { usual_limits }
 import ./sheet { Sheet }
+import ./verdict { Verdict }
 import ./wording { report_text }
 
 fn point(bar: Str, newtons: Int) -> Text { `{"bar":` + bar + `,"newtons":` + "{newtons}}" }
@@ -119,4 +120,27 @@ test "a locked wheel isn't blamed if its best is over its share" {
   report = truck(7000, 10_000, 8000, 24_000)
   expect report.verdict == :fail and report.systems[0].efficiency == 38.5
   expect report.named() == weak_front()
+}
+
+// It has one axle, which is built for 8 t. Its main brakes lock before any reading.
+fn trailer(weight_kg: Int, right_newtons: Int) -> Report {
+  parking = run(`"parking"`, [], point("0", 5100))
+  left = wheel([run(`"main"`, [], point("1", 5200)), parking])
+  right = wheel([run(`"main"`, [], point("1.5", right_newtons)), parking])
+  report_for(vehicle("trailer", 8000, [axle(weight_kg, 8000, left, right)]))
+}
+
+test "an estimate gets a light axle a retest, and fails any other" {
+  (weight_kg, outcome) = each((1600, Verdict.retest), (5199, Verdict.retest), (5200, Verdict.fail))
+  report = trailer(weight_kg, 5200)
+  expect report.verdict == outcome
+  expect report.named().starts_with(
+    "trailer axle 1 right\n  {outcome.name}: main brake is an estimated 33.4% out of balance at "
+      + "1.00 bar: about 3,467 N against 5,200 N. Read it at that pressure to be sure\n"
+  )
+}
+
+test "a light axle fails if even a wheel's highest force is past the limit" {
+  expect trailer(1600, 3640).verdict == :retest
+  expect trailer(1600, 3639).verdict == :fail
 }

@@ -232,6 +232,15 @@ fn model_balance(
   low = between_points(own, lock.bar) else return found
   lag = model_lag(low, lock, system, rules) else return found
   estimated = grade(wheel, Imbalance { ..lag, is_estimate: true }, ceiling)
+  if is_light(axle, rules)
+      and estimated is some(guess)
+      and guess.verdict == :fail
+      and found?.verdict != :fail {
+    shortfall = 1000 * (Int(lock.newtons) - top_force(own))
+    is_certain = shortfall > ceiling.fail_above.units * lock.newtons
+    return Finding { ..guess, verdict: if is_certain { :fail } else { :retest } }
+  }
+
   if level(estimated?.verdict) > level(found?.verdict) { estimated } else { found }
 }
 

@@ -30,6 +30,8 @@ pub proof fn faults_are_due(wheel: WheelId, axle: Axle, sheet: Sheet, limits: Li
   claim every system: System {
     if balance.is_out_of_balance(axle, wheel.side, system, limits) {
       is_due(Charge { verdict: :fail, fault: :imbalance(system) }, wheel, sheet, limits)
+    } else if balance.is_past_limit(axle, wheel.side, system, limits) {
+      is_due(Charge { verdict: :retest, fault: :imbalance(system) }, wheel, sheet, limits)
     }
   }
 
@@ -41,7 +43,8 @@ pub proof fn faults_are_due(wheel: WheelId, axle: Axle, sheet: Sheet, limits: Li
 
 spec fn is_no_better(verdict: Verdict, axle: Axle, side: Side, limits: Limits) -> Bool {
   (every system: System {
-    if balance.is_out_of_balance(axle, side, system, limits) { verdict == :fail }
+    (if balance.is_out_of_balance(axle, side, system, limits) { verdict == :fail })
+      and if balance.is_past_limit(axle, side, system, limits) { verdict is :retest | :fail }
   }) and if drag.is_dragging(axle, side, limits) { verdict is :retest | :fail }
 }
 

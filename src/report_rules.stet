@@ -68,20 +68,32 @@ pub spec fn has_defect(sheet: Sheet, limits: Limits) -> Bool {
 }
 
 spec fn is_defective_wheel(axle: Axle, side: Side, limits: Limits) -> Bool {
+  fails_by_itself(axle, side, limits)
+    or any system: System { balance.is_out_of_balance(axle, side, system, limits) }
+}
+
+// The wheel fails for drag or effort, whatever the opposite one does.
+spec fn fails_by_itself(axle: Axle, side: Side, limits: Limits) -> Bool {
   axle.wheel(side).drag_newtons * 100_000
       > limits.drag.fail_above.units * limits.full_test_weight(axle) * 981
     or any system: System {
-      balance.is_out_of_balance(axle, side, system, limits)
-        or (effort.is_feeble(axle, side, system, limits)
-          and not strength_rules.has_lock(axle, side, system))
+      effort.is_feeble(axle, side, system, limits)
+        and not strength_rules.has_lock(axle, side, system)
     }
 }
 
-// Taking load off an axle with no valve doesn't make a wheel's defect go away.
+// Taking load off an axle with no valve doesn't make a wheel's defect go away, unless it's an
+// imbalance that only an estimate shows.
 pub proof fn lightness_hides_no_defect(light: Axle, loaded: Axle, side: Side, limits: Limits) {
   require light == Axle { ..loaded, weight_kg: light.weight_kg } and not light.load_sensing
   require light.weight_kg <= loaded.weight_kg <= limits.full_test_weight(light)
-  claim if is_defective_wheel(loaded, side, limits) { is_defective_wheel(light, side, limits) }
+  claim if fails_by_itself(loaded, side, limits) { fails_by_itself(light, side, limits) }
+  claim every system: System {
+    if balance.is_out_of_balance(loaded, side, system, limits) {
+      balance.is_out_of_balance(light, side, system, limits)
+        or (limits.is_light(light) and balance.rests_on_estimate(light, side, system, limits))
+    }
+  }
 }
 
 pub spec fn is_fully_loaded(sheet: Sheet, limits: Limits) -> Bool {
