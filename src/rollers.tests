@@ -17,10 +17,11 @@ type Tonnes = Int where 6 <= it <= 12
 data RealAxle { tonnes: Tonnes, load: Load, load_sensing: Bool, left: Power, right: Power }
 type RealAxles = List<RealAxle> where 1 <= it.size <= 5
 
-// The force rises in 10 steps, until it reaches what the tyre can hold.
+// The force rises in 10 steps, until it reaches what the tyre can hold. That's rounded up, since a
+// lock that read low would show less grip than the tyre has.
 fn roll(axle: RealAxle, power: Power, grip: AnyGrip) -> Wheel {
   design_newtons = axle.tonnes * 4905
-  most = design_newtons * axle.load * grip / 10_000
+  most = (design_newtons * axle.load * grip).ceil_div(10_000)
   valve = if axle.load_sensing { min(Int(axle.load), 65) } else { 65 }
   var readings = List<Reading>(), lock: Reading? = none
   for step in 1..=10 {
@@ -76,6 +77,15 @@ test "a system that fails on strength still fails under a full load" (
   }
 }
 
+test "a truck that just meets the limit under a full load doesn't fail under less" {
+  // The left wheel locks at 60% and the right one gives 40%, which makes exactly 50%.
+  real = [
+    RealAxle { tonnes: 8, load: Load(each(65..=100)), load_sensing: false, left: 90, right: 40 },
+  ]
+  expect test_truck(loaded(real), 60, LockupRule {}).systems[0].verdict == :advisory
+  expect test_truck(real, 60, LockupRule {}).systems[0].verdict != :fail
+}
+
 test "a fully loaded truck is never sent for more load" (
   real: RealAxles,
   grip: Grip,
@@ -92,10 +102,7 @@ test "a truck with no light axle is retested only if its tyres could pass under 
   strong =
     real.map(axle => RealAxle { ..axle, load: Load(65 + axle.load / 3), left: 90, right: 90 })
   outcome = test_truck(strong, grip, LockupRule {}).systems[0].verdict
-
-  // At exactly the limit of 50%, it turns on how the rollers rounded each force.
-  if grip < 50 { expect outcome == :fail }
-  if grip > 50 { expect outcome != :fail }
+  expect (outcome == :fail) == (grip < 50)
 }
 
 test "a dead brake fails at any load, and comes first" (
