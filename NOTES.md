@@ -6,7 +6,7 @@
 3. A wheel that locks is treated under the supplied lockup rule, and that brake is never called weak.
 4. Brakes that fall short of the supplied strength never pass, unless the lockup rule passes them.
 5. Too little load is never blamed on the brakes, and neither it nor a retest hides a real defect.
-   On a light axle, an imbalance that only an estimate shows isn't yet a defect, but it never passes.
+   A guessed imbalance on a light axle isn't yet a defect, but it never passes.
 6. A wheel that drags past the limit never passes.
 7. Every wheel with something wrong is named, once, and the worst come first.
 8. Nobody is sent for more load that couldn't change the test. Nobody is told to load an axle that
@@ -22,8 +22,8 @@
   truck's parking limit to match.
 - A light vehicle that meets every limit passes, since force that was measured is real.
 - A load-sensing valve holds a wheel back only on a light axle. Drag and the least effort go by the
-  tested weight, and any test that isn't light is final. Both rules follow the supplied
-  `light_below`, as the inspection does.
+  tested weight, or by the least weight that isn't light, and never by the design weight. So a test
+  that isn't light is final. Both rules follow the supplied `light_below`, as the inspection does.
 - A lockup rule can credit a locked wheel with a force, pass a system on the share of its wheels
   that lock, do both, or do neither. It also says whether a lock on a light axle qualifies.
 - A wheel's share of a system is in proportion to its axle's design weight. It's named for being
@@ -44,9 +44,7 @@
 - An estimated force is rounded up, and is never below the reading before it. With no reading before
   it, the line starts from no force at 0 bar. Nothing is estimated for a lock at 0 bar, which is a
   spring brake's. An estimate is reported only if it's past a limit that the readings aren't.
-- On a light axle, an imbalance that's past the fail limit only by estimate is a retest. It fails if
-  even the wheel's highest force is past that limit against the opposite lock. On any other axle an
-  estimate can fail a wheel, and on any axle it can give an advisory.
+- An estimate can fail a wheel on an axle that isn't light, and can give an advisory on any axle.
 - Balance is judged only where a system acts on both wheels of an axle.
 - If the main brake has no pressure at which an axle's wheels can be compared, that's a retest on a
   light axle with a lock or a valve, and otherwise an advisory. The backup and parking brakes don't

@@ -39,6 +39,7 @@ Every wheel needs a run for the main brake, and can have at most one for each sy
 wheels of an axle at the same pressures, for as long as each one turns. For a spring brake, give one
 reading at 0 bar. If one wheel locks and the other isn't read at that pressure, the other's force
 there is estimated from its points on either side. The report says so, as `is_estimate` in JSON.
+
 On a light axle, an imbalance that's past the fail limit only by estimate is a *guess*, and gets a
 retest. It's no guess if the readings fail it, or if even the wheel's highest force is past that
 limit against the opposite lock.
@@ -52,8 +53,8 @@ A figure that's exactly on one of those limits is accepted. They catch gross sli
 vehicle's weight in tonnes. **Smaller slips go unnoticed,** and can change the verdict.
 
 ## The limits
-No limit is built in. **[The example's](examples/limits.json) are for illustration, so supply those
-of your own inspection.** All but one are percentages, to one place.
+None of these is built in. **[The example's](examples/limits.json) are for illustration, so supply
+those of your own inspection.** All but one are percentages, to one place.
 
 | Limit | What it means |
 |-|-|
@@ -92,8 +93,8 @@ These are proved of `brakes.judge`, for every sheet and set of limits.
 The sheet:
 - No sheet has a figure past the three limits above, however it was made, and the check for them
   finds nothing in a sheet that's within them.
-- Judging a sheet doesn't panic, unless a vehicle's total force or weight is too large to hold. That
-  takes over 100 million axles, and a sheet of about 20 GB.
+- Judging a sheet doesn't panic, unless a vehicle's total force or weight is too large to hold. The
+  proof leaves those totals out. By arithmetic, it takes over 100 million axles, or a 20 GB sheet.
 
 The verdict:
 - A sheet passes exactly when it's sound: each system has the advised strength or passes on locks,
@@ -143,7 +144,8 @@ These are only tested:
   rollers. Their valves only cut the force on a light axle.
 - That an imbalance is found whichever pressures were read, if the weaker wheel outlasts the other's
   lock. One that locks no later is only judged on the readings before that.
-- Reading JSON, which figure a refusal names, and that a complete sheet is accepted and gets a report, even a very large one.
+- Reading JSON, which figure a refusal names, and that a complete sheet is accepted and gets a
+  report, even one with 2.2 million axles.
 - The report's words and JSON, the command's exit codes, and use from another project.
 
 A sheet and its limits are checked at run time, as they're made. `read` fails and says where the

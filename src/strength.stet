@@ -33,6 +33,7 @@ pub data Contribution {
   best_newtons: Int = 0,  // the most that it could count for under more load
 } where measured_newtons <= counted_newtons
 
+// A best is only a hope, so it isn't published. A report that's read back has 0 there.
 pub Contribution is Json { skip best_newtons }
 
 // What ended a wheel's run.
@@ -140,7 +141,7 @@ fn Contribution.finding(self, system: System, verdict: Verdict, share: Int) -> F
   Finding { wheel: @wheel, verdict, issue }
 }
 
-// Whether even its best is less than this share.
+// Whether neither what it counts for nor its best reaches this share.
 fn Contribution.is_under(self, share: Int) -> Bool { max(@counted_newtons, @best_newtons) < share }
 
 // Whether the system would pass, by force or on locks, with every wheel at its best.
