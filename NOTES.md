@@ -1,5 +1,12 @@
 # Notes
 
+## Open questions
+Both follow the load plan's ticket to the letter. Rule 8 is taken to go by an axle as it was tested.
+- Should a light axle be topped up for a system that couldn't pass? Today it is, as far as the
+  design weights allow, even if the forecast stays `short`. Step 1 alone would make the test final.
+- Should a light axle be raised if its only retest finding is a weak brake, which load won't help?
+  Today it is, and that can use up weight that a locked axle needs.
+
 ## Rules that must always hold
 1. Strong brakes on one axle never excuse a failed balance test on another.
 2. Each wheel's force counts exactly once for each brake system that acts on it, and for no other.
@@ -11,7 +18,12 @@
 7. Every wheel with something wrong is named, once, and the worst come first.
 8. Nobody is sent for more load that couldn't change the test. Nobody is told to load an axle that
    isn't light for a system that couldn't pass with every wheel at its best.
-9. Every sheet that's accepted gets a report.
+9. Every sheet that's accepted gets a report, and a load plan if one is asked for.
+10. A plan never takes an axle past its design weight. It leaves a vehicle past its own only by
+    raising light axles, and then says by how much.
+11. Every axle with a retest finding is in the plan once, at a weight that isn't light and isn't
+    less than it was tested at.
+12. A plan changes no verdict, and a forecast never counts towards a pass.
 
 ## Other rules
 - A kilogram weighs 9.81 N. A value that's exactly on a limit is within it.
@@ -57,3 +69,9 @@
 - A required system that acts on no wheel fails, with no wheel named.
 - A sheet with several figures that can't be right is refused for the first one.
 - An unknown field in a sheet or the limits is refused. Forces and weights go up to 4,294,967,295.
+- Any retest finding puts its axle in the plan, even at a wheel that also fails. An axle that was
+  tested over its design weight is left at that weight.
+- A vehicle's planned weight includes the axles that aren't listed, as they were tested. So what
+  it's over by includes any overload that it came with.
+- A forecast is rounded up wheel by wheel, and is for the plan's final weights, even if another
+  system asked for some of that load.
