@@ -1,0 +1,74 @@
+// Works out what each axle should weigh for a retest. A plan is made from a finished report, and
+// nothing that judges a sheet imports this, so it can't change a verdict.
+import json { Json }
+import ./brakes { Report }
+import ./findings { Attention }
+import ./limits { Limits }
+import ./sheet { Axle, Role, Sheet, Vehicle }
+import ./units { Kilograms }
+
+// It has each vehicle that has a retest finding, with the truck first.
+pub data Plan { vehicles: List<VehiclePlan> }
+
+pub Plan is Json
+
+pub data VehiclePlan {
+  vehicle: Role,
+  axles: List<AxlePlan>,  // each one that has a retest finding, from the front
+  add_kg: Int,
+  over_kg: Int,  // how far that leaves it past its design weight, or 0
+}
+
+pub data AxlePlan { axle: Size, planned_kg: Kilograms, add_kg: Int }
+
+pub fn for_retest(sheet: Sheet, limits: Limits) -> Plan {
+  report = brakes.judge(sheet, limits)
+  var vehicles = List<VehiclePlan>()
+  for role in Role.all {
+    vehicle = sheet.vehicle(role) else continue
+    if plan_vehicle(role, vehicle, report, limits) is some(planned) { vehicles.push(planned) }
+  }
+
+  Plan { vehicles }
+}
+
+// Returns none if the vehicle has no retest finding.
+fn plan_vehicle(role: Role, vehicle: Vehicle, report: Report, limits: Limits) -> VehiclePlan? {
+  is_listed = retested_axles(role, vehicle.axles.size, report.attention)
+  if not is_listed.has(true) { return none }
+
+  weights = List.filled_by(vehicle.axles.size, at => {
+    if is_listed[at] {
+      limits.full_test_weight(vehicle.axles[at])
+    } else {
+      vehicle.axles[at].weight_kg
+    }
+  })
+
+  axles = list_axles(vehicle.axles, is_listed, weights)
+  add_kg = axles.sum(axle => axle.add_kg)
+  VehiclePlan { vehicle: role, axles, add_kg, over_kg: max(add_kg - vehicle.spare_kg(), 0) }
+}
+
+// Says which axles have a retest finding. A wheel's own verdict won't do, since a fail outranks it.
+fn retested_axles(role: Role, count: Size, attention: [Attention]) -> List<Bool> {
+  var is_retested = List.filled(count, false)
+  for each in attention {
+    if each.wheel.vehicle == role and each.findings.any(finding => finding.verdict is :retest) {
+      is_retested[each.wheel.axle - 1] = true
+    }
+  }
+
+  is_retested
+}
+
+fn list_axles(axles: [Axle], is_listed: [Bool], weights: [Kilograms]) -> List<AxlePlan> {
+  var listed = List<AxlePlan>()
+  for at, axle in axles {
+    if not is_listed[at] { continue }
+    planned_kg = weights[at]
+    listed.push(AxlePlan { axle: at + 1, planned_kg, add_kg: Int(planned_kg) - axle.weight_kg })
+  }
+
+  listed
+}

@@ -1,0 +1,58 @@
+import ./fixtures { axle_of, even_axle, locking, turning, usual_limits, vehicle_of }
+
+fn plan_of(truck: Vehicle) -> VehiclePlan {
+  for_retest(Sheet { truck }, usual_limits()).vehicles[0]
+}
+
+fn sound_axle(weight_kg: Kilograms) -> Axle {
+  even_axle(turning([3000, 29_000], copy sheet.System.all), weight_kg)
+}
+
+// Its drag is over the limit at 3,000 kg, and within it once the axle isn't light.
+fn dragging_axle() -> Axle {
+  var axle = sound_axle(3000)
+  axle.left.drag_newtons = 1500
+  axle
+}
+
+test "a light axle with no retest finding needs no plan" {
+  truck = vehicle_of([sound_axle(3000)])
+  expect for_retest(Sheet { truck }, usual_limits()) == Plan { vehicles: [] }
+}
+
+test "a listed axle is raised to the least weight that isn't light" {
+  var axle = dragging_axle()
+  axle.design_kg = 10_001  // 65% of that is 6,500.65 kg.
+  planned = plan_of(vehicle_of([sound_axle(3000), axle]))
+  expect planned.axles == [AxlePlan { axle: 2, planned_kg: 6501, add_kg: 3501 }]
+  expect planned.add_kg == 3501 and planned.over_kg == 0
+}
+
+test "a wheel that fails still has its axle listed for a retest finding" {
+  var axle = axle_of(turning([3000, 15_000]), turning([3000, 29_000]), 3000)
+  axle.left.drag_newtons = 1500
+  truck = vehicle_of([axle])
+  expect brakes.judge(Sheet { truck }, usual_limits()).attention
+    .all(each => each.verdict != :retest)
+  expect plan_of(truck).axles == [AxlePlan { axle: 1, planned_kg: 6500, add_kg: 3500 }]
+}
+
+test "an overloaded axle with a retest finding is left as it was" {
+  weak = even_axle(turning([3000, 20_000]), 11_000)
+  planned = plan_of(vehicle_of([weak, even_axle(locking([3000, 15_000]), 2000)]))
+  expect planned.axles[0] == AxlePlan { axle: 1, planned_kg: 11_000, add_kg: 0 }
+}
+
+test "a vehicle is over its design weight by what all of its axles would weigh" {
+  (other_kg, over_kg) = each((13_500, 0), (13_501, 1), (18_000, 4500))
+  planned = plan_of(vehicle_of([dragging_axle(), sound_axle(Kilograms(other_kg))]))
+  expect planned.add_kg == 3500 and planned.over_kg == over_kg
+}
+
+test "each vehicle is planned by itself, and the truck comes first" {
+  truck = vehicle_of([sound_axle(18_000), dragging_axle()])
+  trailer = vehicle_of([dragging_axle(), sound_axle(3000)])
+  vehicles = for_retest(Sheet { truck, trailer }, usual_limits()).vehicles
+  expect vehicles.map(each => (each.vehicle, each.axles.map(axle => axle.axle), each.over_kg))
+    == [(:truck, [2], 4500), (:trailer, [1], 0)]
+}
