@@ -3,6 +3,7 @@
 import json { Json }
 import ./brakes { Report }
 import ./findings { Attention }
+import ./forecast { Forecast }
 import ./limits { Limits }
 import ./sheet { Axle, Role, Sheet, Vehicle }
 import ./units { Kilograms }
@@ -16,7 +17,8 @@ pub data VehiclePlan {
   vehicle: Role,
   axles: List<AxlePlan>,  // each one that has a retest finding, from the front
   add_kg: Int,
-  over_kg: Int,  // how far that leaves it past its design weight, or 0
+  over_kg: Int,               // how far that leaves it past its design weight, or 0
+  forecasts: List<Forecast>,  // for each system whose strength is a retest
 }
 
 pub data AxlePlan { axle: Size, planned_kg: Kilograms, add_kg: Int }
@@ -37,6 +39,7 @@ fn plan_vehicle(role: Role, vehicle: Vehicle, report: Report, limits: Limits) ->
   is_listed = retested_axles(role, vehicle.axles.size, report.attention)
   if not is_listed.has(true) { return none }
 
+  retested = report.systems.filter(each => each.vehicle == role and each.verdict is :retest)
   weights = List.filled_by(vehicle.axles.size, at => {
     if is_listed[at] {
       limits.full_test_weight(vehicle.axles[at])
@@ -47,7 +50,13 @@ fn plan_vehicle(role: Role, vehicle: Vehicle, report: Report, limits: Limits) ->
 
   axles = list_axles(vehicle.axles, is_listed, weights)
   add_kg = axles.sum(axle => axle.add_kg)
-  VehiclePlan { vehicle: role, axles, add_kg, over_kg: max(add_kg - vehicle.spare_kg(), 0) }
+  VehiclePlan {
+    vehicle: role,
+    axles,
+    add_kg,
+    over_kg: max(add_kg - vehicle.spare_kg(), 0),
+    forecasts: retested.map(each => forecast.at_weights(each, vehicle.axles, weights, limits)),
+  }
 }
 
 // Says which axles have a retest finding. A wheel's own verdict won't do, since a fail outranks it.

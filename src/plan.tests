@@ -56,3 +56,13 @@ test "each vehicle is planned by itself, and the truck comes first" {
   expect vehicles.map(each => (each.vehicle, each.axles.map(axle => axle.axle), each.over_kg))
     == [(:truck, [2], 4500), (:trailer, [1], 0)]
 }
+
+test "only a system whose strength is a retest has a forecast" {
+  expect plan_of(vehicle_of([dragging_axle()])).forecasts == []
+
+  // The parking brake passes, and the backup brake fails for having no wheels.
+  truck = vehicle_of([even_axle(locking([3000, 9000], [:main, :parking]), 3000)])
+  expect plan_of(truck).forecasts == [
+    Forecast { system: :main, outcome: :pass_on_locks, newtons: 39_000, required_newtons: 49_050 },
+  ]
+}
