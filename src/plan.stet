@@ -6,6 +6,8 @@ import ./findings { Attention }
 import ./forecast { Forecast }
 import ./limits { Limits }
 import ./sheet { Axle, Role, Sheet, Vehicle }
+import ./strength { Strength }
+import ./top_up { Room, top_up }
 import ./units { Kilograms }
 
 // It has each vehicle that has a retest finding, with the truck first.
@@ -40,7 +42,7 @@ fn plan_vehicle(role: Role, vehicle: Vehicle, report: Report, limits: Limits) ->
   if not is_listed.has(true) { return none }
 
   retested = report.systems.filter(each => each.vehicle == role and each.verdict is :retest)
-  weights = List.filled_by(vehicle.axles.size, at => {
+  least = List.filled_by(vehicle.axles.size, at => {
     if is_listed[at] {
       limits.full_test_weight(vehicle.axles[at])
     } else {
@@ -48,6 +50,7 @@ fn plan_vehicle(role: Role, vehicle: Vehicle, report: Report, limits: Limits) ->
     }
   })
 
+  weights = topped_up(vehicle, least, retested, limits)
   axles = list_axles(vehicle.axles, is_listed, weights)
   add_kg = axles.sum(axle => axle.add_kg)
   VehiclePlan {
@@ -69,6 +72,49 @@ fn retested_axles(role: Role, count: Size, attention: [Attention]) -> List<Bool>
   }
 
   is_retested
+}
+
+// Adds load until each system's forecast is a pass, or there's no room for more. A forecast depends
+// only on axles that qualify for as long as it's short. So each system's needs can be found
+// separately, and the vehicle's weight then decides how far they're met.
+fn topped_up(
+  vehicle: Vehicle,
+  least: [Kilograms],
+  retested: [Strength],
+  limits: Limits,
+) -> List<Kilograms> {
+  var rooms = no_room(vehicle.axles, least)
+  for system in retested {
+    for at, needed_kg in weights_to_pass(system, vehicle.axles, least, limits) {
+      rooms[at].to_kg = max(rooms[at].to_kg, needed_kg)
+    }
+  }
+
+  top_up(rooms, weights => weights.sum(kg => Int(kg)) >= vehicle.design_kg)
+}
+
+// Returns the weights that this system would ask for, if the vehicle could take any load.
+fn weights_to_pass(
+  system: Strength,
+  axles: [Axle],
+  least: [Kilograms],
+  limits: Limits,
+) -> List<Kilograms> {
+  var rooms = no_room(axles, least)
+  for each in system.wheels {
+    at = each.wheel.axle - 1
+    if each.needs_load { rooms[at].to_kg = axles[at].design_kg }
+  }
+
+  top_up(rooms, weights => {
+    forecast.at_weights(system, axles, weights, limits).outcome is :pass | :pass_on_locks
+  })
+}
+
+fn no_room(axles: [Axle], weights: [Kilograms]) -> List<Room> {
+  List.filled_by(axles.size, at => {
+    Room { from_kg: weights[at], to_kg: weights[at], design_kg: axles[at].design_kg }
+  })
 }
 
 fn list_axles(axles: [Axle], is_listed: [Bool], weights: [Kilograms]) -> List<AxlePlan> {

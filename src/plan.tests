@@ -1,4 +1,5 @@
 import ./fixtures { axle_of, even_axle, locking, turning, usual_limits, vehicle_of }
+import ./limits { LockupRule }
 
 fn plan_of(truck: Vehicle) -> VehiclePlan {
   for_retest(Sheet { truck }, usual_limits()).vehicles[0]
@@ -65,4 +66,25 @@ test "only a system whose strength is a retest has a forecast" {
   expect plan_of(truck).forecasts == [
     Forecast { system: :main, outcome: :pass_on_locks, newtons: 39_000, required_newtons: 49_050 },
   ]
+}
+
+test "each system's axles stop when its own forecast passes" {
+  // The main brake needs 107,910 N, and the parking brake, on the rear alone, needs 35,316 N.
+  front = even_axle(locking([3000, 12_000]), 3000)
+  var rear = front
+  rear.left.runs.push(locking([6000], [:parking]))
+  rear.right = rear.left
+  rules = Limits { ..usual_limits(), lockup: LockupRule {} }
+  planned = for_retest(Sheet { truck: vehicle_of([front, rear]) }, rules).vehicles[0]
+  expect planned.axles.map(axle => axle.planned_kg) == [6745, 8829]
+  expect planned.forecasts.map(each => (each.system, each.outcome, each.newtons))
+    == [(:main, :pass, 124_592), (:parking, :pass, 35_316)]
+}
+
+test "an axle that isn't light gets no load for a system that couldn't pass" {
+  truck =
+    vehicle_of([even_axle(locking([3000, 9000]), 3000), even_axle(locking([3000, 9000]), 7000)])
+  rules = Limits { ..usual_limits(), lockup: LockupRule {} }
+  expect for_retest(Sheet { truck }, rules).vehicles[0].axles
+    == [AxlePlan { axle: 1, planned_kg: 6500, add_kg: 3500 }]
 }
