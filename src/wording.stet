@@ -1,7 +1,9 @@
-// Puts a report into words for the mechanic.
+// Puts a report and its load plan into words for the mechanic.
 import unicode
 import ./brakes { Report }
 import ./findings { Issue }
+import ./forecast { Outcome }
+import ./plan { Plan, VehiclePlan }
 import ./strength { Strength }
 import ./verdict { Verdict }
 
@@ -76,4 +78,44 @@ fn describe(issue: Issue, outcome: Verdict) -> Text {
   }
 }
 
+pub fn plan_text(load: Plan) -> Text {
+  if load.vehicles.is_empty() { return "Load plan: none needed\n" }
+  "Load plan:\n" + load.vehicles.map(each => vehicle_text(each)).join("")
+}
+
+fn vehicle_text(planned: VehiclePlan) -> Text {
+  name = planned.vehicle.name
+  var text = ""
+  for each in planned.axles {
+    text.add(
+      if each.add_kg == 0 {
+        "{name} axle {each.axle}: leave at {weight(each.planned_kg)}\n"
+      } else {
+        "{name} axle {each.axle}: load to {weight(each.planned_kg)} (add {weight(each.add_kg)})\n"
+      }
+    )
+  }
+
+  text.add("{name}: add {weight(planned.add_kg)} in all\n")
+  if planned.over_kg > 0 {
+    text.add("{name}: that is {weight(planned.over_kg)} over its design weight. ")
+    text.add("Move load, or test one axle at a time\n")
+  }
+
+  for each in planned.forecasts {
+    text.add("{name} {each.system.name}: forecast {outcome_words(each.outcome)}, ")
+    text.add("{force(each.newtons)} of {force(each.required_newtons)}\n")
+  }
+
+  text
+}
+
+table outcome_words(outcome: Outcome) -> Str {
+  :pass          => "pass"
+  :pass_on_locks => "pass on locks"
+  :advisory      => "advisory"
+  :short         => "short"
+}
+
+fn weight(kg: Int) -> Text { "{kg.with_commas()} kg" }
 fn force(newtons: Int) -> Text { "{newtons.with_commas()} N" }

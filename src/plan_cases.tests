@@ -1,0 +1,179 @@
+// Whole sheets from the workshop, and the words of their load plans.
+import ./brakes
+import ./fixtures { usual_limits }
+import ./limits { Limits, LockupRule }
+import ./plan
+import ./sheet { Axle, Reading, Run, Sheet, Vehicle, Wheel }
+import ./units { Kilograms, Newtons }
+import ./verdict { Verdict }
+import ./wording { plan_text }
+
+const example: [u8] = embed "../examples/light-trailer.json"
+
+fn no_lockup_rule() -> Limits { Limits { ..usual_limits(), lockup: LockupRule {} } }
+
+fn locks(newtons: Newtons) -> Run {
+  Run {
+    systems: [:main],
+    readings: [Reading { bar: 1, newtons: 3000 }],
+    lock: Reading { bar: 4, newtons },
+  }
+}
+
+fn gives(newtons: Newtons) -> Run {
+  Run {
+    systems: [:main],
+    readings: [Reading { bar: 1, newtons: 3000 }, Reading { bar: 6, newtons }],
+  }
+}
+
+fn axle(
+  weight_kg: Kilograms,
+  design_kg: Kilograms,
+  runs: List<Run>,
+  drag_newtons: Newtons = 100,
+) -> Axle {
+  wheel = Wheel { drag_newtons, runs }
+  Axle { weight_kg, design_kg, left: wheel, right: wheel }
+}
+
+fn parking(newtons: Newtons) -> Run {
+  Run { systems: [:parking], readings: [Reading { bar: 0, newtons }] }
+}
+
+fn trailer(design_kg: Kilograms, axles: [(Kilograms, Run)]) -> Sheet {
+  built = axles.map(((weight_kg, main)) => axle(weight_kg, 8000, [main, parking(9000)]))
+  Sheet { trailer: Vehicle { design_kg, axles: built } }
+}
+
+fn front(weight_kg: Kilograms, main: Run, drag_newtons: Newtons = 100) -> Axle {
+  axle(weight_kg, 7100, [main], drag_newtons)
+}
+
+fn rear(weight_kg: Kilograms, main: Run) -> Axle {
+  axle(weight_kg, 11_500, [main, Run { ..parking(26_000), systems: [:backup, :parking] }])
+}
+
+fn truck(axles: List<Axle>) -> Sheet { Sheet { truck: Vehicle { design_kg: 18_000, axles } } }
+
+fn expect_plan(readings: Sheet, rules: Limits, lines: [Str], outcome: Verdict = :retest) {
+  expect plan_text(plan.for_retest(readings, rules)) == "Load plan:\n" + lines.join("\n") + "\n"
+  expect brakes.judge(readings, rules).verdict == outcome
+}
+
+test "the example's trailer is loaded until it isn't light, and its truck gets no lines" {
+  expect_plan(Sheet.read(example), usual_limits(), [
+    "trailer axle 1: load to 6,500 kg (add 3,400 kg)",
+    "trailer: add 3,400 kg in all",
+    "trailer main: forecast pass on locks, 43,195 N of 44,145 N",
+  ])
+}
+
+test "an empty trailer is loaded evenly, and needs less if it can pass on locks" {
+  empty = trailer(24_000, [(1600, locks(5200)), (1600, locks(5200)), (1600, locks(5200))])
+  expect_plan(empty, no_lockup_rule(), [
+    "trailer axle 1: load to 6,037 kg (add 4,437 kg)",
+    "trailer axle 2: load to 6,037 kg (add 4,437 kg)",
+    "trailer axle 3: load to 6,037 kg (add 4,437 kg)",
+    "trailer: add 13,311 kg in all",
+    "trailer main: forecast pass, 117,726 N of 105,948 N",
+  ])
+
+  expect_plan(empty, usual_limits(), [
+    "trailer axle 1: load to 5,200 kg (add 3,600 kg)",
+    "trailer axle 2: load to 5,200 kg (add 3,600 kg)",
+    "trailer axle 3: load to 5,200 kg (add 3,600 kg)",
+    "trailer: add 10,800 kg in all",
+    "trailer main: forecast pass on locks, 101,400 N of 105,948 N",
+  ])
+}
+
+test "an axle is left as it is if raising the light one is enough" {
+  expect_plan(trailer(16_000, [(2000, locks(6500)), (7500, locks(24_000))]), no_lockup_rule(), [
+    "trailer axle 1: load to 5,200 kg (add 3,200 kg)",
+    "trailer axle 2: leave at 7,500 kg",
+    "trailer: add 3,200 kg in all",
+    "trailer main: forecast pass, 81,800 N of 70,632 N",
+  ])
+}
+
+test "topping up stops at the vehicle's design weight, and the front gets the odd kilogram" {
+  expect_plan(trailer(15_001, [(7000, locks(15_000)), (7000, locks(15_000))]), no_lockup_rule(), [
+    "trailer axle 1: load to 7,501 kg (add 501 kg)",
+    "trailer axle 2: load to 7,500 kg (add 500 kg)",
+    "trailer: add 1,001 kg in all",
+    "trailer main: forecast short, 64,292 N of 66,222 N",
+  ])
+}
+
+test "a full truck may only reach an advisory" {
+  expect_plan(truck([front(7000, gives(22_145)), rear(10_000, locks(20_000))]), usual_limits(), [
+    "truck axle 2: load to 11,000 kg (add 1,000 kg)",
+    "truck: add 1,000 kg in all",
+    "truck main: forecast advisory, 88,290 N of 88,290 N",
+  ])
+}
+
+test "an axle with load sensing is loaded until the supplied grip would pass" {
+  sensing = Axle { ..rear(3000, gives(9000)), load_sensing: true }
+  expect_plan(truck([front(7000, gives(20_000)), sensing]), usual_limits(), [
+    "truck axle 2: load to 8,318 kg (add 5,318 kg)",
+    "truck: add 5,318 kg in all",
+    "truck main: forecast pass, 97,120 N of 88,290 N",
+  ])
+}
+
+test "a plan says how far a light axle's load puts the truck over its design weight" {
+  expect_plan(
+    truck([front(3000, gives(20_000), 1500), rear(14_000, gives(30_000))]),
+    usual_limits(),
+    [
+      "truck axle 1: load to 4,615 kg (add 1,615 kg)",
+      "truck: add 1,615 kg in all",
+      "truck: that is 615 kg over its design weight. Move load, or test one axle at a time",
+    ],
+  )
+}
+
+test "a dragging wheel's light axle is loaded, even if the sheet fails" {
+  (newtons, outcome) = each((20_000, Verdict.retest), (10_000, Verdict.fail))
+  readings = truck([front(3000, gives(Newtons(newtons)), 1500), rear(11_500, gives(30_000))])
+  lines = ["truck axle 1: load to 4,615 kg (add 1,615 kg)", "truck: add 1,615 kg in all"]
+  expect_plan(readings, usual_limits(), lines, outcome)
+}
+
+test "a light truck that passes needs no plan" {
+  readings = truck([front(3000, gives(20_000)), rear(11_500, gives(30_000))])
+  expect plan_text(plan.for_retest(readings, usual_limits())) == "Load plan: none needed\n"
+  expect brakes.judge(readings, usual_limits()).verdict == :pass
+}
+
+test "billions of kilograms aren't counted out" {
+  huge = axle(1_000_000_000, 4_000_000_000, [locks(3_000_000_000), parking(4_000_000_000)])
+  expect_plan(
+    Sheet { trailer: Vehicle { design_kg: 4_000_000_000, axles: [huge] } },
+    no_lockup_rule(),
+    [
+      "trailer axle 1: load to 3,270,000,000 kg (add 2,270,000,000 kg)",
+      "trailer: add 2,270,000,000 kg in all",
+      "trailer main: forecast pass, 19,620,000,000 N of 17,658,000,000 N",
+    ],
+  )
+}
+
+test "each vehicle has its own lines, with a forecast for each system in the table's order" {
+  all_locked = axle(2000, 8000, [Run { ..locks(6000), systems: [:parking, :main] }])
+  readings = Sheet {
+    ..truck([front(3000, gives(20_000), 1500), rear(11_500, gives(30_000))]),
+    trailer: Vehicle { design_kg: 8000, axles: [all_locked] },
+  }
+
+  expect_plan(readings, usual_limits(), [
+    "truck axle 1: load to 4,615 kg (add 1,615 kg)",
+    "truck: add 1,615 kg in all",
+    "trailer axle 1: load to 5,200 kg (add 3,200 kg)",
+    "trailer: add 3,200 kg in all",
+    "trailer main: forecast pass on locks, 31,200 N of 35,316 N",
+    "trailer parking: forecast pass, 31,200 N of 12,557 N",
+  ])
+}
