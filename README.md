@@ -7,6 +7,7 @@ strength, balance and drag. It answers **pass**, **advisory**, **retest** with m
     stet build
     tmp/main examples/limits.json examples/light-trailer.json
     tmp/main examples/limits.json examples/light-trailer.json --json
+    tmp/main examples/limits.json examples/light-trailer.json --plan
 
 The first prints [this report](examples/light-trailer.txt). The command exits with 0 for a pass or an
 advisory, 1 for a fail, 3 for a retest, and 2 if it has no verdict, as when the input is refused.
@@ -64,7 +65,7 @@ those of your own inspection.** All but one are percentages, to one place.
 | `drag` | A released wheel's force, against its axle's tested weight |
 | `balance_from_newtons` | Two wheels are compared once the stronger one gives this much |
 | `light_below` | An axle is light below this share of its design weight |
-| `grip` | The most force that the rollers can take, against the weight on the wheel. It's used only for light axles |
+| `grip` | The most force that the rollers can take, against the weight on the wheel. It's used only for axles that were tested light |
 | `lockup.credit` | A locked wheel counts for at least this much of half its axle's design weight. The default is 0 |
 | `lockup.pass_above` | A system passes on strength if more than this share of its wheels lock. The default of 100 means never |
 | `lockup.on_light_axles` | Whether a lock on a light axle earns those two. The default is false |
@@ -86,6 +87,48 @@ more load and its system could pass.
 A system that's short of force fails if none of its wheels needs load. It also fails if it couldn't
 pass and one of the others is under its share, even at its best. Otherwise it's a retest. A fail
 anywhere outranks a retest. A best never counts towards efficiency or a pass.
+
+## The load plan
+With `--plan`, the report is followed by what each axle should weigh for the retest:
+
+    Load plan:
+    trailer axle 1: load to 6,500 kg (add 3,400 kg)
+    trailer: add 3,400 kg in all
+    trailer main: forecast pass on locks, 43,195 N of 44,145 N
+
+Each vehicle is planned separately. The plan lists each axle that has a wheel with a retest finding,
+even if the sheet fails. If there's no such axle, it says `Load plan: none needed`.
+1. Each listed axle that's light is raised to the least weight that isn't. If that leaves the vehicle
+   over its design weight, the plan says by how much. Then move load, or test one axle at a time.
+2. Axles are then topped up, as if a kilogram at a time. One qualifies if it's under its design
+   weight, and has a wheel that needs load in a system whose forecast isn't yet a pass, by force or
+   on locks. Each kilogram goes to the one at the lowest share of its design weight, or the
+   frontmost on a tie. It stops when none qualifies, or the vehicle is at its design weight.
+
+Only a system whose strength is a retest has a *forecast*. Each wheel that needs load in it is taken
+to lock, and to earn what the lockup rule gives on an axle that isn't light. If it locked before, its
+highest force grows in proportion to its axle's weight. If a valve held it back, it gives the supplied
+`grip` on half the planned weight, or its highest force if that's more. Other wheels count as they
+did. The outcome is the first that fits: `pass` at the advised strength, `pass on locks`, `advisory`
+at the required strength, or `short`. The line ends with the force, and the force that's required.
+
+**A forecast assumes that grip holds and the brakes are sound.** It's no verdict, and changes none. A
+retest stays a retest, even if its forecast is `short`.
+
+With `--json` too, the report gains a `plan` field. Its `vehicles` is empty if none is needed, axles
+are numbered from 1, and `over_kg` is 0 unless the vehicle is left over its design weight.
+
+```json
+{"vehicles": [{
+  "vehicle": "trailer",
+  "axles": [{"axle": 1, "planned_kg": 6500, "add_kg": 3400}],
+  "add_kg": 3400,
+  "over_kg": 0,
+  "forecasts": [
+    {"system": "main", "outcome": "pass_on_locks", "newtons": 43195, "required_newtons": 44145}
+  ]
+}]}
+```
 
 ## What's proved, and what's tested
 These are proved of `brakes.judge`, for every sheet and set of limits.

@@ -36,6 +36,63 @@ test "the JSON is the library's whole report, and a retest keeps its exit code" 
   })
 }
 
+test "a plan follows the report and a blank line" with scenarios {
+  lines = [
+    "Load plan:",
+    "trailer axle 1: load to 6,500 kg (add 3,400 kg)",
+    "trailer: add 3,400 kg in all",
+    "trailer main: forecast pass on locks, 43,195 N of 44,145 N",
+  ]
+
+  stdout = example_report.utf8_lossy() + "\n" + lines.join("\n") + "\n"
+  with_tool(() => {
+    expect run_command("limits sheet --plan") == CommandResult { exit_code: 3, stdout }
+  })
+}
+
+// The report's JSON, with this as one more field.
+fn with_plan(report_json: Str, plan_json: Str) -> Text {
+  report_json.trim_suffix("}\n") + `,"plan":` + plan_json + "}\n"
+}
+
+test "other programs can rely on the names in a plan's JSON" with scenarios {
+  plan_json = `{"vehicles":[{"vehicle":"trailer",`
+    + `"axles":[{"axle":1,"planned_kg":6500,"add_kg":3400}],"add_kg":3400,"over_kg":0,`
+    + `"forecasts":[{"system":"main","outcome":"pass_on_locks","newtons":43195,`
+    + `"required_newtons":44145}]}]}`
+  with_tool(() => {
+    stdout = with_plan(run_command("limits sheet --json").stdout, plan_json)
+    expect run_command("limits sheet --json --plan") == CommandResult { exit_code: 3, stdout }
+  })
+}
+
+test "a sheet with no retest finding needs no plan, and keeps its exit code" with scenarios {
+  (newtons, code) = each((30_000, 0), (23_000, 0), (20_000, 1))
+  with_tool(() => {
+    write_file("sheet", trailer_json(newtons))
+    words = run_command("limits sheet").stdout + "\nLoad plan: none needed\n"
+    expect run_command("limits sheet --plan") == CommandResult { exit_code: code, stdout: words }
+    encoded = with_plan(run_command("limits sheet --json").stdout, `{"vehicles":[]}`)
+    expect run_command("limits sheet --plan --json")
+      == CommandResult { exit_code: code, stdout: encoded }
+  })
+}
+
+test "a sheet that fails still gets its plan, and its exit code" with scenarios {
+  with_tool(() => {
+    write_file("sheet", example.replace("3300", "9900"))  // The truck now drags far too much.
+    planned = run_command("limits sheet --plan")
+    expect planned.exit_code == 1 and planned.stdout.contains("trailer: add 3,400 kg in all\n")
+  })
+}
+
+test "a sheet that's refused gets no plan" with scenarios {
+  with_tool(() => {
+    write_file("sheet", trailer_json(-1))
+    expect run_command("limits sheet --plan") == run_command("limits sheet")
+  })
+}
+
 test "wrong arguments aren't taken for a verdict" with scenarios {
   arguments = each("limits", "sheet limits", "limits sheet --jsno")
   with_tool(() => {
