@@ -89,7 +89,8 @@ pass and one of the others is under its share, even at its best. Otherwise it's 
 anywhere outranks a retest. A best never counts towards efficiency or a pass.
 
 ## The load plan
-With `--plan`, the report is followed by what each axle should weigh for the retest:
+With `--plan`, the report is followed by what each axle should weigh for the retest. Another project
+gets the same from `brakes.plan(sheet, limits)`.
 
     Load plan:
     trailer axle 1: load to 6,500 kg (add 3,400 kg)

@@ -4,7 +4,9 @@ pub module
 
 import ./src/brakes as checks
 import ./src/findings
+import ./src/forecast
 import ./src/limits
+import ./src/plan as planning
 import ./src/sheet
 import ./src/strength
 import ./src/units
@@ -12,6 +14,10 @@ import ./src/verdict
 
 // Returns the verdict, each system's strength, and the wheels that need attention, worst first.
 pub fn judge(readings: Sheet, supplied: Limits) -> Report { checks.judge(readings, supplied) }
+
+// Returns what each axle should weigh for a retest. It has no vehicles if nothing is to be
+// retested.
+pub fn plan(readings: Sheet, supplied: Limits) -> Plan { planning.for_retest(readings, supplied) }
 
 // What the mechanic enters.
 pub type Sheet = sheet.Sheet
@@ -46,6 +52,13 @@ pub type Drag = findings.Drag
 pub type WheelId = sheet.WheelId
 pub type Role = sheet.Role
 pub type Side = sheet.Side
+
+// The load plan.
+pub type Plan = planning.Plan
+pub type VehiclePlan = planning.VehiclePlan
+pub type AxlePlan = planning.AxlePlan
+pub type Forecast = forecast.Forecast
+pub type Outcome = forecast.Outcome
 
 // Quantities.
 pub type Newtons = units.Newtons

@@ -1,0 +1,49 @@
+#!/bin/sh
+# Runs the built program, $PROGRAM, for the load plans of the heaviest trailer with 1 axle and with
+# 50,000. Either would take billions of steps if the kilograms were counted out.
+set -eu
+
+strength='{"fail_below":90,"advise_below":100}'
+ceiling='{"advise_above":25,"fail_above":30}'
+system="{\"truck\":$strength,\"trailer\":$strength,\"imbalance\":$ceiling,\"least_effort\":5}"
+cat > limits <<END
+{"main":$system,"backup":$system,"parking":$system,"light_below":0,"grip":70,
+ "lockup":{},"balance_from_newtons":0,"drag":$ceiling}
+END
+
+# Plans for $1 axles, which each weigh 1 kg and are built for the most. Each wheel locks at 9 N, in
+# all three systems. So the advised 42,133,629,164 N takes 2,340,757,176 kg.
+plan() {
+  code=0
+  awk -v axles="$1" 'BEGIN {
+    wheel = "{\"drag_newtons\":0,\"runs\":[{\"systems\":[\"main\",\"backup\",\"parking\"]," \
+      "\"readings\":[{\"bar\":1,\"newtons\":1}],\"lock\":{\"bar\":2,\"newtons\":9}}]}"
+    axle = "{\"weight_kg\":1,\"design_kg\":4294967295,\"left\":" wheel ",\"right\":" wheel "}"
+    printf "{\"trailer\":{\"design_kg\":4294967295,\"axles\":[%s", axle
+    for (count = 2; count <= axles; count++) printf ",%s", axle
+    print "]}}"
+  }' | "$PROGRAM" limits /dev/stdin --plan > out || code=$?
+  if [ "$code" != 3 ]; then
+    echo "expected exit code 3, but got $code"
+    exit 1
+  fi
+}
+
+expect_line() {
+  if ! grep -qxF "$1" out; then
+    echo "expected '$1' in a plan that ends with this:"
+    tail -n 5 out
+    exit 1
+  fi
+}
+
+plan 1
+expect_line "trailer axle 1: load to 2,340,757,176 kg (add 2,340,757,175 kg)"
+expect_line "trailer main: forecast pass, 42,133,629,168 N of 37,920,266,248 N"
+
+# That's 46,815 kg for each axle, and one more for the first 7,176.
+plan 50000
+expect_line "trailer axle 7176: load to 46,816 kg (add 46,815 kg)"
+expect_line "trailer axle 7177: load to 46,815 kg (add 46,814 kg)"
+expect_line "trailer: add 2,340,707,176 kg in all"
+expect_line "trailer parking: forecast pass, 42,133,629,168 N of 37,920,266,248 N"
