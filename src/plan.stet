@@ -7,7 +7,7 @@ import ./forecast { Forecast }
 import ./limits { Limits }
 import ./sheet { Axle, Role, Sheet, Vehicle }
 import ./strength { Strength }
-import ./top_up { Room, top_up }
+import ./top_up { Room }
 import ./units { Kilograms }
 
 // It has each vehicle that has a retest finding, with the truck first.
@@ -90,7 +90,7 @@ fn topped_up(
     }
   }
 
-  top_up(rooms, weights => weights.sum(kg => Int(kg)) >= vehicle.design_kg)
+  top_up.to_total(rooms, vehicle.design_kg)
 }
 
 // Returns the weights that this system would ask for, if the vehicle could take any load.
@@ -106,7 +106,7 @@ fn weights_to_pass(
     if each.needs_load { rooms[at].to_kg = axles[at].design_kg }
   }
 
-  top_up(rooms, weights => {
+  top_up.until(rooms, weights => {
     forecast.at_weights(system, axles, weights, limits).outcome is :pass | :pass_on_locks
   })
 }

@@ -2,7 +2,7 @@ fn total(weights: [Kilograms]) -> Int { weights.sum(kg => Int(kg)) }
 
 fn add(kg: Int, rooms: [Room]) -> List<Kilograms> {
   goal = rooms.sum(room => Int(room.from_kg)) + kg
-  top_up(rooms, weights => total(weights) >= goal)
+  until(rooms, weights => total(weights) >= goal)
 }
 
 fn add_one_by_one(kg: Int, rooms: [Room]) -> List<Kilograms> {
