@@ -109,6 +109,7 @@ pub fn judge(sheet: Sheet, limits: Limits) -> Report {
   // Each system's strength is judged by the rules, and the whole is no better than any of them.
   claim has_each_system(result.systems, sheet, limits)
   claim has_no_other_system(result.systems, sheet, limits)
+  claim are_of(result.systems, sheet, limits)
   claim every system in result.systems { system.verdict.severity <= result.verdict.severity }
 
   // Any verdict but a pass has its reason in the report.
@@ -131,6 +132,7 @@ pub fn judge(sheet: Sheet, limits: Limits) -> Report {
 // Runs every check, and returns each system's strength and all that was found at the wheels.
 fn examine(sheet: Sheet, limits: Limits) -> (List<Strength>, List<Finding>) {
   claim has_each_system(result.0, sheet, limits) and has_no_other_system(result.0, sheet, limits)
+  claim are_of(result.0, sheet, limits)
   claim every finding in result.1 { is_due(charge_of(finding), finding.wheel, sheet, limits) }
   claim every wheel: WheelId, charge: Charge {
     if is_due(charge, wheel, sheet, limits) { has_charge(result.1, wheel, charge) }
@@ -178,9 +180,7 @@ fn overall(systems: [Strength], found: [Finding]) -> Verdict {
 fn strengths(sheet: Sheet, limits: Limits) -> List<Strength> {
   claim has_each_system(result, sheet, limits)
   claim has_no_other_system(result, sheet, limits)
-  claim every each in result {
-    sheet.vehicle(each.vehicle) is some(vehicle) and each.is_of(vehicle, limits)
-  }
+  claim are_of(result, sheet, limits)
 
   var systems = List<Strength>()
   for role in Role.all {
@@ -230,6 +230,13 @@ fn wheel_findings(wheel: WheelId, axle: Axle, limits: Limits) -> List<Finding> {
   found.append(System.all.filter_map(system => effort.judge(wheel, axle, system, limits)))
   if drag.judge(wheel, axle, limits) is some(finding) { found.push(finding) }
   found
+}
+
+// Each system's figures and wheels are those of its vehicle on the sheet.
+spec fn are_of(systems: [Strength], sheet: Sheet, limits: Limits) -> Bool {
+  every each in systems {
+    sheet.vehicle(each.vehicle) is some(vehicle) and each.is_of(vehicle, limits)
+  }
 }
 
 spec fn has_each_system(systems: [Strength], sheet: Sheet, limits: Limits) -> Bool {

@@ -48,3 +48,11 @@ fn wheel_force(wheel: Contribution, axle: Axle, planned_kg: Kilograms, limits: L
 
   max(force, least_wheel_force(limits.lockup.credit, axle.design_kg))
 }
+
+// The system's wheels are on these axles, and those that need load have room for it.
+pub spec fn is_on(tested: Strength, axles: [Axle]) -> Bool {
+  every each in tested.wheels {
+    axles.get(each.wheel.axle - 1) is some(axle)
+      and if each.needs_load { axle.weight_kg < axle.design_kg }
+  }
+}

@@ -1,13 +1,19 @@
 // Works out what each axle should weigh for a retest. A plan is made from a finished report, and
 // nothing that judges a sheet imports this, so it can't change a verdict.
+part plan_proofs
+
 import json { Json }
 import ./brakes { Report }
+import ./charges
 import ./findings { Attention }
 import ./forecast { Forecast }
 import ./limits { Limits }
+import ./plan_rules as rules
+import ./report_rules
 import ./sheet { Axle, Role, Sheet, Vehicle }
-import ./strength { Strength }
-import ./top_up { Room }
+import ./strength { Contribution, Strength }
+import ./strength_rules
+import ./top_up { Room, kg_of }
 import ./units { Kilograms }
 
 // It has each vehicle that has a retest finding, with the truck first.
@@ -26,10 +32,31 @@ pub data VehiclePlan {
 pub data AxlePlan { axle: Size, planned_kg: Kilograms, add_kg: Int }
 
 pub fn for_retest(sheet: Sheet, limits: Limits) -> Plan {
+  // Each axle with a retest finding is listed once, and no other is.
+  spec attention = brakes.judge(sheet, limits).attention
+  claim every each in result.vehicles { rules.lists_retests(each, attention) }
+  claim every role: Role, number: Int {
+    if rules.has_retest(attention, role, number) {
+      result.vehicles.any(each => each.vehicle == role)
+    }
+  }
+
+  claim every i in 0..result.vehicles.size, j in 0..i {
+    result.vehicles[j].vehicle == :truck and result.vehicles[i].vehicle == :trailer
+  }
+
+  // The weights are enough for a full test, and overload nothing without saying so.
+  claim every each in result.vehicles {
+    sheet.vehicle(each.vehicle) is some(vehicle)
+      and rules.suits_axles(each, vehicle, limits)
+      and rules.suits_vehicle(each, vehicle, limits)
+  }
+
   report = brakes.judge(sheet, limits)
   var vehicles = List<VehiclePlan>()
   for role in Role.all {
     vehicle = sheet.vehicle(role) else continue
+    proof report_is_about(report, role, vehicle, sheet, limits)
     if plan_vehicle(role, vehicle, report, limits) is some(planned) { vehicles.push(planned) }
   }
 
@@ -38,6 +65,16 @@ pub fn for_retest(sheet: Sheet, limits: Limits) -> Plan {
 
 // Returns none if the vehicle has no retest finding.
 fn plan_vehicle(role: Role, vehicle: Vehicle, report: Report, limits: Limits) -> VehiclePlan? {
+  proved require is_about(report, role, vehicle)
+  claim if result is some(planned) {
+    planned.vehicle == role
+      and rules.lists_retests(planned, report.attention)
+      and rules.suits_axles(planned, vehicle, limits)
+      and rules.suits_vehicle(planned, vehicle, limits)
+  } else {
+    every number: Int { not rules.has_retest(report.attention, role, number) }
+  }
+
   is_listed = retested_axles(role, vehicle.axles.size, report.attention)
   if not is_listed.has(true) { return none }
 
@@ -64,6 +101,9 @@ fn plan_vehicle(role: Role, vehicle: Vehicle, report: Report, limits: Limits) ->
 
 // Says which axles have a retest finding. A wheel's own verdict won't do, since a fail outranks it.
 fn retested_axles(role: Role, count: Size, attention: [Attention]) -> List<Bool> {
+  claim result.size == count
+  claim every at in 0..count { result[at] == rules.has_retest(attention, role, at + 1) }
+
   var is_retested = List.filled(count, false)
   for each in attention {
     if each.wheel.vehicle == role and each.findings.any(finding => finding.verdict is :retest) {
@@ -83,9 +123,29 @@ fn topped_up(
   retested: [Strength],
   limits: Limits,
 ) -> List<Kilograms> {
+  proved require least.size == vehicle.axles.size
+  proved require every system in retested { forecast.is_on(system, vehicle.axles) }
+  claim result.size == least.size
+  claim every at, axle in vehicle.axles {
+    is_raised(result[at], least[at], axle)
+      and (result[at] == least[at] or retested.any(system => asks_for(system, at)))
+  }
+
+  claim kg_of(result) <= vehicle.design_kg or result == least
+
   var rooms = no_room(vehicle.axles, least)
   for system in retested {
+    invariant start_from(rooms, least, vehicle.axles)
+    invariant every i, room in rooms {
+      room.to_kg == least[i] or retested.any(each => asks_for(each, i))
+    }
+
     for at, needed_kg in weights_to_pass(system, vehicle.axles, least, limits) {
+      invariant start_from(rooms, least, vehicle.axles)
+      invariant every i, room in rooms {
+        room.to_kg == least[i] or retested.any(each => asks_for(each, i))
+      }
+
       rooms[at].to_kg = max(rooms[at].to_kg, needed_kg)
     }
   }
@@ -100,8 +160,17 @@ fn weights_to_pass(
   least: [Kilograms],
   limits: Limits,
 ) -> List<Kilograms> {
+  proved require least.size == axles.size > 0, forecast.is_on(system, axles)
+  claim result.size == least.size
+  claim every at, axle in axles {
+    is_raised(result[at], least[at], axle) and (result[at] == least[at] or asks_for(system, at))
+  }
+
   var rooms = no_room(axles, least)
   for each in system.wheels {
+    invariant start_from(rooms, least, axles)
+    invariant every i, room in rooms { room.to_kg == least[i] or asks_for(system, i) }
+
     at = each.wheel.axle - 1
     if each.needs_load { rooms[at].to_kg = axles[at].design_kg }
   }
@@ -118,6 +187,22 @@ fn no_room(axles: [Axle], weights: [Kilograms]) -> List<Room> {
 }
 
 fn list_axles(axles: [Axle], is_listed: [Bool], weights: [Kilograms]) -> List<AxlePlan> {
+  proved require axles.size == is_listed.size == weights.size
+  proved require every at, axle in axles { is_listed[at] or weights[at] == axle.weight_kg }
+  claim every each in result {
+    1 <= each.axle <= axles.size
+      and is_listed[each.axle - 1]
+      and each.planned_kg == weights[each.axle - 1]
+      and each.add_kg == each.planned_kg - axles[each.axle - 1].weight_kg
+  }
+
+  claim every at in 0..axles.size {
+    if is_listed[at] { result.any(each => each.axle == at + 1) }
+  }
+
+  claim every i in 0..result.size, j in 0..i { result[j].axle < result[i].axle }
+  claim rules.added_kg(result) == kg_of(weights) - rules.tested_kg(axles)
+
   var listed = List<AxlePlan>()
   for at, axle in axles {
     if not is_listed[at] { continue }

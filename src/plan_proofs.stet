@@ -1,0 +1,84 @@
+// Ties the steps of plan.stet to the report that they start from.
+part of plan
+
+// What a plan relies on in the report, for one vehicle.
+spec fn is_about(report: Report, role: Role, vehicle: Vehicle) -> Bool {
+  (every each in report.attention {
+    if each.wheel.vehicle == role { 1 <= each.wheel.axle <= vehicle.axles.size }
+  })
+    and every system in report.systems {
+      if system.vehicle == role and system.verdict == :retest {
+        forecast.is_on(system, vehicle.axles) and every each in system.wheels {
+          if each.needs_load { rules.has_retest(report.attention, role, each.wheel.axle) }
+        }
+      }
+    }
+}
+
+proof fn report_is_about(
+  report: Report,
+  role: Role,
+  vehicle: Vehicle,
+  sheet: Sheet,
+  limits: Limits,
+) {
+  require sheet.vehicle(role) == vehicle
+  require report_rules.heeds_each(report, sheet, limits), findings.is_ranking(report.attention)
+  require every each in report.attention, finding in each.findings {
+    report_rules.is_due(charges.charge_of(finding), finding.wheel, sheet, limits)
+  }
+
+  require every system in report.systems {
+    if system.vehicle == role { system.is_of(vehicle, limits) }
+  }
+
+  claim is_about(report, role, vehicle)
+
+  prove every system in report.systems {
+    if system.vehicle == role { forecast.is_on(system, vehicle.axles) }
+  }
+
+  prove every system in report.systems, each in system.wheels {
+    if system.vehicle == role and system.verdict == :retest and each.needs_load {
+      rules.has_retest(report.attention, role, each.wheel.axle)
+    }
+  } by {
+    load_is_asked_for(each, system, report, vehicle, sheet, limits)
+  }
+}
+
+// A wheel that needs load in a system that's retested has a retest finding.
+proof fn load_is_asked_for(
+  each: Contribution,
+  system: Strength,
+  report: Report,
+  vehicle: Vehicle,
+  sheet: Sheet,
+  limits: Limits,
+) {
+  require sheet.vehicle(system.vehicle) == vehicle, system.is_of(vehicle, limits)
+  require report_rules.heeds_each(report, sheet, limits)
+  require system.wheels.has(each), each.needs_load, system.verdict == :retest
+  claim rules.has_retest(report.attention, system.vehicle, each.wheel.axle)
+
+  prove strength_rules.due(each.wheel, vehicle, system.system, limits) is some(charge)
+    and charge.verdict == :retest
+    and report_rules.is_due(charge, each.wheel, sheet, limits)
+}
+
+// The axle at this index has a wheel that needs load in the system.
+spec fn asks_for(system: Strength, at: Int) -> Bool {
+  any each in system.wheels { each.needs_load and each.wheel.axle == at + 1 }
+}
+
+// The axle keeps its weight, or gains some within its design weight.
+spec fn is_raised(kg: Int, from_kg: Int, axle: Axle) -> Bool {
+  kg == from_kg or from_kg < kg <= axle.design_kg
+}
+
+// Each room starts from the axle's least weight, and keeps within its design weight.
+spec fn start_from(rooms: [Room], least: [Kilograms], axles: [Axle]) -> Bool {
+  rooms.size == least.size == axles.size and every at, room in rooms {
+    room.from_kg == least[at] and room.design_kg == axles[at].design_kg
+  }
+}

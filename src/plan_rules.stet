@@ -1,0 +1,59 @@
+// What the claims about a load plan mean, in terms of the sheet and its report.
+import ./findings { Attention }
+import ./limits { Limits }
+import ./plan { AxlePlan, VehiclePlan }
+import ./sheet { Axle, Role, Vehicle }
+
+// A wheel on the axle with this number has a retest finding.
+pub spec fn has_retest(attention: [Attention], role: Role, number: Int) -> Bool {
+  any each in attention {
+    each.wheel.vehicle == role
+      and each.wheel.axle == number
+      and any finding in each.findings { finding.verdict == :retest }
+  }
+}
+
+// It lists just the axles that have a retest finding, once each, from the front.
+pub spec fn lists_retests(planned: VehiclePlan, attention: [Attention]) -> Bool {
+  planned.axles.size > 0
+    and (every each in planned.axles { has_retest(attention, planned.vehicle, each.axle) })
+    and (every number: Int {
+      if has_retest(attention, planned.vehicle, number) {
+        planned.axles.any(each => each.axle == number)
+      }
+    })
+    and every i in 0..planned.axles.size, j in 0..i {
+      planned.axles[j].axle < planned.axles[i].axle
+    }
+}
+
+// No listed axle is light, or has lost load, or has been taken past its design weight.
+pub spec fn suits_axles(planned: VehiclePlan, vehicle: Vehicle, limits: Limits) -> Bool {
+  every each in planned.axles {
+    vehicle.axles.get(each.axle - 1) is some(axle)
+      and 1000 * each.planned_kg >= limits.light_below.units * axle.design_kg
+      and each.planned_kg == axle.weight_kg + each.add_kg
+      and each.add_kg >= 0
+      and (each.add_kg == 0 or each.planned_kg <= axle.design_kg)
+  }
+}
+
+// The totals are right. If the vehicle is left over its design weight, then no axle could take a
+// kilogram less without being light.
+pub spec fn suits_vehicle(planned: VehiclePlan, vehicle: Vehicle, limits: Limits) -> Bool {
+  planned.add_kg == added_kg(planned.axles)
+    and planned.over_kg == max(tested_kg(vehicle.axles) + planned.add_kg - vehicle.design_kg, 0)
+    and if planned.over_kg > 0 {
+      every each in planned.axles {
+        vehicle.axles.get(each.axle - 1) is some(axle) and is_least(each, axle, limits)
+      }
+    }
+}
+
+// The axle gets no more than it takes not to be light.
+pub spec fn is_least(planned: AxlePlan, axle: Axle, limits: Limits) -> Bool {
+  planned.add_kg == 0 or 1000 * (planned.planned_kg - 1) < limits.light_below.units * axle.design_kg
+}
+
+pub spec fn added_kg(axles: [AxlePlan]) -> Int { axles.sum(each => each.add_kg) }
+pub spec fn tested_kg(axles: [Axle]) -> Int { axles.sum(axle => Int(axle.weight_kg)) }
