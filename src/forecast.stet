@@ -9,12 +9,14 @@ pub data Forecast { system: System, outcome: Outcome, newtons: Int, required_new
 pub type Outcome = pass | pass_on_locks | advisory | short
 
 // `weights` has what each of the vehicle's axles would weigh.
-pub fn at_weights(
+pub inline fn at_weights(
   tested: Strength,
   axles: [Axle],
   weights: [Kilograms],
   limits: Limits,
 ) -> Forecast {
+  require weights.size == axles.size
+
   newtons = tested.wheels.sum(each => {
     at = each.wheel.axle - 1
     wheel_force(each, axles[at], weights[at], limits)
@@ -35,7 +37,12 @@ pub fn at_weights(
 }
 
 // A wheel that needs load is taken to lock, on an axle that's no longer light.
-fn wheel_force(wheel: Contribution, axle: Axle, planned_kg: Kilograms, limits: Limits) -> Int {
+inline fn wheel_force(
+  wheel: Contribution,
+  axle: Axle,
+  planned_kg: Kilograms,
+  limits: Limits,
+) -> Int {
   if not wheel.needs_load { return wheel.counted_newtons }
 
   measured = Int(wheel.measured_newtons)
@@ -53,6 +60,7 @@ fn wheel_force(wheel: Contribution, axle: Axle, planned_kg: Kilograms, limits: L
 pub spec fn is_on(tested: Strength, axles: [Axle]) -> Bool {
   every each in tested.wheels {
     axles.get(each.wheel.axle - 1) is some(axle)
+      and 100 * each.measured_newtons <= 981 * axle.weight_kg
       and if each.needs_load { axle.weight_kg < axle.design_kg }
   }
 }

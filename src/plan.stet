@@ -10,7 +10,7 @@ import ./forecast { Forecast }
 import ./limits { Limits }
 import ./plan_rules as rules
 import ./report_rules
-import ./sheet { Axle, Role, Sheet, Vehicle }
+import ./sheet { Axle, Role, Sheet, Vehicle, every_sheet_is_believable }
 import ./strength { Contribution, Strength }
 import ./strength_rules
 import ./top_up { Room, kg_of }
@@ -32,6 +32,9 @@ pub data VehiclePlan {
 pub data AxlePlan { axle: Size, planned_kg: Kilograms, add_kg: Int }
 
 pub fn for_retest(sheet: Sheet, limits: Limits) -> Plan {
+  // Every sheet gets a plan, if its vehicles' totals fit.
+  claim never panics except [prelude.Slice.sum]
+
   // Each axle with a retest finding is listed once, and no other is.
   spec attention = brakes.judge(sheet, limits).attention
   claim every each in result.vehicles { rules.lists_retests(each, attention) }
@@ -52,6 +55,12 @@ pub fn for_retest(sheet: Sheet, limits: Limits) -> Plan {
       and rules.suits_vehicle(each, vehicle, limits)
   }
 
+  // Load beyond a full test's is only for a system that's retested. On an axle that isn't light,
+  // that system has to be one that could pass.
+  claim every each in result.vehicles {
+    sheet.vehicle(each.vehicle) is some(vehicle) and rules.has_reasons(each, vehicle, limits)
+  }
+
   report = brakes.judge(sheet, limits)
   var vehicles = List<VehiclePlan>()
   for role in Role.all {
@@ -65,12 +74,14 @@ pub fn for_retest(sheet: Sheet, limits: Limits) -> Plan {
 
 // Returns none if the vehicle has no retest finding.
 fn plan_vehicle(role: Role, vehicle: Vehicle, report: Report, limits: Limits) -> VehiclePlan? {
-  proved require is_about(report, role, vehicle)
+  proved require is_about(report, role, vehicle, limits)
+  claim never panics except [prelude.Slice.sum]
   claim if result is some(planned) {
     planned.vehicle == role
       and rules.lists_retests(planned, report.attention)
       and rules.suits_axles(planned, vehicle, limits)
       and rules.suits_vehicle(planned, vehicle, limits)
+      and rules.has_reasons(planned, vehicle, limits)
   } else {
     every number: Int { not rules.has_retest(report.attention, role, number) }
   }
@@ -79,28 +90,25 @@ fn plan_vehicle(role: Role, vehicle: Vehicle, report: Report, limits: Limits) ->
   if not is_listed.has(true) { return none }
 
   retested = report.systems.filter(each => each.vehicle == role and each.verdict is :retest)
-  least = List.filled_by(vehicle.axles.size, at => {
-    if is_listed[at] {
-      limits.full_test_weight(vehicle.axles[at])
-    } else {
-      vehicle.axles[at].weight_kg
-    }
-  })
-
+  least = least_weights(vehicle.axles, is_listed, limits)
   weights = topped_up(vehicle, least, retested, limits)
   axles = list_axles(vehicle.axles, is_listed, weights)
-  add_kg = axles.sum(axle => axle.add_kg)
   VehiclePlan {
     vehicle: role,
     axles,
-    add_kg,
-    over_kg: max(add_kg - vehicle.spare_kg(), 0),
+    add_kg: axles.sum(axle => axle.add_kg),
+    over_kg: max(weights.sum(kg => Int(kg)) - vehicle.design_kg, 0),
     forecasts: retested.map(each => forecast.at_weights(each, vehicle.axles, weights, limits)),
   }
 }
 
 // Says which axles have a retest finding. A wheel's own verdict won't do, since a fail outranks it.
 fn retested_axles(role: Role, count: Size, attention: [Attention]) -> List<Bool> {
+  proved require every each in attention {
+    if each.wheel.vehicle == role { 1 <= each.wheel.axle <= count }
+  }
+
+  claim never panics
   claim result.size == count
   claim every at in 0..count { result[at] == rules.has_retest(attention, role, at + 1) }
 
@@ -114,6 +122,15 @@ fn retested_axles(role: Role, count: Size, attention: [Attention]) -> List<Bool>
   is_retested
 }
 
+// Raises each listed axle that's light, and leaves the rest as they were tested.
+fn least_weights(axles: [Axle], is_listed: [Bool], limits: Limits) -> List<Kilograms> {
+  require is_listed.size == axles.size
+
+  List.filled_by(axles.size, at => {
+    if is_listed[at] { limits.full_test_weight(axles[at]) } else { axles[at].weight_kg }
+  })
+}
+
 // Adds load until each system's forecast is a pass, or there's no room for more. A forecast depends
 // only on axles that qualify for as long as it's short. So each system's needs can be found
 // separately, and the vehicle's weight then decides how far they're met.
@@ -123,8 +140,9 @@ fn topped_up(
   retested: [Strength],
   limits: Limits,
 ) -> List<Kilograms> {
-  proved require least.size == vehicle.axles.size
+  proved require are_raised(least, vehicle.axles)
   proved require every system in retested { forecast.is_on(system, vehicle.axles) }
+  claim never panics except [prelude.Slice.sum]
   claim result.size == least.size
   claim every at, axle in vehicle.axles {
     is_raised(result[at], least[at], axle)
@@ -160,7 +178,8 @@ fn weights_to_pass(
   least: [Kilograms],
   limits: Limits,
 ) -> List<Kilograms> {
-  proved require least.size == axles.size > 0, forecast.is_on(system, axles)
+  proved require axles.size > 0, are_raised(least, axles), forecast.is_on(system, axles)
+  claim never panics except [prelude.Slice.sum]
   claim result.size == least.size
   claim every at, axle in axles {
     is_raised(result[at], least[at], axle) and (result[at] == least[at] or asks_for(system, at))
@@ -181,6 +200,8 @@ fn weights_to_pass(
 }
 
 fn no_room(axles: [Axle], weights: [Kilograms]) -> List<Room> {
+  require weights.size == axles.size
+
   List.filled_by(axles.size, at => {
     Room { from_kg: weights[at], to_kg: weights[at], design_kg: axles[at].design_kg }
   })

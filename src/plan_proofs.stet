@@ -2,14 +2,17 @@
 part of plan
 
 // What a plan relies on in the report, for one vehicle.
-spec fn is_about(report: Report, role: Role, vehicle: Vehicle) -> Bool {
+spec fn is_about(report: Report, role: Role, vehicle: Vehicle, limits: Limits) -> Bool {
   (every each in report.attention {
     if each.wheel.vehicle == role { 1 <= each.wheel.axle <= vehicle.axles.size }
   })
     and every system in report.systems {
       if system.vehicle == role and system.verdict == :retest {
         forecast.is_on(system, vehicle.axles) and every each in system.wheels {
-          if each.needs_load { rules.has_retest(report.attention, role, each.wheel.axle) }
+          if each.needs_load {
+            rules.has_retest(report.attention, role, each.wheel.axle)
+              and rules.is_wanted(role, vehicle, each.wheel.axle, system.system, limits)
+          }
         }
       }
     }
@@ -32,8 +35,9 @@ proof fn report_is_about(
     if system.vehicle == role { system.is_of(vehicle, limits) }
   }
 
-  claim is_about(report, role, vehicle)
+  claim is_about(report, role, vehicle, limits)
 
+  every_sheet_is_believable(sheet, role)
   prove every system in report.systems {
     if system.vehicle == role { forecast.is_on(system, vehicle.axles) }
   }
@@ -41,6 +45,7 @@ proof fn report_is_about(
   prove every system in report.systems, each in system.wheels {
     if system.vehicle == role and system.verdict == :retest and each.needs_load {
       rules.has_retest(report.attention, role, each.wheel.axle)
+        and rules.is_wanted(role, vehicle, each.wheel.axle, system.system, limits)
     }
   } by {
     load_is_asked_for(each, system, report, vehicle, sheet, limits)
@@ -60,6 +65,7 @@ proof fn load_is_asked_for(
   require report_rules.heeds_each(report, sheet, limits)
   require system.wheels.has(each), each.needs_load, system.verdict == :retest
   claim rules.has_retest(report.attention, system.vehicle, each.wheel.axle)
+  claim rules.is_wanted(system.vehicle, vehicle, each.wheel.axle, system.system, limits)
 
   prove strength_rules.due(each.wheel, vehicle, system.system, limits) is some(charge)
     and charge.verdict == :retest
@@ -74,6 +80,11 @@ spec fn asks_for(system: Strength, at: Int) -> Bool {
 // The axle keeps its weight, or gains some within its design weight.
 spec fn is_raised(kg: Int, from_kg: Int, axle: Axle) -> Bool {
   kg == from_kg or from_kg < kg <= axle.design_kg
+}
+
+spec fn are_raised(weights: [Kilograms], axles: [Axle]) -> Bool {
+  weights.size == axles.size
+    and every at, axle in axles { is_raised(weights[at], axle.weight_kg, axle) }
 }
 
 // Each room starts from the axle's least weight, and keeps within its design weight.

@@ -2,7 +2,8 @@
 import ./findings { Attention }
 import ./limits { Limits }
 import ./plan { AxlePlan, VehiclePlan }
-import ./sheet { Axle, Role, Vehicle }
+import ./sheet { Axle, Role, Side, System, Vehicle }
+import ./strength_rules
 
 // A wheel on the axle with this number has a retest finding.
 pub spec fn has_retest(attention: [Attention], role: Role, number: Int) -> Bool {
@@ -48,6 +49,31 @@ pub spec fn suits_vehicle(planned: VehiclePlan, vehicle: Vehicle, limits: Limits
         vehicle.axles.get(each.axle - 1) is some(axle) and is_least(each, axle, limits)
       }
     }
+}
+
+// Any axle that gets more than it takes not to be light has a system that wants the load.
+pub spec fn has_reasons(planned: VehiclePlan, vehicle: Vehicle, limits: Limits) -> Bool {
+  every each in planned.axles {
+    vehicle.axles.get(each.axle - 1) is some(axle)
+      and (is_least(each, axle, limits) or any system: System {
+        is_wanted(planned.vehicle, vehicle, each.axle, system, limits)
+      })
+  }
+}
+
+// The system is retested, and a lock or a valve cut it short on the axle with this number. Either
+// that axle is light, or the system could pass.
+pub spec fn is_wanted(
+  role: Role,
+  vehicle: Vehicle,
+  number: Int,
+  system: System,
+  limits: Limits,
+) -> Bool {
+  axle = vehicle.axles.get(number - 1) else return false
+  strength_rules.verdict_for(role, vehicle, system, limits) == :retest
+    and (any side: Side { strength_rules.is_limited(axle, side, system, limits) })
+    and (limits.is_light(axle) or strength_rules.could_pass(role, vehicle, system, limits))
 }
 
 // The axle gets no more than it takes not to be light.

@@ -34,6 +34,7 @@ spec fn describes(
 ) -> Bool {
   side = each.wheel.side
   rules.is_braked(axle, side, system)
+    and each.measured_newtons == axle.wheel(side).run(system)?.peak()
     and each.counted_newtons == rules.wheel_force(axle, side, system, limits)
     and each.best_newtons == rules.force_at_best(axle, side, system, limits, spare_kg)
     and each.needs_load == rules.needs_load(axle, side, system, limits, spare_kg, has_hope)
