@@ -1,5 +1,7 @@
 // Forecasts a system's strength under more load. It assumes that grip holds and that the brakes are
 // sound, so it only guides a load plan, and never counts towards a verdict.
+part forecast_proofs
+
 import ./limits { Limits }
 import ./sheet { Axle, System }
 import ./strength { Contribution, Strength }
@@ -15,15 +17,28 @@ pub inline fn at_weights(
   weights: [Kilograms],
   limits: Limits,
 ) -> Forecast {
-  require weights.size == axles.size
+  Forecast {
+    system: tested.system,
+    outcome: outcome_at(tested, axles, weights, limits),
+    newtons: tested.wheels.sum(each => wheel_force(each, axles, weights, limits)),
+    required_newtons: tested.required_newtons,
+  }
+}
 
-  newtons = tested.wheels.sum(each => {
-    at = each.wheel.axle - 1
-    wheel_force(each, axles[at], weights[at], limits)
-  })
+pub fn outcome_at(
+  tested: Strength,
+  axles: [Axle],
+  weights: [Kilograms],
+  limits: Limits,
+) -> Outcome {
+  require is_on(tested, axles), weights.size == axles.size
+  claim never panics
+  claim (result is :pass | :pass_on_locks) == would_pass(tested, axles, weights, limits)
 
+  // This total can't overflow, so a search that calls this always gets an answer.
+  newtons = tested.wheels.sum(each => i128(wheel_force(each, axles, weights, limits)))
   locks = tested.wheels.count(each => each.needs_load or each.ending is :accepted_lock)
-  outcome: Outcome = if newtons >= tested.advised_newtons {
+  if newtons >= tested.advised_newtons {
     :pass
   } else if limits.lockup.passes(locks, tested.wheels.size) {
     :pass_on_locks
@@ -32,17 +47,19 @@ pub inline fn at_weights(
   } else {
     :short
   }
-
-  Forecast { system: tested.system, outcome, newtons, required_newtons: tested.required_newtons }
 }
 
 // A wheel that needs load is taken to lock, on an axle that's no longer light.
 inline fn wheel_force(
   wheel: Contribution,
-  axle: Axle,
-  planned_kg: Kilograms,
+  axles: [Axle],
+  weights: [Kilograms],
   limits: Limits,
 ) -> Int {
+  claim result == force_on(wheel, axles, weights, limits)
+
+  axle = axles[wheel.wheel.axle - 1]
+  planned_kg = weights[wheel.wheel.axle - 1]
   if not wheel.needs_load { return wheel.counted_newtons }
 
   measured = Int(wheel.measured_newtons)
@@ -56,11 +73,11 @@ inline fn wheel_force(
   max(force, least_wheel_force(limits.lockup.credit, axle.design_kg))
 }
 
-// The system's wheels are on these axles, and those that need load have room for it.
-pub spec fn is_on(tested: Strength, axles: [Axle]) -> Bool {
-  every each in tested.wheels {
+// Whether the system's wheels and forces fit these axles, with room for any that needs load.
+pub fn is_on(tested: Strength, axles: [Axle]) -> Bool {
+  every _, each in tested.wheels {
     axles.get(each.wheel.axle - 1) is some(axle)
-      and 100 * each.measured_newtons <= 981 * axle.weight_kg
-      and if each.needs_load { axle.weight_kg < axle.design_kg }
+      and 100 * Int(each.measured_newtons) <= 981 * Int(axle.weight_kg)
+      and (not each.needs_load or axle.weight_kg < axle.design_kg)
   }
 }

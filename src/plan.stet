@@ -61,6 +61,13 @@ pub fn for_retest(sheet: Sheet, limits: Limits) -> Plan {
     sheet.vehicle(each.vehicle) is some(vehicle) and rules.has_reasons(each, vehicle, limits)
   }
 
+  // Just the retested systems have forecasts, and one is left short of a pass only for lack of
+  // room.
+  claim every each in result.vehicles {
+    sheet.vehicle(each.vehicle) is some(vehicle)
+      and rules.aims_to_pass(each, vehicle, brakes.judge(sheet, limits).systems)
+  }
+
   report = brakes.judge(sheet, limits)
   var vehicles = List<VehiclePlan>()
   for role in Role.all {
@@ -82,6 +89,7 @@ fn plan_vehicle(role: Role, vehicle: Vehicle, report: Report, limits: Limits) ->
       and rules.suits_axles(planned, vehicle, limits)
       and rules.suits_vehicle(planned, vehicle, limits)
       and rules.has_reasons(planned, vehicle, limits)
+      and rules.aims_to_pass(planned, vehicle, report.systems)
   } else {
     every number: Int { not rules.has_retest(report.attention, role, number) }
   }
@@ -143,32 +151,29 @@ fn topped_up(
   proved require are_raised(least, vehicle.axles)
   proved require every system in retested { forecast.is_on(system, vehicle.axles) }
   claim never panics except [prelude.Slice.sum]
-  claim result.size == least.size
-  claim every at, axle in vehicle.axles {
-    is_raised(result[at], least[at], axle)
-      and (result[at] == least[at] or retested.any(system => asks_for(system, at)))
-  }
-
+  claim are_wanted(result, least, retested, vehicle.axles)
   claim kg_of(result) <= vehicle.design_kg or result == least
+  claim kg_of(result) >= vehicle.design_kg
+    or every system in retested { is_served(system, vehicle.axles, result, limits) }
 
-  var rooms = no_room(vehicle.axles, least)
-  for system in retested {
-    invariant start_from(rooms, least, vehicle.axles)
-    invariant every i, room in rooms {
-      room.to_kg == least[i] or retested.any(each => asks_for(each, i))
+  var wanted = copy least
+  for done, system in retested {
+    invariant are_wanted(wanted, least, retested, vehicle.axles)
+    invariant every each in retested[..done] { is_served(each, vehicle.axles, wanted, limits) }
+
+    needed = weights_to_pass(system, vehicle.axles, least, limits)
+    both = List.filled_by(wanted.size, at => Kilograms(max(wanted[at], needed[at])))
+    proof more_still_serves(system, vehicle.axles, needed, both, limits)
+    prove every each in retested[..done] { is_served(each, vehicle.axles, both, limits) } by {
+      more_still_serves(each, vehicle.axles, wanted, both, limits)
     }
 
-    for at, needed_kg in weights_to_pass(system, vehicle.axles, least, limits) {
-      invariant start_from(rooms, least, vehicle.axles)
-      invariant every i, room in rooms {
-        room.to_kg == least[i] or retested.any(each => asks_for(each, i))
-      }
-
-      rooms[at].to_kg = max(rooms[at].to_kg, needed_kg)
-    }
+    wanted = both
   }
 
-  top_up.to_total(rooms, vehicle.design_kg)
+  weights = top_up.to_total(rooms_between(least, wanted, vehicle.axles), vehicle.design_kg)
+  prove kg_of(weights) >= vehicle.design_kg or weights == wanted
+  weights
 }
 
 // Returns the weights that this system would ask for, if the vehicle could take any load.
@@ -179,31 +184,33 @@ fn weights_to_pass(
   limits: Limits,
 ) -> List<Kilograms> {
   proved require axles.size > 0, are_raised(least, axles), forecast.is_on(system, axles)
-  claim never panics except [prelude.Slice.sum]
-  claim result.size == least.size
-  claim every at, axle in axles {
-    is_raised(result[at], least[at], axle) and (result[at] == least[at] or asks_for(system, at))
-  }
+  claim never panics
+  claim are_wanted(result, least, [system], axles)
+  claim is_served(system, axles, result, limits)
 
-  var rooms = no_room(axles, least)
-  for each in system.wheels {
-    invariant start_from(rooms, least, axles)
-    invariant every i, room in rooms { room.to_kg == least[i] or asks_for(system, i) }
+  var most = copy least
+  for done, each in system.wheels {
+    invariant are_wanted(most, least, [system], axles)
+    invariant every other in system.wheels[..done] {
+      if other.needs_load {
+        most[other.wheel.axle - 1] == axles[other.wheel.axle - 1].design_kg
+      }
+    }
 
     at = each.wheel.axle - 1
-    if each.needs_load { rooms[at].to_kg = axles[at].design_kg }
+    if each.needs_load { most[at] = axles[at].design_kg }
   }
 
-  top_up.until(rooms, weights => {
-    forecast.at_weights(system, axles, weights, limits).outcome is :pass | :pass_on_locks
+  top_up.until(rooms_between(least, most, axles), weights => {
+    forecast.outcome_at(system, axles, weights, limits) is :pass | :pass_on_locks
   })
 }
 
-fn no_room(axles: [Axle], weights: [Kilograms]) -> List<Room> {
-  require weights.size == axles.size
+inline fn rooms_between(least: [Kilograms], most: [Kilograms], axles: [Axle]) -> List<Room> {
+  require least.size == most.size == axles.size
 
   List.filled_by(axles.size, at => {
-    Room { from_kg: weights[at], to_kg: weights[at], design_kg: axles[at].design_kg }
+    Room { from_kg: least[at], to_kg: most[at], design_kg: axles[at].design_kg }
   })
 }
 

@@ -87,9 +87,39 @@ spec fn are_raised(weights: [Kilograms], axles: [Axle]) -> Bool {
     and every at, axle in axles { is_raised(weights[at], axle.weight_kg, axle) }
 }
 
-// Each room starts from the axle's least weight, and keeps within its design weight.
-spec fn start_from(rooms: [Room], least: [Kilograms], axles: [Axle]) -> Bool {
-  rooms.size == least.size == axles.size and every at, room in rooms {
-    room.from_kg == least[at] and room.design_kg == axles[at].design_kg
+// Each axle is at its least weight, unless one of these systems asks for more.
+spec fn are_wanted(
+  weights: [Kilograms],
+  least: [Kilograms],
+  systems: [Strength],
+  axles: [Axle],
+) -> Bool {
+  weights.size == least.size == axles.size and every at, axle in axles {
+    is_raised(weights[at], least[at], axle)
+      and (weights[at] == least[at] or systems.any(system => asks_for(system, at)))
   }
+}
+
+// The system's forecast is a pass, or each axle that it asks for is at its design weight.
+spec fn is_served(system: Strength, axles: [Axle], weights: [Kilograms], limits: Limits) -> Bool {
+  forecast.would_pass(system, axles, weights, limits) or is_full(system, axles, weights)
+}
+
+spec fn is_full(system: Strength, axles: [Axle], weights: [Kilograms]) -> Bool {
+  weights.size == axles.size and every at, axle in axles {
+    if asks_for(system, at) { weights[at] >= axle.design_kg }
+  }
+}
+
+proof fn more_still_serves(
+  system: Strength,
+  axles: [Axle],
+  less: [Kilograms],
+  more: [Kilograms],
+  limits: Limits,
+) {
+  require less.size == more.size, every at, kg in less { kg <= more[at] }
+  claim if is_served(system, axles, less, limits) { is_served(system, axles, more, limits) }
+
+  forecast.more_load_still_passes(system, axles, less, more, limits)
 }

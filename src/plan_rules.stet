@@ -3,6 +3,7 @@ import ./findings { Attention }
 import ./limits { Limits }
 import ./plan { AxlePlan, VehiclePlan }
 import ./sheet { Axle, Role, Side, System, Vehicle }
+import ./strength { Strength }
 import ./strength_rules
 
 // A wheel on the axle with this number has a retest finding.
@@ -74,6 +75,37 @@ pub spec fn is_wanted(
   strength_rules.verdict_for(role, vehicle, system, limits) == :retest
     and (any side: Side { strength_rules.is_limited(axle, side, system, limits) })
     and (limits.is_light(axle) or strength_rules.could_pass(role, vehicle, system, limits))
+}
+
+// Just the vehicle's retested systems have forecasts. Each is a pass, unless there's no more room.
+pub spec fn aims_to_pass(planned: VehiclePlan, vehicle: Vehicle, systems: [Strength]) -> Bool {
+  (every each in planned.forecasts {
+    systems.any(tested => is_retested(tested, planned.vehicle) and tested.system == each.system)
+  })
+    and every tested in systems {
+      if is_retested(tested, planned.vehicle) {
+        any each in planned.forecasts {
+          each.system == tested.system
+            and (each.outcome is :pass | :pass_on_locks or has_no_room(planned, vehicle, tested))
+        }
+      }
+    }
+}
+
+spec fn is_retested(tested: Strength, role: Role) -> Bool {
+  tested.vehicle == role and tested.verdict == :retest
+}
+
+// The vehicle is at its design weight, or each axle is that has a wheel which needs load.
+pub spec fn has_no_room(planned: VehiclePlan, vehicle: Vehicle, tested: Strength) -> Bool {
+  tested_kg(vehicle.axles) + planned.add_kg >= vehicle.design_kg or every each in tested.wheels {
+    if each.needs_load {
+      vehicle.axles.get(each.wheel.axle - 1) is some(axle)
+        and planned.axles.any(
+          own => own.axle == each.wheel.axle and own.planned_kg >= axle.design_kg
+        )
+    }
+  }
 }
 
 // The axle gets no more than it takes not to be light.

@@ -19,6 +19,7 @@ const all_rounds: i128 = 1 << 64
 pub fn until(rooms: [Room], is_enough: fn([Kilograms]) -> Bool) -> List<Kilograms> {
   require rooms.size > 0
   claim are_within(result, rooms)
+  claim is_enough(result) or are_full(result, rooms)
 
   weights_after(turns_until(rooms, is_enough), rooms)
 }
@@ -28,7 +29,8 @@ pub fn to_total(rooms: [Room], goal_kg: Kilograms) -> List<Kilograms> {
   require rooms.size > 0
   claim are_within(result, rooms)
 
-  // It never goes past the goal, unless it started there.
+  // It stops short of the goal only for lack of room, and is past it only if it started there.
+  claim kg_of(result) >= goal_kg or are_full(result, rooms)
   claim kg_of(result) <= goal_kg or every at, room in rooms { result[at] == room.from_kg }
 
   turns = turns_until(rooms, weights => weights.sum(kg => i128(kg)) >= goal_kg)
@@ -43,11 +45,13 @@ fn turns_until(rooms: [Room], is_enough: fn([Kilograms]) -> Bool) -> i128 {
   require rooms.size > 0
   claim 0 <= result <= all_rounds * rooms.size
   claim result == 0 or not is_enough(weights_after(result - 1, rooms))
+  claim result == all_rounds * rooms.size or is_enough(weights_after(result, rooms))
 
   var low: i128 = 0, high = all_rounds * rooms.size
   while low < high {
     invariant 0 <= low <= high <= all_rounds * rooms.size
     invariant low == 0 or not is_enough(weights_after(low - 1, rooms))
+    invariant high == all_rounds * rooms.size or is_enough(weights_after(high, rooms))
 
     middle = low + (high - low) / 2
     if is_enough(weights_after(middle, rooms)) { high = middle } else { low = middle + 1 }
@@ -59,6 +63,7 @@ fn turns_until(rooms: [Room], is_enough: fn([Kilograms]) -> Bool) -> i128 {
 fn weights_after(turns: i128, rooms: [Room]) -> List<Kilograms> {
   require rooms.size > 0, 0 <= turns <= all_rounds * rooms.size
   claim are_after(result, turns, rooms)
+  claim if turns == all_rounds * rooms.size { are_full(result, rooms) }
   claim are_within(result, rooms)
 
   (rounds, ahead) = (turns / rooms.size, turns % rooms.size)
@@ -81,6 +86,10 @@ pub spec fn kg_of(weights: [Kilograms]) -> Int { weights.sum(kg => Int(kg)) }
 pub spec fn are_within(weights: [Kilograms], rooms: [Room]) -> Bool {
   weights.size == rooms.size
     and every at, room in rooms { room.from_kg <= weights[at] <= room.to_kg }
+}
+
+pub spec fn are_full(weights: [Kilograms], rooms: [Room]) -> Bool {
+  weights.size == rooms.size and every at, room in rooms { weights[at] == room.to_kg }
 }
 
 spec fn kg_after(room: Room, rounds: Int) -> Int {
