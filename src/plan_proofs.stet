@@ -121,5 +121,6 @@ proof fn more_still_serves(
   require less.size == more.size, every at, kg in less { kg <= more[at] }
   claim if is_served(system, axles, less, limits) { is_served(system, axles, more, limits) }
 
+  // A full axle stays full, and no wheel's force falls as its load rises.
   forecast.more_load_still_passes(system, axles, less, more, limits)
 }

@@ -116,11 +116,5 @@ proof fn turn_adds_one(before: [Kilograms], after: [Kilograms], turns: Int, room
   claim kg_of(after) <= kg_of(before) + 1
 
   spec own = turns % rooms.size
-  prove every at in 0..rooms.size {
-    rounds_for(at, turns + 1, rooms.size)
-      == rounds_for(at, turns, rooms.size) + if at == own { 1 } else { 0 }
-  }
-
-  prove after[own] <= before[own] + 1
   prove after == before.with_item_at(own, after[own])
 }
