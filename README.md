@@ -99,22 +99,24 @@ gets the same from `brakes.plan(sheet, limits)`.
 
 Each vehicle is planned separately. The plan lists each axle that has a wheel with a retest finding,
 even if the sheet fails. If there's no such axle, it says `Load plan: none needed`.
-1. Each listed axle that's light is raised to the least weight that isn't. If that leaves the vehicle
-   over its design weight, the plan says by how much. Then move load, or test one axle at a time.
+1. Each listed axle that's light is raised to the least weight that isn't. If that leaves the
+   vehicle over its design weight, the plan says by how much. Then move load, or test one axle at a
+   time.
 2. Axles are then topped up, as if a kilogram at a time. One qualifies if it's under its design
    weight, and has a wheel that needs load in a system whose forecast isn't yet a pass, by force or
    on locks. Each kilogram goes to the one at the lowest share of its design weight, or the
    frontmost on a tie. It stops when none qualifies, or the vehicle is at its design weight.
 
 Only a system whose strength is a retest has a *forecast*. Each wheel that needs load in it is taken
-to lock, and to earn what the lockup rule gives on an axle that isn't light. If it locked before, its
-highest force grows in proportion to its axle's weight. If a valve held it back, it gives the supplied
-`grip` on half the planned weight, or its highest force if that's more. Other wheels count as they
-did. The outcome is the first that fits: `pass` at the advised strength, `pass on locks`, `advisory`
-at the required strength, or `short`. The line ends with the force, and the force that's required.
+to lock, and to earn what the lockup rule gives on an axle that isn't light. If it locked before,
+its highest force grows in proportion to its axle's weight. If a valve held it back, it gives the
+supplied `grip` on half the planned weight, or its highest force if that's more. Other wheels count
+as they did. The outcome is the first that fits: `pass` at the advised strength, `pass on locks`,
+`advisory` at the required strength, or `short`. The line ends with the force, and the force that's
+required.
 
-**A forecast assumes that grip holds and the brakes are sound.** It's no verdict, and changes none. A
-retest stays a retest, even if its forecast is `short`.
+**A forecast assumes that grip holds and the brakes are sound.** It's no verdict, and changes none.
+A retest stays a retest, even if its forecast is `short`.
 
 With `--json` too, the report gains a `plan` field. Its `vehicles` is empty if none is needed, axles
 are numbered from 1, and `over_kg` is 0 unless the vehicle is left over its design weight.
@@ -132,13 +134,14 @@ are numbered from 1, and `over_kg` is 0 unless the vehicle is left over its desi
 ```
 
 ## What's proved, and what's tested
-These are proved of `brakes.judge`, for every sheet and set of limits.
+These are proved of `brakes.judge` and `brakes.plan`, for every sheet and set of limits.
 
 The sheet:
 - No sheet has a figure past the three limits above, however it was made, and the check for them
   finds nothing in a sheet that's within them.
-- Judging a sheet doesn't panic, unless a vehicle's total force or weight is too large to hold. The
-  proof leaves those totals out. By arithmetic, it takes over 100 million axles, or a 20 GB sheet.
+- Judging a sheet or planning its load doesn't panic, unless a vehicle's total force or weight is
+  too large to hold. The proof leaves those totals out. By arithmetic, it takes over 100 million
+  axles, or a 20 GB sheet.
 
 The verdict:
 - A sheet passes exactly when it's sound: each system has the advised strength or passes on locks,
@@ -175,22 +178,39 @@ The wheels:
 - No wheel is listed twice, and none comes after a wheel with a better verdict. Any verdict but a
   pass has its reason in the report.
 
-The proofs start at a `Sheet` and `Limits`, and stop at the `Report`. They show that an estimated
-force lies on the straight line, and not that a real brake's does. Nor do they show that real grip
-stays the same under more load. No real roller data was used.
+The load plan:
+- It lists each axle that has a retest finding, once, and no other. They're in order from the front,
+  with the truck's first.
+- No listed axle is light or weighs less than it was tested at. One that gains load ends within its
+  design weight.
+- What it adds, to each axle and in all, agrees with those weights, and so does what a vehicle is
+  over by. If a vehicle is left over its design weight, no axle gains more than step 1 gives it.
+- An axle gains more than step 1 gives it only if a lock or a valve cut it short in a system that's
+  retested. If the axle wasn't light, that system could pass.
+- A listed vehicle has a forecast for each system whose strength is a retest, and for no other. It's
+  a pass, by force or on locks, unless the vehicle has reached its design weight, or every axle has
+  that needs load for that system.
+
+The proofs start at a `Sheet` and `Limits`, and stop at the `Report` or the `Plan`. They show that
+an estimated force lies on the straight line, and not that a real brake's does. Nor do they show
+that real grip stays the same under more load. No real roller data was used.
 
 These are only tested:
 - The figures in a finding and whether it's marked as an estimate, that it isn't repeated, a
   system's efficiency, required and advised forces, list of wheels and "pass on locks", and the
   order of systems, of wheels with the same verdict and of one wheel's findings. Whole reports are
   compared with a plain model, as every limit varies.
+- That topping up goes to the lowest share first and stops as soon as it can, and a forecast's
+  figures, exact outcome and order. Whole plans are compared with a model that adds a kilogram at a
+  time. The built program plans for the largest weights, on 50,000 axles.
 - That the rules tell real defects from too little load, with trucks of known condition on simulated
   rollers. Their valves only cut the force on a light axle.
 - That an imbalance is found whichever pressures were read, if the weaker wheel outlasts the other's
   lock. One that locks no later is only judged on the readings before that.
 - Reading JSON, which figure a refusal names, and that a complete sheet is accepted and gets a
   report, even one with 2.2 million axles.
-- The report's words and JSON, the command's exit codes, and use from another project.
+- The words and JSON of a report and a plan, the command's exit codes, that `--plan` changes neither
+  the report nor the exit code, and use from another project.
 
 A sheet and its limits are checked at run time, as they're made. `read` fails and says where the
 mistake is. Building a bad one directly in code panics.
