@@ -1,11 +1,12 @@
 # Notes
 
 ## Open questions
-Both follow the load plan's ticket to the letter. Rule 8 is taken to go by an axle as it was tested.
-- Should a light axle be topped up for a system that couldn't pass? Today it is, as far as the
-  design weights allow, even if the forecast stays `short`. Step 1 alone would make the test final.
-- Should a light axle be raised if its only retest finding is a weak brake, which load won't help?
-  Today it is, and that can use up weight that a locked axle needs.
+The ballast ticket rounds every gain up to whole blocks, which can overload an axle or a vehicle.
+It doesn't name rule 10, so that rule wins where they clash. Rule 14 forbids rounding down.
+- What should an axle get if its last block doesn't fit? Today it keeps the gain that it has without
+  blocks, so the mechanic has to make up part of a block. The plan's lines don't point that out.
+- May a light axle's gain be rounded up if that leaves the vehicle over its design weight, or
+  further over? Today it isn't, since rule 10 is taken to allow only what a full test needs.
 
 ## Rules that must always hold
 1. Strong brakes on one axle never excuse a failed balance test on another.
@@ -17,13 +18,17 @@ Both follow the load plan's ticket to the letter. Rule 8 is taken to go by an ax
 6. A wheel that drags past the limit never passes.
 7. Every wheel with something wrong is named, once, and the worst come first.
 8. Nobody is sent for more load that couldn't change the test. Nobody is told to load an axle that
-   isn't light for a system that couldn't pass with every wheel at its best.
+   isn't light for a system that couldn't pass with every wheel at its best. Both go by an axle as
+   it was tested.
 9. Every sheet that's accepted gets a report, and a load plan if one is asked for.
 10. A plan never takes an axle past its design weight. It leaves a vehicle past its own only by
     raising light axles, and then says by how much.
 11. Every axle with a retest finding is in the plan once, at a weight that isn't light and isn't
     less than it was tested at.
 12. A plan changes no verdict, and a forecast never counts towards a pass.
+13. `block_kg` changes nothing but the plan.
+14. No axle is planned to weigh less with blocks than it would without them.
+15. A plan's totals and forecasts are for the weights that it lists.
 
 ## Other rules
 - A kilogram weighs 9.81 N. A value that's exactly on a limit is within it.
@@ -75,3 +80,8 @@ Both follow the load plan's ticket to the letter. Rule 8 is taken to go by an ax
   it's over by includes any overload that it came with.
 - A forecast is rounded up wheel by wheel, and is for the plan's final weights, even if another
   system asked for some of that load.
+- A light axle is topped up even for a system that couldn't pass, since real grip may beat the
+  supplied figure.
+- A light axle whose only retest finding is a weak brake is raised, so that its next test is final.
+- If a vehicle has room to round up only some of its axles' gains, they're taken from the front. One
+  that doesn't fit is passed over, and those behind it may still be rounded.
