@@ -7,6 +7,11 @@ pub const limits_json: [u8] = embed "../examples/limits.json"
 
 pub fn usual_limits() -> Limits { Limits.read(limits_json) }
 
+// The example's limits, with this as the value of `block_kg`.
+pub fn with_blocks_json(block_kg: Str) -> List<u8> {
+  limits_json.replace(`"grip"`, `"block_kg": ` + block_kg + `, "grip"`)
+}
+
 // A run with these forces at 1 bar, 2 bar and so on.
 pub fn turning(forces: [Newtons], systems: List<System> = [:main]) -> Run {
   readings = List.filled_by(forces.size, i => Reading { bar: Bar(i + 1), newtons: forces[i] })

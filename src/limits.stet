@@ -12,6 +12,7 @@ pub data Limits {
   lockup: LockupRule,
   balance_from_newtons: Newtons,  // two wheels are compared once the stronger one gives this much
   drag: Ceiling,                  // a released wheel's force, against its axle's weight
+  block_kg: Kilograms = 1,        // the weight of one ballast block, which only a load plan uses
 }
 
 pub data SystemLimits {

@@ -1,4 +1,4 @@
-import ./fixtures { limits_json }
+import ./fixtures { limits_json, with_blocks_json }
 
 fn edited(from: Str, to: Str) -> Limits { Limits.read(limits_json.replace(from, to)) }
 
@@ -19,4 +19,10 @@ test "a limit that's misspelled, missing, impossible or out of order is refused"
   )
 
   expect edited(from, to) fails json.Error { .. }
+}
+
+test "a block can have any weight, and weighs a kilogram if it's left out" {
+  block_kg = each(1, 500, 4_294_967_295)
+  expect Limits.read(with_blocks_json("{block_kg}")).block_kg == block_kg
+  expect Limits.read(limits_json).block_kg == 1
 }

@@ -1,6 +1,6 @@
 // These tests run the real main on a simulated machine.
 import server/scenarios { CommandResult, run_command, start_command, write_file }
-import ./fixtures { limits_json }
+import ./fixtures { limits_json, with_blocks_json }
 
 const example: [u8] = embed "../examples/light-trailer.json"
 const example_report: [u8] = embed "../examples/light-trailer.txt"
@@ -90,6 +90,26 @@ test "a sheet that's refused gets no plan" with scenarios {
   with_tool(() => {
     write_file("sheet", trailer_json(-1))
     expect run_command("limits sheet --plan") == run_command("limits sheet")
+  })
+}
+
+test "a block's weight changes nothing without a plan" with scenarios {
+  block_kg = each("1", "200", "500")
+  arguments = each("limits sheet", "limits sheet --json")
+  with_tool(() => {
+    without_blocks = run_command(arguments)
+    write_file("limits", with_blocks_json(block_kg))
+    expect run_command(arguments) == without_blocks
+  })
+}
+
+test "a bad block weight is refused by name, with or without a plan" with scenarios {
+  block_kg = each("0", "-500", "2.5", "4294967296", "null", `"500"`)
+  arguments = each("limits sheet", "limits sheet --plan")
+  with_tool(() => {
+    write_file("limits", with_blocks_json(block_kg))
+    refused = run_command(arguments)
+    expect refused.exit_code == 2 and refused.stdout == "" and refused.stderr.contains("block_kg")
   })
 }
 
