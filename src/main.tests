@@ -103,6 +103,17 @@ test "a block's weight changes nothing without a plan" with scenarios {
   })
 }
 
+test "the command plans in the supplied blocks" with scenarios {
+  with_tool(() => {
+    write_file("limits", with_blocks_json("500"))
+    words = run_command("limits sheet --plan")
+    expect words.exit_code == 3 and words.stdout.starts_with(example_report.utf8_lossy())
+    expect words.stdout.contains("trailer axle 1: load to 6,600 kg (add 3,500 kg)\n")
+    encoded = run_command("limits sheet --plan --json")
+    expect encoded.exit_code == 3 and encoded.stdout.contains(`"planned_kg":6600,"add_kg":3500}`)
+  })
+}
+
 test "a bad block weight is refused by name, with or without a plan" with scenarios {
   block_kg = each("0", "-500", "2.5", "4294967296", "null", `"500"`)
   arguments = each("limits sheet", "limits sheet --plan")

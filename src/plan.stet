@@ -99,7 +99,8 @@ fn plan_vehicle(role: Role, vehicle: Vehicle, report: Report, limits: Limits) ->
 
   retested = report.systems.filter(each => each.vehicle == role and each.verdict is :retest)
   least = least_weights(vehicle.axles, is_listed, limits)
-  weights = topped_up(vehicle, least, retested, limits)
+  exact = topped_up(vehicle, least, retested, limits)
+  weights = in_whole_blocks(vehicle, exact, limits.block_kg)
   axles = list_axles(vehicle.axles, is_listed, weights)
   VehiclePlan {
     vehicle: role,
@@ -212,6 +213,22 @@ inline fn rooms_between(least: [Kilograms], most: [Kilograms], axles: [Axle]) ->
   List.filled_by(axles.size, at => {
     Room { from_kg: least[at], to_kg: most[at], design_kg: axles[at].design_kg }
   })
+}
+
+// Rounds each axle's gain up to whole blocks, from the front. A gain stays as it is if that would
+// take the axle or the vehicle past its design weight.
+fn in_whole_blocks(vehicle: Vehicle, exact: [Kilograms], block_kg: Kilograms) -> List<Kilograms> {
+  var weights = copy exact, spare_kg = vehicle.design_kg - exact.sum(kg => Int(kg))
+  for at, axle in vehicle.axles {
+    gain_kg = Int(exact[at]) - axle.weight_kg
+    extra_kg = gain_kg.round_up(block_kg) - gain_kg
+    if exact[at] + extra_kg <= axle.design_kg and extra_kg <= spare_kg {
+      weights[at] = Kilograms(exact[at] + extra_kg)
+      spare_kg -= extra_kg
+    }
+  }
+
+  weights
 }
 
 fn list_axles(axles: [Axle], is_listed: [Bool], weights: [Kilograms]) -> List<AxlePlan> {

@@ -1,8 +1,8 @@
 import ./fixtures { axle_of, even_axle, locking, turning, usual_limits, vehicle_of }
 import ./limits { LockupRule }
 
-fn plan_of(truck: Vehicle) -> VehiclePlan {
-  for_retest(Sheet { truck }, usual_limits()).vehicles[0]
+fn plan_of(truck: Vehicle, block_kg: Kilograms = 1) -> VehiclePlan {
+  for_retest(Sheet { truck }, Limits { ..usual_limits(), block_kg }).vehicles[0]
 }
 
 fn sound_axle(weight_kg: Kilograms) -> Axle {
@@ -87,4 +87,27 @@ test "an axle that isn't light gets no load for a system that couldn't pass" {
   rules = Limits { ..usual_limits(), lockup: LockupRule {} }
   expect for_retest(Sheet { truck }, rules).vehicles[0].axles
     == [AxlePlan { axle: 1, planned_kg: 6500, add_kg: 3500 }]
+}
+
+test "a gain isn't rounded up past its axle's design weight" {
+  (block_kg, planned_kg) = each((7000, 10_000), (7001, 6500), (4_294_967_295, 6500))
+  planned = plan_of(vehicle_of([dragging_axle(), sound_axle(3000)]), Kilograms(block_kg))
+  expect planned.axles[0].planned_kg == planned_kg
+}
+
+test "rounding doesn't put a vehicle over its design weight, or further over" {
+  (other_kg, add_kg, over_kg) = each((13_000, 4000, 0), (13_001, 3500, 0), (14_000, 3500, 500))
+  planned = plan_of(vehicle_of([dragging_axle(), sound_axle(Kilograms(other_kg))]), 1000)
+  expect planned.add_kg == add_kg and planned.over_kg == over_kg
+}
+
+test "spare weight goes from the front, to each axle whose last block fits" {
+  // At 6,500 kg, these are 500 kg, 500 kg and 200 kg short of whole blocks, with 900 kg to spare.
+  axles: List<Axle> = [
+    dragging_axle(),
+    dragging_axle(),
+    Axle { ..dragging_axle(), weight_kg: 3700 },
+  ]
+  planned = plan_of(Vehicle { design_kg: 20_400, axles }, 1000)
+  expect planned.axles.map(axle => axle.add_kg) == [4000, 3500, 3000]
 }

@@ -1,4 +1,5 @@
 // Whole sheets from the workshop, and the words of their load plans.
+import json
 import ./brakes
 import ./fixtures { usual_limits }
 import ./limits { Limits, LockupRule }
@@ -11,6 +12,8 @@ import ./wording { plan_text }
 const example: [u8] = embed "../examples/light-trailer.json"
 
 fn no_lockup_rule() -> Limits { Limits { ..usual_limits(), lockup: LockupRule {} } }
+
+fn with_blocks(rules: Limits, block_kg: Kilograms) -> Limits { Limits { ..rules, block_kg } }
 
 fn locks(newtons: Newtons) -> Run {
   Run {
@@ -176,4 +179,81 @@ test "each vehicle has its own lines, with a forecast for each system in the tab
     "trailer main: forecast pass on locks, 31,200 N of 35,316 N",
     "trailer parking: forecast pass, 31,200 N of 12,557 N",
   ])
+}
+
+test "the example's trailer is loaded in whole blocks" {
+  expect_plan(Sheet.read(example), with_blocks(usual_limits(), 500), [
+    "trailer axle 1: load to 6,600 kg (add 3,500 kg)",
+    "trailer: add 3,500 kg in all",
+    "trailer main: forecast pass on locks, 43,859 N of 44,145 N",
+  ])
+}
+
+test "a gain that's already whole blocks stays as it is" {
+  expect plan.for_retest(Sheet.read(example), with_blocks(usual_limits(), Kilograms(each(1, 200))))
+    == plan.for_retest(Sheet.read(example), usual_limits())
+}
+
+test "each axle's gain is rounded up, and the total and the forecast follow" {
+  empty = trailer(24_000, [(1600, locks(5200)), (1600, locks(5200)), (1600, locks(5200))])
+  expect_plan(empty, with_blocks(no_lockup_rule(), 1000), [
+    "trailer axle 1: load to 6,600 kg (add 5,000 kg)",
+    "trailer axle 2: load to 6,600 kg (add 5,000 kg)",
+    "trailer axle 3: load to 6,600 kg (add 5,000 kg)",
+    "trailer: add 15,000 kg in all",
+    "trailer main: forecast pass, 128,700 N of 105,948 N",
+  ])
+
+  expect_plan(empty, with_blocks(usual_limits(), 500), [
+    "trailer axle 1: load to 5,600 kg (add 4,000 kg)",
+    "trailer axle 2: load to 5,600 kg (add 4,000 kg)",
+    "trailer axle 3: load to 5,600 kg (add 4,000 kg)",
+    "trailer: add 12,000 kg in all",
+    "trailer main: forecast pass on locks, 109,200 N of 105,948 N",
+  ])
+
+  expect_plan(empty, with_blocks(usual_limits(), 1500), [
+    "trailer axle 1: load to 6,100 kg (add 4,500 kg)",
+    "trailer axle 2: load to 6,100 kg (add 4,500 kg)",
+    "trailer axle 3: load to 6,100 kg (add 4,500 kg)",
+    "trailer: add 13,500 kg in all",
+    "trailer main: forecast pass, 118,950 N of 105,948 N",
+  ])
+}
+
+test "an axle that gains nothing gets no block" {
+  readings = trailer(16_000, [(2000, locks(6500)), (7500, locks(24_000))])
+  expect_plan(readings, with_blocks(no_lockup_rule(), 1000), [
+    "trailer axle 1: load to 6,000 kg (add 4,000 kg)",
+    "trailer axle 2: leave at 7,500 kg",
+    "trailer: add 4,000 kg in all",
+    "trailer main: forecast pass, 87,000 N of 70,632 N",
+  ])
+}
+
+test "an axle with load sensing is forecast at its rounded weight" {
+  sensing = Axle { ..rear(3000, gives(9000)), load_sensing: true }
+  readings = truck([front(7000, gives(20_000)), sensing])
+  rules = with_blocks(usual_limits(), 250)
+  expect_plan(readings, rules, [
+    "truck axle 2: load to 8,500 kg (add 5,500 kg)",
+    "truck: add 5,500 kg in all",
+    "truck main: forecast pass, 98,370 N of 88,290 N",
+  ])
+
+  expect json.encode(plan.for_retest(readings, rules))
+    == `{"vehicles":[{"vehicle":"truck",`
+      + `"axles":[{"axle":2,"planned_kg":8500,"add_kg":5500}],"add_kg":5500,"over_kg":0,`
+      + `"forecasts":[{"system":"main","outcome":"pass","newtons":98370,"required_newtons":88290}]}]}`
+}
+
+test "a sheet that fails is planned in blocks too, and one that passes still needs no plan" {
+  rules = with_blocks(usual_limits(), 500)
+  failing = truck([front(3000, gives(10_000), 1500), rear(11_500, gives(30_000))])
+  lines = ["truck axle 1: load to 5,000 kg (add 2,000 kg)", "truck: add 2,000 kg in all"]
+  expect_plan(failing, rules, lines, :fail)
+
+  passing = truck([front(3000, gives(20_000)), rear(11_500, gives(30_000))])
+  expect plan_text(plan.for_retest(passing, rules)) == "Load plan: none needed\n"
+  expect brakes.judge(passing, rules).verdict == :pass
 }

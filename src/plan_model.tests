@@ -83,6 +83,13 @@ fn model_vehicle(role: Role, vehicle: Vehicle, report: Report, rules: Limits) ->
     weights[at] += 1
   }
 
+  for at in listed {
+    axle = vehicle.axles[at]
+    exact_kg = weights[at]
+    while (weights[at] - axle.weight_kg) % rules.block_kg != 0 { weights[at] += 1 }
+    if weights[at] > axle.design_kg or weights.sum() > vehicle.design_kg { weights[at] = exact_kg }
+  }
+
   VehiclePlan {
     vehicle: role,
     axles: listed.map(at => AxlePlan {
@@ -121,4 +128,36 @@ test "the plan matches the model's when every limit varies" (
   rules: DrawnLimits,
 ) {
   compare(readings.build(), rules.build())
+}
+
+type BlockWeight = Int where 1 <= it <= 3000
+
+test "the plan matches the model's in blocks" (
+  readings: DrawnSheet,
+  lockup: LockupRule,
+  block_kg: BlockWeight,
+) {
+  compare(readings.build(), Limits { ..usual_limits(), lockup, block_kg: Kilograms(block_kg) })
+}
+
+test "blocks change no report, lighten no axle and add to no overload" (
+  drawn_sheet: DrawnSheet,
+  drawn_limits: DrawnLimits,
+  usual_kg: BlockWeight,
+  any_kg: Kilograms,
+) {
+  (readings, rules) = (drawn_sheet.build(), drawn_limits.build())
+  exact = plan.for_retest(readings, rules).vehicles
+  for block_kg in [Kilograms(usual_kg), any_kg] {
+    with_blocks = Limits { ..rules, block_kg }
+    expect brakes.judge(readings, with_blocks) == brakes.judge(readings, rules)
+
+    rounded = plan.for_retest(readings, with_blocks).vehicles
+    expect rounded.map(each => each.over_kg) == exact.map(each => each.over_kg)
+    for at, vehicle in exact {
+      expect vehicle.axles.all(axle => {
+        rounded[at].axles.any(each => each.axle == axle.axle and each.planned_kg >= axle.planned_kg)
+      })
+    }
+  }
 }

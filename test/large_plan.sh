@@ -6,10 +6,14 @@ set -eu
 strength='{"fail_below":90,"advise_below":100}'
 ceiling='{"advise_above":25,"fail_above":30}'
 system="{\"truck\":$strength,\"trailer\":$strength,\"imbalance\":$ceiling,\"least_effort\":5}"
-cat > limits <<END
+
+# Writes the limits, with $1 after their last field.
+write_limits() {
+  cat > limits <<END
 {"main":$system,"backup":$system,"parking":$system,"light_below":0,"grip":70,
- "lockup":{},"balance_from_newtons":0,"drag":$ceiling}
+ "lockup":{},"balance_from_newtons":0,"drag":$ceiling$1}
 END
+}
 
 # Plans for $1 axles, which each weigh 1 kg and are built for the most. Each wheel locks at 9 N, in
 # all three systems. So the advised 42,133,629,164 N takes 2,340,757,176 kg.
@@ -37,6 +41,7 @@ expect_line() {
   fi
 }
 
+write_limits ''
 plan 1
 expect_line "trailer axle 1: load to 2,340,757,176 kg (add 2,340,757,175 kg)"
 expect_line "trailer main: forecast pass, 42,133,629,168 N of 37,920,266,248 N"
@@ -47,3 +52,9 @@ expect_line "trailer axle 7176: load to 46,816 kg (add 46,815 kg)"
 expect_line "trailer axle 7177: load to 46,815 kg (add 46,814 kg)"
 expect_line "trailer: add 2,340,707,176 kg in all"
 expect_line "trailer parking: forecast pass, 42,133,629,168 N of 37,920,266,248 N"
+
+# In blocks of 100,000 kg, the trailer has room to round up only the first 36,743 axles.
+write_limits ',"block_kg":100000'
+plan 50000
+expect_line "trailer axle 36743: load to 100,001 kg (add 100,000 kg)"
+expect_line "trailer axle 36744: load to 46,815 kg (add 46,814 kg)"
