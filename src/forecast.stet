@@ -11,12 +11,16 @@ pub data Forecast { system: System, outcome: Outcome, newtons: Int, required_new
 pub type Outcome = pass | pass_on_locks | advisory | short
 
 // `weights` has what each of the vehicle's axles would weigh.
-pub inline fn at_weights(
+pub fn at_weights(
   tested: Strength,
   axles: [Axle],
   weights: [Kilograms],
   limits: Limits,
 ) -> Forecast {
+  proved require is_on(tested, axles), weights.size == axles.size
+  claim never panics except [prelude.Slice.sum]
+  claim is_for(result, tested, axles, weights, limits)
+
   Forecast {
     system: tested.system,
     outcome: outcome_at(tested, axles, weights, limits),

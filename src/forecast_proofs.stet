@@ -1,6 +1,19 @@
 // What the claims about a forecast mean. This is kept apart from the code that it checks.
 part of forecast
 
+// The forecast has the system's force at these weights, and is a pass just if it would pass there.
+pub spec fn is_for(
+  made: Forecast,
+  tested: Strength,
+  axles: [Axle],
+  weights: [Kilograms],
+  limits: Limits,
+) -> Bool {
+  made.system == tested.system
+    and made.newtons == tested.wheels.sum(each => force_on(each, axles, weights, limits))
+    and (made.outcome is :pass | :pass_on_locks) == would_pass(tested, axles, weights, limits)
+}
+
 // The system would reach the advised strength at these weights, or pass on locks.
 pub spec fn would_pass(
   tested: Strength,

@@ -55,8 +55,13 @@ pub fn for_retest(sheet: Sheet, limits: Limits) -> Plan {
       and rules.suits_vehicle(each, vehicle, limits)
   }
 
-  // Load beyond a full test's is only for a system that's retested. On an axle that isn't light,
-  // that system has to be one that could pass.
+  // A gain is whole blocks, unless there's no room for the rest of its last one.
+  claim every each in result.vehicles {
+    sheet.vehicle(each.vehicle) is some(vehicle) and rules.suits_blocks(each, vehicle, limits)
+  }
+
+  // Load beyond a full test's blocks is only for a system that's retested. On an axle that isn't
+  // light, that system has to be one that could pass.
   claim every each in result.vehicles {
     sheet.vehicle(each.vehicle) is some(vehicle) and rules.has_reasons(each, vehicle, limits)
   }
@@ -88,6 +93,7 @@ fn plan_vehicle(role: Role, vehicle: Vehicle, report: Report, limits: Limits) ->
       and rules.lists_retests(planned, report.attention)
       and rules.suits_axles(planned, vehicle, limits)
       and rules.suits_vehicle(planned, vehicle, limits)
+      and rules.suits_blocks(planned, vehicle, limits)
       and rules.has_reasons(planned, vehicle, limits)
       and rules.aims_to_pass(planned, vehicle, report.systems)
   } else {
@@ -101,6 +107,14 @@ fn plan_vehicle(role: Role, vehicle: Vehicle, report: Report, limits: Limits) ->
   least = least_weights(vehicle.axles, is_listed, limits)
   exact = topped_up(vehicle, least, retested, limits)
   weights = in_whole_blocks(vehicle, exact, limits.block_kg)
+  prove every each in retested {
+    if is_served(each, vehicle.axles, exact, limits) {
+      is_served(each, vehicle.axles, weights, limits)
+    }
+  } by {
+    more_still_serves(each, vehicle.axles, exact, weights, limits)
+  }
+
   axles = list_axles(vehicle.axles, is_listed, weights)
   VehiclePlan {
     vehicle: role,
@@ -218,8 +232,24 @@ inline fn rooms_between(least: [Kilograms], most: [Kilograms], axles: [Axle]) ->
 // Rounds each axle's gain up to whole blocks, from the front. A gain stays as it is if that would
 // take the axle or the vehicle past its design weight.
 fn in_whole_blocks(vehicle: Vehicle, exact: [Kilograms], block_kg: Kilograms) -> List<Kilograms> {
+  proved require are_raised(exact, vehicle.axles)
+  claim never panics except [prelude.Slice.sum]
+  claim are_rounded(result, exact, vehicle.axles, block_kg)
+  claim kg_of(exact) <= kg_of(result) <= vehicle.design_kg or result == exact
+  claim every at, axle in vehicle.axles {
+    rules.is_whole_if_room(result[at], axle, vehicle.design_kg - kg_of(result), block_kg)
+  }
+
   var weights = copy exact, spare_kg = vehicle.design_kg - exact.sum(kg => Int(kg))
   for at, axle in vehicle.axles {
+    invariant are_rounded(weights, exact, vehicle.axles, block_kg)
+    invariant spare_kg == vehicle.design_kg - kg_of(weights)
+    invariant kg_of(exact) <= kg_of(weights) <= vehicle.design_kg or weights == exact
+    invariant every i in at..exact.size { weights[i] == exact[i] }
+    invariant every i in 0..at {
+      rules.is_whole_if_room(weights[i], vehicle.axles[i], spare_kg, block_kg)
+    }
+
     gain_kg = Int(exact[at]) - axle.weight_kg
     extra_kg = gain_kg.round_up(block_kg) - gain_kg
     if exact[at] + extra_kg <= axle.design_kg and extra_kg <= spare_kg {

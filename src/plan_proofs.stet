@@ -100,6 +100,20 @@ spec fn are_wanted(
   }
 }
 
+// No axle is under its exact weight. One that's over it has gained the rest of its last block.
+spec fn are_rounded(
+  weights: [Kilograms],
+  exact: [Kilograms],
+  axles: [Axle],
+  block_kg: Kilograms,
+) -> Bool {
+  weights.size == exact.size == axles.size and every at, axle in axles {
+    is_raised(weights[at], exact[at], axle)
+      and weights[at] < exact[at] + block_kg
+      and (weights[at] == exact[at] or rules.odd_kg(weights[at], axle, block_kg) == 0)
+  }
+}
+
 // The system's forecast is a pass, or each axle that it asks for is at its design weight.
 spec fn is_served(system: Strength, axles: [Axle], weights: [Kilograms], limits: Limits) -> Bool {
   forecast.would_pass(system, axles, weights, limits) or is_full(system, axles, weights)

@@ -5,6 +5,7 @@ import ./plan { AxlePlan, VehiclePlan }
 import ./sheet { Axle, Role, Side, System, Vehicle }
 import ./strength { Strength }
 import ./strength_rules
+import ./units { Kilograms }
 
 // A wheel on the axle with this number has a retest finding.
 pub spec fn has_retest(attention: [Attention], role: Role, number: Int) -> Bool {
@@ -52,13 +53,35 @@ pub spec fn suits_vehicle(planned: VehiclePlan, vehicle: Vehicle, limits: Limits
     }
 }
 
-// Any axle that gets more than it takes not to be light has a system that wants the load.
+// Each gain is whole blocks, unless rounding it up would overload the axle or the vehicle.
+pub spec fn suits_blocks(planned: VehiclePlan, vehicle: Vehicle, limits: Limits) -> Bool {
+  spare_kg = vehicle.design_kg - tested_kg(vehicle.axles) - planned.add_kg
+  every each in planned.axles {
+    vehicle.axles.get(each.axle - 1) is some(axle)
+      and is_whole_if_room(each.planned_kg, axle, spare_kg, limits.block_kg)
+  }
+}
+
+pub spec fn is_whole_if_room(kg: Int, axle: Axle, spare_kg: Int, block_kg: Kilograms) -> Bool {
+  odd = odd_kg(kg, axle, block_kg)
+  odd == 0 or block_kg - odd > min(axle.design_kg - kg, spare_kg)
+}
+
+// What the axle gains beyond whole blocks, if it's loaded to `kg`.
+pub spec fn odd_kg(kg: Int, axle: Axle, block_kg: Kilograms) -> Int {
+  (kg - axle.weight_kg) % block_kg
+}
+
+// Any axle that gets more than it takes not to be light, by the kilogram or in whole blocks, has a
+// system that wants the load.
 pub spec fn has_reasons(planned: VehiclePlan, vehicle: Vehicle, limits: Limits) -> Bool {
   every each in planned.axles {
     vehicle.axles.get(each.axle - 1) is some(axle)
-      and (is_least(each, axle, limits) or any system: System {
-        is_wanted(planned.vehicle, vehicle, each.axle, system, limits)
-      })
+      and (is_least(each, axle, limits)
+        or is_fewest_blocks(each, axle, limits)
+        or any system: System {
+          is_wanted(planned.vehicle, vehicle, each.axle, system, limits)
+        })
   }
 }
 
@@ -111,6 +134,12 @@ pub spec fn has_no_room(planned: VehiclePlan, vehicle: Vehicle, tested: Strength
 // The axle gets no more than it takes not to be light.
 pub spec fn is_least(planned: AxlePlan, axle: Axle, limits: Limits) -> Bool {
   planned.add_kg == 0 or 1000 * (planned.planned_kg - 1) < limits.light_below.units * axle.design_kg
+}
+
+// The axle gets whole blocks, and would be light with one fewer.
+pub spec fn is_fewest_blocks(planned: AxlePlan, axle: Axle, limits: Limits) -> Bool {
+  odd_kg(planned.planned_kg, axle, limits.block_kg) == 0
+    and 1000 * (planned.planned_kg - limits.block_kg) < limits.light_below.units * axle.design_kg
 }
 
 pub spec fn added_kg(axles: [AxlePlan]) -> Int { axles.sum(each => each.add_kg) }
