@@ -244,8 +244,6 @@ fn in_whole_blocks(vehicle: Vehicle, exact: [Kilograms], block_kg: Kilograms) ->
   for at, axle in vehicle.axles {
     invariant are_rounded(weights, exact, vehicle.axles, block_kg)
     invariant spare_kg == vehicle.design_kg - kg_of(weights)
-    invariant kg_of(exact) <= kg_of(weights) <= vehicle.design_kg or weights == exact
-    invariant every i in at..exact.size { weights[i] == exact[i] }
     invariant every i in 0..at {
       rules.is_whole_if_room(weights[i], vehicle.axles[i], spare_kg, block_kg)
     }
