@@ -55,7 +55,7 @@ vehicle's weight in tonnes. **Smaller slips go unnoticed,** and can change the v
 
 ## The limits
 None of these is built in. **[The example's](examples/limits.json) are for illustration, so supply
-those of your own inspection.** All but one are percentages, to one place.
+those of your own inspection.** All but two are percentages, to one place.
 
 | Limit | What it means |
 |-|-|
@@ -69,6 +69,7 @@ those of your own inspection.** All but one are percentages, to one place.
 | `lockup.credit` | A locked wheel counts for at least this much of half its axle's design weight. The default is 0 |
 | `lockup.pass_above` | A system passes on strength if more than this share of its wheels lock. The default of 100 means never |
 | `lockup.on_light_axles` | Whether a lock on a light axle earns those two. The default is false |
+| `block_kg` | The weight of one ballast block, a whole number from 1 to 4,294,967,295. It changes only the load plan. The default is 1 |
 
 ## Fail or retest?
 An axle *could take more load* if it's light, or if both it and its vehicle are under their design
@@ -106,6 +107,10 @@ even if the sheet fails. If there's no such axle, it says `Load plan: none neede
    weight, and has a wheel that needs load in a system whose forecast isn't yet a pass, by force or
    on locks. Each kilogram goes to the one at the lowest share of its design weight, or the
    frontmost on a tie. It stops when none qualifies, or the vehicle is at its design weight.
+3. What each axle gains is then rounded up to whole blocks of `block_kg`, from the front. The
+   planned weights, the total and the forecasts go by the rounded gains. **A gain isn't rounded if
+   that would leave its axle or its vehicle over its design weight.** It then stays as it was, and
+   takes part of a block.
 
 Only a system whose strength is a retest has a *forecast*. Each wheel that needs load in it is taken
 to lock, and to earn what the lockup rule gives on an axle that isn't light. If it locked before,
@@ -185,8 +190,10 @@ The load plan:
   design weight.
 - What it adds, to each axle and in all, agrees with those weights, and so does what a vehicle is
   over by. If a vehicle is left over its design weight, no axle gains more than step 1 gives it.
-- An axle gains more than step 1 gives it only if a lock or a valve cut it short in a system that's
-  retested. If the axle wasn't light, that system could pass.
+- Each gain is whole blocks, unless rounding it up would leave its axle or its vehicle, as planned,
+  over its design weight.
+- An axle gains more than step 1 gives it, rounded up to whole blocks, only if a lock or a valve cut
+  it short in a system that's retested. If the axle wasn't light, that system could pass.
 - A listed vehicle has a forecast for each system whose strength is a retest, and for no other. It's
   a pass, by force or on locks, unless the vehicle has reached its design weight, or every axle has
   that needs load for that system.
@@ -203,7 +210,10 @@ These are only tested:
 - That topping up goes to the lowest share first and stops as soon as it can, and a forecast's
   figures, exact outcome and order. Whole plans are compared with a model that adds a kilogram at a
   time. The built program plans for the largest weights, on 50,000 axles.
-- That the rules tell real defects from too little load, with trucks of known condition on simulated
+- That blocks change no report and make no axle's planned weight less, that rounding adds less than
+  a block and goes from the front, and that a forecast is for the weights that are listed. Plans in
+  blocks are compared with that model, and with the plans without them.
+ defects from too little load, with trucks of known condition on simulated
   rollers. Their valves only cut the force on a light axle.
 - That an imbalance is found whichever pressures were read, if the weaker wheel outlasts the other's
   lock. One that locks no later is only judged on the readings before that.
