@@ -213,7 +213,7 @@ These are only tested:
 - That blocks change no report and make no axle's planned weight less, that rounding adds less than
   a block and goes from the front, and that a forecast is for the weights that are listed. Plans in
   blocks are compared with that model, and with the plans without them.
- defects from too little load, with trucks of known condition on simulated
+- That the rules tell real defects from too little load, with trucks of known condition on simulated
   rollers. Their valves only cut the force on a light axle.
 - That an imbalance is found whichever pressures were read, if the weaker wheel outlasts the other's
   lock. One that locks no later is only judged on the readings before that.
