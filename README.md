@@ -142,20 +142,24 @@ are numbered from 1, and `over_kg` is 0 unless the vehicle is left over its desi
 These are proved of `brakes.judge` and `brakes.plan`, for every sheet and set of limits.
 
 The sheet:
-- No sheet has a figure past the three limits above, however it was made, and the check for them
-  finds nothing in a sheet that's within them.
+- No sheet has a figure past the three limits under "The sheet", since every sheet is checked as
+  it's made. That check refuses nothing that's within them.
 - Judging a sheet or planning its load doesn't panic, unless a vehicle's total force or weight is
   too large to hold. The proof leaves those totals out. By arithmetic, it takes over 100 million
   axles, or a 20 GB sheet.
 
 The verdict:
-- A sheet passes exactly when it's sound: each system has the advised strength or passes on locks,
-  each wheel gives the least effort and is within the advisory limits for balance and drag, and each
-  axle's main brake could be compared.
-- It fails exactly when a wheel is out of balance past the limit other than by a guess, keeps
-  turning below the least effort, or drags past the limit that a full test would have, or when a
-  system fails on strength. So nothing on another axle excuses an imbalance, and a retest hides none
-  of those.
+- A sheet gets a pass, with no advisory, exactly when all of these hold:
+  - Each system has the advised strength, or passes on locks.
+  - Each wheel gives the least effort, and is within the advisory limits for balance and drag.
+  - Each axle's two main brakes could be compared.
+- It fails exactly when one of these holds. So nothing on another axle excuses an imbalance, and a
+  retest hides none of them.
+  - A wheel is out of balance past the fail limit, and that isn't a guess.
+  - A wheel keeps turning below the least effort.
+  - A wheel drags past the fail limit. On a light axle, that's the limit at the least weight that
+    isn't light.
+  - A system fails on strength.
 - On a light axle with no valve, a wheel fails for balance, effort or drag if the same readings
   would fail it at the least weight that isn't light. That leaves out only a guess.
 - A wheel that drags past the limit means a retest or a fail, and so does a guessed imbalance.
@@ -192,11 +196,22 @@ The load plan:
   over by. If a vehicle is left over its design weight, no axle gains more than step 1 gives it.
 - Each gain is whole blocks, unless rounding it up would leave its axle or its vehicle, as planned,
   over its design weight.
-- An axle gains more than step 1 gives it, rounded up to whole blocks, only if a lock or a valve cut
-  it short in a system that's retested. If the axle wasn't light, that system could pass.
-- A listed vehicle has a forecast for each system whose strength is a retest, and for no other. It's
-  a pass, by force or on locks, unless the vehicle has reached its design weight, or every axle has
-  that needs load for that system.
+- An axle gets no more blocks than it takes not to be light, unless a lock or a valve cut it short
+  in a system that's retested. If the axle wasn't light, that system could pass.
+- A listed vehicle has a forecast for each system whose strength is a retest, and for no other.
+- A forecast says `pass` or `pass on locks` unless there's no more room. That's when the vehicle is
+  at or over its design weight, or each axle that needs load for that system is at its own. That the
+  forecast is right for the listed weights is only tested.
+
+The rules themselves leave some gaps:
+- **Some imbalances aren't judged.** A system's balance is judged only on an axle where both wheels
+  have a run for it, and a wheel is judged only at pressures below its own lock. So a sheet can pass
+  with one wheel's parking run left out, or with two very different forces that locked at one
+  pressure.
+- **A system that "could pass" may fail at every real load,** since a wheel's best takes no account
+  of the load that other axles need.
+- **A plan isn't always the best load.** Where its forecast is `short`, the same load may be
+  enough if it's shared differently between the axles.
 
 The proofs start at a `Sheet` and `Limits`, and stop at the `Report` or the `Plan`. They show that
 an estimated force lies on the straight line, and not that a real brake's does. Nor do they show
@@ -210,13 +225,13 @@ These are only tested:
 - That topping up goes to the lowest share first and stops as soon as it can, and a forecast's
   figures, exact outcome and order. Whole plans are compared with a model that adds a kilogram at a
   time. The built program plans for the largest weights, on 50,000 axles.
-- That blocks change no report and make no axle's planned weight less, that rounding adds less than
-  a block and goes from the front, and that a forecast is for the weights that are listed. Plans in
-  blocks are compared with that model, and with the plans without them.
+- That blocks change no report and make no axle's planned weight less, and that rounding adds less
+  than a block and goes from the front. Plans in blocks are compared with that model, and with the
+  plans without them.
 - That the rules tell real defects from too little load, with trucks of known condition on simulated
   rollers. Their valves only cut the force on a light axle.
 - That an imbalance is found whichever pressures were read, if the weaker wheel outlasts the other's
-  lock. One that locks no later is only judged on the readings before that.
+  lock.
 - Reading JSON, which figure a refusal names, and that a complete sheet is accepted and gets a
   report, even one with 2.2 million axles.
 - The words and JSON of a report and a plan, the command's exit codes, that `--plan` changes neither
