@@ -117,13 +117,34 @@ test "a full truck may only reach an advisory" {
   ])
 }
 
-test "an axle with load sensing is loaded until the supplied grip would pass" {
+fn trailer_with_valve(weight_kg: Kilograms, newtons: Newtons) -> Sheet {
+  sensing = Axle { ..axle(weight_kg, 8000, [gives(newtons), parking(9000)]), load_sensing: true }
+  Sheet { trailer: Vehicle { design_kg: 8000, axles: [sensing] } }
+}
+
+test "an axle that a valve held back is loaded to its design weight, where sound brakes pass" {
+  expect brakes.judge(trailer_with_valve(5200, 14_300), usual_limits()).verdict == :fail
+  expect brakes.judge(trailer_with_valve(8000, 22_000), usual_limits()).verdict == :pass
+  expect_plan(trailer_with_valve(2000, 5500), usual_limits(), [
+    "trailer axle 1: load to 8,000 kg (add 6,000 kg)",
+    "trailer: add 6,000 kg in all",
+    "trailer main: forecast pass, 54,936 N of 35,316 N",
+  ])
+}
+
+test "an axle that a valve held back stops at its vehicle's design weight" {
   sensing = Axle { ..rear(3000, gives(9000)), load_sensing: true }
   expect_plan(truck([front(7000, gives(20_000)), sensing]), usual_limits(), [
-    "truck axle 2: load to 8,318 kg (add 5,318 kg)",
-    "truck: add 5,318 kg in all",
-    "truck main: forecast pass, 97,120 N of 88,290 N",
+    "truck axle 2: load to 11,000 kg (add 8,000 kg)",
+    "truck: add 8,000 kg in all",
+    "truck main: forecast pass, 115,538 N of 88,290 N",
   ])
+}
+
+test "an axle that a valve held back is loaded as far, even if its system fails" {
+  sensing = Axle { ..rear(3000, gives(9000)), load_sensing: true }
+  lines = ["truck axle 2: load to 11,000 kg (add 8,000 kg)", "truck: add 8,000 kg in all"]
+  expect_plan(truck([front(7000, gives(4000)), sensing]), usual_limits(), lines, :fail)
 }
 
 test "a plan says how far a light axle's load puts the truck over its design weight" {
