@@ -55,6 +55,12 @@ pub fn for_retest(sheet: Sheet, limits: Limits) -> Plan {
       and rules.suits_vehicle(each, vehicle, limits)
   }
 
+  // A valve may cut the force at any weight short of its axle's design weight, and it's an excuse
+  // only on a light axle. So an axle that one held back is filled, if its vehicle has room.
+  claim every each in result.vehicles {
+    sheet.vehicle(each.vehicle) is some(vehicle) and rules.opens_valves(each, vehicle, attention)
+  }
+
   // A gain is whole blocks, unless there's no room for the rest of its last one.
   claim every each in result.vehicles {
     sheet.vehicle(each.vehicle) is some(vehicle) and rules.suits_blocks(each, vehicle, limits)
@@ -93,6 +99,7 @@ fn plan_vehicle(role: Role, vehicle: Vehicle, report: Report, limits: Limits) ->
       and rules.lists_retests(planned, report.attention)
       and rules.suits_axles(planned, vehicle, limits)
       and rules.suits_vehicle(planned, vehicle, limits)
+      and rules.opens_valves(planned, vehicle, report.attention)
       and rules.suits_blocks(planned, vehicle, limits)
       and rules.has_reasons(planned, vehicle, limits)
       and rules.aims_to_pass(planned, vehicle, report.systems)

@@ -16,6 +16,15 @@ pub spec fn has_retest(attention: [Attention], role: Role, number: Int) -> Bool 
   }
 }
 
+// A wheel on the axle with this number is named for being held back by a valve.
+pub spec fn is_held_back(attention: [Attention], role: Role, number: Int) -> Bool {
+  any each in attention {
+    each.wheel.vehicle == role
+      and each.wheel.axle == number
+      and any finding in each.findings { finding.issue is :held_back(_) }
+  }
+}
+
 // It lists just the axles that have a retest finding, once each, from the front.
 pub spec fn lists_retests(planned: VehiclePlan, attention: [Attention]) -> Bool {
   planned.axles.size > 0
@@ -51,6 +60,15 @@ pub spec fn suits_vehicle(planned: VehiclePlan, vehicle: Vehicle, limits: Limits
         vehicle.axles.get(each.axle - 1) is some(axle) and is_least(each, axle, limits)
       }
     }
+}
+
+// Each axle that a valve held back is at its design weight, unless the vehicle has no more room.
+pub spec fn opens_valves(planned: VehiclePlan, vehicle: Vehicle, attention: [Attention]) -> Bool {
+  tested_kg(vehicle.axles) + planned.add_kg >= vehicle.design_kg or every at, axle in vehicle.axles {
+    if is_held_back(attention, planned.vehicle, at + 1) {
+      planned.axles.any(each => each.axle == at + 1 and each.planned_kg == axle.design_kg)
+    }
+  }
 }
 
 // Each gain is whole blocks, unless rounding it up would overload the axle or the vehicle.

@@ -3,6 +3,7 @@
 import ./brakes { Report }
 import ./fixtures { usual_limits }
 import ./limits { Limits, LockupRule }
+import ./plan
 import ./sheet { Axle, Reading, Run, Sheet, System, Vehicle, Wheel }
 import ./units { Bar, Kilograms, Newtons }
 
@@ -18,14 +19,15 @@ data RealAxle { tonnes: Tonnes, load: Load, load_sensing: Bool, left: Power, rig
 type RealAxles = List<RealAxle> where 1 <= it.size <= 5
 
 // The force rises in 10 steps, until it reaches what the tyre can hold. That's rounded up, since a
-// lock that read low would show less grip than the tyre has.
-fn roll(axle: RealAxle, power: Power, grip: AnyGrip) -> Wheel {
+// lock that read low would show less grip than the tyre has. A valve cuts the force in proportion
+// to the load, up to `open_at`.
+fn roll(axle: RealAxle, power: Power, grip: AnyGrip, open_at: Load) -> Wheel {
   design_newtons = axle.tonnes * 4905
   most = (design_newtons * axle.load * grip).ceil_div(10_000)
-  valve = if axle.load_sensing { min(Int(axle.load), 65) } else { 65 }
+  valve = if axle.load_sensing { min(axle.load, open_at) } else { open_at }
   var readings = List<Reading>(), lock: Reading? = none
   for step in 1..=10 {
-    force = design_newtons * power * step * valve / 65_000
+    force = design_newtons * power * step * valve / (1000 * open_at)
     if force >= most {
       lock = Reading { bar: Bar(step), newtons: Newtons(most) }
       break
@@ -37,17 +39,20 @@ fn roll(axle: RealAxle, power: Power, grip: AnyGrip) -> Wheel {
   Wheel { drag_newtons: 0, runs: [Run { systems: copy System.all, readings, lock }] }
 }
 
-fn test_truck(real: [RealAxle], grip: AnyGrip, lockup: LockupRule) -> Report {
+fn roll_truck(real: [RealAxle], grip: AnyGrip, open_at: Load = 65) -> Sheet {
   axles = real.map(axle => Axle {
     weight_kg: Kilograms(axle.tonnes * 10 * axle.load),
     design_kg: Kilograms(axle.tonnes * 1000),
     load_sensing: axle.load_sensing,
-    left: roll(axle, axle.left, grip),
-    right: roll(axle, axle.right, grip),
+    left: roll(axle, axle.left, grip, open_at),
+    right: roll(axle, axle.right, grip, open_at),
   })
 
-  truck = Vehicle { design_kg: Kilograms(real.sum(axle => axle.tonnes * 1000)), axles }
-  brakes.judge(Sheet { truck }, Limits { ..usual_limits(), lockup })
+  Sheet { truck: Vehicle { design_kg: Kilograms(real.sum(axle => axle.tonnes * 1000)), axles } }
+}
+
+fn test_truck(real: [RealAxle], grip: AnyGrip, lockup: LockupRule) -> Report {
+  brakes.judge(roll_truck(real, grip), Limits { ..usual_limits(), lockup })
 }
 
 fn loaded(real: [RealAxle]) -> List<RealAxle> { real.map(axle => RealAxle { ..axle, load: 100 }) }
@@ -64,6 +69,35 @@ test "a sound truck never fails, and passes once it's loaded" (
 
   expect test_truck(sound, grip, lockup).verdict != :fail
   expect test_truck(loaded(sound), grip, lockup).verdict == :pass
+}
+
+test "following its plan never fails a sound truck, however late its valves open" (
+  real: RealAxles,
+  open_at: Load,
+  lockup: LockupRule,
+) {
+  // Each axle is light, and has a valve that keeps its wheels from locking.
+  var sound = real.map(axle => {
+    power = Power(56 + axle.left / 7)
+    RealAxle {
+      ..axle,
+      load: Load(15 + axle.load / 3),
+      load_sensing: true,
+      left: power,
+      right: power,
+    }
+  })
+
+  late = max(open_at, 65)
+  rules = Limits { ..usual_limits(), lockup }
+  for vehicle in plan.for_retest(roll_truck(sound, 70, late), rules).vehicles {
+    for each in vehicle.axles {
+      edit axle = sound[each.axle - 1]
+      axle.load = Load(Int(each.planned_kg).ceil_div(10 * axle.tonnes))
+    }
+  }
+
+  expect brakes.judge(roll_truck(sound, 70, late), rules).verdict != :fail
 }
 
 test "a system that fails on strength still fails under a full load" (
