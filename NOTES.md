@@ -8,6 +8,11 @@ It doesn't name rule 10, so that rule wins where they clash. Rule 14 forbids rou
 - May a light axle's gain be rounded up if that leaves the vehicle over its design weight, or
   further over? Today it isn't, since rule 10 is taken to allow only what a full test needs.
 
+Should an axle be planned to its design weight if a valve held it back, but its brakes were strong
+enough anyway? The ticket's "must hold" could be read that way, but its rule goes by the finding, and
+such an axle has none. Today it's listed only for another retest finding, such as drag, and is then
+raised like any light axle.
+
 ## Rules that must always hold
 1. Strong brakes on one axle never excuse a failed balance test on another.
 2. Each wheel's force counts exactly once for each brake system that acts on it, and for no other.
@@ -29,6 +34,8 @@ It doesn't name rule 10, so that rule wins where they clash. Rule 14 forbids rou
 13. `block_kg` changes nothing but the plan.
 14. No axle is planned to weigh less with blocks than it would without them.
 15. A plan's totals and forecasts are for the weights that it lists.
+16. An axle with a "load sensing held" finding is planned to its design weight, unless its vehicle
+    has no more room.
 
 ## Other rules
 - A kilogram weighs 9.81 N. A value that's exactly on a limit is within it.

@@ -32,7 +32,7 @@ whole kilograms, and pressures are in bar, to two places.
 |-|-|
 | sheet | A `truck`, a `trailer` or both |
 | vehicle | `design_kg`, the weight that its brakes have to stop, and its `axles` from the front. For a semi-trailer, give the weight that its own axles are built to carry |
-| axle | `weight_kg` as tested, `design_kg`, a `left` and a `right` wheel, and `load_sensing` if a valve cuts its main brake when it's light |
+| axle | `weight_kg` as tested, `design_kg`, a `left` and a `right` wheel, and `load_sensing` if a valve cuts its main brake when it's light. A valve holds back only a run that lists `main` |
 | wheel | `drag_newtons` with the brakes released, and its `runs` |
 | run | The `systems` that it stands for (`main`, `backup`, `parking`), the `readings` at rising pressures while the wheel turned, and the `lock` if it locked |
 
@@ -105,8 +105,10 @@ even if the sheet fails. If there's no such axle, it says `Load plan: none neede
    time.
 2. Axles are then topped up, as if a kilogram at a time. One qualifies if it's under its design
    weight, and has a wheel that needs load in a system whose forecast isn't yet a pass, by force or
-   on locks. Each kilogram goes to the one at the lowest share of its design weight, or the
-   frontmost on a tie. It stops when none qualifies, or the vehicle is at its design weight.
+   on locks. One with a "load sensing held" finding qualifies until it's at its design weight,
+   whatever the forecasts say, and even if that system fails. Each kilogram goes to the one at the
+   lowest share of its design weight, or the frontmost on a tie. It stops when none qualifies, or
+   the vehicle is at its design weight.
 3. What each axle gains is then rounded up to whole blocks of `block_kg`, from the front. The
    planned weights, the total and the forecasts go by the rounded gains. **A gain isn't rounded if
    that would leave its axle or its vehicle over its design weight.** It then stays as it was, and
@@ -196,8 +198,10 @@ The load plan:
   over by. If a vehicle is left over its design weight, no axle gains more than step 1 gives it.
 - Each gain is whole blocks, unless rounding it up would leave its axle or its vehicle, as planned,
   over its design weight.
-- An axle gets no more blocks than it takes not to be light, unless a lock or a valve cut it short
-  in a system that's retested. If the axle wasn't light, that system could pass.
+- An axle with a "load sensing held" finding is planned to its design weight, unless its vehicle,
+  as planned, is at or over its own.
+- Any other gets no more blocks than it takes not to be light, unless a lock cut it short in a
+  system that's retested. If the axle wasn't light, that system could pass.
 - A listed vehicle has a forecast for each system whose strength is a retest, and for no other.
 - A forecast says `pass` or `pass on locks` unless there's no more room. That's when the vehicle is
   at or over its design weight, or each axle that needs load for that system is at its own. That the
@@ -229,7 +233,7 @@ These are only tested:
   than a block and goes from the front. Plans in blocks are compared with that model, and with the
   plans without them.
 - That the rules tell real defects from too little load, with trucks of known condition on simulated
-  rollers. Their valves only cut the force on a light axle.
+  rollers. Their valves only cut the force on a light axle, except where a plan is followed.
 - That an imbalance is found whichever pressures were read, if the weaker wheel outlasts the other's
   lock.
 - Reading JSON, which figure a refusal names, and that a complete sheet is accepted and gets a

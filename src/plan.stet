@@ -66,10 +66,11 @@ pub fn for_retest(sheet: Sheet, limits: Limits) -> Plan {
     sheet.vehicle(each.vehicle) is some(vehicle) and rules.suits_blocks(each, vehicle, limits)
   }
 
-  // Load beyond a full test's blocks is only for a system that's retested. On an axle that isn't
-  // light, that system has to be one that could pass.
+  // Load beyond a full test's blocks is only for a valve, or for a system that's retested. On an
+  // axle that isn't light, that system has to be one that could pass.
   claim every each in result.vehicles {
-    sheet.vehicle(each.vehicle) is some(vehicle) and rules.has_reasons(each, vehicle, limits)
+    sheet.vehicle(each.vehicle) is some(vehicle)
+      and rules.has_reasons(each, vehicle, attention, limits)
   }
 
   // Just the retested systems have forecasts, and one is left short of a pass only for lack of
@@ -101,7 +102,7 @@ fn plan_vehicle(role: Role, vehicle: Vehicle, report: Report, limits: Limits) ->
       and rules.suits_vehicle(planned, vehicle, limits)
       and rules.opens_valves(planned, vehicle, report.attention)
       and rules.suits_blocks(planned, vehicle, limits)
-      and rules.has_reasons(planned, vehicle, limits)
+      and rules.has_reasons(planned, vehicle, report.attention, limits)
       and rules.aims_to_pass(planned, vehicle, report.systems)
   } else {
     every number: Int { not rules.has_retest(report.attention, role, number) }
@@ -112,7 +113,8 @@ fn plan_vehicle(role: Role, vehicle: Vehicle, report: Report, limits: Limits) ->
 
   retested = report.systems.filter(each => each.vehicle == role and each.verdict is :retest)
   least = least_weights(vehicle.axles, is_listed, limits)
-  exact = topped_up(vehicle, least, retested, limits)
+  for_valves = weights_for_valves(role, vehicle.axles, least, report.attention)
+  exact = topped_up(vehicle, least, for_valves, retested, limits)
   weights = in_whole_blocks(vehicle, exact, limits.block_kg)
   prove every each in retested {
     if is_served(each, vehicle.axles, exact, limits) {
@@ -161,26 +163,63 @@ fn least_weights(axles: [Axle], is_listed: [Bool], limits: Limits) -> List<Kilog
   })
 }
 
-// Adds load until each system's forecast is a pass, or there's no room for more. A forecast depends
-// only on axles that qualify for as long as it's short. So each system's needs can be found
-// separately, and the vehicle's weight then decides how far they're met.
+// Returns the weights that valves would ask for, if the vehicle could take any load. One may go on
+// cutting the force until its axle is full, which no forecast allows for.
+fn weights_for_valves(
+  role: Role,
+  axles: [Axle],
+  least: [Kilograms],
+  attention: [Attention],
+) -> List<Kilograms> {
+  proved require least.size == axles.size
+  proved require every each in attention {
+    if each.wheel.vehicle == role { 1 <= each.wheel.axle <= axles.size }
+  }
+
+  claim never panics
+  claim result.size == axles.size
+  claim every at, axle in axles {
+    result[at]
+      == if rules.is_held_back(attention, role, at + 1) { axle.design_kg } else { least[at] }
+  }
+
+  var most = copy least
+  for each in attention {
+    if each.wheel.vehicle == role and each.findings.any(finding => finding.issue is :held_back(_)) {
+      most[each.wheel.axle - 1] = axles[each.wheel.axle - 1].design_kg
+    }
+  }
+
+  most
+}
+
+// Adds load until the valves have theirs and each system's forecast is a pass, or there's no room
+// for more. A forecast depends only on axles that qualify for as long as it's short. So each
+// system's needs can be found separately, and the vehicle's weight then decides how far they're
+// met.
 fn topped_up(
   vehicle: Vehicle,
   least: [Kilograms],
+  for_valves: [Kilograms],
   retested: [Strength],
   limits: Limits,
 ) -> List<Kilograms> {
-  proved require are_raised(least, vehicle.axles)
+  proved require are_raised(least, vehicle.axles), are_raised_from(for_valves, least, vehicle.axles)
   proved require every system in retested { forecast.is_on(system, vehicle.axles) }
   claim never panics except [prelude.Slice.sum]
-  claim are_wanted(result, least, retested, vehicle.axles)
+  claim are_raised_from(result, least, vehicle.axles)
+  claim every at, kg in for_valves {
+    (result[at] <= kg or retested.any(system => asks_for(system, at)))
+      and (result[at] >= kg or kg_of(result) >= vehicle.design_kg)
+  }
+
   claim kg_of(result) <= vehicle.design_kg or result == least
   claim kg_of(result) >= vehicle.design_kg
     or every system in retested { is_served(system, vehicle.axles, result, limits) }
 
-  var wanted = copy least
+  var wanted = copy for_valves
   for done, system in retested {
-    invariant are_wanted(wanted, least, retested, vehicle.axles)
+    invariant are_wanted(wanted, for_valves, retested, vehicle.axles)
     invariant every each in retested[..done] { is_served(each, vehicle.axles, wanted, limits) }
 
     needed = weights_to_pass(system, vehicle.axles, least, limits)

@@ -252,20 +252,20 @@ test "an axle that gains nothing gets no block" {
   ])
 }
 
-test "an axle with load sensing is forecast at its rounded weight" {
+test "an axle with load sensing is planned as far in blocks" {
   sensing = Axle { ..rear(3000, gives(9000)), load_sensing: true }
   readings = truck([front(7000, gives(20_000)), sensing])
   rules = with_blocks(usual_limits(), 250)
   expect_plan(readings, rules, [
-    "truck axle 2: load to 8,500 kg (add 5,500 kg)",
-    "truck: add 5,500 kg in all",
-    "truck main: forecast pass, 98,370 N of 88,290 N",
+    "truck axle 2: load to 11,000 kg (add 8,000 kg)",
+    "truck: add 8,000 kg in all",
+    "truck main: forecast pass, 115,538 N of 88,290 N",
   ])
 
   expect json.encode(plan.for_retest(readings, rules))
     == `{"vehicles":[{"vehicle":"truck",`
-      + `"axles":[{"axle":2,"planned_kg":8500,"add_kg":5500}],"add_kg":5500,"over_kg":0,`
-      + `"forecasts":[{"system":"main","outcome":"pass","newtons":98370,"required_newtons":88290}]}]}`
+      + `"axles":[{"axle":2,"planned_kg":11000,"add_kg":8000}],"add_kg":8000,"over_kg":0,`
+      + `"forecasts":[{"system":"main","outcome":"pass","newtons":115538,"required_newtons":88290}]}]}`
 }
 
 test "a sheet that fails is planned in blocks too, and one that passes still needs no plan" {

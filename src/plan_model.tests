@@ -41,8 +41,14 @@ fn model_forecast(tested: Strength, vehicle: Vehicle, weights: [Int], rules: Lim
 }
 
 // Returns the axle that gets the next kilogram, if any qualifies.
-fn next_axle(retested: [Strength], vehicle: Vehicle, weights: [Int], rules: Limits) -> Int? {
-  var qualified = List<Int>()
+fn next_axle(
+  retested: [Strength],
+  held: [Int],
+  vehicle: Vehicle,
+  weights: [Int],
+  rules: Limits,
+) -> Int? {
+  var qualified = held.filter(at => weights[at] < vehicle.axles[at].design_kg)
   for system in retested {
     if model_forecast(system, vehicle, weights, rules).outcome is :pass | :pass_on_locks {
       continue
@@ -78,8 +84,11 @@ fn model_vehicle(role: Role, vehicle: Vehicle, report: Report, rules: Limits) ->
 
   over_kg = max(weights.sum() - vehicle.design_kg, 0)
   retested = report.systems.filter(each => each.vehicle == role and each.verdict == :retest)
+  held = findings
+    .filter(each => each.wheel.vehicle == role and each.issue is :held_back(_))
+    .map(each => each.wheel.axle - 1)
   while weights.sum() < vehicle.design_kg {
-    at = next_axle(retested, vehicle, weights, rules) else break
+    at = next_axle(retested, held, vehicle, weights, rules) else break
     weights[at] += 1
   }
 

@@ -6,6 +6,11 @@ spec fn is_about(report: Report, role: Role, vehicle: Vehicle, limits: Limits) -
   (every each in report.attention {
     if each.wheel.vehicle == role { 1 <= each.wheel.axle <= vehicle.axles.size }
   })
+    and (every at, axle in vehicle.axles {
+      if rules.is_held_back(report.attention, role, at + 1) {
+        rules.has_retest(report.attention, role, at + 1) and limits.is_light(axle)
+      }
+    })
     and every system in report.systems {
       if system.vehicle == role and system.verdict == :retest {
         forecast.is_on(system, vehicle.axles) and every each in system.wheels {
@@ -85,6 +90,11 @@ spec fn is_raised(kg: Int, from_kg: Int, axle: Axle) -> Bool {
 spec fn are_raised(weights: [Kilograms], axles: [Axle]) -> Bool {
   weights.size == axles.size
     and every at, axle in axles { is_raised(weights[at], axle.weight_kg, axle) }
+}
+
+spec fn are_raised_from(weights: [Kilograms], least: [Kilograms], axles: [Axle]) -> Bool {
+  weights.size == least.size == axles.size
+    and every at, axle in axles { is_raised(weights[at], least[at], axle) }
 }
 
 // Each axle is at its least weight, unless one of these systems asks for more.

@@ -64,11 +64,12 @@ pub spec fn suits_vehicle(planned: VehiclePlan, vehicle: Vehicle, limits: Limits
 
 // Each axle that a valve held back is at its design weight, unless the vehicle has no more room.
 pub spec fn opens_valves(planned: VehiclePlan, vehicle: Vehicle, attention: [Attention]) -> Bool {
-  tested_kg(vehicle.axles) + planned.add_kg >= vehicle.design_kg or every at, axle in vehicle.axles {
-    if is_held_back(attention, planned.vehicle, at + 1) {
-      planned.axles.any(each => each.axle == at + 1 and each.planned_kg == axle.design_kg)
+  tested_kg(vehicle.axles) + planned.add_kg >= vehicle.design_kg
+    or every at, axle in vehicle.axles {
+      if is_held_back(attention, planned.vehicle, at + 1) {
+        planned.axles.any(each => each.axle == at + 1 and each.planned_kg == axle.design_kg)
+      }
     }
-  }
 }
 
 // Each gain is whole blocks, unless rounding it up would overload the axle or the vehicle.
@@ -90,13 +91,19 @@ pub spec fn odd_kg(kg: Int, axle: Axle, block_kg: Kilograms) -> Int {
   (kg - axle.weight_kg) % block_kg
 }
 
-// Any axle that gets more than it takes not to be light, by the kilogram or in whole blocks, has a
-// system that wants the load.
-pub spec fn has_reasons(planned: VehiclePlan, vehicle: Vehicle, limits: Limits) -> Bool {
+// Any axle that gets more than it takes not to be light, by the kilogram or in whole blocks, was
+// held back by a valve or has a system that wants the load.
+pub spec fn has_reasons(
+  planned: VehiclePlan,
+  vehicle: Vehicle,
+  attention: [Attention],
+  limits: Limits,
+) -> Bool {
   every each in planned.axles {
     vehicle.axles.get(each.axle - 1) is some(axle)
       and (is_least(each, axle, limits)
         or is_fewest_blocks(each, axle, limits)
+        or is_held_back(attention, planned.vehicle, each.axle)
         or any system: System {
           is_wanted(planned.vehicle, vehicle, each.axle, system, limits)
         })
