@@ -144,3 +144,29 @@ test "a light axle fails if even a wheel's highest force is past the limit" {
   expect trailer(1600, 3640).verdict == :retest
   expect trailer(1600, 3639).verdict == :fail
 }
+
+// A main brake that gives this force at 6 bar, still turning.
+fn gives(newtons: Int) -> Text { run(`"main"`, [point("1", 3000), point("6", newtons)]) }
+
+fn parking_brake(newtons: Int = 9000) -> Text { run(`"parking"`, [point("0", newtons)]) }
+
+// It's built for 8 t, and has one axle.
+fn small_trailer(weight_kg: Int, left: Str, right: Str) -> Text {
+  vehicle("trailer", 8000, [axle(weight_kg, 8000, left, right)])
+}
+
+test "a parking run can't be left out on one side" {
+  parked = wheel([gives(22_000), parking_brake(15_000)])
+  dead = wheel([gives(22_000), parking_brake(0)])
+  expect report_for(small_trailer(8000, parked, dead)).verdict == :fail
+
+  bare = wheel([gives(22_000)])
+  expect refusal(each(small_trailer(8000, parked, bare), small_trailer(8000, bare, parked)))
+    == "trailer.axles[0]: needs a parking run on both wheels, or on neither"
+}
+
+test "a backup can act on one side" {
+  left = wheel([gives(22_000), parking_brake(), run(`"backup"`, [point("0", 15_000)])])
+  right = wheel([gives(22_000), parking_brake()])
+  expect report_for(small_trailer(8000, left, right)).verdict == :pass
+}
