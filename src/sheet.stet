@@ -261,3 +261,8 @@ spec fn is_within(wheel: Wheel, weight_kg: Int) -> Bool {
 pub proof fn every_sheet_is_believable(sheet: Sheet, role: Role) {
   claim if sheet.vehicle(role) is some(vehicle) { is_believable(vehicle) }
 }
+
+// So a wheel can't escape the balance test of its main or parking brake by having no run.
+pub proof fn only_a_backup_is_one_sided(axle: Axle, system: System) {
+  claim system == :backup or (axle.left.run(system) is none) == (axle.right.run(system) is none)
+}
