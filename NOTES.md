@@ -36,6 +36,7 @@ raised like any light axle.
 15. A plan's totals and forecasts are for the weights that it lists.
 16. An axle with a "load sensing held" finding is planned to its design weight, unless its vehicle
     has no more room.
+17. No accepted sheet has a parking run on just one wheel of an axle.
 
 ## Other rules
 - A kilogram weighs 9.81 N. A value that's exactly on a limit is within it.
@@ -79,7 +80,8 @@ raised like any light axle.
 - Wheels are ranked by their worst verdict, and then by how far out their force is. Among retests, a
   wheel that may need repair comes before one that only needs load.
 - A required system that acts on no wheel fails, with no wheel named.
-- A sheet with several figures that can't be right is refused for the first one.
+- A sheet with several figures that can't be right is refused for the first one. One that's also
+  incomplete, as with a one-sided parking brake, is refused for that instead.
 - An unknown field in a sheet or the limits is refused. Forces and weights go up to 4,294,967,295.
 - Any retest finding puts its axle in the plan, even at a wheel that also fails. An axle that was
   tested over its design weight is left at that weight.

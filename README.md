@@ -36,9 +36,11 @@ whole kilograms, and pressures are in bar, to two places.
 | wheel | `drag_newtons` with the brakes released, and its `runs` |
 | run | The `systems` that it stands for (`main`, `backup`, `parking`), the `readings` at rising pressures while the wheel turned, and the `lock` if it locked |
 
-Every wheel needs a run for the main brake, and can have at most one for each system. Read both
-wheels of an axle at the same pressures, for as long as each one turns. For a spring brake, give one
-reading at 0 bar. If one wheel locks and the other isn't read at that pressure, the other's force
+Every wheel needs a run for the main brake, and can have at most one for each system. An axle needs a
+parking run on both wheels or on neither, but a backup may act on one, as a diagonal circuit does.
+
+Read both wheels of an axle at the same pressures, for as long as each one turns. For a spring brake,
+give one reading at 0 bar. If one wheel locks and the other isn't read at that pressure, the other's force
 there is estimated from its points on either side. The report says so, as `is_estimate` in JSON.
 
 On a light axle, an imbalance that's past the fail limit only by estimate is a *guess*, and gets a
@@ -146,6 +148,7 @@ These are proved of `brakes.judge` and `brakes.plan`, for every sheet and set of
 The sheet:
 - No sheet has a figure past the three limits under "The sheet", since every sheet is checked as
   it's made. That check refuses nothing that's within them.
+- No axle has a main or a parking run on just one wheel, which is checked in the same way.
 - Judging a sheet or planning its load doesn't panic, unless a vehicle's total force or weight is
   too large to hold. The proof leaves those totals out. By arithmetic, it takes over 100 million
   axles, or a 20 GB sheet.
@@ -210,7 +213,7 @@ The load plan:
 The rules themselves leave some gaps:
 - **Some imbalances aren't judged.** A system's balance is judged only on an axle where both wheels
   have a run for it, and a wheel is judged only at pressures below its own lock. So a sheet can pass
-  with one wheel's parking run left out, or with two very different forces that locked at one
+  with one wheel's backup run left out, or with two very different forces that locked at one
   pressure.
 - **A system that "could pass" may fail at every real load,** since a wheel's best takes no account
   of the load that other axles need.

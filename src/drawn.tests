@@ -14,6 +14,8 @@ pub data DrawnAxle { power: Level, load: Level, sensing: Bool, left: DrawnWheel,
 pub type DrawnAxles = List<DrawnAxle> where 1 <= it.size <= 3
 pub type DrawnSheet = truck(DrawnAxles) | trailer(DrawnAxles) | both(DrawnAxles, DrawnAxles)
 
+fn Layout.has_parking(self) -> Bool { self is :shared | :separate | :parking_only }
+
 // The readings are at 2, 4 and 6 bar. A lock comes between two of those, or at one of them.
 // A sheet can't have a force that's more than its axle's weight, which is `most`.
 fn build_run(drawn: DrawnRun, power: Level, most: Int, systems: List<System>) -> Run {
@@ -28,16 +30,19 @@ fn build_run(drawn: DrawnRun, power: Level, most: Int, systems: List<System>) ->
   Run { systems, readings: copy readings[..step], lock: Reading { bar, newtons: forces[step] } }
 }
 
-fn build_wheel(drawn: DrawnWheel, power: Level, most: Int) -> Wheel {
+// A wheel gets a parking run if the opposite one has one, since a sheet is refused otherwise.
+fn build_wheel(drawn: DrawnWheel, opposite: Layout, power: Level, most: Int) -> Wheel {
   main = build_run(drawn.main, power, most, [:main])
-  runs: List<Run> = match drawn.layout {
+  parking = build_run(drawn.other, power, most, [:parking])
+  var runs: List<Run> = match drawn.layout {
     :main_only => [main]
     :shared => [build_run(drawn.main, power, most, [:backup, :main, :parking])]
     :separate => [build_run(drawn.other, power, most, [:parking, :backup]), main]
     :backup_only => [build_run(drawn.main, power, most, [:main, :backup])]
-    :parking_only => [main, build_run(drawn.other, power, most, [:parking])]
+    :parking_only => [main, parking]
   }
 
+  if opposite.has_parking() and not drawn.layout.has_parking() { runs.push(parking) }
   Wheel { drag_newtons: Newtons(20 * drawn.drag * drawn.drag), runs }
 }
 
@@ -48,8 +53,8 @@ fn build_axle(drawn: DrawnAxle, design_kg: Kilograms) -> Axle {
     weight_kg,
     design_kg,
     load_sensing: drawn.sensing,
-    left: build_wheel(drawn.left, drawn.power, most),
-    right: build_wheel(drawn.right, drawn.power, most),
+    left: build_wheel(drawn.left, drawn.right.layout, drawn.power, most),
+    right: build_wheel(drawn.right, drawn.left.layout, drawn.power, most),
   }
 }
 

@@ -71,9 +71,9 @@ test "only a system whose strength is a retest has a forecast" {
 test "each system's axles stop when its own forecast passes" {
   // The main brake needs 107,910 N, and the parking brake, on the rear alone, needs 35,316 N.
   front = even_axle(locking([3000, 12_000]), 3000)
-  var rear = front
-  rear.left.runs.push(locking([6000], [:parking]))
-  rear.right = rear.left
+  var parked = front.left
+  parked.runs.push(locking([6000], [:parking]))
+  rear = Axle { ..front, left: parked, right: parked }
   rules = Limits { ..usual_limits(), lockup: LockupRule {} }
   planned = for_retest(Sheet { truck: vehicle_of([front, rear]) }, rules).vehicles[0]
   expect planned.axles.map(axle => axle.planned_kg) == [6745, 8829]

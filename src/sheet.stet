@@ -32,7 +32,9 @@ pub data Axle {
   right: Wheel,
 }
   where are_comparable(left, right),
-    "needs both wheels read at the same pressures, for as long as each one turns"
+    "needs both wheels read at the same pressures, for as long as each one turns",
+    (left.run(:parking) is none) == (right.run(:parking) is none),
+    "needs a parking run on both wheels, or on neither"
 
 // `drag_newtons` is the force with every brake released.
 pub data Wheel { drag_newtons: Newtons, runs: List<Run> }

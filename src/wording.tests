@@ -2,8 +2,8 @@
 import json
 import ./drawn { DrawnLimits, DrawnSheet }
 import ./findings { Drag, Imbalance, Limited, OfSystem, Shortfall }
-import ./fixtures { axle_of, even_axle, locking, turning, usual_limits, vehicle_of }
-import ./sheet { Sheet, System }
+import ./fixtures { even_axle, locking, turning, usual_limits, vehicle_of }
+import ./sheet { Axle, Sheet, System, Wheel }
 
 test "each kind of finding has its own words and figures" {
   system = each(System.all)
@@ -37,8 +37,9 @@ test "each kind of finding has its own words and figures" {
 // The truck's main brake passes on locks, and it has no others. One trailer wheel has two faults.
 fn mixed_report() -> Report {
   truck = vehicle_of([even_axle(locking([5000, 20_000]))])
-  var axle = axle_of(turning([30_000], [:main, :parking]), turning([15_000], [:main]))
-  axle.left.drag_newtons = 3000
+  left = Wheel { drag_newtons: 3000, runs: [turning([30_000], [:main, :parking])] }
+  right = Wheel { drag_newtons: 0, runs: [turning([15_000]), turning([28_000], [:parking])] }
+  axle = Axle { weight_kg: 10_000, design_kg: 10_000, left, right }
   brakes.judge(Sheet { truck, trailer: vehicle_of([axle]) }, usual_limits())
 }
 
@@ -52,7 +53,7 @@ test "a report says how each system got its verdict, and lists all of a wheel's 
     truck parking    fail (no wheels)        0.0%       0 N  15,696 N
     trailer main     advisory               45.8%  45,000 N  44,145 N
     trailer backup   pass (no wheels)        0.0%       0 N       0 N
-    trailer parking  pass                   30.5%  30,000 N  15,696 N
+    trailer parking  pass                   59.1%  58,000 N  15,696 N
 
     Wheels that need attention, worst first:
     trailer axle 1 right
@@ -88,10 +89,13 @@ test "other programs can rely on the names in the JSON" {
 
   expect json.encode(brief)
     == `{"verdict":"fail","systems":[{"vehicle":"trailer","system":"parking","verdict":"pass",`
-      + `"efficiency":30.5,"counted_newtons":30000,"required_newtons":15696,`
+      + `"efficiency":59.1,"counted_newtons":58000,"required_newtons":15696,`
       + `"advised_newtons":17658,"passed_on_locks":false,"wheels":[{`
       + wheel.replace("right", "left")
       + `,"ending":"turning","measured_newtons":30000,"counted_newtons":30000,"needs_load":false,`
+      + `"axle_design_kg":10000},{`
+      + wheel
+      + `,"ending":"turning","measured_newtons":28000,"counted_newtons":28000,"needs_load":false,`
       + `"axle_design_kg":10000}]}],"attention":[{`
       + wheel
       + `,"verdict":"fail","findings":[{`
