@@ -170,3 +170,36 @@ test "a backup can act on one side" {
   right = wheel([gives(22_000), parking_brake()])
   expect report_for(small_trailer(8000, left, right)).verdict == :pass
 }
+
+// It has just one axle on the sheet, which is built for 8 t and weighs that.
+fn trailer_built_for(design_kg: Int) -> Text {
+  each_side = wheel([run(`"main"`, [point("1", 3000)], point("4", 24_000)), parking_brake(22_000)])
+  vehicle("trailer", design_kg, [axle(8000, 8000, each_side, each_side)])
+}
+
+test "a vehicle's axles have to be built to carry it" {
+  expect report_for(trailer_built_for(8000)).verdict == :pass
+  expect refusal(trailer_built_for(each(24_000, 8001)))
+    == "trailer.design_kg: is more than its axles' design weights add up to"
+}
+
+// Its axles are built for 18,600 kg in all.
+fn weak_truck(design_kg: Int) -> Text {
+  front = wheel([gives(8000)])
+  rear = wheel([gives(12_000), spring_brake()])
+  vehicle("truck", design_kg, [axle(7000, 7100, front, front), axle(11_000, 11_500, rear, rear)])
+}
+
+test "a vehicle's axles can be built for twice its weight in all, and no more" {
+  expect report_for(weak_truck(18_000)).systems[0].efficiency == 22.6
+  expect report_for(weak_truck(each(18_000, 9300))).verdict == :fail
+  expect refusal(weak_truck(each(6000, 9299)))
+    == "truck.design_kg: is less than half of what its axles' design weights add up to"
+}
+
+test "an axle's own figure is named ahead of its vehicle's design weight" {
+  expect refusal(weak_truck(18))
+    == "truck.axles[0].design_kg: is more than twice its vehicle's design weight"
+  expect refusal(weak_truck(each(6000, 24_000)).replace(":11000", ":23001"))
+    == "truck.axles[1].weight_kg: is more than twice its axle's design weight"
+}
