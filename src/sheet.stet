@@ -238,10 +238,11 @@ pub proof fn pressures_rise(run: Run) {
   }
 }
 
-// No axle is built for more than twice its vehicle's weight, or weighs more than twice what it's
-// built for. No force is more than its whole axle's weight.
+// Together, the axles are built to carry the vehicle, and no more than twice its weight. None
+// weighs more than twice what it's built for. No force is more than its whole axle's weight.
 pub spec fn is_believable(vehicle: Vehicle) -> Bool {
-  every axle in vehicle.axles {
+  carried_kg = vehicle.axles.sum(axle => Int(axle.design_kg))
+  vehicle.design_kg <= carried_kg <= 2 * vehicle.design_kg and every axle in vehicle.axles {
     axle.design_kg <= 2 * vehicle.design_kg
       and axle.weight_kg <= 2 * axle.design_kg
       and has_believable_forces(axle)
