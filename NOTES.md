@@ -37,6 +37,8 @@ raised like any light axle.
 16. An axle with a "load sensing held" finding is planned to its design weight, unless its vehicle
     has no more room.
 17. No accepted sheet has a parking run on just one wheel of an axle.
+18. No accepted sheet has a vehicle whose axles' design weights add up to less than its own, or to
+    more than twice that.
 
 ## Other rules
 - A kilogram weighs 9.81 N. A value that's exactly on a limit is within it.

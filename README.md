@@ -49,11 +49,16 @@ limit against the opposite lock.
 
 A sheet is refused, with a message that names the figure, if:
 - an axle's design weight is more than twice its vehicle's
-- an axle's tested weight is more than twice its own design weight, or
-- a reading, a lock or a drag is more than its whole axle's tested weight, at 9.81 N a kilogram.
+- an axle's tested weight is more than twice its own design weight
+- a reading, a lock or a drag is more than its whole axle's tested weight, at 9.81 N a kilogram, or
+- a vehicle's axles' design weights add up to less than its own, or to more than twice that. The
+  message names the vehicle's `design_kg`, unless one of its axles has a figure that's refused.
 
 A figure that's exactly on one of those limits is accepted. They catch gross slips, such as a
-vehicle's weight in tonnes. **Smaller slips go unnoticed,** and can change the verdict.
+vehicle's weight in tonnes. **Smaller slips go unnoticed,** and can change the verdict. So does an
+axle that's missing or entered twice, if the total is still within those limits.
+
+A refusal counts axles from 0, so `trailer.axles[0]` is a report's `trailer axle 1`.
 
 ## The limits
 None of these is built in. **[The example's](examples/limits.json) are for illustration, so supply
@@ -146,12 +151,12 @@ are numbered from 1, and `over_kg` is 0 unless the vehicle is left over its desi
 These are proved of `brakes.judge` and `brakes.plan`, for every sheet and set of limits.
 
 The sheet:
-- No sheet has a figure past the three limits under "The sheet", since every sheet is checked as
+- No sheet has a figure past the limits under "The sheet", since every sheet is checked as
   it's made. That check refuses nothing that's within them.
 - No axle has a main or a parking run on just one wheel, which is checked in the same way.
 - Judging a sheet or planning its load doesn't panic, unless a vehicle's total force or weight is
-  too large to hold. The proof leaves those totals out. By arithmetic, it takes over 100 million
-  axles, or a 20 GB sheet.
+  too large to hold. The proof leaves those totals out. By arithmetic, a sheet's limits keep them
+  far below that.
 
 The verdict:
 - A sheet gets a pass, with no advisory, exactly when all of these hold:

@@ -21,7 +21,7 @@ pub data Report {
 pub Report is Json
 
 pub fn judge(sheet: Sheet, limits: Limits) -> Report {
-  // Every sheet gets a report. A vehicle's totals fit unless it has over 100 million axles.
+  // Every sheet gets a report. Its limits keep a vehicle's totals small, but that isn't proved.
   claim never panics except [prelude.Slice.sum]
 
   // A wheel is named for all that's wrong with it, and for nothing else.

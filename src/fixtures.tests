@@ -39,5 +39,5 @@ pub fn even_axle(run: Run, weight_kg: Kilograms = 10_000) -> Axle { axle_of(run,
 
 // Under the usual limits, each wheel of a truck's main brake has to average 24,525 N.
 pub fn vehicle_of(axles: List<Axle>) -> Vehicle {
-  Vehicle { design_kg: Kilograms(10_000 * axles.size), axles }
+  Vehicle { design_kg: Kilograms(axles.sum(axle => Int(axle.design_kg))), axles }
 }

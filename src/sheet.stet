@@ -188,7 +188,17 @@ fn Vehicle.slip(self, role: Role) -> Slip? {
     return Slip { ..slip, path: "{role}.axles[{at}].{slip.path}" }
   }
 
-  none
+  // An axle that's left out or entered twice would change the verdict, as a mistyped weight would.
+  carried_kg = @axles.sum(axle => i128(axle.design_kg))
+  reason: LogLine = if carried_kg < @design_kg {
+    "is more than its axles' design weights add up to"
+  } else if carried_kg > 2 * Int(@design_kg) {
+    "is less than half of what its axles' design weights add up to"
+  } else {
+    return none
+  }
+
+  Slip { path: "{role}.design_kg", reason }
 }
 
 fn Axle.slip(self, vehicle_kg: Kilograms) -> Slip? {

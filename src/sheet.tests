@@ -104,6 +104,16 @@ test "impossible numbers, unknown fields and empty sheets are refused" {
 // A sheet as it's typed, which needn't be one that's accepted.
 data Typed is Json { truck: Vehicle?, trailer: Vehicle? }
 
+// Returns "ok", or the path that's refused, once this vehicle takes that role's place on the sheet.
+fn refused_path(good: Sheet, role: Role, vehicle: Vehicle) -> Text {
+  typed = match role {
+    :truck => Typed { truck: vehicle, trailer: good.trailer }
+    :trailer => Typed { truck: good.truck, trailer: vehicle }
+  }
+
+  outcome(json.encode(typed)).cut(':').0
+}
+
 // Returns the wheel with each of its forces in turn set to `newtons`, and that force's path.
 fn with_each_force(wheel: Wheel, newtons: Newtons) -> List<(Text, Wheel)> {
   var wheels: List<(Text, Wheel)> = [("drag_newtons", Wheel { ..wheel, drag_newtons: newtons })]
@@ -157,13 +167,27 @@ test "any figure is accepted on its limit, and is refused by name past it" (draw
     for (place, changed) in with_each_figure(axle, vehicle.design_kg, excess) {
       var axles = copy vehicle.axles
       axles[at] = changed
-      typed = match role {
-        :truck => Typed { truck: Vehicle { ..vehicle, axles }, trailer: good.trailer }
-        :trailer => Typed { truck: good.truck, trailer: Vehicle { ..vehicle, axles } }
-      }
+
+      // An axle that's built for twice its vehicle's weight leaves no room for another.
+      if place == "design_kg" and excess == 0 { axles = [changed] }
 
       expected: Text = if excess == 0 { "ok" } else { "{role.name}.axles[{at}].{place}" }
-      expect outcome(json.encode(typed)).cut(':').0 == expected
+      expect refused_path(good, role, Vehicle { ..vehicle, axles }) == expected
     }
   }
+}
+
+test "a vehicle's design weight is accepted on each limit, and refused by name past it" (
+  drawn: DrawnSheet,
+) {
+  good = drawn.build()
+  (role, excess) = (each(Role.all), each(0, 1))
+  vehicle = good.vehicle(role) else return
+
+  // With each axle there twice, none is past a limit of its own.
+  axles = vehicle.axles + vehicle.axles
+  carried_kg = axles.sum(axle => Int(axle.design_kg))
+  design_kg = Kilograms(each(carried_kg + excess, carried_kg / 2 - excess))
+  expected: Text = if excess == 0 { "ok" } else { "{role.name}.design_kg" }
+  expect refused_path(good, role, Vehicle { design_kg, axles }) == expected
 }

@@ -15,14 +15,14 @@ write_limits() {
 END
 }
 
-# Plans for $1 axles, which each weigh 1 kg and are built for the most. Each wheel locks at 9 N, in
+# Plans for $1 axles, which each weigh 1 kg and are built for $2 kg. Each wheel locks at 9 N, in
 # all three systems. So the advised 42,133,629,164 N takes 2,340,757,176 kg.
 plan() {
   code=0
-  awk -v axles="$1" 'BEGIN {
+  awk -v axles="$1" -v design="$2" 'BEGIN {
     wheel = "{\"drag_newtons\":0,\"runs\":[{\"systems\":[\"main\",\"backup\",\"parking\"]," \
       "\"readings\":[{\"bar\":1,\"newtons\":1}],\"lock\":{\"bar\":2,\"newtons\":9}}]}"
-    axle = "{\"weight_kg\":1,\"design_kg\":4294967295,\"left\":" wheel ",\"right\":" wheel "}"
+    axle = "{\"weight_kg\":1,\"design_kg\":" design ",\"left\":" wheel ",\"right\":" wheel "}"
     printf "{\"trailer\":{\"design_kg\":4294967295,\"axles\":[%s", axle
     for (count = 2; count <= axles; count++) printf ",%s", axle
     print "]}}"
@@ -42,12 +42,13 @@ expect_line() {
 }
 
 write_limits ''
-plan 1
+plan 1 4294967295
 expect_line "trailer axle 1: load to 2,340,757,176 kg (add 2,340,757,175 kg)"
 expect_line "trailer main: forecast pass, 42,133,629,168 N of 37,920,266,248 N"
 
-# That's 46,815 kg for each axle, and one more for the first 7,176.
-plan 50000
+# That's 46,815 kg for each axle, and one more for the first 7,176. They're built for the most that
+# so many can be.
+plan 50000 171798
 expect_line "trailer axle 7176: load to 46,816 kg (add 46,815 kg)"
 expect_line "trailer axle 7177: load to 46,815 kg (add 46,814 kg)"
 expect_line "trailer: add 2,340,707,176 kg in all"
@@ -55,6 +56,6 @@ expect_line "trailer parking: forecast pass, 42,133,629,168 N of 37,920,266,248 
 
 # In blocks of 100,000 kg, the trailer has room to round up only the first 36,743 axles.
 write_limits ',"block_kg":100000'
-plan 50000
+plan 50000 171798
 expect_line "trailer axle 36743: load to 100,001 kg (add 100,000 kg)"
 expect_line "trailer axle 36744: load to 46,815 kg (add 46,814 kg)"

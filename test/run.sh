@@ -11,9 +11,10 @@ cat > limits <<END
  "lockup":{"credit":100},"balance_from_newtons":0,"drag":$ceiling}
 END
 
-# Writes a sheet with $1 axles and $2 readings a wheel. Only the last right wheel gives nothing.
+# Writes a sheet with $1 axles and $2 readings a wheel. Each axle is built for $3 kg and weighs $4 kg.
+# Each wheel gives $5 N, but the last right one gives nothing.
 write_sheet() {
-  awk -v axles="$1" -v steps="$2" '
+  awk -v axles="$1" -v steps="$2" -v design="$3" -v weight="$4" -v force="$5" '
     function wheel(newtons,  step) {
       printf "{\"drag_newtons\":0,\"runs\":[{\"systems\":[\"main\",\"backup\",\"parking\"],"
       printf "\"readings\":["
@@ -22,13 +23,12 @@ write_sheet() {
       printf "]}]}"
     }
     BEGIN {
-      most = "4294967295"
-      printf "{\"truck\":{\"design_kg\":%s,\"axles\":[", most
+      printf "{\"truck\":{\"design_kg\":4294967295,\"axles\":["
       for (axle = 1; axle <= axles; axle++) {
-        printf "%s{\"weight_kg\":%s,\"design_kg\":%s,\"left\":", (axle > 1 ? "," : ""), most, most
-        wheel(most)
+        printf "%s{\"weight_kg\":%s,\"design_kg\":%s,\"left\":", (axle > 1 ? "," : ""), weight, design
+        wheel(force)
         printf ",\"right\":"
-        wheel(axle == axles ? "0" : most)
+        wheel(axle == axles ? "0" : force)
         printf "}"
       }
       print "]}}"
@@ -46,10 +46,11 @@ expect_fail() {
   fi
 }
 
-write_sheet 50000 2
+# The axles can be built for twice the truck's weight in all, so these figures are on their limits.
+write_sheet 50000 2 171798 343596 3370676
 expect_fail "truck axle 50000 right"
 
-write_sheet 1 200000
+write_sheet 1 200000 4294967295 4294967295 4294967295
 expect_fail "truck axle 1 right"
 
 # Both wheels now give nothing until they lock, and only the estimate shows that the right one lags.
