@@ -1,9 +1,11 @@
 // Whole sheets from the workshop, read as JSON and judged under the example's limits.
+import json
 import ./brakes { Report }
 import ./fixtures { usual_limits }
+import ./plan
 import ./sheet { Sheet }
 import ./verdict { Verdict }
-import ./wording { report_text }
+import ./wording { plan_text, report_text }
 
 fn point(bar: Str, newtons: Int) -> Text { `{"bar":` + bar + `,"newtons":` + "{newtons}}" }
 
@@ -202,4 +204,64 @@ test "an axle's own figure is named ahead of its vehicle's design weight" {
     == "truck.axles[0].design_kg: is more than twice its vehicle's design weight"
   expect refusal(weak_truck(each(6000, 24_000)).replace(":11000", ":23001"))
     == "truck.axles[1].weight_kg: is more than twice its axle's design weight"
+}
+
+// Its left main brake locks at 2 bar. The right one has these readings after the one at 1 bar.
+fn one_lock(weight_kg: Int, later: List<Text>) -> Text {
+  left = wheel([run(`"main"`, [point("1", 3000)], point("2", 5200)), parking_brake()])
+  right = wheel([run(`"main"`, [point("1", 3000)] + later), parking_brake()])
+  small_trailer(weight_kg, left, right)
+}
+
+const left_needs_load =
+  "trailer axle 1 left\n  retest: main brake locked at 5,200 N. Load this axle\n"
+
+fn stopped_at(force: Str) -> Text {
+  "  retest: main brake gave {force} when the opposite lock stopped the test. Load this axle\n"
+}
+
+test "a light axle is retested if its test stopped at the first lock" {
+  report = report_for(one_lock(each(1600, 5199), [point("2", 5200)]))
+  expect report.verdict == :retest and report.systems[0].counted_newtons == 10_400
+  expect report.named() == left_needs_load + "trailer axle 1 right\n" + stopped_at("5,200 N")
+  expect json.encode(report)
+    .contains(`"issue":{"kind":"stopped_early","system":"main","newtons":5200}`)
+  expect json.encode(report)
+    .contains(`"ending":"stopped","measured_newtons":5200,"counted_newtons":5200,"needs_load":true`)
+}
+
+test "a stopped wheel is forecast at the supplied grip, and its axle isn't filled" {
+  readings = Sheet.read(one_lock(1600, [point("2", 5200)]))
+  expect plan_text(plan.for_retest(readings, usual_limits())) == """
+    Load plan:
+    trailer axle 1: load to 5,200 kg (add 3,600 kg)
+    trailer: add 3,600 kg in all
+    trailer main: forecast pass on locks, 34,755 N of 35,316 N
+
+    """
+}
+
+test "a wheel is still weak if its axle isn't light, or if it was taken past the opposite lock" {
+  report = report_for(
+    each(
+      one_lock(5200, [point("2", 5200)]),
+      one_lock(1600, [point("2", 5200), point("6", 5200)]),
+      one_lock(1600, [point("2.01", 5200)]),
+    )
+  )
+
+  expect report.verdict == :fail
+  expect report.named().contains(
+    "trailer axle 1 right\n  fail: main brake is weak: 5,200 N, where its share is 17,658 N\n"
+  )
+}
+
+test "a stopped wheel still fails for balance, and isn't called weak" {
+  report = report_for(one_lock(1600, [point("2", 3500)]))
+  expect report.verdict == :fail and report.systems[0].verdict == :retest
+  expect report.named()
+    == "trailer axle 1 right\n"
+      + "  fail: main brake is 32.7% out of balance at 2.00 bar: 3,500 N against 5,200 N\n"
+      + stopped_at("3,500 N")
+      + left_needs_load
 }
