@@ -125,6 +125,13 @@ pub fn judge(sheet: Sheet, limits: Limits) -> Report {
     due_is_fair(finding, sheet, limits)
   }
 
+  // Nor is one on a light axle held to its share, if the opposite lock ended its test.
+  claim every each in result.attention, finding in each.findings {
+    if finding.issue is :weak(short) and sheet.axle_of(finding.wheel) is some(axle) {
+      not strength_rules.is_stopped(axle, finding.wheel.side, short.system, limits)
+    }
+  }
+
   (systems, found) = examine(sheet, limits)
   Report { verdict: overall(systems, found), systems, attention: rank(found) }
 }

@@ -1,7 +1,7 @@
 // Drives generated trucks over simulated rollers. Each truck's real condition is known, so these
 // tests can ask whether the library told its defects from its load.
 import ./brakes { Report }
-import ./fixtures { usual_limits }
+import ./fixtures { usual_limits, vehicle_of }
 import ./limits { Limits, LockupRule }
 import ./plan
 import ./sheet { Axle, Reading, Run, Sheet, System, Vehicle, Wheel }
@@ -39,16 +39,22 @@ fn roll(axle: RealAxle, power: Power, grip: AnyGrip, open_at: Load) -> Wheel {
   Wheel { drag_newtons: 0, runs: [Run { systems: copy System.all, readings, lock }] }
 }
 
+fn RealAxle.entered(self, left: Wheel, right: Wheel) -> Axle {
+  Axle {
+    weight_kg: Kilograms(@tonnes * 10 * @load),
+    design_kg: Kilograms(@tonnes * 1000),
+    load_sensing: @load_sensing,
+    left,
+    right,
+  }
+}
+
 fn roll_truck(real: [RealAxle], grip: AnyGrip, open_at: Load = 65) -> Sheet {
-  axles = real.map(axle => Axle {
-    weight_kg: Kilograms(axle.tonnes * 10 * axle.load),
-    design_kg: Kilograms(axle.tonnes * 1000),
-    load_sensing: axle.load_sensing,
-    left: roll(axle, axle.left, grip, open_at),
-    right: roll(axle, axle.right, grip, open_at),
+  axles = real.map(axle => {
+    axle.entered(roll(axle, axle.left, grip, open_at), roll(axle, axle.right, grip, open_at))
   })
 
-  Sheet { truck: Vehicle { design_kg: Kilograms(real.sum(axle => axle.tonnes * 1000)), axles } }
+  Sheet { truck: vehicle_of(axles) }
 }
 
 fn test_truck(real: [RealAxle], grip: AnyGrip, lockup: LockupRule) -> Report {
@@ -69,6 +75,34 @@ test "a sound truck never fails, and passes once it's loaded" (
 
   expect test_truck(sound, grip, lockup).verdict != :fail
   expect test_truck(loaded(sound), grip, lockup).verdict == :pass
+}
+
+// Leaves out all that the wheel did above this pressure.
+fn up_to(bar: Bar, wheel: Wheel) -> Wheel {
+  run = wheel.runs[0]
+  lock: Reading? = if run.lock is some(locked) and locked.bar <= bar { locked } else { none }
+  Wheel {
+    ..wheel,
+    runs: [Run { ..run, readings: run.readings.filter(each => each.bar <= bar), lock }],
+  }
+}
+
+test "a sound truck never fails if each light axle's test stops at its first lock" (
+  real: RealAxles,
+  left_grip: Grip,
+  right_grip: Grip,
+  lockup: LockupRule,
+) {
+  axles = real.map(axle => {
+    power = Power(56 + axle.left / 3)
+    (left, right) = (roll(axle, power, left_grip, 65), roll(axle, power, right_grip, 65))
+    first_lock = [left, right].filter_map(wheel => wheel.runs[0].lock?.bar).min()
+    end: Bar = if axle.load < 65 and first_lock is some(bar) { bar } else { 10 }
+    axle.entered(up_to(end, left), up_to(end, right))
+  })
+
+  rules = Limits { ..usual_limits(), lockup }
+  expect brakes.judge(Sheet { truck: vehicle_of(axles) }, rules).verdict != :fail
 }
 
 test "following its plan never fails a sound truck, however late its valves open" (

@@ -201,6 +201,14 @@ pub spec fn is_limited(axle: Axle, side: Side, system: System, limits: Limits) -
   run.lock is not none or (axle.load_sensing and run.systems.has(:main) and limits.is_light(axle))
 }
 
+// On a light axle, nothing limited the wheel, but it wasn't read past the pressure at which the
+// opposite one locked. A lock at 0 bar is a spring brake's, and stops nothing.
+pub spec fn is_stopped(axle: Axle, side: Side, system: System, limits: Limits) -> Bool {
+  last = axle.wheel(side).run(system)?.readings.last() else return false
+  lock = axle.wheel(side.opposite).run(system)?.lock else return false
+  limits.is_light(axle) and not is_limited(axle, side, system, limits) and 0 < lock.bar == last.bar
+}
+
 // The wheel doesn't need load, and even its best is less than its share of `force`.
 pub spec fn is_under_share(
   axle: Axle,
