@@ -13,13 +13,19 @@ enough anyway? The ticket's "must hold" could be read that way, but its rule goe
 such an axle has none. Today it's listed only for another retest finding, such as drag, and is then
 raised like any light axle.
 
+Should a stopped wheel's least effort go by its tested weight, as a held wheel's does? The ticket
+says to judge it as before, so it goes by the least weight that isn't light. A very light axle can
+then still fail if its test stops at the first lock, which sits badly with rule 5. Under the
+example's limits, an 8,000 kg axle does if that lock comes below 2,551 N.
+
 ## Rules that must always hold
 1. Strong brakes on one axle never excuse a failed balance test on another.
 2. Each wheel's force counts exactly once for each brake system that acts on it, and for no other.
 3. A wheel that locks is treated under the supplied lockup rule, and that brake is never called weak.
 4. Brakes that fall short of the supplied strength never pass, unless the lockup rule passes them.
 5. Too little load is never blamed on the brakes, and neither it nor a retest hides a real defect.
-   A guessed imbalance on a light axle isn't yet a defect, but it never passes.
+   A guessed imbalance on a light axle isn't yet a defect, but it never passes. A wheel that the
+   opposite lock stopped on a light axle needs load, and earns nothing from the lockup rule.
 6. A wheel that drags past the limit never passes.
 7. Every wheel with something wrong is named, once, and the worst come first.
 8. Nobody is sent for more load that couldn't change the test. Nobody is told to load an axle that

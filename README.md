@@ -80,8 +80,17 @@ those of your own inspection.** All but two are percentages, to one place.
 
 ## Fail or retest?
 An axle *could take more load* if it's light, or if both it and its vehicle are under their design
-weights. A wheel's *best* is what it counts for now, unless it locked on such an axle or a
-load-sensing valve held it back on a light one. Then its best is this, if it's more:
+weights.
+
+On a light axle, a wheel is *stopped* if it didn't lock, no valve held it back, and its last reading
+is at the very pressure where the opposite wheel locked in that system. A lock at 0 bar stops
+nothing. **A sheet can't show whether that was full pressure, so the rule holds either way.** A
+stopped wheel earns nothing from the lockup rule, and its balance, drag and least effort are judged
+like those of any wheel that kept turning. In JSON, its `ending` is `stopped`, and its finding's
+`kind` is `stopped_early`, with `system` and `newtons`.
+
+A wheel's *best* is what it counts for now, unless it locked on an axle that could take more load,
+or it was stopped or held back by a valve on a light one. Then its best is this, if it's more:
 - On a light axle, the supplied `grip` or `lockup.credit`, whichever is more, at the axle's design
   weight.
 - On any other, its highest force, times the most that its axle could weigh, over its tested weight,
@@ -89,8 +98,8 @@ load-sensing valve held it back on a light one. Then its best is this, if it's m
   less, its tested weight plus what the whole vehicle lacks of its design weight.
 
 A system *could pass* if it would meet its limit, or pass on locks, with every wheel at its best. A
-wheel that a lock or a valve cut short *needs load* if its axle is light, or if its axle could take
-more load and its system could pass.
+wheel that locked, or was stopped or held back, *needs load* if its axle is light, or if its axle
+could take more load and its system could pass.
 
 A system that's short of force fails if none of its wheels needs load. It also fails if it couldn't
 pass and one of the others is under its share, even at its best. Otherwise it's a retest. A fail
@@ -123,11 +132,11 @@ even if the sheet fails. If there's no such axle, it says `Load plan: none neede
 
 Only a system whose strength is a retest has a *forecast*. Each wheel that needs load in it is taken
 to lock, and to earn what the lockup rule gives on an axle that isn't light. If it locked before,
-its highest force grows in proportion to its axle's weight. If a valve held it back, it gives the
-supplied `grip` on half the planned weight, or its highest force if that's more. Other wheels count
-as they did. The outcome is the first that fits: `pass` at the advised strength, `pass on locks`,
-`advisory` at the required strength, or `short`. The line ends with the force, and the force that's
-required.
+its highest force grows in proportion to its axle's weight. If it was stopped or held back, it gives
+the supplied `grip` on half the planned weight, or its highest force if that's more. Other wheels
+count as they did. The outcome is the first that fits: `pass` at the advised strength, `pass on
+locks`, `advisory` at the required strength, or `short`. The line ends with the force, and the force
+that's required.
 
 **A forecast assumes that grip holds and the brakes are sound.** It's no verdict, and changes none.
 A retest stays a retest, even if its forecast is `short`.
@@ -193,7 +202,8 @@ The wheels:
 - A wheel is named for each thing that the rules find wrong with it, with the right system and
   verdict, and for nothing else. That includes the wheel that's out of balance or drags, and the
   wheels that need load in a system that fails.
-- A wheel that locked under a system is never called weak in it.
+- A wheel that locked under a system is never called weak in it. Nor is one that was stopped, though
+  it can fail for too little effort.
 - No wheel is listed twice, and none comes after a wheel with a better verdict. Any verdict but a
   pass has its reason in the report.
 
@@ -241,7 +251,8 @@ These are only tested:
   than a block and goes from the front. Plans in blocks are compared with that model, and with the
   plans without them.
 - That the rules tell real defects from too little load, with trucks of known condition on simulated
-  rollers. Their valves only cut the force on a light axle, except where a plan is followed.
+  rollers, including tests that stop at the first lock. Their valves only cut the force on a light
+  axle, except where a plan is followed.
 - That an imbalance is found whichever pressures were read, if the weaker wheel outlasts the other's
   lock.
 - Reading JSON, which figure a refusal names, and that a complete sheet is accepted and gets a

@@ -127,9 +127,9 @@ pub fn judge(sheet: Sheet, limits: Limits) -> Report {
 
   // Nor is one on a light axle held to its share, if the opposite lock ended its test.
   claim every each in result.attention, finding in each.findings {
-    if finding.issue is :weak(short) and sheet.axle_of(finding.wheel) is some(axle) {
-      not strength_rules.is_stopped(axle, finding.wheel.side, short.system, limits)
-    }
+    not blames_stopped(finding, sheet, limits)
+  } by {
+    due_is_fair(finding, sheet, limits)
   }
 
   (systems, found) = examine(sheet, limits)
@@ -283,6 +283,14 @@ spec fn is_fair(finding: Finding, sheet: Sheet) -> Bool {
   strength_rules.kept_turning(sheet.axles(finding.wheel.vehicle), finding.wheel, system)
 }
 
+spec fn blames_stopped(finding: Finding, sheet: Sheet, limits: Limits) -> Bool {
+  finding.issue is :weak(short)
+    and sheet.axle_of(finding.wheel) is some(axle)
+    and strength_rules.is_stopped(axle, finding.wheel.side, short.system, limits)
+}
+
 proof fn due_is_fair(finding: Finding, sheet: Sheet, limits: Limits) {
-  claim if is_due(charge_of(finding), finding.wheel, sheet, limits) { is_fair(finding, sheet) }
+  claim if is_due(charge_of(finding), finding.wheel, sheet, limits) {
+    is_fair(finding, sheet) and not blames_stopped(finding, sheet, limits)
+  }
 }

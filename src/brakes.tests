@@ -167,7 +167,7 @@ test "each force that a finding gives for a wheel was entered for it, unless it'
     match finding.issue {
       :weak(short) | :little_effort(short) | :slipping(short) =>
         expect wheel.gave(short.newtons, short.system)
-      :locked_early(limited) | :held_back(limited) =>
+      :locked_early(limited) | :held_back(limited) | :stopped_early(limited) =>
         expect wheel.gave(limited.newtons, limited.system)
       :imbalance(lag) => expect lag.is_estimate or wheel.gave(lag.newtons, lag.system)
       :drag(found) => expect found.newtons == wheel.drag_newtons
@@ -180,4 +180,11 @@ fn Wheel.gave(self, newtons: Int, system: System) -> Bool {
   run = @run(system) else return false
   run.readings.any(each => each.newtons == newtons)
     or (run.lock is some(lock) and lock.newtons == newtons)
+}
+
+test "a stopped wheel still owes the least effort of a full test" {
+  (newtons, outcome) = each((3189, Verdict.retest), (3188, Verdict.fail))
+  forces: List<units.Newtons> = [2000, units.Newtons(newtons)]
+  expect judge_truck([axle_of(locking(forces), turning(forces), weight_kg: 2000)]).verdict
+    == outcome
 }

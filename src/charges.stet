@@ -12,6 +12,7 @@ pub spec type Fault =
   | slipping(System)
   | locked_early(System)
   | held_back(System)
+  | stopped_early(System)
   | imbalance(System)
   | balance_unknown(System)
   | drag
@@ -23,6 +24,7 @@ pub spec fn charge_of(finding: Finding) -> Charge {
     :slipping(short) => :slipping(short.system)
     :locked_early(limited) => :locked_early(limited.system)
     :held_back(limited) => :held_back(limited.system)
+    :stopped_early(limited) => :stopped_early(limited.system)
     :imbalance(lag) => :imbalance(lag.system)
     :balance_unknown(of) => :balance_unknown(of.system)
     :drag(_) => :drag

@@ -12,6 +12,7 @@ pub type Issue =
   | slipping(Shortfall)  // it locked at too low a force, and more load won't help
   | locked_early(Limited)  // it locked, and would give more under more load
   | held_back(Limited)  // its load-sensing valve cut the pressure
+  | stopped_early(Limited)  // its test ended when the wheel opposite locked
   | imbalance(Imbalance)  // it gave too little beside the wheel opposite
   | balance_unknown(OfSystem)  // its axle has no pair of readings to compare
   | drag(Drag)  // it brakes when it's released
@@ -97,7 +98,7 @@ fn Issue.gap(self) -> Int {
       gap_between(short.newtons, short.needed_newtons)
     :imbalance(lag) => lag.percent.units
     :drag(drag) => gap_between(drag.limit_newtons, drag.newtons)
-    :locked_early(_) | :held_back(_) | :balance_unknown(_) => 0
+    :locked_early(_) | :held_back(_) | :stopped_early(_) | :balance_unknown(_) => 0
   }
 }
 

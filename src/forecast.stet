@@ -67,7 +67,7 @@ inline fn wheel_force(
   if not wheel.needs_load { return wheel.counted_newtons }
 
   measured = Int(wheel.measured_newtons)
-  force = if wheel.ending is :held_back {
+  force = if wheel.ending is :held_back | :stopped {
     max(measured, least_wheel_force(limits.grip, planned_kg))
   } else {
     measured.mul_div(planned_kg, axle.weight_kg, :ceiling)

@@ -35,7 +35,7 @@ spec fn force_on(wheel: Contribution, axles: [Axle], weights: [Kilograms], limit
 spec fn force_at(wheel: Contribution, axle: Axle, kg: Int, limits: Limits) -> Int {
   if not wheel.needs_load { return wheel.counted_newtons }
   credit = (limits.lockup.credit.units * axle.design_kg * 981 + 199_999) / 200_000
-  if wheel.ending is :held_back {
+  if wheel.ending is :held_back | :stopped {
     max(
       credit,
       max(Int(wheel.measured_newtons), (limits.grip.units * kg * 981 + 199_999) / 200_000),

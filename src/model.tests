@@ -56,22 +56,36 @@ fn wheels_of(role: Role, vehicle: Vehicle) -> List<(WheelId, Axle)> {
   wheels
 }
 
-fn tally(wheel: WheelId, run: Run, axle: Axle, spare_kg: Int, rules: Limits) -> Contribution {
+// The pressure at which the opposite wheel locked is the highest at which this one was read.
+fn ends_at_other_lock(run: Run, axle: Axle, side: Side, system: System) -> Bool {
+  lock = run_for(axle, if side == :left { :right } else { :left }, system)?.lock else return false
+  lock.bar != 0 and run.readings.map(each => each.bar).max() == lock.bar
+}
+
+fn tally(
+  wheel: WheelId,
+  system: System,
+  run: Run,
+  axle: Axle,
+  spare_kg: Int,
+  rules: Limits,
+) -> Contribution {
   light = is_light(axle, rules)
   has_room = light or (spare_kg > 0 and axle.weight_kg < axle.design_kg)
   (has_lock, measured_newtons) = (run.lock is not none, top_force(run))
   is_accepted = has_lock and (rules.lockup.on_light_axles or not light)
   is_held = has_valve(axle, run, rules)
+  is_stopped = light and not has_lock and ends_at_other_lock(run, axle, wheel.side, system)
   credit = if is_accepted { divide_up(at_least(rules.lockup.credit, axle.design_kg), 2) } else { 0 }
   ending: Ending = match (is_accepted, has_lock, is_held) {
     (true, _, _) => :accepted_lock
     (_, true, _) => :light_lock
     (_, _, true) => :held_back
-    else => :turning
+    else => if is_stopped { :stopped } else { :turning }
   }
 
   counted_newtons = max(Int(measured_newtons), credit)
-  needs_load = (has_lock and has_room) or is_held
+  needs_load = (has_lock and has_room) or is_held or is_stopped
   var bests: List<Int> = [counted_newtons]
   if needs_load and light {
     bests.push(divide_up(at_least(rules.lockup.credit, axle.design_kg), 2))
@@ -118,7 +132,7 @@ fn model_strength(
 ) -> Strength {
   spare_kg = vehicle.design_kg - vehicle.axles.sum(axle => Int(axle.weight_kg))
   var wheels = wheels_of(role, vehicle).filter_map(((id, axle)) => {
-    run_for(axle, id.side, system).map(run => tally(id, run, axle, spare_kg, rules))
+    run_for(axle, id.side, system).map(run => tally(id, system, run, axle, spare_kg, rules))
   })
 
   force = wheels.sum(wheel => wheel.counted_newtons)
@@ -157,7 +171,8 @@ fn model_blame(wheel: Contribution, whole: Strength) -> Finding? {
     if whole.verdict is :pass | :advisory { return none }
     limited = Limited { system: whole.system, newtons: wheel.measured_newtons }
     has_lock = wheel.ending is :accepted_lock | :light_lock
-    issue: Issue = if has_lock { :locked_early(limited) } else { :held_back(limited) }
+    var issue: Issue = if has_lock { :locked_early(limited) } else { :held_back(limited) }
+    if wheel.ending == :stopped { issue = :stopped_early(limited) }
     return Finding { wheel: wheel.wheel, verdict: :retest, issue }
   }
 
@@ -306,7 +321,7 @@ fn priority(finding: Finding) -> (Int, Int) {
     :weak(short) | :little_effort(short) | :slipping(short) => (short.newtons, short.needed_newtons)
     :imbalance(lag) => (lag.newtons, lag.other_newtons)
     :drag(drag) => (drag.limit_newtons, drag.newtons)
-    :locked_early(_) | :held_back(_) | :balance_unknown(_) => (1, 1)
+    :locked_early(_) | :held_back(_) | :stopped_early(_) | :balance_unknown(_) => (1, 1)
   }
 
   (-level(finding.verdict), -divide_up(1000 * (high - low), high))

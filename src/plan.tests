@@ -133,3 +133,10 @@ test "a valve gets its axle no more load if its brakes were strong enough anyway
   planned = plan_of(vehicle_of([Axle { ..dragging_axle(), load_sensing: true }]))
   expect planned.axles[0].planned_kg == 6500
 }
+
+test "a stopped wheel is forecast at its rounded weight" {
+  // At 7,000 kg, the left wheel gives 21,000 N, and the supplied grip gives the right 24,035 N.
+  axle = axle_of(locking([3000, 9000]), turning([3000, 9000]), 3000)
+  planned = plan_of(vehicle_of([axle]), 1000)
+  expect planned.axles[0].planned_kg == 7000 and planned.forecasts[0].newtons == 45_035
+}

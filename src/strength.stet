@@ -5,7 +5,7 @@ import json { Json }
 import ./charges { Charge, Fault, charge_of, has_charge }
 import ./findings { Finding, Issue, Limited, Shortfall }
 import ./limits { Limits }
-import ./sheet { Axle, Role, Run, Side, System, Vehicle, WheelId }
+import ./sheet { Axle, Reading, Role, Run, Side, System, Vehicle, WheelId }
 import ./strength_rules as rules
 import ./units { Kilograms, Newtons, Tenths, efficiency, least_force, least_wheel_force }
 import ./verdict { Verdict }
@@ -40,6 +40,7 @@ pub Contribution is Json { skip best_newtons }
 pub type Ending =
   | turning        // nothing did, so the brake gave all that it has
   | held_back      // a load-sensing valve on a light axle
+  | stopped        // the opposite wheel's lock, on a light axle
   | accepted_lock  // a lock that earns what the lockup rule gives
   | light_lock     // a lock that doesn't, since the axle was light
 
@@ -131,7 +132,12 @@ fn Contribution.finding(self, system: System, verdict: Verdict, share: Int) -> F
   if @needs_load {
     if verdict is :advisory { return none }  // The system was strong enough without more load.
     limited = Limited { system, newtons: @measured_newtons }
-    issue: Issue = if @ending is :held_back { :held_back(limited) } else { :locked_early(limited) }
+    issue: Issue = match @ending {
+      :held_back => :held_back(limited)
+      :stopped => :stopped_early(limited)
+      else => :locked_early(limited)
+    }
+
     return Finding { wheel: @wheel, verdict: :retest, issue }
   }
 
@@ -273,7 +279,7 @@ fn contribution(
     == rules.has_accepted_lock(axle, wheel.side, system, limits)
 
   run = try axle.wheel(wheel.side).run(system)
-  ending = ending_of(run, axle, limits)
+  ending = ending_of(run, axle.wheel(wheel.side.opposite).run(system)?.lock, axle, limits)
   measured = run.peak()
   counted = if ending is :accepted_lock {
     max(Int(measured), least_wheel_force(limits.lockup.credit, axle.design_kg))
@@ -297,8 +303,8 @@ fn contribution(
   }
 }
 
-// Returns the most that a wheel could give under more load, if a lock or a valve cut it short. A
-// light axle shows little about its grip, but after that, grip is taken to stay the same.
+// Returns the most that a wheel could give under more load, if its run was cut short. A light
+// axle shows little about its grip, but after that, grip is taken to stay the same.
 fn loaded_force(measured: Newtons, axle: Axle, limits: Limits, spare_kg: Int) -> Int {
   proved require limits.can_take_load(axle, spare_kg), 100 * measured <= 981 * axle.weight_kg
   claim if not limits.is_light(axle) {
@@ -316,11 +322,16 @@ fn loaded_force(measured: Newtons, axle: Axle, limits: Limits, spare_kg: Int) ->
     else panic("no force is more than its axle's weight")
 }
 
-fn ending_of(run: Run, axle: Axle, limits: Limits) -> Ending {
+fn ending_of(run: Run, opposite_lock: Reading?, axle: Axle, limits: Limits) -> Ending {
   if run.lock is not none {
     if limits.accepts_lock(axle) { :accepted_lock } else { :light_lock }
   } else if limits.is_cut_short(run, axle) {
     :held_back
+  } else if limits.is_light(axle)
+      and opposite_lock is some(lock)
+      and lock.bar > 0
+      and run.readings.last()?.bar == lock.bar {
+    :stopped
   } else {
     :turning
   }

@@ -177,3 +177,29 @@ test "a load-sensing valve excuses only the main brake, and only on a light axle
   expect main_brake([Axle { ..axle, weight_kg: 6500 }]).verdict == :fail
   expect judge(:truck, vehicle_of([axle]), :parking, usual_limits()).verdict == :fail
 }
+
+fn endings(axle: Axle, system: System = :main) -> List<Ending> {
+  judge(:truck, vehicle_of([axle]), system, usual_limits()).wheels.map(wheel => wheel.ending)
+}
+
+test "a wheel is stopped only in the system where the opposite one locked, and not behind a valve" {
+  axle = axle_of(turning([3000, 5000], [:main, :backup]), locking([3000, 5000]), weight_kg: 2000)
+  expect endings(axle) == [:stopped, :light_lock] and endings(axle, :backup) == [:turning]
+  expect endings(Axle { ..axle, load_sensing: true }) == [:held_back, :light_lock]
+}
+
+test "a lock at 0 bar stops nothing" {
+  (bar, ending) = each((units.Bar(0), Ending.turning), (units.Bar(0.01), Ending.stopped))
+  point = Reading { bar, newtons: 5000 }
+  (left, right) =
+    (Run { systems: [:main], readings: [point] }, Run { systems: [:main], lock: point })
+  expect endings(axle_of(left, right, weight_kg: 2000))[0] == ending
+}
+
+test "a stopped wheel has a held wheel's best, and earns nothing from the lockup rule" {
+  limits = with_rule(LockupRule { credit: 60, pass_above: 50, on_light_axles: true })
+  strength = main_brake([axle_of(turning([5000]), locking([5000]), weight_kg: 2000)], limits)
+  expect strength.verdict == :retest
+  expect strength.wheels.map(wheel => (wheel.counted_newtons, wheel.best_newtons))
+    == [(5000, 34_335), (29_430, 34_335)]
+}

@@ -40,7 +40,9 @@ spec fn describes(
     and each.needs_load == rules.needs_load(axle, side, system, limits, spare_kg, has_hope)
     and each.axle_design_kg == axle.design_kg
     and (each.ending is :accepted_lock | :light_lock) == rules.has_lock(axle, side, system)
-    and (each.ending is :held_back) == (each.needs_load and not rules.has_lock(axle, side, system))
+    and (each.ending is :held_back | :stopped)
+      == (each.needs_load and not rules.has_lock(axle, side, system))
+    and (each.ending is :stopped) == rules.is_stopped(axle, side, system, limits)
 }
 
 // Each contribution describes a wheel that the system acts on, and each such wheel has one.
@@ -180,6 +182,8 @@ spec fn Strength.blame(self, each: Contribution) -> Charge? {
   if each.needs_load and @verdict != :advisory {
     limit: Fault = if each.ending is :held_back {
       :held_back(@system)
+    } else if each.ending is :stopped {
+      :stopped_early(@system)
     } else {
       :locked_early(@system)
     }

@@ -127,7 +127,14 @@ pub spec fn due(wheel: WheelId, vehicle: Vehicle, system: System, limits: Limits
   has_hope = could_pass(wheel.vehicle, vehicle, system, limits)
   did_lock = has_lock(axle, wheel.side, system)
   if verdict != :advisory and needs_load(axle, wheel.side, system, limits, spare_kg, has_hope) {
-    limit: Fault = if did_lock { :locked_early(system) } else { :held_back(system) }
+    limit: Fault = if did_lock {
+      :locked_early(system)
+    } else if is_stopped(axle, wheel.side, system, limits) {
+      :stopped_early(system)
+    } else {
+      :held_back(system)
+    }
+
     return Charge { verdict: :retest, fault: limit }
   }
 
@@ -179,7 +186,8 @@ pub spec fn needs_load(
   could_gain(axle, side, system, limits, spare_kg) and (has_hope or limits.is_light(axle))
 }
 
-// The wheel locked on an axle that could take more load, or a valve held it back on a light one.
+// The wheel locked on an axle that could take more load, or was held back or stopped on a light
+// one.
 pub spec fn could_gain(
   axle: Axle,
   side: Side,
@@ -187,7 +195,8 @@ pub spec fn could_gain(
   limits: Limits,
   spare_kg: Int,
 ) -> Bool {
-  is_limited(axle, side, system, limits) and has_room(axle, limits, spare_kg)
+  (is_limited(axle, side, system, limits) or is_stopped(axle, side, system, limits))
+    and has_room(axle, limits, spare_kg)
 }
 
 // The axle could take more load. If its vehicle is at its design weight, it has to be light.

@@ -61,6 +61,8 @@ fn describe(issue: Issue, outcome: Verdict) -> Text {
       "{limited.system.name} brake locked at {force(limited.newtons)}. " + "Load this axle"
     :held_back(limited) => "load sensing held the {limited.system.name} brake to "
       + "{force(limited.newtons)}. Load this axle"
+    :stopped_early(limited) => "{limited.system.name} brake gave {force(limited.newtons)} "
+      + "when the opposite lock stopped the test. Load this axle"
     :imbalance(lag) if lag.is_estimate =>
       "{lag.system.name} brake is an estimated {lag.percent}% out of balance at {lag.bar} bar: "
         + "about {force(lag.newtons)} against {force(lag.other_newtons)}. "

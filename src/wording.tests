@@ -20,6 +20,8 @@ test "each kind of finding has its own words and figures" {
   expect describe(:locked_early(limited), :retest) == "{brake} locked at 6,100 N. Load this axle"
   expect describe(:held_back(limited), :retest)
     == "load sensing held the {brake} to 6,100 N. Load this axle"
+  expect describe(:stopped_early(limited), :retest)
+    == "{brake} gave 6,100 N when the opposite lock stopped the test. Load this axle"
   expect describe(:imbalance(lag), :fail)
     == "{brake} is 46.7% out of balance at 2.50 bar: 8,000 N against 15,000 N"
   expect describe(:imbalance(Imbalance { ..lag, is_estimate: true }), :fail)
