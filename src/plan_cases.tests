@@ -278,3 +278,26 @@ test "a sheet that fails is planned in blocks too, and one that passes still nee
   expect plan_text(plan.for_retest(passing, rules)) == "Load plan: none needed\n"
   expect brakes.judge(passing, rules).verdict == :pass
 }
+
+test "a gain that isn't whole blocks says so, and says nothing of blocks if there are none" {
+  empty = trailer(24_000, [(1600, locks(4000)), (1600, locks(4000)), (1600, locks(4000))])
+  (rules, part_kg, ending) = each(
+    (
+      with_blocks(no_lockup_rule(), 1000),
+      248,
+      ". The last 248 kg is part of a block, as a whole one would overload",
+    ),
+    (no_lockup_rule(), 0, ""),
+  )
+
+  expect_plan(empty, rules, [
+    "trailer axle 1: load to 7,848 kg (add 6,248 kg){ending}",
+    "trailer axle 2: load to 7,848 kg (add 6,248 kg){ending}",
+    "trailer axle 3: load to 7,848 kg (add 6,248 kg){ending}",
+    "trailer: add 18,744 kg in all",
+    "trailer main: forecast pass, 117,720 N of 105,948 N",
+  ])
+
+  expect json.encode(plan.for_retest(empty, rules)).count(`"add_kg":6248,"part_kg":` + "{part_kg}}")
+    == 3
+}
