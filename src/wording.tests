@@ -3,7 +3,9 @@ import json
 import ./drawn { DrawnLimits, DrawnSheet }
 import ./findings { Drag, Imbalance, Limited, OfSystem, Shortfall }
 import ./fixtures { even_axle, locking, turning, usual_limits, vehicle_of }
+import ./limits { Limits }
 import ./sheet { Axle, Sheet, System, Wheel }
+import ./units { Kilograms }
 
 test "each kind of finding has its own words and figures" {
   system = each(System.all)
@@ -130,5 +132,26 @@ test "only an axle that could use more load is sent for it" (
     axle = vehicle.axles[each.wheel.axle - 1]
     expect axle.weight_kg < axle.design_kg
     expect axle.load_sensing or (axle.left.runs + axle.right.runs).any(run => run.lock is not none)
+  }
+}
+
+type BlockWeight = Int where 1 <= it <= 3000
+
+// Returns the weight that follows these words in a line, or 0 if they aren't there.
+fn kg_after(words: Str, line: Str) -> Int {
+  rest = line.cut_text(words).1 else return 0
+  rest.cut(' ').0.replace(",", "").to_int() else panic("a weight follows them")
+}
+
+test "each line of a plan asks for whole blocks, and for any part of one that it names" (
+  drawn: DrawnSheet,
+  rules: DrawnLimits,
+  block_kg: BlockWeight,
+) {
+  load = plan.for_retest(drawn.build(), Limits { ..rules.build(), block_kg: Kilograms(block_kg) })
+  for line in plan_text(load).lines() {
+    (add_kg, part_kg) = (kg_after("(add ", line), kg_after("The last ", line))
+    expect (add_kg - part_kg) % block_kg == 0 and part_kg < block_kg
+    expect line.contains("part of a block") == (part_kg > 0)
   }
 }
