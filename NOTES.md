@@ -1,13 +1,6 @@
 # Notes
 
 ## Open questions
-The ballast ticket rounds every gain up to whole blocks, which can overload an axle or a vehicle.
-It doesn't name rule 10, so that rule wins where they clash. Rule 14 forbids rounding down.
-- What should an axle get if its last block doesn't fit? Today it keeps the gain that it has without
-  blocks, so the mechanic has to make up part of a block. The plan's lines don't point that out.
-- May a light axle's gain be rounded up if that leaves the vehicle over its design weight, or
-  further over? Today it isn't, since rule 10 is taken to allow only what a full test needs.
-
 Should an axle be planned to its design weight if a valve held it back, but its brakes were strong
 enough anyway? The ticket's "must hold" could be read that way, but its rule goes by the finding, and
 such an axle has none. Today it's listed only for another retest finding, such as drag, and is then
@@ -45,6 +38,7 @@ example's limits, an 8,000 kg axle does if that lock comes below 2,551 N.
 17. No accepted sheet has a parking run on just one wheel of an axle.
 18. No accepted sheet has a vehicle whose axles' design weights add up to less than its own, or to
     more than twice that.
+19. A plan never asks for part of a block without saying so.
 
 ## Other rules
 - A kilogram weighs 9.81 N. A value that's exactly on a limit is within it.
@@ -102,3 +96,5 @@ example's limits, an 8,000 kg axle does if that lock comes below 2,551 N.
 - A light axle whose only retest finding is a weak brake is raised, so that its next test is final.
 - If a vehicle has room to round up only some of its axles' gains, they're taken from the front. One
   that doesn't fit is passed over, and those behind it may still be rounded.
+- A light axle's gain isn't rounded up if its vehicle is already over its design weight.
+- A plan that's read back from JSON with no `part_kg` has 0 there.

@@ -128,7 +128,7 @@ even if the sheet fails. If there's no such axle, it says `Load plan: none neede
 3. What each axle gains is then rounded up to whole blocks of `block_kg`, from the front. The
    planned weights, the total and the forecasts go by the rounded gains. **A gain isn't rounded if
    that would leave its axle or its vehicle over its design weight.** It then stays as it was, and
-   takes part of a block.
+   its line ends like this: `The last 248 kg is part of a block, as a whole one would overload`.
 
 Only a system whose strength is a retest has a *forecast*. Each wheel that needs load in it is taken
 to lock, and to earn what the lockup rule gives on an axle that isn't light. If it locked before,
@@ -142,12 +142,13 @@ that's required.
 A retest stays a retest, even if its forecast is `short`.
 
 With `--json` too, the report gains a `plan` field. Its `vehicles` is empty if none is needed, axles
-are numbered from 1, and `over_kg` is 0 unless the vehicle is left over its design weight.
+are numbered from 1, and `over_kg` is 0 unless the vehicle is left over its design weight. An axle's
+`part_kg` is what's left of its gain after whole blocks, or 0.
 
 ```json
 {"vehicles": [{
   "vehicle": "trailer",
-  "axles": [{"axle": 1, "planned_kg": 6500, "add_kg": 3400}],
+  "axles": [{"axle": 1, "planned_kg": 6500, "add_kg": 3400, "part_kg": 0}],
   "add_kg": 3400,
   "over_kg": 0,
   "forecasts": [
@@ -215,7 +216,7 @@ The load plan:
 - What it adds, to each axle and in all, agrees with those weights, and so does what a vehicle is
   over by. If a vehicle is left over its design weight, no axle gains more than step 1 gives it.
 - Each gain is whole blocks, unless rounding it up would leave its axle or its vehicle, as planned,
-  over its design weight.
+  over its design weight. `part_kg` is what's left over.
 - An axle with a "load sensing held" finding is planned to its design weight, unless its vehicle,
   as planned, is at or over its own.
 - Any other gets no more blocks than it takes not to be light, unless a lock cut it short in a

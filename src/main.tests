@@ -57,7 +57,7 @@ fn with_plan(report_json: Str, plan_json: Str) -> Text {
 
 test "other programs can rely on the names in a plan's JSON" with scenarios {
   plan_json = `{"vehicles":[{"vehicle":"trailer",`
-    + `"axles":[{"axle":1,"planned_kg":6500,"add_kg":3400}],"add_kg":3400,"over_kg":0,`
+    + `"axles":[{"axle":1,"planned_kg":6500,"add_kg":3400,"part_kg":0}],"add_kg":3400,"over_kg":0,`
     + `"forecasts":[{"system":"main","outcome":"pass_on_locks","newtons":43195,`
     + `"required_newtons":44145}]}]}`
   with_tool(() => {
@@ -110,7 +110,8 @@ test "the command plans in the supplied blocks" with scenarios {
     expect words.exit_code == 3 and words.stdout.starts_with(example_report.utf8_lossy())
     expect words.stdout.contains("trailer axle 1: load to 6,600 kg (add 3,500 kg)\n")
     encoded = run_command("limits sheet --plan --json")
-    expect encoded.exit_code == 3 and encoded.stdout.contains(`"planned_kg":6600,"add_kg":3500}`)
+    expect encoded.exit_code == 3
+      and encoded.stdout.contains(`"planned_kg":6600,"add_kg":3500,"part_kg":0}`)
   })
 }
 

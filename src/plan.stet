@@ -29,7 +29,12 @@ pub data VehiclePlan {
   forecasts: List<Forecast>,  // for each system whose strength is a retest
 }
 
-pub data AxlePlan { axle: Size, planned_kg: Kilograms, add_kg: Int }
+pub data AxlePlan {
+  axle: Size,
+  planned_kg: Kilograms,
+  add_kg: Int,
+  part_kg: Int = 0,  // what's left of that gain after whole blocks
+}
 
 pub fn for_retest(sheet: Sheet, limits: Limits) -> Plan {
   // Every sheet gets a plan, if its vehicles' totals fit.
@@ -61,7 +66,7 @@ pub fn for_retest(sheet: Sheet, limits: Limits) -> Plan {
     sheet.vehicle(each.vehicle) is some(vehicle) and rules.opens_valves(each, vehicle, attention)
   }
 
-  // A gain is whole blocks, unless there's no room for the rest of its last one.
+  // A gain is whole blocks, unless there's no room for the rest of its last one and it says so.
   claim every each in result.vehicles {
     sheet.vehicle(each.vehicle) is some(vehicle) and rules.suits_blocks(each, vehicle, limits)
   }
@@ -124,7 +129,7 @@ fn plan_vehicle(role: Role, vehicle: Vehicle, report: Report, limits: Limits) ->
     more_still_serves(each, vehicle.axles, exact, weights, limits)
   }
 
-  axles = list_axles(vehicle.axles, is_listed, weights)
+  axles = list_axles(vehicle.axles, is_listed, weights, limits.block_kg)
   VehiclePlan {
     vehicle: role,
     axles,
@@ -305,7 +310,12 @@ fn in_whole_blocks(vehicle: Vehicle, exact: [Kilograms], block_kg: Kilograms) ->
   weights
 }
 
-fn list_axles(axles: [Axle], is_listed: [Bool], weights: [Kilograms]) -> List<AxlePlan> {
+fn list_axles(
+  axles: [Axle],
+  is_listed: [Bool],
+  weights: [Kilograms],
+  block_kg: Kilograms,
+) -> List<AxlePlan> {
   proved require axles.size == is_listed.size == weights.size
   proved require every at, axle in axles { is_listed[at] or weights[at] == axle.weight_kg }
   claim every each in result {
@@ -313,6 +323,7 @@ fn list_axles(axles: [Axle], is_listed: [Bool], weights: [Kilograms]) -> List<Ax
       and is_listed[each.axle - 1]
       and each.planned_kg == weights[each.axle - 1]
       and each.add_kg == each.planned_kg - axles[each.axle - 1].weight_kg
+      and each.part_kg == rules.odd_kg(each.planned_kg, axles[each.axle - 1], block_kg)
   }
 
   claim every at in 0..axles.size {
@@ -326,7 +337,8 @@ fn list_axles(axles: [Axle], is_listed: [Bool], weights: [Kilograms]) -> List<Ax
   for at, axle in axles {
     if not is_listed[at] { continue }
     planned_kg = weights[at]
-    listed.push(AxlePlan { axle: at + 1, planned_kg, add_kg: Int(planned_kg) - axle.weight_kg })
+    add_kg = Int(planned_kg) - axle.weight_kg
+    listed.push(AxlePlan { axle: at + 1, planned_kg, add_kg, part_kg: add_kg % block_kg })
   }
 
   listed

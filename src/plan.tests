@@ -140,3 +140,9 @@ test "a stopped wheel is forecast at its rounded weight" {
   planned = plan_of(vehicle_of([axle]), 1000)
   expect planned.axles[0].planned_kg == 7000 and planned.forecasts[0].newtons == 45_035
 }
+
+test "a plan that was written without part_kg can still be read" {
+  saved = `{"vehicles":[{"vehicle":"truck","axles":[{"axle":1,"planned_kg":6500,"add_kg":3500}],`
+    + `"add_kg":3500,"over_kg":0,"forecasts":[]}]}`
+  expect json.decode<Plan>(saved).vehicles == [plan_of(vehicle_of([dragging_axle()]))]
+}

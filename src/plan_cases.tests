@@ -264,7 +264,7 @@ test "an axle with load sensing is planned as far in blocks" {
 
   expect json.encode(plan.for_retest(readings, rules))
     == `{"vehicles":[{"vehicle":"truck",`
-      + `"axles":[{"axle":2,"planned_kg":11000,"add_kg":8000}],"add_kg":8000,"over_kg":0,`
+      + `"axles":[{"axle":2,"planned_kg":11000,"add_kg":8000,"part_kg":0}],"add_kg":8000,"over_kg":0,`
       + `"forecasts":[{"system":"main","outcome":"pass","newtons":115538,"required_newtons":88290}]}]}`
 }
 

@@ -105,6 +105,7 @@ fn model_vehicle(role: Role, vehicle: Vehicle, report: Report, rules: Limits) ->
       axle: Size(at + 1),
       planned_kg: Kilograms(weights[at]),
       add_kg: weights[at] - vehicle.axles[at].weight_kg,
+      part_kg: (weights[at] - vehicle.axles[at].weight_kg) % rules.block_kg,
     }),
     add_kg: weights.sum() - tested_kg,
     over_kg,

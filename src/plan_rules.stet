@@ -72,12 +72,14 @@ pub spec fn opens_valves(planned: VehiclePlan, vehicle: Vehicle, attention: [Att
     }
 }
 
-// Each gain is whole blocks, unless rounding it up would overload the axle or the vehicle.
+// Each gain is whole blocks, unless rounding it up would overload the axle or the vehicle. What's
+// left over is given.
 pub spec fn suits_blocks(planned: VehiclePlan, vehicle: Vehicle, limits: Limits) -> Bool {
   spare_kg = vehicle.design_kg - tested_kg(vehicle.axles) - planned.add_kg
   every each in planned.axles {
     vehicle.axles.get(each.axle - 1) is some(axle)
       and is_whole_if_room(each.planned_kg, axle, spare_kg, limits.block_kg)
+      and each.part_kg == odd_kg(each.planned_kg, axle, limits.block_kg)
   }
 }
 

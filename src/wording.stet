@@ -3,7 +3,7 @@ import unicode
 import ./brakes { Report }
 import ./findings { Issue }
 import ./forecast { Outcome }
-import ./plan { Plan, VehiclePlan }
+import ./plan { AxlePlan, Plan, VehiclePlan }
 import ./strength { Strength }
 import ./verdict { Verdict }
 
@@ -88,16 +88,7 @@ pub fn plan_text(load: Plan) -> Text {
 fn vehicle_text(planned: VehiclePlan) -> Text {
   name = planned.vehicle.name
   var text = ""
-  for each in planned.axles {
-    text.add(
-      if each.add_kg == 0 {
-        "{name} axle {each.axle}: leave at {weight(each.planned_kg)}\n"
-      } else {
-        "{name} axle {each.axle}: load to {weight(each.planned_kg)} (add {weight(each.add_kg)})\n"
-      }
-    )
-  }
-
+  for each in planned.axles { text.add("{name} axle {each.axle}: {load_words(each)}\n") }
   text.add("{name}: add {weight(planned.add_kg)} in all\n")
   if planned.over_kg > 0 {
     text.add("{name}: that is {weight(planned.over_kg)} over its design weight. ")
@@ -110,6 +101,13 @@ fn vehicle_text(planned: VehiclePlan) -> Text {
   }
 
   text
+}
+
+fn load_words(axle: AxlePlan) -> Text {
+  if axle.add_kg == 0 { return "leave at {weight(axle.planned_kg)}" }
+  words = "load to {weight(axle.planned_kg)} (add {weight(axle.add_kg)})"
+  if axle.part_kg == 0 { return words }
+  "{words}. The last {weight(axle.part_kg)} is part of a block, as a whole one would overload"
 }
 
 table outcome_words(outcome: Outcome) -> Str {

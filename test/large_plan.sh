@@ -58,4 +58,5 @@ expect_line "trailer parking: forecast pass, 42,133,629,168 N of 37,920,266,248 
 write_limits ',"block_kg":100000'
 plan 50000 171798
 expect_line "trailer axle 36743: load to 100,001 kg (add 100,000 kg)"
-expect_line "trailer axle 36744: load to 46,815 kg (add 46,814 kg)"
+expect_line "trailer axle 36744: load to 46,815 kg (add 46,814 kg). \
+The last 46,814 kg is part of a block, as a whole one would overload"
