@@ -128,8 +128,6 @@ pub fn judge(sheet: Sheet, limits: Limits) -> Report {
   // Nor is one on a light axle held to its share, if the opposite lock ended its test.
   claim every each in result.attention, finding in each.findings {
     not blames_stopped(finding, sheet, limits)
-  } by {
-    due_is_fair(finding, sheet, limits)
   }
 
   (systems, found) = examine(sheet, limits)
