@@ -216,6 +216,14 @@ proof fn blames_as_due(whole: Strength, found: [Finding], vehicle: Vehicle, limi
   prove every each in whole.wheels {
     whole.blame(each) == rules.due(each.wheel, vehicle, whole.system, limits)
   }
+
+  // A wheel that the rules charge is one that the system acts on, so it has a contribution.
+  prove every wheel: WheelId {
+    if wheel.vehicle == whole.vehicle
+        and rules.due(wheel, vehicle, whole.system, limits) is not none {
+      whole.wheels.any(each => each.wheel == wheel)
+    }
+  }
 }
 
 // No wheel that locked is recorded as turning.
