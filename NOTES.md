@@ -2,9 +2,9 @@
 
 ## Open questions
 Should an axle be planned to its design weight if a valve held it back, but its brakes were strong
-enough anyway? The ticket's "must hold" could be read that way, but its rule goes by the finding, and
-such an axle has none. Today it's listed only for another retest finding, such as drag, and is then
-raised like any light axle.
+enough anyway? The ticket's "must hold" could be read that way, but its rule goes by the finding,
+and such an axle has none. Today it's listed only for another retest finding, such as drag, and is
+then raised like any light axle.
 
 Should a stopped wheel's least effort go by its tested weight, as a held wheel's does? The ticket
 says to judge it as before, so it goes by the least weight that isn't light. A very light axle can

@@ -36,12 +36,13 @@ whole kilograms, and pressures are in bar, to two places.
 | wheel | `drag_newtons` with the brakes released, and its `runs` |
 | run | The `systems` that it stands for (`main`, `backup`, `parking`), the `readings` at rising pressures while the wheel turned, and the `lock` if it locked |
 
-Every wheel needs a run for the main brake, and can have at most one for each system. An axle needs a
-parking run on both wheels or on neither, but a backup may act on one, as a diagonal circuit does.
+Every wheel needs a run for the main brake, and can have at most one for each system. An axle needs
+a parking run on both wheels or on neither, but a backup may act on one, as a diagonal circuit does.
 
-Read both wheels of an axle at the same pressures, for as long as each one turns. For a spring brake,
-give one reading at 0 bar. If one wheel locks and the other isn't read at that pressure, the other's force
-there is estimated from its points on either side. The report says so, as `is_estimate` in JSON.
+Read both wheels of an axle at the same pressures, for as long as each one turns. For a spring
+brake, give one reading at 0 bar. If one wheel locks and the other isn't read at that pressure, the
+other's force there is estimated from its points on either side. The report says so, as
+`is_estimate` in JSON.
 
 On a light axle, an imbalance that's past the fail limit only by estimate is a *guess*, and gets a
 retest. It's no guess if the readings fail it, or if even the wheel's highest force is past that
@@ -55,8 +56,8 @@ A sheet is refused, with a message that names the figure, if:
   message names the vehicle's `design_kg`, unless one of its axles has a figure that's refused.
 
 A figure that's exactly on one of those limits is accepted. They catch gross slips, such as a
-vehicle's weight in tonnes. **Smaller slips go unnoticed,** and can change the verdict. So does an
-axle that's missing or entered twice, if the total is still within those limits.
+vehicle's weight in tonnes. **Smaller slips go unnoticed,** and can change the verdict. An axle
+that's missing or entered twice goes unnoticed too, if the total is still within those limits.
 
 A refusal counts axles from 0, so `trailer.axles[0]` is a report's `trailer axle 1`.
 
@@ -233,6 +234,8 @@ The rules themselves leave some gaps:
   pressure.
 - **A system that "could pass" may fail at every real load,** since a wheel's best takes no account
   of the load that other axles need.
+- **A valve is an excuse only on a light axle.** If a vehicle has no room to fill an axle, and its
+  valve still cuts the force at the planned weight, sound brakes can fail there.
 - **A plan isn't always the best load.** Where its forecast is `short`, the same load may be
   enough if it's shared differently between the axles.
 

@@ -1,5 +1,8 @@
 # Reviews
 
+The owner has since ruled on every case below. These were changed: the first review's 1, 2 and 5,
+and the second's 1, 2 and 3. The rest stay as they are. README.md has today's rules.
+
 ## 2027-01-09, at 6c73852: no bug found
 
 ### What was tried

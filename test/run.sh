@@ -11,8 +11,8 @@ cat > limits <<END
  "lockup":{"credit":100},"balance_from_newtons":0,"drag":$ceiling}
 END
 
-# Writes a sheet with $1 axles and $2 readings a wheel. Each axle is built for $3 kg and weighs $4 kg.
-# Each wheel gives $5 N, but the last right one gives nothing.
+# Writes a sheet with $1 axles and $2 readings a wheel. Each axle is built for $3 kg and weighs
+# $4 kg. Each wheel gives $5 N, but the last right one gives nothing.
 write_sheet() {
   awk -v axles="$1" -v steps="$2" -v design="$3" -v weight="$4" -v force="$5" '
     function wheel(newtons,  step) {
@@ -25,7 +25,8 @@ write_sheet() {
     BEGIN {
       printf "{\"truck\":{\"design_kg\":4294967295,\"axles\":["
       for (axle = 1; axle <= axles; axle++) {
-        printf "%s{\"weight_kg\":%s,\"design_kg\":%s,\"left\":", (axle > 1 ? "," : ""), weight, design
+        printf "%s{\"weight_kg\":%s,\"design_kg\":%s,\"left\":",
+          (axle > 1 ? "," : ""), weight, design
         wheel(force)
         printf ",\"right\":"
         wheel(axle == axles ? "0" : force)
