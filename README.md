@@ -236,6 +236,11 @@ The rules themselves leave some gaps:
   of the load that other axles need.
 - **A valve is an excuse only on a light axle.** If a vehicle has no room to fill an axle, and its
   valve still cuts the force at the planned weight, sound brakes can fail there.
+- **A valve's axle is filled only if it has a "load sensing held" finding.** If its brakes were
+  strong enough anyway, it has none. It's then listed only for another retest finding, such as drag,
+  and is raised like any light axle.
+- **A stopped wheel owes the least effort of a full test,** so a very early first lock can still fail
+  it. Under the example's limits, an 8,000 kg axle fails if that lock comes below 2,551 N.
 - **A plan isn't always the best load.** Where its forecast is `short`, the same load may be
   enough if it's shared differently between the axles.
 
