@@ -16,7 +16,8 @@ fn judge_truck(axles: List<Axle>) -> Report {
   judge(Sheet { truck: vehicle_of(axles) }, main_only())
 }
 
-fn Report.named(self) -> List<Text> {
+// Each wheel that's named, with its verdict, in order.
+fn Report.ranking(self) -> List<Text> {
   @attention.map(each => "{each.wheel.axle} {each.wheel.side.name} {each.verdict.name}")
 }
 
@@ -46,21 +47,21 @@ test "the wheels under their share are named, with the weakest first" {
   front = axle_of(turning([24_525]), turning([22_000]))
   rear = axle_of(turning([20_000]), turning([21_000]))
   report = judge_truck([front, rear])
-  expect report.named() == ["2 left fail", "2 right fail", "1 right fail"]
+  expect report.ranking() == ["2 left fail", "2 right fail", "1 right fail"]
   expect report.issues()[0]
     == :weak(Shortfall { system: :main, newtons: 20_000, needed_newtons: 24_525 })
 }
 
 test "an advisory names the wheels under their share of the advised force" {
   report = judge_truck([axle_of(turning([27_000]), turning([25_000]))])
-  expect report.verdict == :advisory and report.named() == ["1 right advisory"]
+  expect report.verdict == :advisory and report.ranking() == ["1 right advisory"]
 }
 
 test "a retest names a weak wheel ahead of those that only need load" {
   front = even_axle(locking([3000, 6000]), weight_kg: 2000)
   report = judge_truck([front, axle_of(turning([25_000]), turning([22_000]))])
   expect report.verdict == :retest
-  expect report.named() == ["2 right retest", "1 left retest", "1 right retest"]
+  expect report.ranking() == ["2 right retest", "1 left retest", "1 right retest"]
   expect report.issues()[1] == :locked_early(Limited { system: :main, newtons: 6000 })
 }
 
@@ -68,7 +69,7 @@ test "a system that fails still names the wheels that need load, after those at 
   front = even_axle(locking([3000, 6000]), weight_kg: 2000)
   report = judge_truck([front, even_axle(turning([10_000]))])
   expect report.systems[0].verdict == :fail
-  expect report.named() == ["2 left fail", "2 right fail", "1 left retest", "1 right retest"]
+  expect report.ranking() == ["2 left fail", "2 right fail", "1 left retest", "1 right retest"]
   weak = Issue.weak(Shortfall { system: :main, newtons: 10_000, needed_newtons: 24_525 })
   early = Issue.locked_early(Limited { system: :main, newtons: 6000 })
   expect report.issues() == [weak, weak, early, early]
@@ -83,14 +84,14 @@ test "a wheel that locks under a full load is slipping, and not weak" {
 test "strong brakes on one axle don't excuse another's balance" {
   report = judge_truck([even_axle(turning([90_000])), axle_of(turning([20_000]), turning([9000]))])
   expect report.systems.all(system => system.verdict == :pass)
-  expect report.verdict == :fail and report.named() == ["2 right fail"]
+  expect report.verdict == :fail and report.ranking() == ["2 right fail"]
 }
 
 test "a real defect outranks a retest, and its wheel is named once" {
   front = even_axle(locking([3000, 6000]), weight_kg: 2000)
   report = judge_truck([front, axle_of(turning([30_000]), turning([15_000]))])
   expect report.verdict == :fail
-  expect report.named() == ["2 right fail", "1 left retest", "1 right retest"]
+  expect report.ranking() == ["2 right fail", "1 left retest", "1 right retest"]
   expect report.attention[0].findings.map(finding => finding.verdict) == [:fail, :retest]
 }
 
@@ -99,7 +100,7 @@ test "a dragging wheel fails a strong truck, and is ranked by how far out it is"
   front.left.drag_newtons = 4000
   front.right.drag_newtons = 20_000
   report = judge_truck([front, axle_of(turning([20_000]), turning([10_000]))])
-  expect report.named() == ["1 right fail", "2 right fail", "1 left fail"]
+  expect report.ranking() == ["1 right fail", "2 right fail", "1 left fail"]
 }
 
 test "other wheels' force or locks don't carry an axle that hardly brakes" {
@@ -108,7 +109,7 @@ test "other wheels' force or locks don't carry an axle that hardly brakes" {
   expect judge_truck([good, good, even_axle(turning([4905]))]).verdict == :pass
 
   report = judge_truck([good, good, even_axle(turning([4904]))])
-  expect report.named() == ["3 left fail", "3 right fail"]
+  expect report.ranking() == ["3 left fail", "3 right fail"]
   expect report.issues().all(issue => issue is :little_effort(_))
 }
 
@@ -124,7 +125,7 @@ test "too little load doesn't hide an axle that hardly brakes" {
   expect judge_truck([good, even_axle(turning([3189]), weight_kg)]).verdict == :pass
 
   report = judge_truck([good, even_axle(turning([each(1000, 2100, 3188)]), weight_kg)])
-  expect report.named() == ["2 left fail", "2 right fail"]
+  expect report.ranking() == ["2 left fail", "2 right fail"]
   expect report.issues()[0] is :little_effort(short) and short.needed_newtons == 3189
 }
 
@@ -132,7 +133,7 @@ test "an axle isn't retested for its balance if more load couldn't change its re
   // These brakes meet the least effort, but don't reach the force at which wheels are compared.
   good = even_axle(turning([60_000]))
   small = Axle { ..even_axle(turning([1900]), units.Kilograms(each(1000, 3000))), design_kg: 3000 }
-  expect judge_truck([good, small]).named() == ["2 left advisory", "2 right advisory"]
+  expect judge_truck([good, small]).ranking() == ["2 left advisory", "2 right advisory"]
 }
 
 test "a truck that's at its design weight isn't sent for more load" {
@@ -140,7 +141,7 @@ test "a truck that's at its design weight isn't sent for more load" {
   front = Axle { ..even_axle(locking([5000, 18_000]), weight_kg: 6900), design_kg: 7100 }
   rear = Axle { ..even_axle(turning([6000, 24_000]), weight_kg: 11_100), design_kg: 11_500 }
   report = judge(Sheet { truck: Vehicle { design_kg: 18_000, axles: [front, rear] } }, main_only())
-  expect report.verdict == :fail and report.named() == ["2 left fail", "2 right fail"]
+  expect report.verdict == :fail and report.ranking() == ["2 left fail", "2 right fail"]
 }
 
 test "a wheel that slips is named with the force that it gave, and not with its credit" {
@@ -151,7 +152,7 @@ test "a wheel that slips is named with the force that it gave, and not with its 
     :slipping(Shortfall { system: :main, newtons: 6000, needed_newtons: 24_525 }),
     :slipping(Shortfall { system: :main, newtons: 12_000, needed_newtons: 24_525 }),
   ]
-  expect report.named() == ["1 right fail", "1 left fail"]
+  expect report.ranking() == ["1 right fail", "1 left fail"]
 }
 
 test "each force that a finding gives for a wheel was entered for it, unless it's an estimate" (

@@ -8,6 +8,7 @@ import ./sheet { Axle, Reading, Run, Sheet, Vehicle, Wheel }
 import ./units { Kilograms, Newtons }
 import ./verdict { Verdict }
 import ./wording { plan_text }
+import ./workshop
 
 const example: [u8] = embed "../examples/light-trailer.json"
 
@@ -145,6 +146,15 @@ test "an axle that a valve held back is loaded as far, even if its system fails"
   sensing = Axle { ..rear(3000, gives(9000)), load_sensing: true }
   lines = ["truck axle 2: load to 11,000 kg (add 8,000 kg)", "truck: add 8,000 kg in all"]
   expect_plan(truck([front(7000, gives(4000)), sensing]), usual_limits(), lines, :fail)
+}
+
+test "a stopped wheel is forecast at the supplied grip, and its axle isn't filled" {
+  stopped = workshop.one_lock(1600, [workshop.point(2, 5200)])
+  expect_plan(workshop.trailer(8000, [stopped]).read(), usual_limits(), [
+    "trailer axle 1: load to 5,200 kg (add 3,600 kg)",
+    "trailer: add 3,600 kg in all",
+    "trailer main: forecast pass on locks, 34,755 N of 35,316 N",
+  ])
 }
 
 test "a plan says how far a light axle's load puts the truck over its design weight" {
