@@ -86,6 +86,8 @@ pub data DrawnLimits {
   drag: DrawnBand,
 }
 
+pub type BlockWeight = Int where 1 <= it <= 3000
+
 fn tenths(count: Int) -> Percent { Percent(Percent.units(count)) }
 
 fn DrawnBand.floor(self) -> Floor {

@@ -1,9 +1,11 @@
-// Short ways for tests to write sheets and limits.
+// The examples, and short ways to write the plain axles that test one rule at a time. The
+// workshop's whole sheets are in workshop.tests.
 import ./limits { Limits }
 import ./sheet { Axle, Reading, Run, System, Vehicle, Wheel }
 import ./units { Bar, Kilograms, Newtons }
 
 pub const limits_json: [u8] = embed "../examples/limits.json"
+pub const example_json: [u8] = embed "../examples/light-trailer.json"
 
 pub fn usual_limits() -> Limits { Limits.read(limits_json) }
 

@@ -1,24 +1,22 @@
 // These tests run the real main on a simulated machine.
 import server/scenarios { CommandResult, run_command, start_command, write_file }
-import ./fixtures { limits_json, with_blocks_json }
+import ./fixtures { example_json, limits_json, with_blocks_json }
+import ./workshop { TypedRun, axle, point, trailer }
 
-const example: [u8] = embed "../examples/light-trailer.json"
 const example_report: [u8] = embed "../examples/light-trailer.txt"
 
 fn with_tool(scene: fn()) {
   scenarios.run(main, autostart: false, () => {
     write_file("limits", limits_json)
-    write_file("sheet", example)
+    write_file("sheet", example_json)
     scene()
   })
 }
 
 // A loaded trailer with one axle, whose wheels each give this force.
-fn trailer_json(newtons: Int) -> Text {
-  run = `{"systems":["main","parking"],"readings":[{"bar":6,"newtons":` + "{newtons}" + "}]}"
-  wheel = `{"drag_newtons":0,"runs":[` + run + "]}"
-  axle = `{"weight_kg":9000,"design_kg":10000,"left":` + wheel + `,"right":` + wheel + "}"
-  `{"trailer":{"design_kg":10000,"axles":[` + axle + "]}}"
+fn trailer_json(newtons: Int, design_kg: Int = 10_000) -> Text {
+  run = TypedRun { systems: [:main, :parking], readings: [point(6, newtons)] }
+  trailer(design_kg, [axle(9000, 10_000, [run])]).source()
 }
 
 test "the example's report" with scenarios {
@@ -29,7 +27,7 @@ test "the example's report" with scenarios {
 }
 
 test "the JSON is the library's whole report, and a retest keeps its exit code" with scenarios {
-  report = brakes.judge(Sheet.read(example), Limits.read(limits_json))
+  report = brakes.judge(Sheet.read(example_json), Limits.read(limits_json))
   with_tool(() => {
     expect run_command("limits sheet --json")
       == CommandResult { exit_code: 3, stdout: json.encode(report) + "\n" }
@@ -80,7 +78,7 @@ test "a sheet with no retest finding needs no plan, and keeps its exit code" wit
 
 test "a sheet that fails still gets its plan, and its exit code" with scenarios {
   with_tool(() => {
-    write_file("sheet", example.replace("3300", "9900"))  // The truck now drags far too much.
+    write_file("sheet", example_json.replace("3300", "9900"))  // The truck now drags far too much.
     planned = run_command("limits sheet --plan")
     expect planned.exit_code == 1 and planned.stdout.contains("trailer: add 3,400 kg in all\n")
   })
@@ -164,7 +162,7 @@ test "bad input gets a message and no verdict" with scenarios {
 
 test "a design weight that's typed in tonnes gets a message and no verdict" with scenarios {
   with_tool(() => {
-    write_file("sheet", trailer_json(20_000).replace(`{"design_kg":10000`, `{"design_kg":10`))
+    write_file("sheet", trailer_json(20_000, design_kg: 10))
     expect run_command("limits sheet") == CommandResult {
       exit_code: 2,
       stderr: "brake-test: sheet: \"trailer.axles[0].design_kg\": "

@@ -1,72 +1,40 @@
 // Whole sheets from the workshop, and the words of their load plans.
 import json
 import ./brakes
-import ./fixtures { usual_limits }
+import ./fixtures { example_json, usual_limits }
 import ./limits { Limits, LockupRule }
 import ./plan
-import ./sheet { Axle, Reading, Run, Sheet, Vehicle, Wheel }
-import ./units { Kilograms, Newtons }
+import ./units { Kilograms }
 import ./verdict { Verdict }
 import ./wording { plan_text }
-import ./workshop
-
-const example: [u8] = embed "../examples/light-trailer.json"
+import ./workshop {
+  TypedRun, TypedSheet, axle, front, gives, locks, one_lock, parking_brake, point, rear, trailer,
+  trailer_axle, truck,
+}
 
 fn no_lockup_rule() -> Limits { Limits { ..usual_limits(), lockup: LockupRule {} } }
 
 fn with_blocks(rules: Limits, block_kg: Kilograms) -> Limits { Limits { ..rules, block_kg } }
 
-fn locks(newtons: Newtons) -> Run {
-  Run {
-    systems: [:main],
-    readings: [Reading { bar: 1, newtons: 3000 }],
-    lock: Reading { bar: 4, newtons },
-  }
-}
-
-fn gives(newtons: Newtons) -> Run {
-  Run {
-    systems: [:main],
-    readings: [Reading { bar: 1, newtons: 3000 }, Reading { bar: 6, newtons }],
-  }
-}
-
-fn axle(
-  weight_kg: Kilograms,
-  design_kg: Kilograms,
-  runs: List<Run>,
-  drag_newtons: Newtons = 100,
-) -> Axle {
-  wheel = Wheel { drag_newtons, runs }
-  Axle { weight_kg, design_kg, left: wheel, right: wheel }
-}
-
-fn parking(newtons: Newtons) -> Run {
-  Run { systems: [:parking], readings: [Reading { bar: 0, newtons }] }
-}
-
-fn trailer(design_kg: Kilograms, axles: [(Kilograms, Run)]) -> Sheet {
-  built = axles.map(((weight_kg, main)) => axle(weight_kg, 8000, [main, parking(9000)]))
-  Sheet { trailer: Vehicle { design_kg, axles: built } }
-}
-
-fn front(weight_kg: Kilograms, main: Run, drag_newtons: Newtons = 100) -> Axle {
-  axle(weight_kg, 7100, [main], drag_newtons)
-}
-
-fn rear(weight_kg: Kilograms, main: Run) -> Axle {
-  axle(weight_kg, 11_500, [main, Run { ..parking(26_000), systems: [:backup, :parking] }])
-}
-
-fn truck(axles: List<Axle>) -> Sheet { Sheet { truck: Vehicle { design_kg: 18_000, axles } } }
-
-fn expect_plan(readings: Sheet, rules: Limits, lines: [Str], outcome: Verdict = :retest) {
+fn expect_plan(typed: TypedSheet, rules: Limits, lines: [Str], outcome: Verdict = :retest) {
+  readings = typed.read()
   expect plan_text(plan.for_retest(readings, rules)) == "Load plan:\n" + lines.join("\n") + "\n"
   expect brakes.judge(readings, rules).verdict == outcome
 }
 
+fn example() -> TypedSheet { json.decode_strict<TypedSheet>(example_json) }
+
+// A trailer whose axles have these weights, and lock with these forces.
+fn locked_trailer(design_kg: Int, axles: [(Int, Int)]) -> TypedSheet {
+  trailer(design_kg, axles.map(((weight_kg, newtons)) => trailer_axle(weight_kg, locks(newtons))))
+}
+
+fn empty_trailer(newtons: Int) -> TypedSheet {
+  locked_trailer(24_000, List.filled(3, (1600, newtons)))
+}
+
 test "the example's trailer is loaded until it isn't light, and its truck gets no lines" {
-  expect_plan(Sheet.read(example), usual_limits(), [
+  expect_plan(example(), usual_limits(), [
     "trailer axle 1: load to 6,500 kg (add 3,400 kg)",
     "trailer: add 3,400 kg in all",
     "trailer main: forecast pass on locks, 43,195 N of 44,145 N",
@@ -74,7 +42,7 @@ test "the example's trailer is loaded until it isn't light, and its truck gets n
 }
 
 test "an empty trailer is loaded evenly, and needs less if it can pass on locks" {
-  empty = trailer(24_000, [(1600, locks(5200)), (1600, locks(5200)), (1600, locks(5200))])
+  empty = empty_trailer(5200)
   expect_plan(empty, no_lockup_rule(), [
     "trailer axle 1: load to 6,037 kg (add 4,437 kg)",
     "trailer axle 2: load to 6,037 kg (add 4,437 kg)",
@@ -93,7 +61,7 @@ test "an empty trailer is loaded evenly, and needs less if it can pass on locks"
 }
 
 test "an axle is left as it is if raising the light one is enough" {
-  expect_plan(trailer(16_000, [(2000, locks(6500)), (7500, locks(24_000))]), no_lockup_rule(), [
+  expect_plan(locked_trailer(16_000, [(2000, 6500), (7500, 24_000)]), no_lockup_rule(), [
     "trailer axle 1: load to 5,200 kg (add 3,200 kg)",
     "trailer axle 2: leave at 7,500 kg",
     "trailer: add 3,200 kg in all",
@@ -102,7 +70,7 @@ test "an axle is left as it is if raising the light one is enough" {
 }
 
 test "topping up stops at the vehicle's design weight, and the front gets the odd kilogram" {
-  expect_plan(trailer(15_001, [(7000, locks(15_000)), (7000, locks(15_000))]), no_lockup_rule(), [
+  expect_plan(locked_trailer(15_001, [(7000, 15_000), (7000, 15_000)]), no_lockup_rule(), [
     "trailer axle 1: load to 7,501 kg (add 501 kg)",
     "trailer axle 2: load to 7,500 kg (add 500 kg)",
     "trailer: add 1,001 kg in all",
@@ -118,14 +86,13 @@ test "a full truck may only reach an advisory" {
   ])
 }
 
-fn trailer_with_valve(weight_kg: Kilograms, newtons: Newtons) -> Sheet {
-  sensing = Axle { ..axle(weight_kg, 8000, [gives(newtons), parking(9000)]), load_sensing: true }
-  Sheet { trailer: Vehicle { design_kg: 8000, axles: [sensing] } }
+fn trailer_with_valve(weight_kg: Int, newtons: Int) -> TypedSheet {
+  trailer(8000, [trailer_axle(weight_kg, gives(newtons)).with_valve()])
 }
 
 test "an axle that a valve held back is loaded to its design weight, where sound brakes pass" {
-  expect brakes.judge(trailer_with_valve(5200, 14_300), usual_limits()).verdict == :fail
-  expect brakes.judge(trailer_with_valve(8000, 22_000), usual_limits()).verdict == :pass
+  expect trailer_with_valve(5200, 14_300).report().verdict == :fail
+  expect trailer_with_valve(8000, 22_000).report().verdict == :pass
   expect_plan(trailer_with_valve(2000, 5500), usual_limits(), [
     "trailer axle 1: load to 8,000 kg (add 6,000 kg)",
     "trailer: add 6,000 kg in all",
@@ -134,7 +101,7 @@ test "an axle that a valve held back is loaded to its design weight, where sound
 }
 
 test "an axle that a valve held back stops at its vehicle's design weight" {
-  sensing = Axle { ..rear(3000, gives(9000)), load_sensing: true }
+  sensing = rear(3000, gives(9000)).with_valve()
   expect_plan(truck([front(7000, gives(20_000)), sensing]), usual_limits(), [
     "truck axle 2: load to 11,000 kg (add 8,000 kg)",
     "truck: add 8,000 kg in all",
@@ -143,14 +110,14 @@ test "an axle that a valve held back stops at its vehicle's design weight" {
 }
 
 test "an axle that a valve held back is loaded as far, even if its system fails" {
-  sensing = Axle { ..rear(3000, gives(9000)), load_sensing: true }
+  sensing = rear(3000, gives(9000)).with_valve()
   lines = ["truck axle 2: load to 11,000 kg (add 8,000 kg)", "truck: add 8,000 kg in all"]
   expect_plan(truck([front(7000, gives(4000)), sensing]), usual_limits(), lines, :fail)
 }
 
 test "a stopped wheel is forecast at the supplied grip, and its axle isn't filled" {
-  stopped = workshop.one_lock(1600, [workshop.point(2, 5200)])
-  expect_plan(workshop.trailer(8000, [stopped]).read(), usual_limits(), [
+  stopped = one_lock(1600, [point(2, 5200)])
+  expect_plan(trailer(8000, [stopped]), usual_limits(), [
     "trailer axle 1: load to 5,200 kg (add 3,600 kg)",
     "trailer: add 3,600 kg in all",
     "trailer main: forecast pass on locks, 34,755 N of 35,316 N",
@@ -159,7 +126,7 @@ test "a stopped wheel is forecast at the supplied grip, and its axle isn't fille
 
 test "a plan says how far a light axle's load puts the truck over its design weight" {
   expect_plan(
-    truck([front(3000, gives(20_000), 1500), rear(14_000, gives(30_000))]),
+    truck([front(3000, gives(20_000)).with_drag(1500), rear(14_000, gives(30_000))]),
     usual_limits(),
     [
       "truck axle 1: load to 4,615 kg (add 1,615 kg)",
@@ -171,38 +138,34 @@ test "a plan says how far a light axle's load puts the truck over its design wei
 
 test "a dragging wheel's light axle is loaded, even if the sheet fails" {
   (newtons, outcome) = each((20_000, Verdict.retest), (10_000, Verdict.fail))
-  readings = truck([front(3000, gives(Newtons(newtons)), 1500), rear(11_500, gives(30_000))])
+  typed = truck([front(3000, gives(newtons)).with_drag(1500), rear(11_500, gives(30_000))])
   lines = ["truck axle 1: load to 4,615 kg (add 1,615 kg)", "truck: add 1,615 kg in all"]
-  expect_plan(readings, usual_limits(), lines, outcome)
+  expect_plan(typed, usual_limits(), lines, outcome)
 }
 
 test "a light truck that passes needs no plan" {
-  readings = truck([front(3000, gives(20_000)), rear(11_500, gives(30_000))])
+  readings = truck([front(3000, gives(20_000)), rear(11_500, gives(30_000))]).read()
   expect plan_text(plan.for_retest(readings, usual_limits())) == "Load plan: none needed\n"
   expect brakes.judge(readings, usual_limits()).verdict == :pass
 }
 
 test "billions of kilograms aren't counted out" {
-  huge = axle(1_000_000_000, 4_000_000_000, [locks(3_000_000_000), parking(4_000_000_000)])
-  expect_plan(
-    Sheet { trailer: Vehicle { design_kg: 4_000_000_000, axles: [huge] } },
-    no_lockup_rule(),
-    [
-      "trailer axle 1: load to 3,270,000,000 kg (add 2,270,000,000 kg)",
-      "trailer: add 2,270,000,000 kg in all",
-      "trailer main: forecast pass, 19,620,000,000 N of 17,658,000,000 N",
-    ],
-  )
+  huge = axle(1_000_000_000, 4_000_000_000, [locks(3_000_000_000), parking_brake(4_000_000_000)])
+  expect_plan(trailer(4_000_000_000, [huge]), no_lockup_rule(), [
+    "trailer axle 1: load to 3,270,000,000 kg (add 2,270,000,000 kg)",
+    "trailer: add 2,270,000,000 kg in all",
+    "trailer main: forecast pass, 19,620,000,000 N of 17,658,000,000 N",
+  ])
 }
 
 test "each vehicle has its own lines, with a forecast for each system in the table's order" {
-  all_locked = axle(2000, 8000, [Run { ..locks(6000), systems: [:parking, :main] }])
-  readings = Sheet {
-    ..truck([front(3000, gives(20_000), 1500), rear(11_500, gives(30_000))]),
-    trailer: Vehicle { design_kg: 8000, axles: [all_locked] },
+  all_locked = axle(2000, 8000, [TypedRun { ..locks(6000), systems: [:parking, :main] }])
+  typed = TypedSheet {
+    ..truck([front(3000, gives(20_000)).with_drag(1500), rear(11_500, gives(30_000))]),
+    trailer: trailer(8000, [all_locked]).trailer,
   }
 
-  expect_plan(readings, usual_limits(), [
+  expect_plan(typed, usual_limits(), [
     "truck axle 1: load to 4,615 kg (add 1,615 kg)",
     "truck: add 1,615 kg in all",
     "trailer axle 1: load to 5,200 kg (add 3,200 kg)",
@@ -213,7 +176,7 @@ test "each vehicle has its own lines, with a forecast for each system in the tab
 }
 
 test "the example's trailer is loaded in whole blocks" {
-  expect_plan(Sheet.read(example), with_blocks(usual_limits(), 500), [
+  expect_plan(example(), with_blocks(usual_limits(), 500), [
     "trailer axle 1: load to 6,600 kg (add 3,500 kg)",
     "trailer: add 3,500 kg in all",
     "trailer main: forecast pass on locks, 43,859 N of 44,145 N",
@@ -221,12 +184,12 @@ test "the example's trailer is loaded in whole blocks" {
 }
 
 test "a gain that's already whole blocks stays as it is" {
-  expect plan.for_retest(Sheet.read(example), with_blocks(usual_limits(), Kilograms(each(1, 200))))
-    == plan.for_retest(Sheet.read(example), usual_limits())
+  expect plan.for_retest(example().read(), with_blocks(usual_limits(), Kilograms(each(1, 200))))
+    == plan.for_retest(example().read(), usual_limits())
 }
 
 test "each axle's gain is rounded up, and the total and the forecast follow" {
-  empty = trailer(24_000, [(1600, locks(5200)), (1600, locks(5200)), (1600, locks(5200))])
+  empty = empty_trailer(5200)
   expect_plan(empty, with_blocks(no_lockup_rule(), 1000), [
     "trailer axle 1: load to 6,600 kg (add 5,000 kg)",
     "trailer axle 2: load to 6,600 kg (add 5,000 kg)",
@@ -253,8 +216,8 @@ test "each axle's gain is rounded up, and the total and the forecast follow" {
 }
 
 test "an axle that gains nothing gets no block" {
-  readings = trailer(16_000, [(2000, locks(6500)), (7500, locks(24_000))])
-  expect_plan(readings, with_blocks(no_lockup_rule(), 1000), [
+  typed = locked_trailer(16_000, [(2000, 6500), (7500, 24_000)])
+  expect_plan(typed, with_blocks(no_lockup_rule(), 1000), [
     "trailer axle 1: load to 6,000 kg (add 4,000 kg)",
     "trailer axle 2: leave at 7,500 kg",
     "trailer: add 4,000 kg in all",
@@ -263,16 +226,16 @@ test "an axle that gains nothing gets no block" {
 }
 
 test "an axle with load sensing is planned as far in blocks" {
-  sensing = Axle { ..rear(3000, gives(9000)), load_sensing: true }
-  readings = truck([front(7000, gives(20_000)), sensing])
+  sensing = rear(3000, gives(9000)).with_valve()
+  typed = truck([front(7000, gives(20_000)), sensing])
   rules = with_blocks(usual_limits(), 250)
-  expect_plan(readings, rules, [
+  expect_plan(typed, rules, [
     "truck axle 2: load to 11,000 kg (add 8,000 kg)",
     "truck: add 8,000 kg in all",
     "truck main: forecast pass, 115,538 N of 88,290 N",
   ])
 
-  expect json.encode(plan.for_retest(readings, rules))
+  expect json.encode(plan.for_retest(typed.read(), rules))
     == `{"vehicles":[{"vehicle":"truck",`
       + `"axles":[{"axle":2,"planned_kg":11000,"add_kg":8000,"part_kg":0}],"add_kg":8000,"over_kg":0,`
       + `"forecasts":[{"system":"main","outcome":"pass","newtons":115538,"required_newtons":88290}]}]}`
@@ -280,17 +243,17 @@ test "an axle with load sensing is planned as far in blocks" {
 
 test "a sheet that fails is planned in blocks too, and one that passes still needs no plan" {
   rules = with_blocks(usual_limits(), 500)
-  failing = truck([front(3000, gives(10_000), 1500), rear(11_500, gives(30_000))])
+  failing = truck([front(3000, gives(10_000)).with_drag(1500), rear(11_500, gives(30_000))])
   lines = ["truck axle 1: load to 5,000 kg (add 2,000 kg)", "truck: add 2,000 kg in all"]
   expect_plan(failing, rules, lines, :fail)
 
-  passing = truck([front(3000, gives(20_000)), rear(11_500, gives(30_000))])
+  passing = truck([front(3000, gives(20_000)), rear(11_500, gives(30_000))]).read()
   expect plan_text(plan.for_retest(passing, rules)) == "Load plan: none needed\n"
   expect brakes.judge(passing, rules).verdict == :pass
 }
 
 test "a gain that isn't whole blocks says so, and says nothing of blocks if there are none" {
-  empty = trailer(24_000, [(1600, locks(4000)), (1600, locks(4000)), (1600, locks(4000))])
+  empty = empty_trailer(4000)
   (rules, part_kg, ending) = each(
     (
       with_blocks(no_lockup_rule(), 1000),
@@ -308,6 +271,7 @@ test "a gain that isn't whole blocks says so, and says nothing of blocks if ther
     "trailer main: forecast pass, 117,720 N of 105,948 N",
   ])
 
-  expect json.encode(plan.for_retest(empty, rules)).count(`"add_kg":6248,"part_kg":` + "{part_kg}}")
+  expect json.encode(plan.for_retest(empty.read(), rules))
+      .count(`"add_kg":6248,"part_kg":` + "{part_kg}}")
     == 3
 }

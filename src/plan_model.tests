@@ -1,7 +1,7 @@
 // Compares load plans with a slow, plain statement of their rules, which really does add a kilogram
 // at a time. It starts from the library's report, which model.tests checks.
 import ./brakes { Report }
-import ./drawn { DrawnLimits, DrawnSheet }
+import ./drawn { BlockWeight, DrawnLimits, DrawnSheet }
 import ./fixtures { usual_limits }
 import ./forecast { Forecast, Outcome }
 import ./limits { Limits, LockupRule }
@@ -139,8 +139,6 @@ test "the plan matches the model's when every limit varies" (
 ) {
   compare(readings.build(), rules.build())
 }
-
-type BlockWeight = Int where 1 <= it <= 3000
 
 test "the plan matches the model's in blocks" (
   readings: DrawnSheet,

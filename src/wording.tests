@@ -1,6 +1,6 @@
 // No two numbers in a line are the same, so that one can't be printed in another's place.
 import json
-import ./drawn { DrawnLimits, DrawnSheet }
+import ./drawn { BlockWeight, DrawnLimits, DrawnSheet }
 import ./findings { Drag, Imbalance, Limited, OfSystem, Shortfall }
 import ./fixtures { even_axle, locking, turning, usual_limits, vehicle_of }
 import ./limits { Limits }
@@ -134,8 +134,6 @@ test "only an axle that could use more load is sent for it" (
     expect axle.load_sensing or (axle.left.runs + axle.right.runs).any(run => run.lock is not none)
   }
 }
-
-type BlockWeight = Int where 1 <= it <= 3000
 
 // Returns the weight that follows these words in a line, or 0 if they aren't there.
 fn kg_after(words: Str, line: Str) -> Int {
