@@ -129,6 +129,13 @@ test "too little load doesn't hide an axle that hardly brakes" {
   expect report.issues()[0] is :little_effort(short) and short.needed_newtons == 3189
 }
 
+test "a stopped wheel still owes the least effort of a full test" {
+  (newtons, outcome) = each((3189, Verdict.retest), (3188, Verdict.fail))
+  forces: List<units.Newtons> = [2000, units.Newtons(newtons)]
+  expect judge_truck([axle_of(locking(forces), turning(forces), weight_kg: 2000)]).verdict
+    == outcome
+}
+
 test "an axle isn't retested for its balance if more load couldn't change its readings" {
   // These brakes meet the least effort, but don't reach the force at which wheels are compared.
   good = even_axle(turning([60_000]))
@@ -181,11 +188,4 @@ fn Wheel.gave(self, newtons: Int, system: System) -> Bool {
   run = @run(system) else return false
   run.readings.any(each => each.newtons == newtons)
     or (run.lock is some(lock) and lock.newtons == newtons)
-}
-
-test "a stopped wheel still owes the least effort of a full test" {
-  (newtons, outcome) = each((3189, Verdict.retest), (3188, Verdict.fail))
-  forces: List<units.Newtons> = [2000, units.Newtons(newtons)]
-  expect judge_truck([axle_of(locking(forces), turning(forces), weight_kg: 2000)]).verdict
-    == outcome
 }

@@ -16,6 +16,8 @@ fn dragging_axle() -> Axle {
   axle
 }
 
+// Which axles are listed, and how far the light ones are raised.
+
 test "a light axle with no retest finding needs no plan" {
   truck = vehicle_of([sound_axle(3000)])
   expect for_retest(Sheet { truck }, usual_limits()) == Plan { vehicles: [] }
@@ -58,6 +60,8 @@ test "each vehicle is planned by itself, and the truck comes first" {
     == [(:truck, [2], 4500), (:trailer, [1], 0)]
 }
 
+// Topping up.
+
 test "only a system whose strength is a retest has a forecast" {
   expect plan_of(vehicle_of([dragging_axle()])).forecasts == []
 
@@ -89,6 +93,30 @@ test "an axle that isn't light gets no load for a system that couldn't pass" {
     == [AxlePlan { axle: 1, planned_kg: 6500, add_kg: 3500 }]
 }
 
+test "an axle that a valve held back takes its turn with the others, and goes on when they stop" {
+  // The parking brake, on the rear alone, passes at 8,829 kg if the truck is built for 20 t.
+  front = Axle { ..even_axle(turning([3000, 9000]), 3000), load_sensing: true }
+  wheel = sheet.Wheel {
+    drag_newtons: 0,
+    runs: [turning([3000, 24_000]), locking([6000], [:parking])],
+  }
+
+  rear = Axle { weight_kg: 3000, design_kg: 10_000, left: wheel, right: wheel }
+  rules = Limits { ..usual_limits(), lockup: LockupRule {} }
+  (design_kg, weights): (Kilograms, List<Kilograms>) =
+    each((20_000, [10_000, 8829]), (14_000, [7500, 6500]))
+  truck = Vehicle { design_kg, axles: [front, rear] }
+  expect for_retest(Sheet { truck }, rules).vehicles[0].axles.map(axle => axle.planned_kg)
+    == weights
+}
+
+test "a valve gets its axle no more load if its brakes were strong enough anyway" {
+  planned = plan_of(vehicle_of([Axle { ..dragging_axle(), load_sensing: true }]))
+  expect planned.axles[0].planned_kg == 6500
+}
+
+// Rounding up to whole blocks.
+
 test "a gain isn't rounded up past its axle's design weight" {
   (block_kg, planned_kg) = each((7000, 10_000), (7001, 6500), (4_294_967_295, 6500))
   planned = plan_of(vehicle_of([dragging_axle(), sound_axle(3000)]), Kilograms(block_kg))
@@ -110,28 +138,6 @@ test "spare weight goes from the front, to each axle whose last block fits" {
   ]
   planned = plan_of(Vehicle { design_kg: 20_400, axles }, 1000)
   expect planned.axles.map(axle => axle.add_kg) == [4000, 3500, 3000]
-}
-
-test "an axle that a valve held back takes its turn with the others, and goes on when they stop" {
-  // The parking brake, on the rear alone, passes at 8,829 kg if the truck is built for 20 t.
-  front = Axle { ..even_axle(turning([3000, 9000]), 3000), load_sensing: true }
-  wheel = sheet.Wheel {
-    drag_newtons: 0,
-    runs: [turning([3000, 24_000]), locking([6000], [:parking])],
-  }
-
-  rear = Axle { weight_kg: 3000, design_kg: 10_000, left: wheel, right: wheel }
-  rules = Limits { ..usual_limits(), lockup: LockupRule {} }
-  (design_kg, weights): (Kilograms, List<Kilograms>) =
-    each((20_000, [10_000, 8829]), (14_000, [7500, 6500]))
-  truck = Vehicle { design_kg, axles: [front, rear] }
-  expect for_retest(Sheet { truck }, rules).vehicles[0].axles.map(axle => axle.planned_kg)
-    == weights
-}
-
-test "a valve gets its axle no more load if its brakes were strong enough anyway" {
-  planned = plan_of(vehicle_of([Axle { ..dragging_axle(), load_sensing: true }]))
-  expect planned.axles[0].planned_kg == 6500
 }
 
 test "a stopped wheel is forecast at its rounded weight" {

@@ -33,6 +33,14 @@ fn empty_trailer(newtons: Int) -> TypedSheet {
   locked_trailer(24_000, List.filled(3, (1600, newtons)))
 }
 
+// Which axles are listed, and how far the light ones are raised.
+
+test "a light truck that passes needs no plan" {
+  readings = truck([front(3000, gives(20_000)), rear(11_500, gives(30_000))]).read()
+  expect plan_text(plan.for_retest(readings, usual_limits())) == "Load plan: none needed\n"
+  expect brakes.judge(readings, usual_limits()).verdict == :pass
+}
+
 test "the example's trailer is loaded until it isn't light, and its truck gets no lines" {
   expect_plan(example(), usual_limits(), [
     "trailer axle 1: load to 6,500 kg (add 3,400 kg)",
@@ -40,6 +48,62 @@ test "the example's trailer is loaded until it isn't light, and its truck gets n
     "trailer main: forecast pass on locks, 43,195 N of 44,145 N",
   ])
 }
+
+test "a dragging wheel's light axle is loaded, even if the sheet fails" {
+  (newtons, outcome) = each((20_000, Verdict.retest), (10_000, Verdict.fail))
+  typed = truck([front(3000, gives(newtons)).with_drag(1500), rear(11_500, gives(30_000))])
+  lines = ["truck axle 1: load to 4,615 kg (add 1,615 kg)", "truck: add 1,615 kg in all"]
+  expect_plan(typed, usual_limits(), lines, outcome)
+}
+
+test "a plan says how far a light axle's load puts the truck over its design weight" {
+  expect_plan(
+    truck([front(3000, gives(20_000)).with_drag(1500), rear(14_000, gives(30_000))]),
+    usual_limits(),
+    [
+      "truck axle 1: load to 4,615 kg (add 1,615 kg)",
+      "truck: add 1,615 kg in all",
+      "truck: that is 615 kg over its design weight. Move load, or test one axle at a time",
+    ],
+  )
+}
+
+test "each vehicle has its own lines, with a forecast for each system in the table's order" {
+  all_locked = axle(2000, 8000, [TypedRun { ..locks(6000), systems: [:parking, :main] }])
+  typed = TypedSheet {
+    ..truck([front(3000, gives(20_000)).with_drag(1500), rear(11_500, gives(30_000))]),
+    trailer: trailer(8000, [all_locked]).trailer,
+  }
+
+  expect_plan(typed, usual_limits(), [
+    "truck axle 1: load to 4,615 kg (add 1,615 kg)",
+    "truck: add 1,615 kg in all",
+    "trailer axle 1: load to 5,200 kg (add 3,200 kg)",
+    "trailer: add 3,200 kg in all",
+    "trailer main: forecast pass on locks, 31,200 N of 35,316 N",
+    "trailer parking: forecast pass, 31,200 N of 12,557 N",
+  ])
+}
+
+test "an axle is left as it is if raising the light one is enough" {
+  expect_plan(locked_trailer(16_000, [(2000, 6500), (7500, 24_000)]), no_lockup_rule(), [
+    "trailer axle 1: load to 5,200 kg (add 3,200 kg)",
+    "trailer axle 2: leave at 7,500 kg",
+    "trailer: add 3,200 kg in all",
+    "trailer main: forecast pass, 81,800 N of 70,632 N",
+  ])
+}
+
+test "a stopped wheel is forecast at the supplied grip, and its axle isn't filled" {
+  stopped = one_lock(1600, [point(2, 5200)])
+  expect_plan(trailer(8000, [stopped]), usual_limits(), [
+    "trailer axle 1: load to 5,200 kg (add 3,600 kg)",
+    "trailer: add 3,600 kg in all",
+    "trailer main: forecast pass on locks, 34,755 N of 35,316 N",
+  ])
+}
+
+// Topping up for a forecast.
 
 test "an empty trailer is loaded evenly, and needs less if it can pass on locks" {
   empty = empty_trailer(5200)
@@ -60,15 +124,6 @@ test "an empty trailer is loaded evenly, and needs less if it can pass on locks"
   ])
 }
 
-test "an axle is left as it is if raising the light one is enough" {
-  expect_plan(locked_trailer(16_000, [(2000, 6500), (7500, 24_000)]), no_lockup_rule(), [
-    "trailer axle 1: load to 5,200 kg (add 3,200 kg)",
-    "trailer axle 2: leave at 7,500 kg",
-    "trailer: add 3,200 kg in all",
-    "trailer main: forecast pass, 81,800 N of 70,632 N",
-  ])
-}
-
 test "topping up stops at the vehicle's design weight, and the front gets the odd kilogram" {
   expect_plan(locked_trailer(15_001, [(7000, 15_000), (7000, 15_000)]), no_lockup_rule(), [
     "trailer axle 1: load to 7,501 kg (add 501 kg)",
@@ -85,6 +140,17 @@ test "a full truck may only reach an advisory" {
     "truck main: forecast advisory, 88,290 N of 88,290 N",
   ])
 }
+
+test "billions of kilograms aren't counted out" {
+  huge = axle(1_000_000_000, 4_000_000_000, [locks(3_000_000_000), parking_brake(4_000_000_000)])
+  expect_plan(trailer(4_000_000_000, [huge]), no_lockup_rule(), [
+    "trailer axle 1: load to 3,270,000,000 kg (add 2,270,000,000 kg)",
+    "trailer: add 2,270,000,000 kg in all",
+    "trailer main: forecast pass, 19,620,000,000 N of 17,658,000,000 N",
+  ])
+}
+
+// Topping up for a valve.
 
 fn trailer_with_valve(weight_kg: Int, newtons: Int) -> TypedSheet {
   trailer(8000, [trailer_axle(weight_kg, gives(newtons)).with_valve()])
@@ -115,65 +181,7 @@ test "an axle that a valve held back is loaded as far, even if its system fails"
   expect_plan(truck([front(7000, gives(4000)), sensing]), usual_limits(), lines, :fail)
 }
 
-test "a stopped wheel is forecast at the supplied grip, and its axle isn't filled" {
-  stopped = one_lock(1600, [point(2, 5200)])
-  expect_plan(trailer(8000, [stopped]), usual_limits(), [
-    "trailer axle 1: load to 5,200 kg (add 3,600 kg)",
-    "trailer: add 3,600 kg in all",
-    "trailer main: forecast pass on locks, 34,755 N of 35,316 N",
-  ])
-}
-
-test "a plan says how far a light axle's load puts the truck over its design weight" {
-  expect_plan(
-    truck([front(3000, gives(20_000)).with_drag(1500), rear(14_000, gives(30_000))]),
-    usual_limits(),
-    [
-      "truck axle 1: load to 4,615 kg (add 1,615 kg)",
-      "truck: add 1,615 kg in all",
-      "truck: that is 615 kg over its design weight. Move load, or test one axle at a time",
-    ],
-  )
-}
-
-test "a dragging wheel's light axle is loaded, even if the sheet fails" {
-  (newtons, outcome) = each((20_000, Verdict.retest), (10_000, Verdict.fail))
-  typed = truck([front(3000, gives(newtons)).with_drag(1500), rear(11_500, gives(30_000))])
-  lines = ["truck axle 1: load to 4,615 kg (add 1,615 kg)", "truck: add 1,615 kg in all"]
-  expect_plan(typed, usual_limits(), lines, outcome)
-}
-
-test "a light truck that passes needs no plan" {
-  readings = truck([front(3000, gives(20_000)), rear(11_500, gives(30_000))]).read()
-  expect plan_text(plan.for_retest(readings, usual_limits())) == "Load plan: none needed\n"
-  expect brakes.judge(readings, usual_limits()).verdict == :pass
-}
-
-test "billions of kilograms aren't counted out" {
-  huge = axle(1_000_000_000, 4_000_000_000, [locks(3_000_000_000), parking_brake(4_000_000_000)])
-  expect_plan(trailer(4_000_000_000, [huge]), no_lockup_rule(), [
-    "trailer axle 1: load to 3,270,000,000 kg (add 2,270,000,000 kg)",
-    "trailer: add 2,270,000,000 kg in all",
-    "trailer main: forecast pass, 19,620,000,000 N of 17,658,000,000 N",
-  ])
-}
-
-test "each vehicle has its own lines, with a forecast for each system in the table's order" {
-  all_locked = axle(2000, 8000, [TypedRun { ..locks(6000), systems: [:parking, :main] }])
-  typed = TypedSheet {
-    ..truck([front(3000, gives(20_000)).with_drag(1500), rear(11_500, gives(30_000))]),
-    trailer: trailer(8000, [all_locked]).trailer,
-  }
-
-  expect_plan(typed, usual_limits(), [
-    "truck axle 1: load to 4,615 kg (add 1,615 kg)",
-    "truck: add 1,615 kg in all",
-    "trailer axle 1: load to 5,200 kg (add 3,200 kg)",
-    "trailer: add 3,200 kg in all",
-    "trailer main: forecast pass on locks, 31,200 N of 35,316 N",
-    "trailer parking: forecast pass, 31,200 N of 12,557 N",
-  ])
-}
+// Rounding up to whole blocks.
 
 test "the example's trailer is loaded in whole blocks" {
   expect_plan(example(), with_blocks(usual_limits(), 500), [

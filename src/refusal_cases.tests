@@ -4,6 +4,8 @@ import ./workshop {
   trailer, trailer_axle, truck,
 }
 
+// A sheet that's incomplete.
+
 test "a parking run can't be left out on one side" {
   parked = axle(8000, 8000, [gives(22_000), parking_brake(15_000)])
   dead = parked.with_right([gives(22_000), parking_brake(0)])
@@ -20,6 +22,8 @@ test "a backup can act on one side" {
   diagonal.left.runs.push(TypedRun { systems: [:backup], readings: [point(0, 15_000)] })
   expect trailer(8000, [diagonal]).report().verdict == :pass
 }
+
+// An axle's figures.
 
 // It has one axle, which is built for 10 t.
 fn small_truck(design_kg: Int, weight_kg: Int) -> TypedSheet {
@@ -52,6 +56,8 @@ test "a reading, a lock or a drag can be its whole axle's weight, and no more" {
     == "truck.axles[0].left.{place}: is more than its whole axle's tested weight"
 }
 
+// A vehicle's design weight.
+
 test "a vehicle's axles have to be built to carry it" {
   only = axle(8000, 8000, [locks(24_000), parking_brake(22_000)])
   expect trailer(8000, [only]).report().verdict == :pass
@@ -70,6 +76,8 @@ test "a vehicle's axles can be built for twice its weight in all, and no more" {
   expect weak_truck(each(6000, 9299)).refusal()
     == "truck.design_kg: is less than half of what its axles' design weights add up to"
 }
+
+// Which of several mistakes is named.
 
 test "an axle's own figure is named ahead of its vehicle's design weight" {
   expect weak_truck(18).refusal()

@@ -8,6 +8,8 @@ import ./workshop { TypedRun, axle, front, gives, locks, one_lock, point, rear, 
 // The lines of the report that name wheels.
 fn Report.wheel_lines(self) -> Text { report_text(self).cut_text("worst first:\n").1 else "" }
 
+// Whether more load could help a system whose wheels locked.
+
 // The truck's front main brakes keep turning, and its rear ones lock.
 fn locked_rear(front_kg: Int, front_newtons: Int, rear_kg: Int, rear_newtons: Int) -> Report {
   truck([front(front_kg, gives(front_newtons)), rear(rear_kg, locks(rear_newtons))]).report()
@@ -59,6 +61,8 @@ test "a locked wheel isn't blamed if its best is over its share" {
   expect report.wheel_lines() == weak_front()
 }
 
+// An imbalance that only an estimate shows.
+
 // The trailer has one axle, whose main brakes lock before any reading.
 fn unread_locks(weight_kg: Int, right_newtons: Int) -> Report {
   parking = TypedRun { systems: [:parking], lock: point(0, 5100) }
@@ -80,6 +84,8 @@ test "a light axle fails if even a wheel's highest force is past the limit" {
   expect unread_locks(1600, 3640).verdict == :retest
   expect unread_locks(1600, 3639).verdict == :fail
 }
+
+// A test that stopped at the first lock.
 
 const left_needs_load =
   "trailer axle 1 left\n  retest: main brake locked at 5,200 N. Load this axle\n"
