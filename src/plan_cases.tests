@@ -4,12 +4,12 @@ import ./brakes
 import ./fixtures { example_json, usual_limits }
 import ./limits { Limits, LockupRule }
 import ./plan
-import ./units { Kilograms }
+import ./units { Bar, Kilograms }
 import ./verdict { Verdict }
-import ./wording { plan_text }
+import ./wording { plan_text, report_text }
 import ./workshop {
-  TypedRun, TypedSheet, axle, front, gives, locks, one_lock, parking_brake, point, rear, trailer,
-  trailer_axle, truck,
+  TypedAxle, TypedRun, TypedSheet, axle, front, gives, locks, one_lock, parking_brake, point, rear,
+  trailer, trailer_axle, truck,
 }
 
 fn no_lockup_rule() -> Limits { Limits { ..usual_limits(), lockup: LockupRule {} } }
@@ -103,6 +103,25 @@ test "a stopped wheel is forecast at the supplied grip, and its axle isn't fille
   ])
 }
 
+test "a parking brake that a lock stopped is forecast to gain, unless that lock was at 0 bar" {
+  (bar, finding, force) = each(
+    (Bar(2), "gave 5,200 N when the opposite lock stopped the test. Load this axle", "26,869 N"),
+    (Bar(0), "is weak: 5,200 N, where its share is 6,279 N", "14,214 N"),
+  )
+
+  left = TypedRun { systems: [:parking], lock: point(bar, 5200) }
+  right = TypedRun { systems: [:parking], readings: [point(bar, 5200)] }
+  typed =
+    trailer(8000, [axle(3000, 8000, [gives(22_000), left]).with_right([gives(22_000), right])])
+  expect report_text(typed.report())
+    .contains("trailer axle 1 right\n  retest: parking brake {finding}\n")
+  expect_plan(typed, usual_limits(), [
+    "trailer axle 1: load to 5,200 kg (add 2,200 kg)",
+    "trailer: add 2,200 kg in all",
+    "trailer parking: forecast pass, {force} of 12,557 N",
+  ])
+}
+
 // Topping up for a forecast.
 
 test "an empty trailer is loaded evenly, and needs less if it can pass on locks" {
@@ -179,6 +198,62 @@ test "an axle that a valve held back is loaded as far, even if its system fails"
   sensing = rear(3000, gives(9000)).with_valve()
   lines = ["truck axle 2: load to 11,000 kg (add 8,000 kg)", "truck: add 8,000 kg in all"]
   expect_plan(truck([front(7000, gives(4000)), sensing]), usual_limits(), lines, :fail)
+}
+
+test "two axles that valves held back share what their vehicle lacks" {
+  axles: List<TypedAxle> = [
+    trailer_axle(2000, gives(5500)).with_valve(),
+    trailer_axle(3000, gives(8250)).with_valve(),
+  ]
+  expect_plan(trailer(15_001, axles), usual_limits(), [
+    "trailer axle 1: load to 7,501 kg (add 5,501 kg)",
+    "trailer axle 2: load to 7,500 kg (add 4,500 kg)",
+    "trailer: add 10,001 kg in all",
+    "trailer main: forecast pass, 103,014 N of 66,222 N",
+  ])
+}
+
+test "an axle that a valve held back is filled, and one that a lock stopped beside it isn't" {
+  sensing = trailer_axle(2000, gives(5500)).with_valve()
+  expect_plan(trailer(16_000, [sensing, one_lock(1600, [point(2, 5200)])]), usual_limits(), [
+    "trailer axle 1: load to 8,000 kg (add 6,000 kg)",
+    "trailer axle 2: load to 5,200 kg (add 3,600 kg)",
+    "trailer: add 9,600 kg in all",
+    "trailer main: forecast pass, 89,691 N of 70,632 N",
+  ])
+}
+
+// The truck's rear is light, and has a valve, these runs and a parking brake that isn't its backup.
+fn truck_with_valve(runs: List<TypedRun>) -> TypedSheet {
+  sensing = axle(3000, 11_500, runs + [parking_brake(26_000)]).with_valve()
+  truck([front(7000, gives(20_000)), sensing])
+}
+
+test "a valve holds back a backup that shares the main brake's run" {
+  typed = truck_with_valve([TypedRun { ..gives(9000), systems: [:main, :backup] }])
+  expect_plan(typed, usual_limits(), [
+    "truck axle 2: load to 11,000 kg (add 8,000 kg)",
+    "truck: add 8,000 kg in all",
+    "truck main: forecast pass, 115,538 N of 88,290 N",
+    "truck backup: forecast pass, 75,538 N of 44,145 N",
+  ])
+}
+
+test "a backup with its own run fails behind a valve, and has no forecast" {
+  typed = truck_with_valve([gives(9000), TypedRun { ..gives(9000), systems: [:backup] }])
+  expect report_text(typed.report()).contains(
+    "truck axle 2 {each("left", "right")}\n"
+      + "  fail: backup brake is weak: 9,000 N, where its share is 22,073 N\n"
+      + "  retest: load sensing held the main brake to 9,000 N. Load this axle\n"
+  )
+
+  lines = [
+    "truck axle 2: load to 11,000 kg (add 8,000 kg)",
+    "truck: add 8,000 kg in all",
+    "truck main: forecast pass, 115,538 N of 88,290 N",
+  ]
+
+  expect_plan(typed, usual_limits(), lines, :fail)
 }
 
 // Rounding up to whole blocks.
@@ -282,4 +357,14 @@ test "a gain that isn't whole blocks says so, and says nothing of blocks if ther
   expect json.encode(plan.for_retest(empty.read(), rules))
       .count(`"add_kg":6248,"part_kg":` + "{part_kg}}")
     == 3
+}
+
+test "a whole gain can be part of a block, if the vehicle is already full" {
+  expect_plan(locked_trailer(5000, [(5000, 10_000)]), with_blocks(usual_limits(), 1000), [
+    "trailer axle 1: load to 5,200 kg (add 200 kg). "
+      + "The last 200 kg is part of a block, as a whole one would overload",
+    "trailer: add 200 kg in all",
+    "trailer: that is 200 kg over its design weight. Move load, or test one axle at a time",
+    "trailer main: forecast pass on locks, 20,800 N of 22,073 N",
+  ])
 }

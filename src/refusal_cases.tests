@@ -85,3 +85,15 @@ test "an axle's own figure is named ahead of its vehicle's design weight" {
   expect weak_truck(each(6000, 24_000), rear_kg: 23_001).refusal()
     == "truck.axles[1].weight_kg: is more than twice its axle's design weight"
 }
+
+test "a missing run is named ahead of a figure, and a truck's figure ahead of a trailer's" {
+  mistyped = trailer_axle(80_000, gives(22_000))
+  expect trailer(8000, [mistyped]).refusal()
+    == "trailer.axles[0].weight_kg: is more than twice its axle's design weight"
+  expect trailer(8000, [mistyped.with_right([gives(22_000)])]).refusal()
+    == "trailer.axles[0]: needs a parking run on both wheels, or on neither"
+
+  ahead = truck([front(7000, gives(20_000)), rear(11_000, gives(30_000))], 18_601)
+  expect TypedSheet { ..trailer(8000, [mistyped]), truck: ahead.truck }.refusal()
+    == "truck.design_kg: is more than its axles' design weights add up to"
+}
