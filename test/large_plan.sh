@@ -2,18 +2,7 @@
 # Runs the built program, $PROGRAM, for the load plans of the heaviest trailer with 1 axle and with
 # 50,000. Either would take billions of steps if the kilograms were counted out.
 set -eu
-
-strength='{"fail_below":90,"advise_below":100}'
-ceiling='{"advise_above":25,"fail_above":30}'
-system="{\"truck\":$strength,\"trailer\":$strength,\"imbalance\":$ceiling,\"least_effort\":5}"
-
-# Writes the limits, with $1 after their last field.
-write_limits() {
-  cat > limits <<END
-{"main":$system,"backup":$system,"parking":$system,"light_below":0,"grip":70,
- "lockup":{},"balance_from_newtons":0,"drag":$ceiling$1}
-END
-}
+. "$(dirname "$0")/limits.inc"
 
 # Plans for $1 axles, which each weigh 1 kg and are built for $2 kg. Each wheel locks at 9 N, in
 # all three systems. So the advised 42,133,629,164 N takes 2,340,757,176 kg.
@@ -41,7 +30,7 @@ expect_line() {
   fi
 }
 
-write_limits ''
+write_limits 90 0 '{}'
 plan 1 4294967295
 expect_line "trailer axle 1: load to 2,340,757,176 kg (add 2,340,757,175 kg)"
 expect_line "trailer main: forecast pass, 42,133,629,168 N of 37,920,266,248 N"
@@ -55,7 +44,7 @@ expect_line "trailer: add 2,340,707,176 kg in all"
 expect_line "trailer parking: forecast pass, 42,133,629,168 N of 37,920,266,248 N"
 
 # In blocks of 100,000 kg, the trailer has room to round up only the first 36,743 axles.
-write_limits ',"block_kg":100000'
+write_limits 90 0 '{}' 100000
 plan 50000 171798
 expect_line "trailer axle 36743: load to 100,001 kg (add 100,000 kg)"
 expect_line "trailer axle 36744: load to 46,815 kg (add 46,814 kg). \

@@ -2,14 +2,9 @@
 # Runs the built program, $PROGRAM, on a trailer with 2.2 million axles, whose wheels all earn the
 # largest lockup credit. The sheet is about 500 MB, so it's piped and never saved.
 set -eu
+. "$(dirname "$0")/limits.inc"
 
-strength='{"fail_below":100,"advise_below":100}'
-ceiling='{"advise_above":25,"fail_above":30}'
-system="{\"truck\":$strength,\"trailer\":$strength,\"imbalance\":$ceiling,\"least_effort\":5}"
-cat > limits <<END
-{"main":$system,"backup":$system,"parking":$system,"light_below":0,"grip":70,
- "lockup":{"credit":100},"balance_from_newtons":0,"drag":$ceiling}
-END
+write_limits 100 0 '{"credit":100}'
 
 # Judges a trailer that's built for $1 kg, on axles that are built for $2 kg. Expects the exit code
 # $3 and a line that matches $4.

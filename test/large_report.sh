@@ -2,14 +2,9 @@
 # Runs the built program, $PROGRAM, on sheets far larger than any real one, with the largest numbers
 # that a sheet can hold.
 set -eu
+. "$(dirname "$0")/limits.inc"
 
-strength='{"fail_below":100,"advise_below":100}'
-ceiling='{"advise_above":25,"fail_above":30}'
-system="{\"truck\":$strength,\"trailer\":$strength,\"imbalance\":$ceiling,\"least_effort\":5}"
-cat > limits <<END
-{"main":$system,"backup":$system,"parking":$system,"light_below":65,"grip":70,
- "lockup":{"credit":100},"balance_from_newtons":0,"drag":$ceiling}
-END
+write_limits 100 65 '{"credit":100}'
 
 # Writes a sheet with $1 axles and $2 readings a wheel. Each axle is built for $3 kg and weighs
 # $4 kg. Each wheel gives $5 N, but the last right one gives nothing.
