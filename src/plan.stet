@@ -36,6 +36,12 @@ pub data AxlePlan {
   part_kg: Int = 0,  // what's left of that gain after whole blocks
 }
 
+// What the findings at an axle's wheels ask of the plan.
+data Need {
+  is_listed: Bool = false,     // it has a retest finding
+  is_held_back: Bool = false,  // it has a "load sensing held" finding
+}
+
 pub fn for_retest(sheet: Sheet, limits: Limits) -> Plan {
   // Every sheet gets a plan, if its vehicles' totals fit.
   claim never panics except [prelude.Slice.sum]
@@ -113,23 +119,17 @@ fn plan_vehicle(role: Role, vehicle: Vehicle, report: Report, limits: Limits) ->
     every number: Int { not rules.has_retest(report.attention, role, number) }
   }
 
-  is_listed = retested_axles(role, vehicle.axles.size, report.attention)
-  if not is_listed.has(true) { return none }
-
+  needs = axle_needs(role, vehicle.axles.size, report.attention)
+  if not needs.any(need => need.is_listed) { return none }
   retested = report.systems.filter(each => each.vehicle == role and each.verdict is :retest)
-  least = least_weights(vehicle.axles, is_listed, limits)
-  for_valves = weights_for_valves(role, vehicle.axles, least, report.attention)
-  exact = topped_up(vehicle, least, for_valves, retested, limits)
-  weights = in_whole_blocks(vehicle, exact, limits.block_kg)
-  prove every each in retested {
-    if is_served(each, vehicle.axles, exact, limits) {
-      is_served(each, vehicle.axles, weights, limits)
-    }
-  } by {
-    more_still_serves(each, vehicle.axles, exact, weights, limits)
-  }
 
-  axles = list_axles(vehicle.axles, is_listed, weights, limits.block_kg)
+  // These are README.md's three steps.
+  least = raise_light_axles(vehicle.axles, needs, limits)
+  exact = top_up_axles(vehicle, least, needs, retested, limits)
+  weights = round_to_blocks(vehicle, exact, limits.block_kg)
+  proof more_still_serves(retested, vehicle.axles, exact, weights, limits)
+
+  axles = list_axles(vehicle.axles, needs, weights, limits.block_kg)
   VehiclePlan {
     vehicle: role,
     axles,
@@ -139,101 +139,77 @@ fn plan_vehicle(role: Role, vehicle: Vehicle, report: Report, limits: Limits) ->
   }
 }
 
-// Says which axles have a retest finding. A wheel's own verdict won't do, since a fail outranks it.
-fn retested_axles(role: Role, count: Size, attention: [Attention]) -> List<Bool> {
+// This goes by each finding. A wheel's own verdict won't do, since a fail outranks a retest.
+fn axle_needs(role: Role, count: Size, attention: [Attention]) -> List<Need> {
   proved require every each in attention {
     if each.wheel.vehicle == role { 1 <= each.wheel.axle <= count }
   }
 
   claim never panics
   claim result.size == count
-  claim every at in 0..count { result[at] == rules.has_retest(attention, role, at + 1) }
-
-  var is_retested = List.filled(count, false)
-  for each in attention {
-    if each.wheel.vehicle == role and each.findings.any(finding => finding.verdict is :retest) {
-      is_retested[each.wheel.axle - 1] = true
-    }
+  claim every at, need in result {
+    need.is_listed == rules.has_retest(attention, role, at + 1)
+      and need.is_held_back == rules.is_held_back(attention, role, at + 1)
   }
 
-  is_retested
+  var needs = List.filled(count, Need {})
+  for each in attention {
+    if each.wheel.vehicle != role { continue }
+    edit need = needs[each.wheel.axle - 1]
+    if each.findings.any(finding => finding.verdict is :retest) { need.is_listed = true }
+    if each.findings.any(finding => finding.issue is :held_back(_)) { need.is_held_back = true }
+  }
+
+  needs
 }
 
-// Raises each listed axle that's light, and leaves the rest as they were tested.
-fn least_weights(axles: [Axle], is_listed: [Bool], limits: Limits) -> List<Kilograms> {
-  require is_listed.size == axles.size
+// Step 1 raises each listed axle that's light, and leaves the rest as they were tested.
+fn raise_light_axles(axles: [Axle], needs: [Need], limits: Limits) -> List<Kilograms> {
+  require needs.size == axles.size
 
   List.filled_by(axles.size, at => {
-    if is_listed[at] { limits.full_test_weight(axles[at]) } else { axles[at].weight_kg }
+    if needs[at].is_listed { limits.full_test_weight(axles[at]) } else { axles[at].weight_kg }
   })
 }
 
-// Returns the weights that valves would ask for, if the vehicle could take any load. One may go on
-// cutting the force until its axle is full, which no forecast allows for.
-fn weights_for_valves(
-  role: Role,
-  axles: [Axle],
-  least: [Kilograms],
-  attention: [Attention],
-) -> List<Kilograms> {
-  proved require least.size == axles.size
-  proved require every each in attention {
-    if each.wheel.vehicle == role { 1 <= each.wheel.axle <= axles.size }
-  }
-
-  claim never panics
-  claim result.size == axles.size
-  claim every at, axle in axles {
-    result[at]
-      == if rules.is_held_back(attention, role, at + 1) { axle.design_kg } else { least[at] }
-  }
-
-  var most = copy least
-  for each in attention {
-    if each.wheel.vehicle == role and each.findings.any(finding => finding.issue is :held_back(_)) {
-      most[each.wheel.axle - 1] = axles[each.wheel.axle - 1].design_kg
-    }
-  }
-
-  most
-}
-
-// Adds load until the valves have theirs and each system's forecast is a pass, or there's no room
-// for more. A forecast depends only on axles that qualify for as long as it's short. So each
-// system's needs can be found separately, and the vehicle's weight then decides how far they're
-// met.
-fn topped_up(
+// Step 2 adds load until each axle that a valve held back is full and each system's forecast is a
+// pass, or there's no room for more. A forecast depends only on axles that qualify for as long as
+// it's short. So what each system wants can be found separately, and the vehicle's weight then
+// decides how far that's met.
+fn top_up_axles(
   vehicle: Vehicle,
   least: [Kilograms],
-  for_valves: [Kilograms],
+  needs: [Need],
   retested: [Strength],
   limits: Limits,
 ) -> List<Kilograms> {
-  proved require are_raised(least, vehicle.axles), are_raised_from(for_valves, least, vehicle.axles)
-  proved require every system in retested { forecast.is_on(system, vehicle.axles) }
-  claim never panics except [prelude.Slice.sum]
-  claim are_raised_from(result, least, vehicle.axles)
-  claim every at, kg in for_valves {
-    (result[at] <= kg or retested.any(system => asks_for(system, at)))
-      and (result[at] >= kg or kg_of(result) >= vehicle.design_kg)
+  spec axles = vehicle.axles
+  proved require are_raised(least, tested_weights(axles), axles), needs.size == axles.size
+  proved require every at, need in needs {
+    if need.is_held_back { least[at] <= axles[at].design_kg }
   }
 
+  proved require every system in retested { forecast.is_on(system, axles) }
+  claim never panics except [prelude.Slice.sum]
+  claim are_raised(result, least, axles) and are_asked_for(result, least, needs, retested)
   claim kg_of(result) <= vehicle.design_kg or result == least
   claim kg_of(result) >= vehicle.design_kg
-    or every system in retested { is_served(system, vehicle.axles, result, limits) }
+    or (are_valves_open(result, needs, axles) and are_served(retested, axles, result, limits))
 
-  var wanted = copy for_valves
+  // A valve may go on cutting the force until its axle is full, which no forecast allows for.
+  var wanted = List.filled_by(least.size, at => {
+    if needs[at].is_held_back { vehicle.axles[at].design_kg } else { least[at] }
+  })
+
   for done, system in retested {
-    invariant are_wanted(wanted, for_valves, retested, vehicle.axles)
-    invariant every each in retested[..done] { is_served(each, vehicle.axles, wanted, limits) }
+    invariant are_raised(wanted, least, axles) and are_asked_for(wanted, least, needs, retested)
+    invariant are_valves_open(wanted, needs, axles)
+    invariant are_served(retested[..done], axles, wanted, limits)
 
-    needed = weights_to_pass(system, vehicle.axles, least, limits)
-    both = List.filled_by(wanted.size, at => Kilograms(max(wanted[at], needed[at])))
-    proof more_still_serves(system, vehicle.axles, needed, both, limits)
-    prove every each in retested[..done] { is_served(each, vehicle.axles, both, limits) } by {
-      more_still_serves(each, vehicle.axles, wanted, both, limits)
-    }
-
+    to_pass = weights_to_pass(system, vehicle.axles, least, limits)
+    both = List.filled_by(wanted.size, at => Kilograms(max(wanted[at], to_pass[at])))
+    proof more_still_serves([system], axles, to_pass, both, limits)
+    proof more_still_serves(retested[..done], axles, wanted, both, limits)
     wanted = both
   }
 
@@ -249,14 +225,17 @@ fn weights_to_pass(
   least: [Kilograms],
   limits: Limits,
 ) -> List<Kilograms> {
-  proved require axles.size > 0, are_raised(least, axles), forecast.is_on(system, axles)
+  proved require axles.size > 0, are_raised(least, tested_weights(axles), axles)
+  proved require forecast.is_on(system, axles)
   claim never panics
-  claim are_wanted(result, least, [system], axles)
+  claim are_raised(result, least, axles)
+  claim every at, kg in least { result[at] == kg or asks_for(system, at) }
   claim is_served(system, axles, result, limits)
 
   var most = copy least
   for done, each in system.wheels {
-    invariant are_wanted(most, least, [system], axles)
+    invariant are_raised(most, least, axles)
+    invariant every i, kg in least { most[i] == kg or asks_for(system, i) }
     invariant every other in system.wheels[..done] {
       if other.needs_load {
         most[other.wheel.axle - 1] == axles[other.wheel.axle - 1].design_kg
@@ -280,10 +259,10 @@ inline fn rooms_between(least: [Kilograms], most: [Kilograms], axles: [Axle]) ->
   })
 }
 
-// Rounds each axle's gain up to whole blocks, from the front. A gain stays as it is if that would
-// take the axle or the vehicle past its design weight.
-fn in_whole_blocks(vehicle: Vehicle, exact: [Kilograms], block_kg: Kilograms) -> List<Kilograms> {
-  proved require are_raised(exact, vehicle.axles)
+// Step 3 rounds each axle's gain up to whole blocks, from the front. A gain stays as it is if that
+// would take the axle or the vehicle past its design weight.
+fn round_to_blocks(vehicle: Vehicle, exact: [Kilograms], block_kg: Kilograms) -> List<Kilograms> {
+  proved require are_raised(exact, tested_weights(vehicle.axles), vehicle.axles)
   claim never panics except [prelude.Slice.sum]
   claim are_rounded(result, exact, vehicle.axles, block_kg)
   claim kg_of(exact) <= kg_of(result) <= vehicle.design_kg or result == exact
@@ -312,22 +291,22 @@ fn in_whole_blocks(vehicle: Vehicle, exact: [Kilograms], block_kg: Kilograms) ->
 
 fn list_axles(
   axles: [Axle],
-  is_listed: [Bool],
+  needs: [Need],
   weights: [Kilograms],
   block_kg: Kilograms,
 ) -> List<AxlePlan> {
-  proved require axles.size == is_listed.size == weights.size
-  proved require every at, axle in axles { is_listed[at] or weights[at] == axle.weight_kg }
+  proved require axles.size == needs.size == weights.size
+  proved require every at, axle in axles { needs[at].is_listed or weights[at] == axle.weight_kg }
   claim every each in result {
     1 <= each.axle <= axles.size
-      and is_listed[each.axle - 1]
+      and needs[each.axle - 1].is_listed
       and each.planned_kg == weights[each.axle - 1]
       and each.add_kg == each.planned_kg - axles[each.axle - 1].weight_kg
       and each.part_kg == rules.odd_kg(each.planned_kg, axles[each.axle - 1], block_kg)
   }
 
   claim every at in 0..axles.size {
-    if is_listed[at] { result.any(each => each.axle == at + 1) }
+    if needs[at].is_listed { result.any(each => each.axle == at + 1) }
   }
 
   claim every i in 0..result.size, j in 0..i { result[j].axle < result[i].axle }
@@ -335,7 +314,7 @@ fn list_axles(
 
   var listed = List<AxlePlan>()
   for at, axle in axles {
-    if not is_listed[at] { continue }
+    if not needs[at].is_listed { continue }
     planned_kg = weights[at]
     add_kg = Int(planned_kg) - axle.weight_kg
     listed.push(AxlePlan { axle: at + 1, planned_kg, add_kg, part_kg: add_kg % block_kg })

@@ -82,31 +82,31 @@ spec fn asks_for(system: Strength, at: Int) -> Bool {
   any each in system.wheels { each.needs_load and each.wheel.axle == at + 1 }
 }
 
-// The axle keeps its weight, or gains some within its design weight.
-spec fn is_raised(kg: Int, from_kg: Int, axle: Axle) -> Bool {
-  kg == from_kg or from_kg < kg <= axle.design_kg
+spec fn tested_weights(axles: [Axle]) -> [Kilograms] { axles.map(axle => axle.weight_kg) }
+
+// Each axle keeps the weight that it has in `from`, or gains some within its design weight.
+spec fn are_raised(weights: [Kilograms], from: [Kilograms], axles: [Axle]) -> Bool {
+  weights.size == from.size == axles.size and every at, axle in axles {
+    weights[at] == from[at] or from[at] < weights[at] <= axle.design_kg
+  }
 }
 
-spec fn are_raised(weights: [Kilograms], axles: [Axle]) -> Bool {
-  weights.size == axles.size
-    and every at, axle in axles { is_raised(weights[at], axle.weight_kg, axle) }
-}
-
-spec fn are_raised_from(weights: [Kilograms], least: [Kilograms], axles: [Axle]) -> Bool {
-  weights.size == least.size == axles.size
-    and every at, axle in axles { is_raised(weights[at], least[at], axle) }
-}
-
-// Each axle is at its least weight, unless one of these systems asks for more.
-spec fn are_wanted(
+// Each axle is at its least weight, unless a valve or one of these systems asks for more.
+spec fn are_asked_for(
   weights: [Kilograms],
   least: [Kilograms],
+  needs: [Need],
   systems: [Strength],
-  axles: [Axle],
 ) -> Bool {
-  weights.size == least.size == axles.size and every at, axle in axles {
-    is_raised(weights[at], least[at], axle)
-      and (weights[at] == least[at] or systems.any(system => asks_for(system, at)))
+  weights.size == least.size == needs.size and every at, need in needs {
+    weights[at] == least[at] or need.is_held_back or systems.any(system => asks_for(system, at))
+  }
+}
+
+// Each axle that a valve held back is at its design weight.
+spec fn are_valves_open(weights: [Kilograms], needs: [Need], axles: [Axle]) -> Bool {
+  weights.size == needs.size == axles.size and every at, need in needs {
+    if need.is_held_back { weights[at] == axles[at].design_kg }
   }
 }
 
@@ -117,9 +117,8 @@ spec fn are_rounded(
   axles: [Axle],
   block_kg: Kilograms,
 ) -> Bool {
-  weights.size == exact.size == axles.size and every at, axle in axles {
-    is_raised(weights[at], exact[at], axle)
-      and weights[at] < exact[at] + block_kg
+  are_raised(weights, exact, axles) and every at, axle in axles {
+    weights[at] < exact[at] + block_kg
       and (weights[at] == exact[at] or rules.odd_kg(weights[at], axle, block_kg) == 0)
   }
 }
@@ -129,6 +128,15 @@ spec fn is_served(system: Strength, axles: [Axle], weights: [Kilograms], limits:
   forecast.would_pass(system, axles, weights, limits) or is_full(system, axles, weights)
 }
 
+spec fn are_served(
+  systems: [Strength],
+  axles: [Axle],
+  weights: [Kilograms],
+  limits: Limits,
+) -> Bool {
+  every system in systems { is_served(system, axles, weights, limits) }
+}
+
 spec fn is_full(system: Strength, axles: [Axle], weights: [Kilograms]) -> Bool {
   weights.size == axles.size and every at, axle in axles {
     if asks_for(system, at) { weights[at] >= axle.design_kg }
@@ -136,15 +144,19 @@ spec fn is_full(system: Strength, axles: [Axle], weights: [Kilograms]) -> Bool {
 }
 
 proof fn more_still_serves(
-  system: Strength,
+  systems: [Strength],
   axles: [Axle],
   less: [Kilograms],
   more: [Kilograms],
   limits: Limits,
 ) {
   require less.size == more.size, every at, kg in less { kg <= more[at] }
-  claim if is_served(system, axles, less, limits) { is_served(system, axles, more, limits) }
+  claim if are_served(systems, axles, less, limits) { are_served(systems, axles, more, limits) }
 
   // A full axle stays full, and no wheel's force falls as its load rises.
-  forecast.more_load_still_passes(system, axles, less, more, limits)
+  prove every system in systems {
+    if is_served(system, axles, less, limits) { is_served(system, axles, more, limits) }
+  } by {
+    forecast.more_load_still_passes(system, axles, less, more, limits)
+  }
 }
