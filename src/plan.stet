@@ -46,11 +46,10 @@ pub fn for_retest(sheet: Sheet, limits: Limits) -> Plan {
   // Every sheet gets a plan, if its vehicles' totals fit.
   claim never panics except [prelude.Slice.sum]
 
-  // Each axle with a retest finding is listed once, and no other is.
-  spec attention = brakes.judge(sheet, limits).attention
-  claim every each in result.vehicles { rules.lists_retests(each, attention) }
+  // Each vehicle with a retest finding is planned once, with the truck first.
+  spec judged = brakes.judge(sheet, limits)
   claim every role: Role, number: Int {
-    if rules.has_retest(attention, role, number) {
+    if rules.has_retest(judged.attention, role, number) {
       result.vehicles.any(each => each.vehicle == role)
     }
   }
@@ -59,36 +58,9 @@ pub fn for_retest(sheet: Sheet, limits: Limits) -> Plan {
     result.vehicles[j].vehicle == :truck and result.vehicles[i].vehicle == :trailer
   }
 
-  // The weights are enough for a full test, and overload nothing without saying so.
   claim every each in result.vehicles {
     sheet.vehicle(each.vehicle) is some(vehicle)
-      and rules.suits_axles(each, vehicle, limits)
-      and rules.suits_vehicle(each, vehicle, limits)
-  }
-
-  // A valve may cut the force at any weight short of its axle's design weight, and it's an excuse
-  // only on a light axle. So an axle that one held back is filled, if its vehicle has room.
-  claim every each in result.vehicles {
-    sheet.vehicle(each.vehicle) is some(vehicle) and rules.opens_valves(each, vehicle, attention)
-  }
-
-  // A gain is whole blocks, unless there's no room for the rest of its last one and it says so.
-  claim every each in result.vehicles {
-    sheet.vehicle(each.vehicle) is some(vehicle) and rules.suits_blocks(each, vehicle, limits)
-  }
-
-  // Load beyond a full test's blocks is only for a valve, or for a system that's retested. On an
-  // axle that isn't light, that system has to be one that could pass.
-  claim every each in result.vehicles {
-    sheet.vehicle(each.vehicle) is some(vehicle)
-      and rules.has_reasons(each, vehicle, attention, limits)
-  }
-
-  // Just the retested systems have forecasts, and one is left short of a pass only for lack of
-  // room.
-  claim every each in result.vehicles {
-    sheet.vehicle(each.vehicle) is some(vehicle)
-      and rules.aims_to_pass(each, vehicle, brakes.judge(sheet, limits).systems)
+      and rules.is_plan_for(each, vehicle, judged, limits)
   }
 
   report = brakes.judge(sheet, limits)
@@ -107,14 +79,7 @@ fn plan_vehicle(role: Role, vehicle: Vehicle, report: Report, limits: Limits) ->
   proved require is_about(report, role, vehicle, limits)
   claim never panics except [prelude.Slice.sum]
   claim if result is some(planned) {
-    planned.vehicle == role
-      and rules.lists_retests(planned, report.attention)
-      and rules.suits_axles(planned, vehicle, limits)
-      and rules.suits_vehicle(planned, vehicle, limits)
-      and rules.opens_valves(planned, vehicle, report.attention)
-      and rules.suits_blocks(planned, vehicle, limits)
-      and rules.has_reasons(planned, vehicle, report.attention, limits)
-      and rules.aims_to_pass(planned, vehicle, report.systems)
+    planned.vehicle == role and rules.is_plan_for(planned, vehicle, report, limits)
   } else {
     every number: Int { not rules.has_retest(report.attention, role, number) }
   }
@@ -130,13 +95,18 @@ fn plan_vehicle(role: Role, vehicle: Vehicle, report: Report, limits: Limits) ->
   proof more_still_serves(retested, vehicle.axles, exact, weights, limits)
 
   axles = list_axles(vehicle.axles, needs, weights, limits.block_kg)
-  VehiclePlan {
+  planned = VehiclePlan {
     vehicle: role,
     axles,
     add_kg: axles.sum(axle => axle.add_kg),
     over_kg: max(weights.sum(kg => Int(kg)) - vehicle.design_kg, 0),
     forecasts: retested.map(each => forecast.at_weights(each, vehicle.axles, weights, limits)),
   }
+
+  // The whole claim is too much to find in one search, so its two hardest rules come first.
+  prove rules.has_reasons(planned, vehicle, report.attention, limits)
+  prove rules.aims_to_pass(planned, vehicle, report.systems)
+  planned
 }
 
 // This goes by each finding. A wheel's own verdict won't do, since a fail outranks a retest.

@@ -1,4 +1,5 @@
 // What the claims about a load plan mean, in terms of the sheet and its report.
+import ./brakes { Report }
 import ./findings { Attention }
 import ./limits { Limits }
 import ./plan { AxlePlan, VehiclePlan }
@@ -6,6 +7,22 @@ import ./sheet { Axle, Role, Side, System, Vehicle }
 import ./strength { Strength }
 import ./strength_rules
 import ./units { Kilograms }
+
+// All that's claimed of one vehicle's plan. Each rule is given below.
+pub spec fn is_plan_for(
+  planned: VehiclePlan,
+  vehicle: Vehicle,
+  report: Report,
+  limits: Limits,
+) -> Bool {
+  lists_retests(planned, report.attention)
+    and suits_axles(planned, vehicle, limits)
+    and suits_vehicle(planned, vehicle, limits)
+    and opens_valves(planned, vehicle, report.attention)
+    and suits_blocks(planned, vehicle, limits)
+    and has_reasons(planned, vehicle, report.attention, limits)
+    and aims_to_pass(planned, vehicle, report.systems)
+}
 
 // A wheel on the axle with this number has a retest finding.
 pub spec fn has_retest(attention: [Attention], role: Role, number: Int) -> Bool {
@@ -26,7 +43,7 @@ pub spec fn is_held_back(attention: [Attention], role: Role, number: Int) -> Boo
 }
 
 // It lists just the axles that have a retest finding, once each, from the front.
-pub spec fn lists_retests(planned: VehiclePlan, attention: [Attention]) -> Bool {
+spec fn lists_retests(planned: VehiclePlan, attention: [Attention]) -> Bool {
   planned.axles.size > 0
     and (every each in planned.axles { has_retest(attention, planned.vehicle, each.axle) })
     and (every number: Int {
@@ -40,7 +57,7 @@ pub spec fn lists_retests(planned: VehiclePlan, attention: [Attention]) -> Bool 
 }
 
 // No listed axle is light, or has lost load, or has been taken past its design weight.
-pub spec fn suits_axles(planned: VehiclePlan, vehicle: Vehicle, limits: Limits) -> Bool {
+spec fn suits_axles(planned: VehiclePlan, vehicle: Vehicle, limits: Limits) -> Bool {
   every each in planned.axles {
     vehicle.axles.get(each.axle - 1) is some(axle)
       and 1000 * each.planned_kg >= limits.light_below.units * axle.design_kg
@@ -52,7 +69,7 @@ pub spec fn suits_axles(planned: VehiclePlan, vehicle: Vehicle, limits: Limits) 
 
 // The totals are right. If the vehicle is left over its design weight, then no axle could take a
 // kilogram less without being light.
-pub spec fn suits_vehicle(planned: VehiclePlan, vehicle: Vehicle, limits: Limits) -> Bool {
+spec fn suits_vehicle(planned: VehiclePlan, vehicle: Vehicle, limits: Limits) -> Bool {
   planned.add_kg == added_kg(planned.axles)
     and planned.over_kg == max(tested_kg(vehicle.axles) + planned.add_kg - vehicle.design_kg, 0)
     and if planned.over_kg > 0 {
@@ -63,7 +80,8 @@ pub spec fn suits_vehicle(planned: VehiclePlan, vehicle: Vehicle, limits: Limits
 }
 
 // Each axle that a valve held back is at its design weight, unless the vehicle has no more room.
-pub spec fn opens_valves(planned: VehiclePlan, vehicle: Vehicle, attention: [Attention]) -> Bool {
+// A valve may cut the force at any weight short of that, and it's an excuse only on a light axle.
+spec fn opens_valves(planned: VehiclePlan, vehicle: Vehicle, attention: [Attention]) -> Bool {
   tested_kg(vehicle.axles) + planned.add_kg >= vehicle.design_kg
     or every at, axle in vehicle.axles {
       if is_held_back(attention, planned.vehicle, at + 1) {
@@ -74,7 +92,7 @@ pub spec fn opens_valves(planned: VehiclePlan, vehicle: Vehicle, attention: [Att
 
 // Each gain is whole blocks, unless rounding it up would overload the axle or the vehicle. What's
 // left over is given.
-pub spec fn suits_blocks(planned: VehiclePlan, vehicle: Vehicle, limits: Limits) -> Bool {
+spec fn suits_blocks(planned: VehiclePlan, vehicle: Vehicle, limits: Limits) -> Bool {
   spare_kg = vehicle.design_kg - tested_kg(vehicle.axles) - planned.add_kg
   every each in planned.axles {
     vehicle.axles.get(each.axle - 1) is some(axle)
@@ -147,7 +165,7 @@ spec fn is_retested(tested: Strength, role: Role) -> Bool {
 }
 
 // The vehicle is at its design weight, or each axle is that has a wheel which needs load.
-pub spec fn has_no_room(planned: VehiclePlan, vehicle: Vehicle, tested: Strength) -> Bool {
+spec fn has_no_room(planned: VehiclePlan, vehicle: Vehicle, tested: Strength) -> Bool {
   tested_kg(vehicle.axles) + planned.add_kg >= vehicle.design_kg or every each in tested.wheels {
     if each.needs_load {
       vehicle.axles.get(each.wheel.axle - 1) is some(axle)
@@ -159,12 +177,12 @@ pub spec fn has_no_room(planned: VehiclePlan, vehicle: Vehicle, tested: Strength
 }
 
 // The axle gets no more than it takes not to be light.
-pub spec fn is_least(planned: AxlePlan, axle: Axle, limits: Limits) -> Bool {
+spec fn is_least(planned: AxlePlan, axle: Axle, limits: Limits) -> Bool {
   planned.add_kg == 0 or 1000 * (planned.planned_kg - 1) < limits.light_below.units * axle.design_kg
 }
 
 // The axle gets whole blocks, and would be light with one fewer.
-pub spec fn is_fewest_blocks(planned: AxlePlan, axle: Axle, limits: Limits) -> Bool {
+spec fn is_fewest_blocks(planned: AxlePlan, axle: Axle, limits: Limits) -> Bool {
   odd_kg(planned.planned_kg, axle, limits.block_kg) == 0
     and 1000 * (planned.planned_kg - limits.block_kg) < limits.light_below.units * axle.design_kg
 }
