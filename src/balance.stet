@@ -5,9 +5,9 @@ import ./charges { Charge }
 import ./findings { Finding, Imbalance, OfSystem }
 import ./limits { Ceiling, Limits }
 import ./sheet { Axle, Reading, Run, Side, System, WheelId }
-import ./strength_rules
 import ./units { Bar, Newtons, Percent }
 import ./verdict { Verdict }
+import ./wheel_rules
 
 // Judges whether this wheel falls behind the one opposite, if the system acts on both.
 pub fn judge(wheel: WheelId, axle: Axle, system: System, limits: Limits) -> Finding? {

@@ -11,6 +11,7 @@ import ./sheet { Axle, Role, Sheet, Side, System, Vehicle, WheelId }
 import ./strength { Strength }
 import ./strength_rules
 import ./verdict { Verdict, worst }
+import ./wheel_rules { is_stopped }
 
 pub data Report {
   verdict: Verdict,            // the worst of everything below
@@ -284,7 +285,7 @@ spec fn is_fair(finding: Finding, sheet: Sheet) -> Bool {
 spec fn blames_stopped(finding: Finding, sheet: Sheet, limits: Limits) -> Bool {
   finding.issue is :weak(short)
     and sheet.axle_of(finding.wheel) is some(axle)
-    and strength_rules.is_stopped(axle, finding.wheel.side, short.system, limits)
+    and is_stopped(axle, finding.wheel.side, short.system, limits)
 }
 
 proof fn due_is_fair(finding: Finding, sheet: Sheet, limits: Limits) {

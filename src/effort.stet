@@ -4,13 +4,13 @@ import ./charges { Charge }
 import ./findings { Finding, Shortfall }
 import ./limits { Limits }
 import ./sheet { Axle, Side, System, WheelId }
-import ./strength_rules
 import ./units { least_force }
+import ./wheel_rules { has_lock, is_limited }
 
 pub spec fn is_feeble(axle: Axle, side: Side, system: System, limits: Limits) -> Bool {
   run = axle.wheel(side).run(system) else return false
   least = limits.for_system(system).least_effort.units
-  if strength_rules.is_limited(axle, side, system, limits) {
+  if is_limited(axle, side, system, limits) {
     run.peak() * 100_000 < least * axle.weight_kg * 981
   } else {
     run.peak() * 100_000 < least * limits.full_test_weight(axle) * 981
@@ -19,7 +19,7 @@ pub spec fn is_feeble(axle: Axle, side: Side, system: System, limits: Limits) ->
 
 pub spec fn due(axle: Axle, side: Side, system: System, limits: Limits) -> Charge? {
   if not is_feeble(axle, side, system, limits) { return none }
-  if strength_rules.has_lock(axle, side, system) {
+  if has_lock(axle, side, system) {
     Charge { verdict: :advisory, fault: :slipping(system) }
   } else {
     Charge { verdict: :fail, fault: :little_effort(system) }
@@ -29,7 +29,7 @@ pub spec fn due(axle: Axle, side: Side, system: System, limits: Limits) -> Charg
 pub fn judge(wheel: WheelId, axle: Axle, system: System, limits: Limits) -> Finding? {
   claim charges.matches(result, wheel, due(axle, wheel.side, system, limits))
   claim if result is some(finding) and finding.weak_in() is some(named) {
-    finding.wheel == wheel and not strength_rules.has_lock(axle, wheel.side, named)
+    finding.wheel == wheel and not has_lock(axle, wheel.side, named)
   }
 
   run = try axle.wheel(wheel.side).run(system)

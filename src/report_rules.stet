@@ -10,6 +10,7 @@ import ./limits { Limits }
 import ./sheet { Axle, Role, Sheet, Side, System, Vehicle, WheelId }
 import ./strength_rules
 import ./verdict { Verdict }
+import ./wheel_rules { has_lock }
 
 // The wheel is on the sheet, and one of the checks has this against it.
 pub spec fn is_due(charge: Charge, wheel: WheelId, sheet: Sheet, limits: Limits) -> Bool {
@@ -77,8 +78,7 @@ spec fn fails_by_itself(axle: Axle, side: Side, limits: Limits) -> Bool {
   axle.wheel(side).drag_newtons * 100_000
       > limits.drag.fail_above.units * limits.full_test_weight(axle) * 981
     or any system: System {
-      effort.is_feeble(axle, side, system, limits)
-        and not strength_rules.has_lock(axle, side, system)
+      effort.is_feeble(axle, side, system, limits) and not has_lock(axle, side, system)
     }
 }
 
@@ -113,8 +113,7 @@ spec fn is_full(vehicle: Vehicle, limits: Limits) -> Bool {
 pub spec fn could_use_load(axle: Axle, limits: Limits) -> Bool {
   axle.weight_kg < axle.design_kg
     and (axle.load_sensing or any side: Side {
-      drag.is_dragging(axle, side, limits)
-        or any system: System { strength_rules.has_lock(axle, side, system) }
+      drag.is_dragging(axle, side, limits) or any system: System { has_lock(axle, side, system) }
     })
 }
 

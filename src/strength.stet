@@ -9,6 +9,7 @@ import ./sheet { Axle, Reading, Role, Run, Side, System, Vehicle, WheelId }
 import ./strength_rules as rules
 import ./units { Kilograms, Newtons, Tenths, efficiency, least_force, least_wheel_force }
 import ./verdict { Verdict }
+import ./wheel_rules { has_lock, is_braked, is_stopped }
 
 pub data Strength {
   vehicle: Role,
@@ -238,13 +239,13 @@ fn axle_contributions(
   claim adds_up(result, [axle], system, limits, spare_kg)
   claim every each in result { describes(each, axle, system, limits, spare_kg, true) }
   claim every side: Side {
-    if rules.is_braked(axle, side, system) { result.any(each => each.wheel.side == side) }
+    if is_braked(axle, side, system) { result.any(each => each.wheel.side == side) }
   }
 
   claim every each in result {
     each.wheel.vehicle == role
       and each.wheel.axle == number
-      and if each.ending is :turning { not rules.has_lock(axle, each.wheel.side, system) }
+      and if each.ending is :turning { not has_lock(axle, each.wheel.side, system) }
   }
 
   Side.all.filter_map(
@@ -271,7 +272,7 @@ fn contribution(
     found.wheel == wheel and describes(found, axle, system, limits, spare_kg, true)
   }
 
-  claim (result is not none) == rules.is_braked(axle, wheel.side, system)
+  claim (result is not none) == is_braked(axle, wheel.side, system)
   claim (result?.best_newtons else 0)
     == rules.force_at_best(axle, wheel.side, system, limits, spare_kg)
   claim (result?.counted_newtons else 0) == rules.wheel_force(axle, wheel.side, system, limits)

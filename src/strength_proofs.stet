@@ -33,16 +33,16 @@ spec fn describes(
   has_hope: Bool,
 ) -> Bool {
   side = each.wheel.side
-  rules.is_braked(axle, side, system)
+  is_braked(axle, side, system)
     and each.measured_newtons == axle.wheel(side).run(system)?.peak()
     and each.counted_newtons == rules.wheel_force(axle, side, system, limits)
     and each.best_newtons == rules.force_at_best(axle, side, system, limits, spare_kg)
     and each.needs_load == rules.needs_load(axle, side, system, limits, spare_kg, has_hope)
     and each.axle_design_kg == axle.design_kg
-    and (each.ending is :accepted_lock | :light_lock) == rules.has_lock(axle, side, system)
+    and (each.ending is :accepted_lock | :light_lock) == has_lock(axle, side, system)
     and (each.ending is :held_back | :stopped)
-      == (each.needs_load and not rules.has_lock(axle, side, system))
-    and (each.ending is :stopped) == rules.is_stopped(axle, side, system, limits)
+      == (each.needs_load and not has_lock(axle, side, system))
+    and (each.ending is :stopped) == is_stopped(axle, side, system, limits)
 }
 
 // Each contribution describes a wheel that the system acts on, and each such wheel has one.
@@ -64,7 +64,7 @@ spec fn stand_for(
 
 spec fn lists_each(wheels: [Contribution], axles: [Axle], end: Int, system: System) -> Bool {
   every at in 0..min(end, axles.size), side: Side {
-    if rules.is_braked(axles[at], side, system) {
+    if is_braked(axles[at], side, system) {
       wheels.any(each => each.wheel.axle == at + 1 and each.wheel.side == side)
     }
   }

@@ -5,6 +5,7 @@ import ./limits { Limits }
 import ./sheet { Axle, Role, Side, System, Vehicle, WheelId }
 import ./units { Percent }
 import ./verdict { Verdict }
+import ./wheel_rules { has_lock, is_braked, is_limited, is_stopped }
 
 // Adds up one term for each wheel.
 pub spec fn total_force(axles: [Axle], system: System, limits: Limits) -> Int {
@@ -27,14 +28,6 @@ pub spec fn has_accepted_lock(axle: Axle, side: Side, system: System, limits: Li
   has_lock(axle, side, system)
     and (limits.lockup.on_light_axles
       or 1000 * axle.weight_kg >= limits.light_below.units * axle.design_kg)
-}
-
-pub spec fn has_lock(axle: Axle, side: Side, system: System) -> Bool {
-  axle.wheel(side).run(system) is some(run) and run.lock is not none
-}
-
-pub spec fn is_braked(axle: Axle, side: Side, system: System) -> Bool {
-  axle.wheel(side).run(system) is not none
 }
 
 pub spec fn wheel_count(axles: [Axle], system: System) -> Int {
@@ -202,20 +195,6 @@ pub spec fn could_gain(
 // The axle could take more load. If its vehicle is at its design weight, it has to be light.
 pub spec fn has_room(axle: Axle, limits: Limits, spare_kg: Int) -> Bool {
   axle.weight_kg < axle.design_kg and if spare_kg <= 0 { limits.is_light(axle) }
-}
-
-// The wheel's force depends on its load, because it locked or a valve held it back.
-pub spec fn is_limited(axle: Axle, side: Side, system: System, limits: Limits) -> Bool {
-  run = axle.wheel(side).run(system) else return false
-  run.lock is not none or (axle.load_sensing and run.systems.has(:main) and limits.is_light(axle))
-}
-
-// On a light axle, nothing limited the wheel, but it wasn't read past the pressure at which the
-// opposite one locked. A lock at 0 bar is a spring brake's, and stops nothing.
-pub spec fn is_stopped(axle: Axle, side: Side, system: System, limits: Limits) -> Bool {
-  last = axle.wheel(side).run(system)?.readings.last() else return false
-  lock = axle.wheel(side.opposite).run(system)?.lock else return false
-  limits.is_light(axle) and not is_limited(axle, side, system, limits) and 0 < lock.bar == last.bar
 }
 
 // The wheel doesn't need load, and even its best is less than its share of `force`.
