@@ -30,6 +30,8 @@ pub fn judge(wheel: WheelId, axle: Axle, system: System, limits: Limits) -> Find
 
   // Only the main brake has to be compared, since a parking brake often locks at its first reading.
   if measured is none and system is :main and not were_compared(own, other, from) {
+    // A stopped wheel needs no test of its own here, as the lock that stopped it cut the other
+    // short.
     is_cut_short = limits.is_cut_short(own, axle) or limits.is_cut_short(other, axle)
     measured = Finding {
       wheel,

@@ -63,9 +63,9 @@ pub spec fn due(axle: Axle, side: Side, system: System, limits: Limits) -> Charg
   advice = Charge { verdict: :advisory, fault: :imbalance(system) }
   if any low in own.readings { lags(low, other, from, limit) } { return advice }
   if system == :main and not share_a_pressure(own, other, from) {
-    is_limited = wheel_rules.is_limited(axle, side, system, limits)
-      or wheel_rules.is_limited(axle, side.opposite, system, limits)
-    verdict: Verdict = if is_limited and limits.is_light(axle) { :retest } else { :advisory }
+    is_cut_short = wheel_rules.is_cut_short(axle, side, system, limits)
+      or wheel_rules.is_cut_short(axle, side.opposite, system, limits)
+    verdict: Verdict = if is_cut_short and limits.is_light(axle) { :retest } else { :advisory }
     return Charge { verdict, fault: :balance_unknown(system) }
   }
 

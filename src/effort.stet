@@ -5,12 +5,12 @@ import ./findings { Finding, Shortfall }
 import ./limits { Limits }
 import ./sheet { Axle, Side, System, WheelId }
 import ./units { least_force }
-import ./wheel_rules { has_lock, is_limited }
+import ./wheel_rules { has_lock, is_cut_short }
 
 pub spec fn is_feeble(axle: Axle, side: Side, system: System, limits: Limits) -> Bool {
   run = axle.wheel(side).run(system) else return false
   least = limits.for_system(system).least_effort.units
-  if is_limited(axle, side, system, limits) {
+  if is_cut_short(axle, side, system, limits) {
     run.peak() * 100_000 < least * axle.weight_kg * 981
   } else {
     run.peak() * 100_000 < least * limits.full_test_weight(axle) * 981
@@ -34,7 +34,9 @@ pub fn judge(wheel: WheelId, axle: Axle, system: System, limits: Limits) -> Find
 
   run = try axle.wheel(wheel.side).run(system)
 
-  // A brake that gave all that it has would give no more in a full test, so it's judged as in one.
+  // Only a wheel that was cut short is known to have had more to give, so any other owes the effort
+  // of a full test. That includes a stopped one, since a sheet can't show that it wasn't already at
+  // full pressure, and an early lock opposite would otherwise hide a brake that hardly works.
   weight = if limits.is_cut_short(run, axle) {
     axle.weight_kg
   } else {

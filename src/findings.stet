@@ -22,7 +22,9 @@ pub Issue is Json { tag = :member("kind") }
 pub data Shortfall { system: System, newtons: Int, needed_newtons: Int }
   where 0 <= newtons < needed_newtons
 
+// The force of a wheel that was cut short or stopped, and so may give more under more load.
 pub data Limited { system: System, newtons: Int }
+
 pub data Drag { newtons: Newtons, limit_newtons: Int } where 0 <= limit_newtons < newtons
 pub data OfSystem { system: System }
 

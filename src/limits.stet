@@ -84,8 +84,8 @@ pub fn Limits.full_test_weight(self, axle: Axle) -> Kilograms {
   Kilograms(max(Int(axle.weight_kg), (@light_below.units * axle.design_kg).ceil_div(1000)))
 }
 
-// Whether its own lock or a load-sensing valve ended the run. If not, it reads the same at any
-// load.
+// Whether its own lock or a load-sensing valve ended the run, so that the brake had more to give.
+// This leaves out a wheel that the opposite lock stopped, whose brake may or may not have had more.
 pub fn Limits.is_cut_short(self, run: Run, axle: Axle) -> Bool {
   run.lock is not none or (axle.load_sensing and run.systems.has(:main) and @is_light(axle))
 }

@@ -7,7 +7,7 @@ import ./sheet { Axle, Role, Side, System, Vehicle }
 import ./strength { Strength }
 import ./strength_rules
 import ./units { Kilograms }
-import ./wheel_rules { is_limited }
+import ./wheel_rules { is_cut_short }
 
 // All that's claimed of one vehicle's plan. Each rule is given below.
 pub spec fn is_plan_for(
@@ -142,7 +142,7 @@ pub spec fn is_wanted(
 ) -> Bool {
   axle = vehicle.axles.get(number - 1) else return false
   strength_rules.verdict_for(role, vehicle, system, limits) == :retest
-    and (any side: Side { is_limited(axle, side, system, limits) })
+    and (any side: Side { is_cut_short(axle, side, system, limits) })
     and (limits.is_light(axle) or strength_rules.could_pass(role, vehicle, system, limits))
 }
 

@@ -37,13 +37,19 @@ pub data Contribution {
 // A best is only a hope, so it isn't published. A report that's read back has 0 there.
 pub Contribution is Json { skip best_newtons }
 
-// What ended a wheel's run.
+// What ended a wheel's run. Its own lock or a valve cuts it short. It's limited if it was cut short
+// or stopped, and may then give more under more load.
 pub type Ending =
   | turning        // nothing did, so the brake gave all that it has
   | held_back      // a load-sensing valve on a light axle
   | stopped        // the opposite wheel's lock, on a light axle
   | accepted_lock  // a lock that earns what the lockup rule gives
   | light_lock     // a lock that doesn't, since the axle was light
+
+table is_limited(ending: Ending) -> Bool {
+  :turning => false
+  :held_back or :stopped or :accepted_lock or :light_lock => true
+}
 
 pub fn judge(role: Role, vehicle: Vehicle, system: System, limits: Limits) -> Strength {
   proved require sheet.is_believable(vehicle)
@@ -136,7 +142,8 @@ fn Contribution.finding(self, system: System, verdict: Verdict, share: Int) -> F
     issue: Issue = match @ending {
       :held_back => :held_back(limited)
       :stopped => :stopped_early(limited)
-      else => :locked_early(limited)
+      :accepted_lock | :light_lock => :locked_early(limited)
+      :turning => :locked_early(limited)  // Such a wheel needs load only if a caller made it up.
     }
 
     return Finding { wheel: @wheel, verdict: :retest, issue }
@@ -144,7 +151,7 @@ fn Contribution.finding(self, system: System, verdict: Verdict, share: Int) -> F
 
   if not @is_under(share) { return none }
   short = Shortfall { system, newtons: @measured_newtons, needed_newtons: share }
-  issue: Issue = if @ending is :turning { :weak(short) } else { :slipping(short) }
+  issue: Issue = if is_limited(@ending) { :slipping(short) } else { :weak(short) }
   Finding { wheel: @wheel, verdict, issue }
 }
 
@@ -288,7 +295,7 @@ fn contribution(
     Int(measured)
   }
 
-  needs_load = ending is not :turning and limits.can_take_load(axle, spare_kg)
+  needs_load = is_limited(ending) and limits.can_take_load(axle, spare_kg)
   Contribution {
     wheel,
     ending,
@@ -304,8 +311,8 @@ fn contribution(
   }
 }
 
-// Returns the most that a wheel could give under more load, if its run was cut short. A light
-// axle shows little about its grip, but after that, grip is taken to stay the same.
+// Returns the most that a limited wheel could give under more load. A light axle shows little about
+// its grip, but after that, grip is taken to stay the same.
 fn loaded_force(measured: Newtons, axle: Axle, limits: Limits, spare_kg: Int) -> Int {
   proved require limits.can_take_load(axle, spare_kg), 100 * measured <= 981 * axle.weight_kg
   claim if not limits.is_light(axle) {

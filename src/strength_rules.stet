@@ -188,8 +188,7 @@ pub spec fn could_gain(
   limits: Limits,
   spare_kg: Int,
 ) -> Bool {
-  (is_limited(axle, side, system, limits) or is_stopped(axle, side, system, limits))
-    and has_room(axle, limits, spare_kg)
+  is_limited(axle, side, system, limits) and has_room(axle, limits, spare_kg)
 }
 
 // The axle could take more load. If its vehicle is at its design weight, it has to be light.
