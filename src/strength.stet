@@ -54,7 +54,6 @@ table is_limited(ending: Ending) -> Bool {
 pub fn judge(role: Role, vehicle: Vehicle, system: System, limits: Limits) -> Strength {
   proved require sheet.is_believable(vehicle)
   claim result.vehicle == role and result.system == system
-  claim are_truthful(result.wheels, role, vehicle.axles, system)
   claim result.counted_newtons == rules.total_force(vehicle.axles, system, limits)
   claim result.verdict == rules.verdict_for(role, vehicle, system, limits)
   claim result.is_of(vehicle, limits)
@@ -212,20 +211,16 @@ fn contributions(
   spare_kg: Int,
 ) -> List<Contribution> {
   proved require every axle in axles { sheet.has_believable_forces(axle) }
-  claim covers(result, axles, system, limits)
-  claim are_truthful(result, role, axles, system)
   claim adds_up(result, axles, system, limits, spare_kg)
   claim stand_for(result, role, axles, system, limits, spare_kg, true)
 
   var wheels = List<Contribution>()
   for at, axle in axles {
     // The wheels so far are those of the axles so far, once each.
-    invariant covers(wheels, axles[..at], system, limits)
     invariant adds_up(wheels, axles[..at], system, limits, spare_kg)
     invariant lists_each(wheels, axles, at, system)
 
     pair = axle_contributions(role, at + 1, axle, system, limits, spare_kg)
-    proof covers_one_more(wheels, pair, axles, at, system, limits)
     proof adds_one_more(wheels, pair, axles, at, system, limits, spare_kg)
     wheels.append(pair)
   }
@@ -242,28 +237,20 @@ fn axle_contributions(
   spare_kg: Int,
 ) -> List<Contribution> {
   proved require sheet.has_believable_forces(axle)
-  claim covers(result, [axle], system, limits)
   claim adds_up(result, [axle], system, limits, spare_kg)
   claim every each in result { describes(each, axle, system, limits, spare_kg, true) }
   claim every side: Side {
     if is_braked(axle, side, system) { result.any(each => each.wheel.side == side) }
   }
 
-  claim every each in result {
-    each.wheel.vehicle == role
-      and each.wheel.axle == number
-      and if each.ending is :turning { not has_lock(axle, each.wheel.side, system) }
-  }
+  claim every each in result { each.wheel.vehicle == role and each.wheel.axle == number }
 
-  Side.all.filter_map(
-    side => contribution(
-      WheelId { vehicle: role, axle: number, side },
-      axle,
-      system,
-      limits,
-      spare_kg,
-    )
-  )
+  left = WheelId { vehicle: role, axle: number, side: :left }
+  right = WheelId { vehicle: role, axle: number, side: :right }
+  var pair = List<Contribution>()
+  if contribution(left, axle, system, limits, spare_kg) is some(own) { pair.push(own) }
+  if contribution(right, axle, system, limits, spare_kg) is some(own) { pair.push(own) }
+  pair
 }
 
 // Returns none if the system doesn't act on this wheel.

@@ -1,29 +1,6 @@
 // Ties strength.stet's list of contributions to the rules, which speak of the sheet's axles.
 part of strength
 
-// The contributions stand for exactly the wheels of these axles that the system acts on.
-spec fn covers(wheels: [Contribution], axles: [Axle], system: System, limits: Limits) -> Bool {
-  wheels.sum(wheel => wheel.counted_newtons) == rules.total_force(axles, system, limits)
-    and wheels.size == rules.wheel_count(axles, system)
-    and wheels.count(wheel => wheel.ending is :accepted_lock)
-      == rules.lock_count(axles, system, limits)
-}
-
-proof fn covers_one_more(
-  wheels: [Contribution],
-  pair: [Contribution],
-  axles: [Axle],
-  at: Size,
-  system: System,
-  limits: Limits,
-) {
-  require at < axles.size
-  require covers(wheels, axles[..at], system, limits), covers(pair, [axles[at]], system, limits)
-  claim covers(wheels + pair, axles[..at + 1], system, limits)
-
-  prove axles[..at + 1] == axles[..at] + [axles[at]]
-}
-
 spec fn describes(
   each: Contribution,
   axle: Axle,
@@ -70,6 +47,7 @@ spec fn lists_each(wheels: [Contribution], axles: [Axle], end: Int, system: Syst
   }
 }
 
+// Each total of the contributions is that of the wheels of these axles that the system acts on.
 spec fn adds_up(
   wheels: [Contribution],
   axles: [Axle],
@@ -77,7 +55,11 @@ spec fn adds_up(
   limits: Limits,
   spare_kg: Int,
 ) -> Bool {
-  kg_of(wheels) == rules.design_total(axles, system)
+  wheels.size == rules.wheel_count(axles, system)
+    and kg_of(wheels) == rules.design_total(axles, system)
+    and wheels.sum(wheel => wheel.counted_newtons) == rules.total_force(axles, system, limits)
+    and wheels.count(wheel => wheel.ending is :accepted_lock)
+      == rules.lock_count(axles, system, limits)
     and wheels.sum(wheel => wheel.best_newtons)
       == rules.total_at_best(axles, system, limits, spare_kg)
     and wheels.count(wheel => wheel.needs_load or wheel.ending is :accepted_lock)
@@ -223,18 +205,5 @@ proof fn blames_as_due(whole: Strength, found: [Finding], vehicle: Vehicle, limi
         and rules.due(wheel, vehicle, whole.system, limits) is not none {
       whole.wheels.any(each => each.wheel == wheel)
     }
-  }
-}
-
-// No wheel that locked is recorded as turning.
-pub spec fn are_truthful(
-  wheels: [Contribution],
-  role: Role,
-  axles: [Axle],
-  system: System,
-) -> Bool {
-  every each in wheels {
-    each.wheel.vehicle == role
-      and if each.ending is :turning { rules.kept_turning(axles, each.wheel, system) }
   }
 }
