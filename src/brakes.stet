@@ -1,4 +1,6 @@
 // Judges a whole test sheet. Other projects reach this through the brakes.stet at the top.
+part guarantees
+
 import json { Json }
 import ./balance
 import ./charges { Charge, charge_of, has_charge, names }
@@ -11,7 +13,6 @@ import ./sheet { Axle, Role, Sheet, Side, System, Vehicle, WheelId }
 import ./strength { Strength }
 import ./strength_rules
 import ./verdict { Verdict, worst }
-import ./wheel_rules { is_stopped }
 
 pub data Report {
   verdict: Verdict,            // the worst of everything below
@@ -21,9 +22,15 @@ pub data Report {
 
 pub Report is Json
 
+// These claims are the exact rules. What follows from them is in guarantees.stet.
 pub fn judge(sheet: Sheet, limits: Limits) -> Report {
   // Every sheet gets a report. Its limits keep a vehicle's totals small, but that isn't proved.
   claim never panics except [prelude.Slice.sum]
+
+  // Each system's strength is judged by the rules.
+  claim has_each_system(result.systems, sheet, limits)
+  claim has_no_other_system(result.systems, sheet, limits)
+  claim are_of(result.systems, sheet, limits)
 
   // A wheel is named for all that's wrong with it, and for nothing else.
   claim report_rules.heeds_each(result, sheet, limits)
@@ -31,105 +38,11 @@ pub fn judge(sheet: Sheet, limits: Limits) -> Report {
     is_due(charge_of(finding), finding.wheel, sheet, limits)
   }
 
-  // The verdict is the worst that's due. So a sheet passes just when it's sound, and fails just
-  // when it shows a real defect. Nobody is sent to load a vehicle that's already full.
-  claim report_rules.is_the_worst(result.verdict, sheet, limits)
-  claim (result.verdict == :pass) == report_rules.is_sound(sheet, limits) by {
-    report_rules.passes_if_sound(result.verdict, sheet, limits)
-  }
-
-  claim (result.verdict == :fail) == report_rules.has_defect(sheet, limits) by {
-    report_rules.fails_if_defective(result.verdict, sheet, limits)
-  }
-
-  claim if report_rules.is_fully_loaded(sheet, limits) { result.verdict != :retest } by {
-    report_rules.full_is_not_retested(result.verdict, sheet, limits)
-  }
-
-  // Nor is anyone sent for load that couldn't change the test.
-  claim if result.verdict == :retest { report_rules.load_could_help(sheet, limits) } by {
-    report_rules.retest_has_use(result.verdict, sheet, limits)
-  }
-
-  // Nor to load an axle that isn't light, for a system that couldn't pass anyway.
-  claim every each in result.attention, finding in each.findings {
-    if finding.verdict == :retest {
-      report_rules.is_worth_loading(charge_of(finding), finding.wheel, sheet, limits)
-    }
-  } by {
-    report_rules.retest_is_worthwhile(charge_of(finding), finding.wheel, sheet, limits)
-  }
-
-  // One axle that's out of balance fails the test, whatever the others do.
-  claim every role: Role, side: Side, system: System {
-    every axle in sheet.axles(role) {
-      if balance.is_out_of_balance(axle, side, system, limits) { result.verdict == :fail }
-    }
-  } by {
-    report_rules.faults_decide(result, role, side, sheet, limits)
-  }
-
-  // An imbalance that's past the fail limit never passes, even if it's only an estimate.
-  claim every role: Role, side: Side, system: System {
-    every axle in sheet.axles(role) {
-      if balance.is_past_limit(axle, side, system, limits) { result.verdict is :retest | :fail }
-    }
-  } by {
-    report_rules.faults_decide(result, role, side, sheet, limits)
-  }
-
-  // A wheel that drags never passes.
-  claim every role: Role, side: Side {
-    every axle in sheet.axles(role) {
-      if drag.is_dragging(axle, side, limits) { result.verdict is :retest | :fail }
-    }
-  } by {
-    report_rules.faults_decide(result, role, side, sheet, limits)
-  }
-
-  // The wheel at fault is named for being out of balance, or for dragging.
-  claim every wheel: WheelId {
-    if sheet.axle_of(wheel) is some(axle) {
-      (every system: System {
-        if balance.is_out_of_balance(axle, wheel.side, system, limits) {
-          names(result.attention, wheel, Charge { verdict: :fail, fault: :imbalance(system) })
-        }
-      })
-        and if drag.is_dragging(axle, wheel.side, limits) {
-          any verdict in [Verdict.retest, :fail] {
-            names(result.attention, wheel, Charge { verdict, fault: :drag })
-          }
-        }
-    }
-  } by {
-    if sheet.axle_of(wheel) is some(axle) {
-      report_rules.faults_are_due(wheel, axle, sheet, limits)
-    }
-  }
-
-  // Each system's strength is judged by the rules, and the whole is no better than any of them.
-  claim has_each_system(result.systems, sheet, limits)
-  claim has_no_other_system(result.systems, sheet, limits)
-  claim are_of(result.systems, sheet, limits)
-  claim every system in result.systems { system.verdict.severity <= result.verdict.severity }
-
-  // Any verdict but a pass has its reason in the report.
-  claim result.verdict == :pass
-    or result.systems.any(system => system.verdict == result.verdict)
-    or result.attention.any(each => each.findings.any(finding => finding.verdict == result.verdict))
-
   // No wheel is listed twice, and the worst come first.
   claim findings.is_ranking(result.attention)
 
-  // A wheel that locked is never called weak.
-  claim every each in result.attention, finding in each.findings { is_fair(finding, sheet) } by {
-    due_is_fair(finding, sheet, limits)
-  }
-
-  // Nor is one on a light axle held to its share, if the opposite lock ended its test.
-  claim every each in result.attention, finding in each.findings {
-    not blames_stopped(finding, sheet, limits)
-  }
+  // The verdict is the worst that's due.
+  claim report_rules.is_the_worst(result.verdict, sheet, limits)
 
   (systems, found) = examine(sheet, limits)
   Report { verdict: overall(systems, found), systems, attention: rank(found) }
@@ -275,21 +188,4 @@ spec fn is_judged(
       == strength_rules.is_enough(role, vehicle, system, limits)
     and (if strength_rules.all_lock_early(vehicle.axles, system, limits) { found.verdict != :fail })
     and if found.verdict == :retest { vehicle.axles.any(axle => axle.weight_kg < axle.design_kg) }
-}
-
-spec fn is_fair(finding: Finding, sheet: Sheet) -> Bool {
-  system = finding.weak_in() else return true
-  strength_rules.kept_turning(sheet.axles(finding.wheel.vehicle), finding.wheel, system)
-}
-
-spec fn blames_stopped(finding: Finding, sheet: Sheet, limits: Limits) -> Bool {
-  finding.issue is :weak(short)
-    and sheet.axle_of(finding.wheel) is some(axle)
-    and is_stopped(axle, finding.wheel.side, short.system, limits)
-}
-
-proof fn due_is_fair(finding: Finding, sheet: Sheet, limits: Limits) {
-  claim if is_due(charge_of(finding), finding.wheel, sheet, limits) {
-    is_fair(finding, sheet) and not blames_stopped(finding, sheet, limits)
-  }
 }

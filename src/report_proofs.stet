@@ -137,6 +137,12 @@ pub proof fn retest_is_worthwhile(charge: Charge, wheel: WheelId, sheet: Sheet, 
   }
 }
 
+pub proof fn due_spares_both(finding: Finding, sheet: Sheet, limits: Limits) {
+  claim if is_due(charge_of(finding), finding.wheel, sheet, limits) {
+    spares_locked(finding, sheet) and spares_stopped(finding, sheet, limits)
+  }
+}
+
 proof fn axle_decides(verdict: Verdict, wheel: WheelId, axle: Axle, sheet: Sheet, limits: Limits) {
   require sheet.axle_of(wheel) == axle
   require every charge: Charge {

@@ -3,14 +3,15 @@ part report_proofs
 
 import ./balance
 import ./brakes { Report }
-import ./charges { Charge, names }
+import ./charges { Charge, charge_of, names }
 import ./drag
 import ./effort
+import ./findings { Finding }
 import ./limits { Limits }
 import ./sheet { Axle, Role, Sheet, Side, System, Vehicle, WheelId }
 import ./strength_rules
 import ./verdict { Verdict }
-import ./wheel_rules { has_lock }
+import ./wheel_rules { has_lock, is_stopped }
 
 // The wheel is on the sheet, and one of the checks has this against it.
 pub spec fn is_due(charge: Charge, wheel: WheelId, sheet: Sheet, limits: Limits) -> Bool {
@@ -130,6 +131,19 @@ pub spec fn is_worth_loading(charge: Charge, wheel: WheelId, sheet: Sheet, limit
       strength_rules.could_pass(wheel.vehicle, vehicle, system, limits)
     else => false
   }
+}
+
+// If the finding calls its wheel weak, or says that it gives too little effort, it didn't lock.
+pub spec fn spares_locked(finding: Finding, sheet: Sheet) -> Bool {
+  system = finding.weak_in() else return true
+  sheet.axle_of(finding.wheel) is some(axle) and not has_lock(axle, finding.wheel.side, system)
+}
+
+// If the finding calls its wheel weak, it wasn't stopped.
+pub spec fn spares_stopped(finding: Finding, sheet: Sheet, limits: Limits) -> Bool {
+  :weak(short) = finding.issue else return true
+  sheet.axle_of(finding.wheel) is some(axle)
+    and not is_stopped(axle, finding.wheel.side, short.system, limits)
 }
 
 // Each charge that's due is in the report, and the verdict is no better than any of them.

@@ -288,8 +288,3 @@ pub spec fn all_lock_early(axles: [Axle], system: System, limits: Limits) -> Boo
     if is_braked(axle, side, system) { has_lock(axle, side, system) and limits.is_light(axle) }
   }
 }
-
-// The wheel is on one of these axles, and didn't lock under this system.
-pub spec fn kept_turning(axles: [Axle], wheel: WheelId, system: System) -> Bool {
-  1 <= wheel.axle <= axles.size and not has_lock(axles[wheel.axle - 1], wheel.side, system)
-}
