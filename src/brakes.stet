@@ -28,8 +28,7 @@ pub fn judge(sheet: Sheet, limits: Limits) -> Report {
   claim never panics except [prelude.Slice.sum]
 
   // Each system's strength is judged by the rules.
-  claim has_each_system(result.systems, sheet, limits)
-  claim has_no_other_system(result.systems, sheet, limits)
+  claim has_each_system(result.systems, sheet)
   claim are_of(result.systems, sheet, limits)
 
   // A wheel is named for all that's wrong with it, and for nothing else.
@@ -50,7 +49,7 @@ pub fn judge(sheet: Sheet, limits: Limits) -> Report {
 
 // Runs every check, and returns each system's strength and all that was found at the wheels.
 fn examine(sheet: Sheet, limits: Limits) -> (List<Strength>, List<Finding>) {
-  claim has_each_system(result.0, sheet, limits) and has_no_other_system(result.0, sheet, limits)
+  claim has_each_system(result.0, sheet)
   claim are_of(result.0, sheet, limits)
   claim every finding in result.1 { is_due(charge_of(finding), finding.wheel, sheet, limits) }
   claim every wheel: WheelId, charge: Charge {
@@ -97,8 +96,7 @@ fn overall(systems: [Strength], found: [Finding]) -> Verdict {
 }
 
 fn strengths(sheet: Sheet, limits: Limits) -> List<Strength> {
-  claim has_each_system(result, sheet, limits)
-  claim has_no_other_system(result, sheet, limits)
+  claim has_each_system(result, sheet)
   claim are_of(result, sheet, limits)
 
   var systems = List<Strength>()
@@ -158,34 +156,10 @@ spec fn are_of(systems: [Strength], sheet: Sheet, limits: Limits) -> Bool {
   }
 }
 
-spec fn has_each_system(systems: [Strength], sheet: Sheet, limits: Limits) -> Bool {
+spec fn has_each_system(systems: [Strength], sheet: Sheet) -> Bool {
   every role: Role, system: System {
-    if sheet.vehicle(role) is some(vehicle) {
-      systems.any(found => is_judged(found, role, vehicle, system, limits))
+    if sheet.vehicle(role) is not none {
+      systems.any(each => each.vehicle == role and each.system == system)
     }
   }
-}
-
-spec fn has_no_other_system(systems: [Strength], sheet: Sheet, limits: Limits) -> Bool {
-  every found in systems {
-    sheet.vehicle(found.vehicle) is some(vehicle)
-      and is_judged(found, found.vehicle, vehicle, found.system, limits)
-  }
-}
-
-spec fn is_judged(
-  found: Strength,
-  role: Role,
-  vehicle: Vehicle,
-  system: System,
-  limits: Limits,
-) -> Bool {
-  found.vehicle == role
-    and found.system == system
-    and found.verdict == strength_rules.verdict_for(role, vehicle, system, limits)
-    and found.counted_newtons == strength_rules.total_force(vehicle.axles, system, limits)
-    and (found.verdict is :pass | :advisory)
-      == strength_rules.is_enough(role, vehicle, system, limits)
-    and (if strength_rules.all_lock_early(vehicle.axles, system, limits) { found.verdict != :fail })
-    and if found.verdict == :retest { vehicle.axles.any(axle => axle.weight_kg < axle.design_kg) }
 }

@@ -96,3 +96,29 @@ pub proof fn lock_is_not_weakness(sheet: Sheet, limits: Limits) {
     report_rules.due_spares_both(finding, sheet, limits)
   }
 }
+
+pub proof fn strength_fits_the_force(
+  sheet: Sheet,
+  limits: Limits,
+  each: Strength,
+  vehicle: Vehicle,
+) {
+  require judge(sheet, limits).systems.has(each), sheet.vehicle(each.vehicle) == vehicle
+
+  // A system gets through just when it meets its limit, or the lockup rule passes it.
+  claim (each.verdict is :pass | :advisory)
+    == strength_rules.is_enough(each.vehicle, vehicle, each.system, limits)
+
+  // Brakes aren't condemned on a test that only measured grip, and nobody is sent to load a vehicle
+  // that's already full.
+  claim if strength_rules.all_lock_early(vehicle.axles, each.system, limits) {
+    each.verdict != :fail
+  }
+
+  claim if each.verdict == :retest { vehicle.axles.any(axle => axle.weight_kg < axle.design_kg) }
+
+  prove each.is_of(vehicle, limits)
+  prove each.verdict == strength_rules.verdict_for(each.vehicle, vehicle, each.system, limits)
+
+  strength_rules.blame_is_fair(each.vehicle, vehicle, each.system, limits)
+}

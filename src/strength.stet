@@ -54,18 +54,7 @@ table is_limited(ending: Ending) -> Bool {
 pub fn judge(role: Role, vehicle: Vehicle, system: System, limits: Limits) -> Strength {
   proved require sheet.is_believable(vehicle)
   claim result.vehicle == role and result.system == system
-  claim result.counted_newtons == rules.total_force(vehicle.axles, system, limits)
-  claim result.verdict == rules.verdict_for(role, vehicle, system, limits)
   claim result.is_of(vehicle, limits)
-  claim (result.verdict is :pass | :advisory) == rules.is_enough(role, vehicle, system, limits)
-
-  // Brakes aren't condemned on a test that only measured grip, and nobody is sent to load a vehicle
-  // that's already full.
-  claim if rules.all_lock_early(vehicle.axles, system, limits) { result.verdict != :fail } by {
-    rules.blame_is_fair(role, vehicle, system, limits)
-  }
-
-  claim if result.verdict == :retest { vehicle.axles.any(axle => axle.weight_kg < axle.design_kg) }
 
   floor = limits.strength(role, system)
   spare_kg = vehicle.spare_kg()

@@ -126,6 +126,7 @@ pub spec fn Strength.is_of(self, vehicle: Vehicle, limits: Limits) -> Bool {
   opaque
   floor = limits.strength(@vehicle, @system)
   @verdict == rules.verdict_for(@vehicle, vehicle, @system, limits)
+    and @counted_newtons == rules.total_force(vehicle.axles, @system, limits)
     and @required_newtons == rules.force_for(floor.fail_below, vehicle)
     and @advised_newtons == rules.force_for(floor.advise_below, vehicle)
     and kg_of(@wheels) == rules.design_total(vehicle.axles, @system)
