@@ -70,18 +70,20 @@ pub fn judge(role: Role, vehicle: Vehicle, system: System, limits: Limits) -> St
   passed_on_locks = counted < advised and limits.lockup.passes(locks, wheels.size)
 
   // If no load could pass the system, only a light axle is still worth loading.
-  has_hope = passes_at_best(wheels, required, limits)
-  if not has_hope {
+  system_could_pass = could_pass(wheels, required, limits)
+  if not system_could_pass {
     wheels = needing_load_only_if_light(wheels, vehicle.axles, limits)
   }
 
-  proof same_doubt(wheels, role, vehicle.axles, system, limits, spare_kg, has_hope, required)
+  proof same_doubt(
+    wheels, role, vehicle.axles, system, limits, spare_kg, system_could_pass, required,
+  )
 
   verdict: Verdict = if counted >= advised or passed_on_locks {
     :pass
   } else if counted >= required {
     :advisory
-  } else if load_may_be_the_cause(wheels, required, has_hope) {
+  } else if load_may_be_the_cause(wheels, required, system_could_pass) {
     :retest
   } else {
     :fail
@@ -147,7 +149,7 @@ fn Contribution.finding(self, system: System, verdict: Verdict, share: Int) -> F
 fn Contribution.is_under(self, share: Int) -> Bool { max(@counted_newtons, @best_newtons) < share }
 
 // Whether the system would pass, by force or on locks, with every wheel at its best.
-fn passes_at_best(wheels: [Contribution], required: Int, limits: Limits) -> Bool {
+fn could_pass(wheels: [Contribution], required: Int, limits: Limits) -> Bool {
   possible_locks = wheels.count(wheel => wheel.needs_load or wheel.ending is :accepted_lock)
   wheels.sum(wheel => wheel.best_newtons) >= required
     or limits.lockup.passes(possible_locks, wheels.size)
@@ -168,14 +170,14 @@ fn needing_load_only_if_light(
 
 // A shortfall is a real defect if no wheel needs load. Otherwise it takes both another wheel to
 // blame, and a gap that more load couldn't close.
-fn load_may_be_the_cause(wheels: [Contribution], required: Int, has_hope: Bool) -> Bool {
+fn load_may_be_the_cause(wheels: [Contribution], required: Int, system_could_pass: Bool) -> Bool {
   proved require required >= 0
-  claim result == is_in_doubt(wheels, required, has_hope)
+  claim result == is_in_doubt(wheels, required, system_could_pass)
 
   if not wheels.any(wheel => wheel.needs_load) { return false }
 
   total_kg = total_design_kg(wheels)
-  has_hope or not wheels.any(wheel => {
+  system_could_pass or not wheels.any(wheel => {
     not wheel.needs_load and wheel.is_under(wheel.share_of(required, total_kg))
   })
 }

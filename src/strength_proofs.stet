@@ -7,14 +7,14 @@ spec fn describes(
   system: System,
   limits: Limits,
   spare_kg: Int,
-  has_hope: Bool,
+  system_could_pass: Bool,
 ) -> Bool {
   side = each.wheel.side
   is_braked(axle, side, system)
     and each.measured_newtons == axle.wheel(side).run(system)?.peak()
     and each.counted_newtons == rules.wheel_force(axle, side, system, limits)
     and each.best_newtons == rules.force_at_best(axle, side, system, limits, spare_kg)
-    and each.needs_load == rules.needs_load(axle, side, system, limits, spare_kg, has_hope)
+    and each.needs_load == rules.needs_load(axle, side, system, limits, spare_kg, system_could_pass)
     and each.axle_design_kg == axle.design_kg
     and (each.ending is :accepted_lock | :light_lock) == has_lock(axle, side, system)
     and (each.ending is :held_back | :stopped)
@@ -30,12 +30,12 @@ spec fn stand_for(
   system: System,
   limits: Limits,
   spare_kg: Int,
-  has_hope: Bool,
+  system_could_pass: Bool,
 ) -> Bool {
   (every each in wheels {
     each.wheel.vehicle == role
       and axles.get(each.wheel.axle - 1) is some(axle)
-      and describes(each, axle, system, limits, spare_kg, has_hope)
+      and describes(each, axle, system, limits, spare_kg, system_could_pass)
   }) and lists_each(wheels, axles, axles.size, system)
 }
 
@@ -90,9 +90,9 @@ spec fn is_short(wheel: Contribution, force: Int, total_kg: Int) -> Bool {
     and max(wheel.counted_newtons, wheel.best_newtons) * total_kg < force * wheel.axle_design_kg
 }
 
-spec fn is_in_doubt(wheels: [Contribution], required: Int, has_hope: Bool) -> Bool {
+spec fn is_in_doubt(wheels: [Contribution], required: Int, system_could_pass: Bool) -> Bool {
   wheels.any(wheel => wheel.needs_load)
-    and (has_hope or not wheels.any(wheel => is_short(wheel, required, kg_of(wheels))))
+    and (system_could_pass or not wheels.any(wheel => is_short(wheel, required, kg_of(wheels))))
 }
 
 proof fn same_doubt(
@@ -102,22 +102,24 @@ proof fn same_doubt(
   system: System,
   limits: Limits,
   spare_kg: Int,
-  has_hope: Bool,
+  system_could_pass: Bool,
   required: Int,
 ) {
   require kg_of(wheels) == rules.design_total(axles, system)
-  require stand_for(wheels, role, axles, system, limits, spare_kg, has_hope)
-  claim is_in_doubt(wheels, required, has_hope)
-    == rules.load_may_explain(axles, system, limits, spare_kg, has_hope, required)
+  require stand_for(wheels, role, axles, system, limits, spare_kg, system_could_pass)
+  claim is_in_doubt(wheels, required, system_could_pass)
+    == rules.load_may_explain(axles, system, limits, spare_kg, system_could_pass, required)
 
   spec total_kg = kg_of(wheels)
   prove wheels.any(wheel => wheel.needs_load) == axles.any(axle => any side: Side {
-    rules.needs_load(axle, side, system, limits, spare_kg, has_hope)
+    rules.needs_load(axle, side, system, limits, spare_kg, system_could_pass)
   })
 
   prove wheels.any(wheel => is_short(wheel, required, total_kg))
     == axles.any(axle => any side: Side {
-      rules.is_under_share(axle, side, system, limits, spare_kg, has_hope, required, total_kg)
+      rules.is_under_share(
+        axle, side, system, limits, spare_kg, system_could_pass, required, total_kg,
+      )
     })
 }
 

@@ -70,8 +70,15 @@ pub spec fn verdict_for(role: Role, vehicle: Vehicle, system: System, limits: Li
 
   required = force_for(floor.fail_below, vehicle)
   if force >= required { return :advisory }
-  has_hope = could_pass(role, vehicle, system, limits)
-  if load_may_explain(vehicle.axles, system, limits, spare_weight(vehicle), has_hope, required) {
+  system_could_pass = could_pass(role, vehicle, system, limits)
+  if load_may_explain(
+    vehicle.axles,
+    system,
+    limits,
+    spare_weight(vehicle),
+    system_could_pass,
+    required,
+  ) {
     :retest
   } else {
     :fail
@@ -117,9 +124,10 @@ pub spec fn due(wheel: WheelId, vehicle: Vehicle, system: System, limits: Limits
   if verdict == :pass { return none }
 
   spare_kg = spare_weight(vehicle)
-  has_hope = could_pass(wheel.vehicle, vehicle, system, limits)
+  system_could_pass = could_pass(wheel.vehicle, vehicle, system, limits)
   did_lock = has_lock(axle, wheel.side, system)
-  if verdict != :advisory and needs_load(axle, wheel.side, system, limits, spare_kg, has_hope) {
+  if verdict != :advisory
+      and needs_load(axle, wheel.side, system, limits, spare_kg, system_could_pass) {
     limit: Fault = if did_lock {
       :locked_early(system)
     } else if is_stopped(axle, wheel.side, system, limits) {
@@ -135,7 +143,9 @@ pub spec fn due(wheel: WheelId, vehicle: Vehicle, system: System, limits: Limits
   force =
     force_for(if verdict == :advisory { floor.advise_below } else { floor.fail_below }, vehicle)
   total_kg = design_total(vehicle.axles, system)
-  if not is_under_share(axle, wheel.side, system, limits, spare_kg, has_hope, force, total_kg) {
+  if not is_under_share(
+    axle, wheel.side, system, limits, spare_kg, system_could_pass, force, total_kg,
+  ) {
     return none
   }
 
@@ -150,20 +160,21 @@ pub spec fn are_enough_locks(locks: Int, axles: [Axle], system: System, limits: 
   1000 * locks > limits.lockup.pass_above.units * wheel_count(axles, system)
 }
 
-// Some wheel needs load. Either no other wheel is to blame, or the system could pass, which is what
-// `has_hope` says here and below.
+// Some wheel needs load. Either no other wheel is to blame, or the system could pass.
 pub spec fn load_may_explain(
   axles: [Axle],
   system: System,
   limits: Limits,
   spare_kg: Int,
-  has_hope: Bool,
+  system_could_pass: Bool,
   required: Int,
 ) -> Bool {
   total_kg = design_total(axles, system)
-  axles.any(axle => any side: Side { needs_load(axle, side, system, limits, spare_kg, has_hope) })
-    and (has_hope or not axles.any(axle => any side: Side {
-      is_under_share(axle, side, system, limits, spare_kg, has_hope, required, total_kg)
+  axles.any(axle => any side: Side {
+    needs_load(axle, side, system, limits, spare_kg, system_could_pass)
+  })
+    and (system_could_pass or not axles.any(axle => any side: Side {
+      is_under_share(axle, side, system, limits, spare_kg, system_could_pass, required, total_kg)
     }))
 }
 
@@ -174,9 +185,9 @@ pub spec fn needs_load(
   system: System,
   limits: Limits,
   spare_kg: Int,
-  has_hope: Bool,
+  system_could_pass: Bool,
 ) -> Bool {
-  could_gain(axle, side, system, limits, spare_kg) and (has_hope or limits.is_light(axle))
+  could_gain(axle, side, system, limits, spare_kg) and (system_could_pass or limits.is_light(axle))
 }
 
 // The wheel locked on an axle that could take more load, or was held back or stopped on a light
@@ -203,12 +214,12 @@ pub spec fn is_under_share(
   system: System,
   limits: Limits,
   spare_kg: Int,
-  has_hope: Bool,
+  system_could_pass: Bool,
   force: Int,
   total_kg: Int,
 ) -> Bool {
   is_braked(axle, side, system)
-    and not needs_load(axle, side, system, limits, spare_kg, has_hope)
+    and not needs_load(axle, side, system, limits, spare_kg, system_could_pass)
     and force_at_best(axle, side, system, limits, spare_kg) * total_kg < force * axle.design_kg
 }
 
