@@ -51,6 +51,18 @@ table is_limited(ending: Ending) -> Bool {
   :held_back or :stopped or :accepted_lock or :light_lock => true
 }
 
+// What one wheel's run shows by itself. Whether it needs load also depends on its whole system.
+data Tally {
+  wheel: WheelId,
+  ending: Ending,
+  measured_newtons: Newtons,
+  counted_newtons: Int,
+  best_newtons: Int,
+  axle_design_kg: Kilograms,
+  could_gain: Bool,  // it's limited, and its axle could take more load
+  is_light: Bool,
+} where measured_newtons <= counted_newtons
+
 pub fn judge(role: Role, vehicle: Vehicle, system: System, limits: Limits) -> Strength {
   proved require sheet.is_believable(vehicle)
   claim result.vehicle == role and result.system == system
@@ -58,23 +70,19 @@ pub fn judge(role: Role, vehicle: Vehicle, system: System, limits: Limits) -> St
 
   floor = limits.strength(role, system)
   spare_kg = vehicle.spare_kg()
-  var wheels = contributions(role, vehicle.axles, system, limits, spare_kg)
-  counted = wheels.sum(wheel => wheel.counted_newtons)
+  tallies = tally_axles(role, vehicle.axles, system, limits, spare_kg)
+  counted = tallies.sum(wheel => wheel.counted_newtons)
   required = least_force(floor.fail_below, vehicle.design_kg)
   advised = least_force(floor.advise_below, vehicle.design_kg)
-  locks = wheels.count(wheel => wheel.ending is :accepted_lock)
+  locks = tallies.count(wheel => wheel.ending is :accepted_lock)
 
   // No wheel counts for much over four times the vehicle's weight, so the efficiency fits.
-  prove every wheel in wheels { wheel.counted_newtons <= 40 * vehicle.design_kg }
-  prove counted <= 40 * vehicle.design_kg * wheels.size
-  passed_on_locks = counted < advised and limits.lockup.passes(locks, wheels.size)
+  prove every wheel in tallies { wheel.counted_newtons <= 40 * vehicle.design_kg }
+  prove counted <= 40 * vehicle.design_kg * tallies.size
+  passed_on_locks = counted < advised and limits.lockup.passes(locks, tallies.size)
 
-  // If no load could pass the system, only a light axle is still worth loading.
-  system_could_pass = could_pass(wheels, required, limits)
-  if not system_could_pass {
-    wheels = needing_load_only_if_light(wheels, vehicle.axles, limits)
-  }
-
+  system_could_pass = could_pass(tallies, required, limits)
+  wheels = tallies.map(each => each.contribution(system_could_pass))
   proof same_doubt(
     wheels, role, vehicle.axles, system, limits, spare_kg, system_could_pass, required,
   )
@@ -149,23 +157,23 @@ fn Contribution.finding(self, system: System, verdict: Verdict, share: Int) -> F
 fn Contribution.is_under(self, share: Int) -> Bool { max(@counted_newtons, @best_newtons) < share }
 
 // Whether the system would pass, by force or on locks, with every wheel at its best.
-fn could_pass(wheels: [Contribution], required: Int, limits: Limits) -> Bool {
-  possible_locks = wheels.count(wheel => wheel.needs_load or wheel.ending is :accepted_lock)
+fn could_pass(wheels: [Tally], required: Int, limits: Limits) -> Bool {
+  possible_locks = wheels.count(wheel => wheel.could_gain or wheel.ending is :accepted_lock)
   wheels.sum(wheel => wheel.best_newtons) >= required
     or limits.lockup.passes(possible_locks, wheels.size)
 }
 
-fn needing_load_only_if_light(
-  wheels: [Contribution],
-  axles: [Axle],
-  limits: Limits,
-) -> List<Contribution> {
-  proved require every each in wheels { 1 <= each.wheel.axle <= axles.size }
-
-  wheels.map(each => Contribution {
-    ..each,
-    needs_load: each.needs_load and limits.is_light(axles[each.wheel.axle - 1]),
-  })
+// If no load could pass the system, only a light axle is still worth loading.
+fn Tally.contribution(self, system_could_pass: Bool) -> Contribution {
+  Contribution {
+    wheel: @wheel,
+    ending: @ending,
+    measured_newtons: @measured_newtons,
+    counted_newtons: @counted_newtons,
+    needs_load: @could_gain and (system_could_pass or @is_light),
+    axle_design_kg: @axle_design_kg,
+    best_newtons: @best_newtons,
+  }
 }
 
 // A shortfall is a real defect if no wheel needs load. Otherwise it takes both another wheel to
@@ -194,67 +202,55 @@ fn Contribution.share_of(self, force: Int, total_kg: Int) -> Int {
   force.mul_div(@axle_design_kg, total_kg, :up) else panic("a share is no more than the whole")
 }
 
-fn contributions(
+fn tally_axles(
   role: Role,
   axles: [Axle],
   system: System,
   limits: Limits,
   spare_kg: Int,
-) -> List<Contribution> {
+) -> List<Tally> {
   proved require every axle in axles { sheet.has_believable_forces(axle) }
   claim adds_up(result, axles, system, limits, spare_kg)
-  claim stand_for(result, role, axles, system, limits, spare_kg, true)
+  claim lists_each(result.map(each => each.wheel), axles, axles.size, system)
+  claim every each in result {
+    each.wheel.vehicle == role
+      and axles.get(each.wheel.axle - 1) is some(axle)
+      and is_tally_of(each, axle, system, limits, spare_kg)
+  }
 
-  var wheels = List<Contribution>()
+  var wheels = List<Tally>()
   for at, axle in axles {
     // The wheels so far are those of the axles so far, once each.
     invariant adds_up(wheels, axles[..at], system, limits, spare_kg)
-    invariant lists_each(wheels, axles, at, system)
+    invariant lists_each(wheels.map(each => each.wheel), axles, at, system)
 
-    pair = axle_contributions(role, at + 1, axle, system, limits, spare_kg)
-    proof adds_one_more(wheels, pair, axles, at, system, limits, spare_kg)
-    wheels.append(pair)
+    id = WheelId { vehicle: role, axle: at + 1, side: :left }
+    left = tally_wheel(id, axle, system, limits, spare_kg)
+    right = tally_wheel(WheelId { ..id, side: :right }, axle, system, limits, spare_kg)
+    spec before = wheels
+    spec pair = listed(left) + listed(right)
+    prove adds_up(pair, [axle], system, limits, spare_kg)
+    proof adds_one_more(before, pair, axles, at, system, limits, spare_kg)
+
+    if left is some(tally) { wheels.push(tally) }
+    if right is some(tally) { wheels.push(tally) }
+    prove wheels == before + pair
   }
 
   wheels
 }
 
-fn axle_contributions(
-  role: Role,
-  number: Size,
-  axle: Axle,
-  system: System,
-  limits: Limits,
-  spare_kg: Int,
-) -> List<Contribution> {
-  proved require sheet.has_believable_forces(axle)
-  claim adds_up(result, [axle], system, limits, spare_kg)
-  claim every each in result { describes(each, axle, system, limits, spare_kg, true) }
-  claim every side: Side {
-    if is_braked(axle, side, system) { result.any(each => each.wheel.side == side) }
-  }
-
-  claim every each in result { each.wheel.vehicle == role and each.wheel.axle == number }
-
-  left = WheelId { vehicle: role, axle: number, side: :left }
-  right = WheelId { vehicle: role, axle: number, side: :right }
-  var pair = List<Contribution>()
-  if contribution(left, axle, system, limits, spare_kg) is some(own) { pair.push(own) }
-  if contribution(right, axle, system, limits, spare_kg) is some(own) { pair.push(own) }
-  pair
-}
-
 // Returns none if the system doesn't act on this wheel.
-fn contribution(
+fn tally_wheel(
   wheel: WheelId,
   axle: Axle,
   system: System,
   limits: Limits,
   spare_kg: Int,
-) -> Contribution? {
+) -> Tally? {
   proved require sheet.has_believable_forces(axle)
   claim if result is some(found) {
-    found.wheel == wheel and describes(found, axle, system, limits, spare_kg, true)
+    found.wheel == wheel and is_tally_of(found, axle, system, limits, spare_kg)
   }
 
   claim (result is not none) == is_braked(axle, wheel.side, system)
@@ -273,19 +269,20 @@ fn contribution(
     Int(measured)
   }
 
-  needs_load = is_limited(ending) and limits.can_take_load(axle, spare_kg)
-  Contribution {
+  could_gain = is_limited(ending) and limits.can_take_load(axle, spare_kg)
+  Tally {
     wheel,
     ending,
     measured_newtons: measured,
     counted_newtons: counted,
-    needs_load,
     axle_design_kg: axle.design_kg,
-    best_newtons: if needs_load {
+    best_newtons: if could_gain {
       max(counted, loaded_force(measured, axle, limits, spare_kg))
     } else {
       counted
     },
+    could_gain,
+    is_light: limits.is_light(axle),
   }
 }
 

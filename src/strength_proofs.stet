@@ -22,6 +22,26 @@ spec fn describes(
     and (each.ending is :stopped) == is_stopped(axle, side, system, limits)
 }
 
+// The tally describes its wheel, whether or not its system turns out to be one that could pass.
+spec fn is_tally_of(
+  each: Tally,
+  axle: Axle,
+  system: System,
+  limits: Limits,
+  spare_kg: Int,
+) -> Bool {
+  every system_could_pass: Bool {
+    describes(
+      each.contribution(system_could_pass),
+      axle,
+      system,
+      limits,
+      spare_kg,
+      system_could_pass,
+    )
+  }
+}
+
 // Each contribution describes a wheel that the system acts on, and each such wheel has one.
 spec fn stand_for(
   wheels: [Contribution],
@@ -36,41 +56,45 @@ spec fn stand_for(
     each.wheel.vehicle == role
       and axles.get(each.wheel.axle - 1) is some(axle)
       and describes(each, axle, system, limits, spare_kg, system_could_pass)
-  }) and lists_each(wheels, axles, axles.size, system)
+  }) and lists_each(wheels.map(each => each.wheel), axles, axles.size, system)
 }
 
-spec fn lists_each(wheels: [Contribution], axles: [Axle], end: Int, system: System) -> Bool {
+spec fn lists_each(wheels: [WheelId], axles: [Axle], end: Int, system: System) -> Bool {
   every at in 0..min(end, axles.size), side: Side {
     if is_braked(axles[at], side, system) {
-      wheels.any(each => each.wheel.axle == at + 1 and each.wheel.side == side)
+      wheels.any(each => each.axle == at + 1 and each.side == side)
     }
   }
 }
 
-// Each total of the contributions is that of the wheels of these axles that the system acts on.
+// Each total of the tallies is that of the wheels of these axles that the system acts on.
 spec fn adds_up(
-  wheels: [Contribution],
+  wheels: [Tally],
   axles: [Axle],
   system: System,
   limits: Limits,
   spare_kg: Int,
 ) -> Bool {
   wheels.size == rules.wheel_count(axles, system)
-    and kg_of(wheels) == rules.design_total(axles, system)
+    and wheels.sum(wheel => Int(wheel.axle_design_kg)) == rules.design_total(axles, system)
     and wheels.sum(wheel => wheel.counted_newtons) == rules.total_force(axles, system, limits)
     and wheels.count(wheel => wheel.ending is :accepted_lock)
       == rules.lock_count(axles, system, limits)
     and wheels.sum(wheel => wheel.best_newtons)
       == rules.total_at_best(axles, system, limits, spare_kg)
-    and wheels.count(wheel => wheel.needs_load or wheel.ending is :accepted_lock)
+    and wheels.count(wheel => wheel.could_gain or wheel.ending is :accepted_lock)
       == rules.best_lock_count(axles, system, limits, spare_kg)
 }
 
 spec fn kg_of(wheels: [Contribution]) -> Int { wheels.sum(wheel => Int(wheel.axle_design_kg)) }
 
+spec fn listed(tally: Tally?) -> [Tally] {
+  if tally is some(own) { [own] } else { [] }
+}
+
 proof fn adds_one_more(
-  wheels: [Contribution],
-  pair: [Contribution],
+  wheels: [Tally],
+  pair: [Tally],
   axles: [Axle],
   at: Size,
   system: System,
@@ -207,6 +231,10 @@ proof fn blames_as_due(whole: Strength, found: [Finding], vehicle: Vehicle, limi
     if wheel.vehicle == whole.vehicle
         and rules.due(wheel, vehicle, whole.system, limits) is not none {
       whole.wheels.any(each => each.wheel == wheel)
+    }
+  } by {
+    prove if rules.due(wheel, vehicle, whole.system, limits) is not none {
+      vehicle.axles.get(wheel.axle - 1) is some(axle) and is_braked(axle, wheel.side, whole.system)
     }
   }
 }
