@@ -1,5 +1,5 @@
 // Compares the two wheels of one axle. Nothing here can see another axle.
-part balance_rules
+part balance_rules, balance_proofs
 
 import ./charges { Charge }
 import ./findings { Finding, Imbalance, OfSystem }

@@ -1,6 +1,6 @@
 // Forecasts a system's strength under more load. It assumes that grip holds and that the brakes are
 // sound, so it only guides a load plan, and never counts towards a verdict.
-part forecast_proofs
+part forecast_rules, forecast_proofs
 
 import ./limits { Limits }
 import ./sheet { Axle, System }

@@ -120,5 +120,5 @@ pub proof fn strength_fits_the_force(
   prove each.is_of(vehicle, limits)
   prove each.verdict == strength_rules.verdict_for(each.vehicle, vehicle, each.system, limits)
 
-  strength_rules.blame_is_fair(each.vehicle, vehicle, each.system, limits)
+  strength.blame_is_fair(each.vehicle, vehicle, each.system, limits)
 }

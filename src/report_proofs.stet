@@ -1,6 +1,20 @@
 // Shows that what a user relies on follows from the exact rules.
 part of report_rules
 
+// Taking load off an axle with no valve doesn't make a wheel's defect go away, unless it's an
+// imbalance that only an estimate shows.
+pub proof fn lightness_hides_no_defect(light: Axle, loaded: Axle, side: Side, limits: Limits) {
+  require light == Axle { ..loaded, weight_kg: light.weight_kg } and not light.load_sensing
+  require light.weight_kg <= loaded.weight_kg <= limits.full_test_weight(light)
+  claim if fails_by_itself(loaded, side, limits) { fails_by_itself(light, side, limits) }
+  claim every system: System {
+    if balance.is_out_of_balance(loaded, side, system, limits) {
+      balance.is_out_of_balance(light, side, system, limits)
+        or (limits.is_light(light) and balance.rests_on_estimate(light, side, system, limits))
+    }
+  }
+}
+
 pub proof fn faults_decide(report: Report, role: Role, side: Side, sheet: Sheet, limits: Limits) {
   require heeds_each(report, sheet, limits)
   claim every axle in sheet.axles(role) { is_no_better(report.verdict, axle, side, limits) }

@@ -1,4 +1,5 @@
-// Ties strength.stet's list of contributions to the rules, which speak of the sheet's axles.
+// Ties strength.stet's lists of wheels to the rules, which speak of the sheet's axles. The last
+// lemma says what follows from those rules.
 part of strength
 
 spec fn describes(
@@ -236,5 +237,40 @@ proof fn blames_as_due(whole: Strength, found: [Finding], vehicle: Vehicle, limi
     prove if rules.due(wheel, vehicle, whole.system, limits) is not none {
       vehicle.axles.get(wheel.axle - 1) is some(axle) and is_braked(axle, wheel.side, whole.system)
     }
+  }
+}
+
+// A system isn't failed if it could pass with every wheel at its best, or if all of its wheels
+// locked on light axles. One that's short isn't excused unless more load could raise some wheel's
+// force. If no axle is light, that has to be enough to pass it.
+pub proof fn blame_is_fair(role: Role, vehicle: Vehicle, system: System, limits: Limits) {
+  spec axles = vehicle.axles
+  spec verdict = rules.verdict_for(role, vehicle, system, limits)
+  spec is_fully_tested = every axle in axles, side: Side {
+    not rules.could_gain(axle, side, system, limits, rules.spare_weight(vehicle))
+  }
+
+  claim if rules.could_pass(role, vehicle, system, limits) { verdict != :fail }
+  claim if rules.all_lock_early(axles, system, limits) { verdict != :fail }
+  claim if is_fully_tested and not rules.is_enough(role, vehicle, system, limits) {
+    verdict == :fail
+  }
+
+  claim if not rules.could_pass(role, vehicle, system, limits)
+      and not axles.any(axle => limits.is_light(axle)) {
+    verdict == :fail
+  }
+
+  prove every axle in axles, side: Side {
+    rules.force_at_best(axle, side, system, limits, rules.spare_weight(vehicle))
+      >= rules.wheel_force(axle, side, system, limits)
+  }
+
+  prove rules.total_at_best(axles, system, limits, rules.spare_weight(vehicle))
+    >= rules.total_force(axles, system, limits)
+  prove rules.best_lock_count(axles, system, limits, rules.spare_weight(vehicle))
+    >= rules.lock_count(axles, system, limits)
+  prove if rules.all_lock_early(axles, system, limits) {
+    axles.any(axle => is_braked(axle, :left, system) or is_braked(axle, :right, system))
   }
 }

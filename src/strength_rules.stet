@@ -85,38 +85,6 @@ pub spec fn verdict_for(role: Role, vehicle: Vehicle, system: System, limits: Li
   }
 }
 
-// A system isn't failed if it could pass with every wheel at its best, or if all of its wheels
-// locked on light axles. One that's short isn't excused unless more load could raise some wheel's
-// force. If no axle is light, that has to be enough to pass it.
-pub proof fn blame_is_fair(role: Role, vehicle: Vehicle, system: System, limits: Limits) {
-  spec axles = vehicle.axles
-  spec verdict = verdict_for(role, vehicle, system, limits)
-  spec is_fully_tested = every axle in axles, side: Side {
-    not could_gain(axle, side, system, limits, spare_weight(vehicle))
-  }
-
-  claim if could_pass(role, vehicle, system, limits) { verdict != :fail }
-  claim if all_lock_early(axles, system, limits) { verdict != :fail }
-  claim if is_fully_tested and not is_enough(role, vehicle, system, limits) { verdict == :fail }
-  claim if not could_pass(role, vehicle, system, limits)
-      and not axles.any(axle => limits.is_light(axle)) {
-    verdict == :fail
-  }
-
-  prove every axle in axles, side: Side {
-    force_at_best(axle, side, system, limits, spare_weight(vehicle))
-      >= wheel_force(axle, side, system, limits)
-  }
-
-  prove total_at_best(axles, system, limits, spare_weight(vehicle))
-    >= total_force(axles, system, limits)
-  prove best_lock_count(axles, system, limits, spare_weight(vehicle))
-    >= lock_count(axles, system, limits)
-  prove if all_lock_early(axles, system, limits) {
-    axles.any(axle => is_braked(axle, :left, system) or is_braked(axle, :right, system))
-  }
-}
-
 // What the system has against this wheel of the vehicle.
 pub spec fn due(wheel: WheelId, vehicle: Vehicle, system: System, limits: Limits) -> Charge? {
   axle = vehicle.axles.get(wheel.axle - 1) else return none
