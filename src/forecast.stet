@@ -17,7 +17,7 @@ pub fn at_weights(
   weights: [Kilograms],
   limits: Limits,
 ) -> Forecast {
-  proved require is_on(tested, axles), weights.size == axles.size
+  proved require wheels_fit_axles(tested, axles), weights.size == axles.size
   claim never panics except [prelude.Slice.sum]
   claim is_for(result, tested, axles, weights, limits)
 
@@ -35,7 +35,7 @@ pub fn outcome_at(
   weights: [Kilograms],
   limits: Limits,
 ) -> Outcome {
-  require is_on(tested, axles), weights.size == axles.size
+  require wheels_fit_axles(tested, axles), weights.size == axles.size
   claim never panics
   claim (result is :pass | :pass_on_locks) == would_pass(tested, axles, weights, limits)
 
@@ -77,8 +77,9 @@ inline fn wheel_force(
   max(force, least_wheel_force(limits.lockup.credit, axle.design_kg))
 }
 
-// Whether the system's wheels and forces fit these axles, with room for any that needs load.
-pub fn is_on(tested: Strength, axles: [Axle]) -> Bool {
+// Whether each of the system's wheels is on one of these axles, gave no more than that axle weighs,
+// and needs load only if that axle is under its design weight.
+pub fn wheels_fit_axles(tested: Strength, axles: [Axle]) -> Bool {
   every _, each in tested.wheels {
     axles.get(each.wheel.axle - 1) is some(axle)
       and 100 * Int(each.measured_newtons) <= 981 * Int(axle.weight_kg)

@@ -13,7 +13,7 @@ import ./report_rules
 import ./sheet { Axle, Role, Sheet, Vehicle, every_sheet_is_believable }
 import ./strength { Contribution, Strength }
 import ./strength_rules
-import ./top_up { Room, kg_of }
+import ./top_up { Room, total_weight }
 import ./units { Kilograms }
 
 // It has each vehicle that has a retest finding, with the truck first.
@@ -159,11 +159,11 @@ fn top_up_axles(
     if need.is_held_back { least[at] <= axles[at].design_kg }
   }
 
-  proved require every system in retested { forecast.is_on(system, axles) }
+  proved require every system in retested { forecast.wheels_fit_axles(system, axles) }
   claim never panics except [prelude.Slice.sum]
   claim are_raised(result, least, axles) and are_asked_for(result, least, needs, retested)
-  claim kg_of(result) <= vehicle.design_kg or result == least
-  claim kg_of(result) >= vehicle.design_kg
+  claim total_weight(result) <= vehicle.design_kg or result == least
+  claim total_weight(result) >= vehicle.design_kg
     or (are_valves_open(result, needs, axles) and are_served(retested, axles, result, limits))
 
   // A valve may go on cutting the force until its axle is full, which no forecast allows for.
@@ -184,7 +184,7 @@ fn top_up_axles(
   }
 
   weights = top_up.to_total(rooms_between(least, wanted, vehicle.axles), vehicle.design_kg)
-  prove kg_of(weights) >= vehicle.design_kg or weights == wanted
+  prove total_weight(weights) >= vehicle.design_kg or weights == wanted
   weights
 }
 
@@ -196,7 +196,7 @@ fn weights_to_pass(
   limits: Limits,
 ) -> List<Kilograms> {
   proved require axles.size > 0, are_raised(least, tested_weights(axles), axles)
-  proved require forecast.is_on(system, axles)
+  proved require forecast.wheels_fit_axles(system, axles)
   claim never panics
   claim are_raised(result, least, axles)
   claim every at, kg in least { result[at] == kg or asks_for(system, at) }
@@ -235,15 +235,15 @@ fn round_to_blocks(vehicle: Vehicle, exact: [Kilograms], block_kg: Kilograms) ->
   proved require are_raised(exact, tested_weights(vehicle.axles), vehicle.axles)
   claim never panics except [prelude.Slice.sum]
   claim are_rounded(result, exact, vehicle.axles, block_kg)
-  claim kg_of(exact) <= kg_of(result) <= vehicle.design_kg or result == exact
+  claim total_weight(exact) <= total_weight(result) <= vehicle.design_kg or result == exact
   claim every at, axle in vehicle.axles {
-    rules.is_whole_if_room(result[at], axle, vehicle.design_kg - kg_of(result), block_kg)
+    rules.is_whole_if_room(result[at], axle, vehicle.design_kg - total_weight(result), block_kg)
   }
 
   var weights = copy exact, spare_kg = vehicle.design_kg - exact.sum(kg => Int(kg))
   for at, axle in vehicle.axles {
     invariant are_rounded(weights, exact, vehicle.axles, block_kg)
-    invariant spare_kg == vehicle.design_kg - kg_of(weights)
+    invariant spare_kg == vehicle.design_kg - total_weight(weights)
     invariant every i in 0..at {
       rules.is_whole_if_room(weights[i], vehicle.axles[i], spare_kg, block_kg)
     }
@@ -280,7 +280,7 @@ fn list_axles(
   }
 
   claim every i in 0..result.size, j in 0..i { result[j].axle < result[i].axle }
-  claim rules.added_kg(result) == kg_of(weights) - rules.tested_kg(axles)
+  claim rules.added_kg(result) == total_weight(weights) - rules.tested_kg(axles)
 
   var listed = List<AxlePlan>()
   for at, axle in axles {

@@ -13,7 +13,7 @@ spec fn is_about(report: Report, role: Role, vehicle: Vehicle, limits: Limits) -
     })
     and every system in report.systems {
       if system.vehicle == role and system.verdict == :retest {
-        forecast.is_on(system, vehicle.axles) and every each in system.wheels {
+        forecast.wheels_fit_axles(system, vehicle.axles) and every each in system.wheels {
           if each.needs_load {
             rules.has_retest(report.attention, role, each.wheel.axle)
               and rules.is_wanted(role, vehicle, each.wheel.axle, system.system, limits)
@@ -44,7 +44,7 @@ proof fn report_is_about(
 
   every_sheet_is_believable(sheet, role)
   prove every system in report.systems {
-    if system.vehicle == role { forecast.is_on(system, vehicle.axles) }
+    if system.vehicle == role { forecast.wheels_fit_axles(system, vehicle.axles) }
   }
 
   prove every system in report.systems, each in system.wheels {

@@ -87,7 +87,8 @@ spec fn adds_up(
       == rules.best_lock_count(axles, system, limits, spare_kg)
 }
 
-spec fn kg_of(wheels: [Contribution]) -> Int { wheels.sum(wheel => Int(wheel.axle_design_kg)) }
+// Adds up the axle's design weight once for each of these wheels.
+spec fn design_sum(wheels: [Contribution]) -> Int { wheels.sum(wheel => Int(wheel.axle_design_kg)) }
 
 spec fn listed(tally: Tally?) -> [Tally] {
   if tally is some(own) { [own] } else { [] }
@@ -117,7 +118,8 @@ spec fn is_short(wheel: Contribution, force: Int, total_kg: Int) -> Bool {
 
 spec fn is_in_doubt(wheels: [Contribution], required: Int, system_could_pass: Bool) -> Bool {
   wheels.any(wheel => wheel.needs_load)
-    and (system_could_pass or not wheels.any(wheel => is_short(wheel, required, kg_of(wheels))))
+    and (system_could_pass
+      or not wheels.any(wheel => is_short(wheel, required, design_sum(wheels))))
 }
 
 proof fn same_doubt(
@@ -130,12 +132,12 @@ proof fn same_doubt(
   system_could_pass: Bool,
   required: Int,
 ) {
-  require kg_of(wheels) == rules.design_total(axles, system)
+  require design_sum(wheels) == rules.design_total(axles, system)
   require stand_for(wheels, role, axles, system, limits, spare_kg, system_could_pass)
   claim is_in_doubt(wheels, required, system_could_pass)
     == rules.load_may_explain(axles, system, limits, spare_kg, system_could_pass, required)
 
-  spec total_kg = kg_of(wheels)
+  spec total_kg = design_sum(wheels)
   prove wheels.any(wheel => wheel.needs_load) == axles.any(axle => any side: Side {
     rules.needs_load(axle, side, system, limits, spare_kg, system_could_pass)
   })
@@ -156,7 +158,7 @@ pub spec fn Strength.is_of(self, vehicle: Vehicle, limits: Limits) -> Bool {
     and @counted_newtons == rules.total_force(vehicle.axles, @system, limits)
     and @required_newtons == rules.force_for(floor.fail_below, vehicle)
     and @advised_newtons == rules.force_for(floor.advise_below, vehicle)
-    and kg_of(@wheels) == rules.design_total(vehicle.axles, @system)
+    and design_sum(@wheels) == rules.design_total(vehicle.axles, @system)
     and stand_for(
       @wheels,
       @vehicle,
@@ -202,7 +204,7 @@ spec fn Strength.blame(self, each: Contribution) -> Charge? {
   }
 
   force = if @verdict == :advisory { @advised_newtons } else { @required_newtons }
-  if not is_short(each, force, kg_of(@wheels)) { return none }
+  if not is_short(each, force, design_sum(@wheels)) { return none }
   Charge {
     verdict: @verdict,
     fault: if each.ending is :turning { :weak(@system) } else { :slipping(@system) },

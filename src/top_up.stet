@@ -30,11 +30,11 @@ pub fn to_total(rooms: [Room], goal_kg: Kilograms) -> List<Kilograms> {
   claim are_within(result, rooms)
 
   // It stops short of the goal only for lack of room, and is past it only if it started there.
-  claim kg_of(result) >= goal_kg or are_full(result, rooms)
-  claim kg_of(result) <= goal_kg or every at, room in rooms { result[at] == room.from_kg }
+  claim total_weight(result) >= goal_kg or are_full(result, rooms)
+  claim total_weight(result) <= goal_kg or every at, room in rooms { result[at] == room.from_kg }
 
   turns = turns_until(rooms, weights => weights.sum(kg => i128(kg)) >= goal_kg)
-  prove if turns > 0 { kg_of(weights_after(turns, rooms)) <= goal_kg } by {
+  prove if turns > 0 { total_weight(weights_after(turns, rooms)) <= goal_kg } by {
     turn_adds_one(weights_after(turns - 1, rooms), weights_after(turns, rooms), turns - 1, rooms)
   }
 
@@ -81,7 +81,7 @@ fn Room.weight_after(self, rounds: i128) -> Kilograms {
   Kilograms(max(i128(@from_kg), min(share_kg, i128(@to_kg))))
 }
 
-pub spec fn kg_of(weights: [Kilograms]) -> Int { weights.sum(kg => Int(kg)) }
+pub spec fn total_weight(weights: [Kilograms]) -> Int { weights.sum(kg => Int(kg)) }
 
 pub spec fn are_within(weights: [Kilograms], rooms: [Room]) -> Bool {
   weights.size == rooms.size
@@ -113,7 +113,7 @@ spec fn are_after(weights: [Kilograms], turns: Int, rooms: [Room]) -> Bool {
 proof fn turn_adds_one(before: [Kilograms], after: [Kilograms], turns: Int, rooms: [Room]) {
   require rooms.size > 0, turns >= 0
   require are_after(before, turns, rooms), are_after(after, turns + 1, rooms)
-  claim kg_of(after) <= kg_of(before) + 1
+  claim total_weight(after) <= total_weight(before) + 1
 
   spec own = turns % rooms.size
   prove after == before.with_item_at(own, after[own])
