@@ -141,7 +141,9 @@ fn Contribution.finding(self, system: System, verdict: Verdict, share: Int) -> F
       :held_back => :held_back(limited)
       :stopped => :stopped_early(limited)
       :accepted_lock | :light_lock => :locked_early(limited)
-      :turning => :locked_early(limited)  // Such a wheel needs load only if a caller made it up.
+
+      // `judge` never says that a turning wheel needs load, but a caller can build one that does.
+      :turning => :locked_early(limited)
     }
 
     return Finding { wheel: @wheel, verdict: :retest, issue }
