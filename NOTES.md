@@ -3,19 +3,20 @@
 ## Rules that must always hold
 1. Strong brakes on one axle never excuse a failed balance test on another.
 2. Each wheel's force counts exactly once for each brake system that acts on it, and for no other.
-3. A wheel that locks is treated under the supplied lockup rule, and that brake is never called weak.
+3. A wheel that locks is treated under the supplied lockup rule, and that brake is never called
+   weak.
 4. Brakes that fall short of the supplied strength never pass, unless the lockup rule passes them.
-5. Too little load is never blamed on the brakes, apart from README.md's known gaps, and neither it
-   nor a retest hides a real defect. A guessed imbalance on a light axle isn't yet a defect, but it
-   never passes. A wheel that the opposite lock stopped on a light axle needs load, and earns
-   nothing from the lockup rule.
+5. Too little load is never blamed on the brakes, and neither it nor a retest hides a real defect.
+   A guessed imbalance on a light axle isn't yet a defect, but it never passes. A wheel that the
+   opposite lock stopped on a light axle needs load, and earns nothing from the lockup rule. It
+   still owes the least effort of a full test.
 6. A wheel that drags past the limit never passes.
 7. Every wheel with something wrong is named, once, and the worst come first.
 8. Nobody is sent for more load that couldn't change the test. Nobody is told to load an axle that
    isn't light for a system that couldn't pass with every wheel at its best. Both go by an axle as
    it was tested.
-9. No accepted sheet has a parking run on just one wheel of an axle, or a vehicle whose axles' design
-   weights add up to less than its own, or to more than twice that.
+9. No accepted sheet has a parking run on just one wheel of an axle, or a vehicle whose axles'
+   design weights add up to less than its own, or to more than twice that.
 10. Every sheet that's accepted gets a report, and a load plan if one is asked for.
 11. A plan changes no verdict, and a forecast never counts towards a pass.
 12. Every axle with a retest finding is in the plan once, at a weight that isn't light and isn't
@@ -53,9 +54,9 @@
 ### Effort and drag
 - Drag and the least effort go by the tested weight, or by the least weight that isn't light, and
   never by the design weight. So a test that isn't light is final for both.
-- A wheel that locks too low is named as slipping, which points to the tyre or the rollers. Below the
-  least effort, even at 0 N, it gets an advisory and still earns what the lockup rule gives. If it's
-  under its share and doesn't need load, it gets its system's verdict.
+- A wheel that locks too low is named as slipping, which points to the tyre or the rollers. Below
+  the least effort, even at 0 N, it gets an advisory and still earns what the lockup rule gives. If
+  it's under its share and doesn't need load, it gets its system's verdict.
 - Drag isn't subtracted from a wheel's braking force.
 
 ### Balance
@@ -63,10 +64,10 @@
   is compared with the force at which the opposite one locked, at that pressure and above, but a
   lock is never the one that's behind. Two locks at one pressure, such as a spring brake's, aren't
   compared.
-- An estimated force is never below the reading before it. With no reading before it, the line starts
-  from no force at 0 bar, and nothing is estimated for a lock at 0 bar. An estimate is reported only
-  if it's past a limit that the readings aren't. It can fail a wheel on an axle that isn't light, and
-  can give an advisory on any axle.
+- An estimated force is never below the reading before it. With no reading before it, the line
+  starts from no force at 0 bar, and nothing is estimated for a lock at 0 bar. An estimate is
+  reported only if it's past a limit that the readings aren't. It can fail a wheel on an axle that
+  isn't light, and can give an advisory on any axle.
 - If the main brake has no pressure at which an axle's wheels can be compared, that's a retest on a
   light axle with a lock or a valve, and otherwise an advisory. The backup and parking brakes don't
   need such a pressure. A wheel that's named for falling behind the other's lock gets that finding

@@ -64,6 +64,36 @@ test "other programs can rely on the names in a plan's JSON" with scenarios {
   })
 }
 
+const readme: [u8] = embed "../README.md"
+const small_trailer: [u8] = embed "../examples/small-trailer.json"
+
+// Returns what's in each of README.md's blocks of this language.
+fn readme_blocks(language: Str) -> List<Text> {
+  page = readme.utf8_lossy()
+  var blocks = List<Text>()
+  for piece in page.split_text("```") {
+    if piece.strip_prefix("{language}\n") is some(block) { blocks.push(block) }
+  }
+
+  blocks
+}
+
+test "README.md's example runs as it's shown" with scenarios {
+  [sheet_json, plan_json] = readme_blocks("json") else panic("it shows a sheet and a plan")
+  [report, load_plan] = readme_blocks("text") else panic("it shows a report and a plan")
+  expect sheet_json == small_trailer.utf8_lossy()
+  command = "tmp/main examples/limits.json examples/small-trailer.json"
+  expect readme_blocks("sh") == ["stet build\n{command}\n", "{command} --plan\n"]
+
+  with_tool(() => {
+    write_file("sheet", small_trailer)
+    expect run_command("limits sheet") == CommandResult { exit_code: 3, stdout: report }
+    expect run_command("limits sheet --plan").stdout == report + "\n" + load_plan
+    expect run_command("limits sheet --plan --json").stdout
+      == with_plan(run_command("limits sheet --json").stdout, plan_json.words().list().join(""))
+  })
+}
+
 test "a sheet with no retest finding needs no plan, and keeps its exit code" with scenarios {
   (newtons, code) = each((30_000, 0), (23_000, 0), (20_000, 1))
   with_tool(() => {
